@@ -1,0 +1,36 @@
+// Helpers for scenes, which run the real main on a simulated network, disk and clock.
+import server/scenarios { checkpoint, wait, write_bytes }
+import ./main
+
+// A scene starts just after 09:00.
+pub const deadline = "2027-03-01T09:01:00.000Z"
+
+// Starts the server with the teams ann, bob and cy, and the organizer org.
+pub fn with_server(flags: [Str] = [], scene: fn()) {
+  var settings: List<Str> = [
+    "TEAMS=ann:ann-0123456789abcdef,bob:bob-0123456789abcdef,cy:cy-0123456789abcdef",
+    "ORGANIZERS=org:org-0123456789abcdef",
+    "--listen=127.0.0.1:8090",
+    "--deadline=2027-03-01T09:01:00Z",
+    "--grace=60s",
+  ]
+  settings.extend(flags)
+  scenarios.run(main.main, settings: settings, scene)
+}
+
+// Sends a line on the named connection, which stays open, and returns what arrives.
+pub fn send(connection: Str, line: Str) -> Text { send_bytes(connection, "{line}\n") }
+
+pub fn send_bytes(connection: Str, bytes: [u8]) -> Text {
+  write_bytes(connection, bytes, 10s).bytes().utf8_lossy().trim_end()
+}
+
+// Opens a connection for each name. The part before any dash says who signs in, so "ann-2" is a
+// second connection of ann's.
+pub fn sign_in(connections: [Str]) {
+  for connection in connections {
+    (name, _) = connection.cut('-')
+    role = if name == "org" { "ORGANIZER" } else { "TEAM" }
+    expect send(connection, "{role} {name}-0123456789abcdef") == "OK {name}"
+  }
+}
