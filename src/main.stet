@@ -8,7 +8,7 @@ import tasks
 import server/config
 import server/listener
 import server/saved_state
-import ./accounts { Accounts }
+import ./accounts { Accounts, TeamName }
 import ./schedule { Grace, Schedule }
 import ./state { database }
 import ./talk
@@ -31,13 +31,13 @@ fn main() {
   data: Path = options.data?.path() else "data"
   with saved_state.Store = database.open_in(data, saved_state.Options {}) {
     database.upkeep().run(() => {
-      start_event(Schedule { deadline: options.deadline, grace: options.grace })
+      start_event(Schedule { deadline: options.deadline, grace: options.grace }, accounts.roster)
       run_listener(options.listen, accounts)
     })
   }
 }
 
-fn start_event(schedule: Schedule) {
+fn start_event(schedule: Schedule, roster: [TeamName]) {
   if database.state().schedule is some(saved) and saved != schedule {
     fail config.exit_error(
       2,
@@ -45,7 +45,7 @@ fn start_event(schedule: Schedule) {
     )
   }
 
-  state.change((state, _) => state.start(schedule))
+  state.change((state, _) => state.start(schedule, roster))
 }
 
 fn run_listener(address: net.Address, accounts: Accounts) {

@@ -1,5 +1,6 @@
 // The list that a team registers: its files, each as a run of pieces.
 import codec
+import server/store
 
 pub const max_piece_size = 1 << 20
 pub const max_pieces = 2_048
@@ -15,6 +16,7 @@ pub Piece is Ordered
 pub type FileName = Text where is_file_name(it)
 
 pub data File { name: FileName, pieces: List<Piece> }
+pub File is store.Row { name as "file_name" }  // The format hashes `name` and `pieces` alike.
 
 // Nothing may be empty, or a list that was cut short could be a complete entry at once, and
 // displace a real one.

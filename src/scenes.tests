@@ -1,4 +1,7 @@
 // Helpers for scenes, which run the real main on a simulated network, disk and clock.
+import codec
+import sha256
+import time
 import server/scenarios { checkpoint, wait, write_bytes }
 import ./main
 
@@ -33,4 +36,20 @@ pub fn sign_in(connections: [Str]) {
     role = if name == "org" { "ORGANIZER" } else { "TEAM" }
     expect send(connection, "{role} {name}-0123456789abcdef") == "OK {name}"
   }
+}
+
+// Returns how the protocol names a piece that has these contents.
+pub fn piece(contents: Str) -> Text { "{contents.size}:{codec.hex(sha256.sha256(contents))}" }
+
+// Registers one file, called demo, that has a piece for each of these texts.
+pub fn register(connection: Str, pieces: [Str]) -> Text {
+  send(connection, "REGISTER demo {pieces.map(contents => piece(contents)).join(" ")}")
+}
+
+// Waits until this long after the deadline.
+pub fn wait_until(offset: Duration) {
+  target = time.parse(deadline) else panic("the deadline is valid")
+  remaining = target + offset - Moment.from_ms(checkpoint().at)
+  expect remaining >= 0s
+  wait(remaining)
 }

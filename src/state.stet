@@ -2,10 +2,13 @@
 import server/rules
 import server/saved_state
 import server/store
+import ./accounts { TeamName }
 import ./schedule { Schedule }
+import ./submissions { Submissions }
 
 pub type State {
   pub readonly schedule: Schedule? = none,  // It's set at the first start.
+  pub submissions: Submissions = Submissions(),
 }
 
 pub State is store.Tables
@@ -17,6 +20,8 @@ pub State is saved_state.Stored {
   fn rules(before: State, after: State, edit tx: saved_state.Tx) {
     schedule_is_fixed = before.schedule is none or after.schedule == before.schedule
     tx.guard_rule("the deadline and the grace never change", schedule_is_fixed)
+
+    after.submissions.guard_rules(before.submissions, edit tx)
   }
 }
 
@@ -28,7 +33,10 @@ pub fn change<T: Copy + Owned, E: Copy + Owned>(
   database.change(rules.no_caller(), (state, tx) => apply(edit state, tx.now))
 }
 
-pub fn State.start(edit self, schedule: Schedule) { @schedule = schedule }
+pub fn State.start(edit self, schedule: Schedule, roster: [TeamName]) {
+  @schedule = schedule
+  for team in roster { @submissions.enroll(team, schedule.deadline) }
+}
 
 pub fn State.deadline(self) -> Moment {
   @schedule?.deadline else panic("the event is started before anyone can connect")

@@ -1,13 +1,15 @@
 // Handles one connection. A write gets its reply only once it's safely on disk, and a read sees
 // only what's on disk.
+import error
 import net
 import tasks
 import server/listener
-import ./accounts { Accounts }
+import ./accounts { Accounts, Caller, TeamName }
+import ./protocol { OrganizerRequest, TeamRequest }
 import ./rejection { Rejection }
 import ./state { database }
 
-const max_short_line = 512
+const max_sign_in_line = 512
 
 pub const options: listener.Options = listener.Options {
   idle_timeout: 10m,
@@ -18,8 +20,8 @@ pub const options: listener.Options = listener.Options {
 
 pub fn handle_connection(edit connection: listener.Connection, accounts: Accounts) {
   connection.mark_idle()
-  line = connection.read_line(max_short_line)
-  caller = accounts.sign_in(connection.socket, line) else return reject(edit connection, :denied)
+  caller = accounts.sign_in(connection.socket, connection.read_line(max_sign_in_line))
+    else return connection.send("ERR denied\n")
   match caller {
     :team(name) => connection.send("OK {name}\n")
     :organizer(name) => connection.send("OK {name}\n")
@@ -27,13 +29,62 @@ pub fn handle_connection(edit connection: listener.Connection, accounts: Account
 
   loop {
     connection.mark_idle()  // A shutdown doesn't wait for a connection that is between requests.
-    if connection.read_line(max_short_line) != "TIME" { return reject(edit connection, :unknown) }
-    connection.send("OK {Clock.now()} {database.state().deadline()}\n")
+    line = connection.read_line(protocol.max_line_size)
+    respond(edit connection, caller, line) catch e {
+      match e {
+        Rejection(reason) => {
+          connection.send("ERR {reason.name}\n")
+
+          // The client may be speaking another protocol, so its later lines mustn't run.
+          if reason is :unknown { return }
+        }
+        error.Error(failure) => {
+          Log.line("can't serve a request: {failure}")
+          return connection.send("ERR down\n")
+        }
+        listener.EndReason(reason) => fail reason
+      }
+    }
   }
 }
 
-fn reject(edit connection: listener.Connection, reason: Rejection) {
-  connection.send("ERR {reason.name}\n")
+fn respond(edit connection: listener.Connection, caller: Caller, line: [u8]) {
+  match caller {
+    :team(team) => serve_team(edit connection, team, protocol.parse_team_request(line))
+    :organizer(_) => serve_organizer(edit connection, protocol.parse_organizer_request(line))
+  }
+}
+
+fn serve_team(edit connection: listener.Connection, team: TeamName, request: TeamRequest) {
+  match request {
+    :time => send_time(edit connection)
+    :register(manifest) => {
+      number = state.change((state, now) => state.submissions.register(team, manifest, now))
+        else fail Rejection.late
+      connection.send("OK {number}\n")
+    }
+    :missing(number) => {
+      pieces = database.state().submissions.missing_pieces(team, number)
+      send_listing(edit connection, pieces.map(piece => piece.text()))
+    }
+  }
+}
+
+fn serve_organizer(edit connection: listener.Connection, request: OrganizerRequest) {
+  match request {
+    :time => send_time(edit connection)
+  }
+}
+
+fn send_time(edit connection: listener.Connection) {
+  connection.send("OK {Clock.now()} {database.state().deadline()}\n")
+}
+
+fn send_listing(edit connection: listener.Connection, lines: [Text]) {
+  var reply = "OK {lines.size}\n"
+  for line in lines { reply.add("{line}\n") }
+
+  connection.send(reply)
 }
 
 // The listener calls this whenever a connection ends, unless handle_connection returned normally.

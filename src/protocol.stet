@@ -1,0 +1,40 @@
+// Parses a line into a request. README.md lists the commands.
+import ./history { EntryNumber }
+import ./manifest { Manifest }
+import ./rejection { Rejection }
+
+// This leaves room for the largest list.
+pub const max_line_size = 160 << 10
+
+pub type TeamRequest = time | register(Manifest) | missing(EntryNumber)
+
+pub type OrganizerRequest = | time
+
+pub fn parse_team_request(line: [u8]) -> TeamRequest {
+  words = split(line)
+  match words[..] {
+    ["TIME"] => :time
+    ["REGISTER", ..] => :register(Manifest.parse(words[1..]) else fail Rejection.bad)
+    ["MISSING", number] => :missing(parse_entry_number(number))
+    ["TIME" | "MISSING", ..] => fail Rejection.bad
+    else => fail Rejection.unknown
+  }
+}
+
+pub fn parse_organizer_request(line: [u8]) -> OrganizerRequest {
+  match split(line)[..] {
+    ["TIME"] => :time
+    ["TIME", ..] => fail Rejection.bad
+    else => fail Rejection.unknown
+  }
+}
+
+fn split(line: [u8]) -> List<Str> {
+  text = line.utf8() else fail Rejection.unknown
+  text.words().list()
+}
+
+fn parse_entry_number(word: Str) -> EntryNumber {
+  number = word.parse_digits(10) else fail Rejection.bad
+  EntryNumber.of(number) else fail Rejection.bad
+}

@@ -1,0 +1,59 @@
+// Scenes about registering lists.
+import tasks
+import server/scenarios { power_loss, set_disk_fault, start, wait }
+import ./scenes { piece, register, send, sign_in, wait_until, with_server }
+
+with scenarios
+
+test "each team's entries are numbered, and outlast a power failure" {
+  with_server(() => {
+    sign_in(["ann", "bob"])
+    expect register("ann", ["one", "two"]) == "OK 1"
+    expect register("ann", ["three"]) == "OK 2"
+    expect register("bob", ["four"]) == "OK 1"
+
+    power_loss()
+    start([])
+    sign_in(["ann-2"])
+    expect send("ann-2", "MISSING 1") == "OK 2\n{piece("one")}\n{piece("two")}"
+    expect send("ann-2", "MISSING 3") == "ERR missing"
+  })
+}
+
+test "after the deadline, only a repeat of the latest list is confirmed" {
+  with_server(() => {
+    sign_in(["ann"])
+    expect register("ann", ["old"]) == "OK 1"
+    expect register("ann", ["new"]) == "OK 2"
+    wait_until(0s)
+    expect register("ann", ["newer"]) == "ERR late"
+    expect register("ann", ["old"]) == "ERR late"
+    expect register("ann", ["new"]) == "OK 2"
+  })
+}
+
+test "a slow disk doesn't make a list late" {
+  with_server(() => {
+    teams = ["ann", "bob", "cy"]
+    sign_in(teams)
+    wait_until(-1s)
+    set_disk_fault(:slow(2s))
+    replies = tasks.map_index(3, i => {
+      wait(300ms * i)
+      register(teams[i], ["demo"])
+    })
+
+    expect replies == ["OK 1", "OK 1", "OK 1"]
+  })
+}
+
+test "a bad request is refused, and the connection stays open" {
+  with_server(() => {
+    sign_in(["ann", "org"])
+    for line in ["REGISTER", "REGISTER demo", "MISSING", "MISSING 0", "MISSING x", "TIME now"] {
+      expect send("ann", line) == "ERR bad"
+    }
+
+    expect register("org", ["demo"]) == "ERR unknown"
+  })
+}
