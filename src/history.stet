@@ -4,11 +4,11 @@ import server/store
 // A team's entries count from 1, in the order that they were registered.
 pub type EntryNumber = Int where it >= 1
 
-pub data Entry {
-  registered: Moment,
-  pieces: Size,   // how many different pieces it lists
-  missing: Size,  // how many of those haven't arrived
-}
+pub type Progress = missing(pieces: Count) | completed(at: Moment)
+pub type Count = Int where it >= 1
+
+// A piece that's listed twice counts once.
+pub data Entry { registered: Moment, pieces: Size, progress: Progress }
 
 pub type History {
   pub readonly deadline: Moment,
@@ -27,7 +27,8 @@ pub fn History.register(edit self, now: Moment, pieces: Size, missing: Size) -> 
   claim (result is not none) == (now < @deadline)
   claim if result is some(number) {
     number == @entries.size
-      and @entries == old @entries + [Entry { registered: now, pieces, missing }]
+      and @entries[..number - 1] == old @entries
+      and (@entries[number - 1].progress is :completed(_)) == (missing == 0)
   } else {
     @entries == old @entries
   }
@@ -37,6 +38,21 @@ pub fn History.register(edit self, now: Moment, pieces: Size, missing: Size) -> 
     return none
   }
 
-  @entries.push(Entry { registered: now, pieces, missing })
+  @entries.push(Entry { registered: now, pieces, progress: progress_with(missing, now) })
   @entries.size
+}
+
+// Notes that one of the pieces that an entry was missing has arrived.
+pub fn History.count_arrival(edit self, number: EntryNumber, now: Moment) {
+  edit entry = @entries[number - 1]
+  :missing(missing) = entry.progress else panic("a complete entry wants no pieces")
+  entry.progress = progress_with(missing - 1, now)
+}
+
+pub fn History.is_complete(self, number: Int) -> Bool {
+  1 <= number <= @entries.size and @entries[number - 1].progress is :completed(_)
+}
+
+fn progress_with(missing: Int, now: Moment) -> Progress {
+  if Count.of(missing) is some(count) { :missing(count) } else { :completed(now) }
 }

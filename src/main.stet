@@ -9,6 +9,7 @@ import server/config
 import server/listener
 import server/saved_state
 import ./accounts { Accounts, TeamName }
+import ./piece_files { PieceFiles }
 import ./schedule { Grace, Schedule }
 import ./state { database }
 import ./talk
@@ -32,7 +33,7 @@ fn main() {
   with saved_state.Store = database.open_in(data, saved_state.Options {}) {
     database.upkeep().run(() => {
       start_event(Schedule { deadline: options.deadline, grace: options.grace }, accounts.roster)
-      run_listener(options.listen, accounts)
+      run_listener(options.listen, accounts, PieceFiles.open(data, accounts.roster))
     })
   }
 }
@@ -48,13 +49,13 @@ fn start_event(schedule: Schedule, roster: [TeamName]) {
   state.change((state, _) => state.start(schedule, roster))
 }
 
-fn run_listener(address: net.Address, accounts: Accounts) {
+fn run_listener(address: net.Address, accounts: Accounts, files: PieceFiles) {
   has_listened = listener.serve(
     address.host,
     address.port,
     talk.options,
     port => Console.line("listening on {address.line_with_port(port)}"),
-    connection => talk.handle_connection(edit connection, accounts),
+    connection => talk.handle_connection(edit connection, accounts, files),
     talk.send_goodbye,
   )
   if not has_listened { tasks.quit(1) }

@@ -1,12 +1,12 @@
 // Parses a line into a request. README.md lists the commands.
 import ./history { EntryNumber }
-import ./manifest { Manifest }
+import ./manifest { Manifest, Piece }
 import ./rejection { Rejection }
 
 // This leaves room for the largest list.
 pub const max_line_size = 160 << 10
 
-pub type TeamRequest = time | register(Manifest) | missing(EntryNumber)
+pub type TeamRequest = time | register(Manifest) | missing(EntryNumber) | put(Piece)
 
 pub type OrganizerRequest = | time
 
@@ -16,7 +16,8 @@ pub fn parse_team_request(line: [u8]) -> TeamRequest {
     ["TIME"] => :time
     ["REGISTER", ..] => :register(Manifest.parse(words[1..]) else fail Rejection.bad)
     ["MISSING", number] => :missing(parse_entry_number(number))
-    ["TIME" | "MISSING", ..] => fail Rejection.bad
+    ["PUT", piece] => :put(Piece.parse(piece) else fail Rejection.bad)
+    ["TIME" | "MISSING" | "PUT", ..] => fail Rejection.bad
     else => fail Rejection.unknown
   }
 }

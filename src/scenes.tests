@@ -53,3 +53,12 @@ pub fn wait_until(offset: Duration) {
   expect remaining >= 0s
   wait(remaining)
 }
+
+// Asks to send a piece, and returns the first answer.
+pub fn ask(connection: Str, contents: Str) -> Text { send(connection, "PUT {piece(contents)}") }
+
+// Sends a piece if the server says GO at once. Returns its last answer.
+pub fn put(connection: Str, contents: Str) -> Text {
+  answer = ask(connection, contents)
+  if answer.starts_with("GO") { send_bytes(connection, contents) } else { answer }
+}

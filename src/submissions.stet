@@ -4,6 +4,7 @@ import server/store
 import ./accounts { TeamName }
 import ./history { EntryNumber, History }
 import ./manifest { Manifest, Piece }
+import ./piece_files { Saved }
 import ./rejection { Rejection }
 
 // Each team's quotas. The second also limits its use of the disk, to about 20 GiB.
@@ -26,6 +27,33 @@ pub fn Submissions.new() -> Submissions { Submissions {} }
 pub fn Submissions.guard_rules(self, before: Submissions, edit tx: saved_state.Tx) {
   lists_are_fixed = @manifests.all_old_rows(before.manifests, _ => false)
   tx.guard_rule("a registered list never changes", lists_are_fixed)
+
+  stored_are_kept = @pieces.all_old_rows(before.pieces, state => state is not :stored)
+  tx.guard_rule("a stored piece stays stored", stored_are_kept)
+
+  stored_were_listed =
+    @pieces.all_changes(before.pieces, (_, was, now) => now is not some(:stored) or was is not none)
+  tx.guard_rule("only a piece that was already listed is stored", stored_were_listed)
+
+  counts_are_right = @histories.all_changes(
+    before.histories,
+    (team, was, now) => now is some(history) and @has_right_counts(team, was, history),
+  )
+  tx.guard_rule("an entry is complete only if all of its pieces are stored", counts_are_right)
+}
+
+// Completion goes by a count, so check it against the list whenever an entry becomes complete.
+fn Submissions.has_right_counts(self, team: TeamName, was: History?, now: History) -> Bool {
+  for number in 1..=now.entries.size {
+    was_complete = was is some(earlier) and earlier.is_complete(number)
+    if was_complete or not now.is_complete(number) { continue }
+    manifest = @manifests.get((team, number)) else return false
+    for file in manifest.files {
+      if not file.pieces.all(piece => @is_stored(team, piece)) { return false }
+    }
+  }
+
+  true
 }
 
 pub fn Submissions.enroll(edit self, team: TeamName, deadline: Moment) {
@@ -70,6 +98,24 @@ fn Submissions.want(edit self, team: TeamName, piece: Piece, number: EntryNumber
   if @pieces.get((team, piece)) is some(:wanted(earlier)) { entries = earlier }
   entries.push(number)
   @pieces.put((team, piece), :wanted(entries))
+}
+
+// Returns whether a piece has yet to arrive. It fails if the team never listed it in time.
+pub fn Submissions.needs(self, team: TeamName, piece: Piece) -> Bool {
+  state = @pieces.get((team, piece)) else fail Rejection.unlisted
+  state is :wanted(_)
+}
+
+// Counts a piece toward every entry that lists it.
+pub fn Submissions.accept(edit self, saved: Saved, now: Moment) {
+  key = (saved.team, saved.piece)
+  state = @pieces.get(key) else fail Rejection.unlisted
+  :wanted(numbers) = state else return
+  var history = @history(saved.team)
+  for number in numbers { history.count_arrival(number, now) }
+
+  @histories.put(saved.team, history)
+  @pieces.put(key, :stored)
 }
 
 fn Submissions.is_stored(self, team: TeamName, piece: Piece) -> Bool {

@@ -35,3 +35,30 @@ test "a team may list 20,000 different pieces" {
   expect submissions.register("ann", manifest_of(2_000, 5), start) == 11
   expect submissions.register("ann", manifest_of(1, 1), start) fails Rejection.quota
 }
+
+// Returns the rule that an edit breaks, starting from an entry that has one of its two pieces.
+fn rule_broken_by(make_edit: fn(edit Submissions)) -> Text {
+  var before = with_ann()
+  _ = before.register("ann", manifest_of(1, 2), start)
+  before.pieces.put(("ann", Piece { size: 1, digest: [0; 32] }), :stored)
+
+  var after = copy before, tx = saved_state.fake_tx("", start)
+  make_edit(edit after)
+  after.guard_rules(before, edit tx)
+  if tx.broken_rule is some(rule) { "{rule.text()}" } else { "none" }
+}
+
+test "the rules refuse changes that no command makes" {
+  expect rule_broken_by(_ => {}) == "none"
+  expect rule_broken_by(it => it.manifests.put(("ann", 1), manifest_of(5, 1)))
+    .contains("list never")
+  expect rule_broken_by(it => it.pieces.clear()).contains("stays stored")
+
+  unlisted = Piece { size: 9, digest: [0; 32] }
+  expect rule_broken_by(it => it.pieces.put(("ann", unlisted), :stored)).contains("already listed")
+  expect rule_broken_by(it => {
+    _ = it.histories.update("ann", history => {
+      for _ in 0..2 { history.count_arrival(1, start) }
+    })
+  }).contains("complete only if")
+}

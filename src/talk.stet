@@ -1,13 +1,16 @@
 // Handles one connection. A write gets its reply only once it's safely on disk, and a read sees
 // only what's on disk.
 import error
+import io
 import net
 import tasks
 import server/listener
 import ./accounts { Accounts, Caller, TeamName }
+import ./piece_files { PieceFiles }
 import ./protocol { OrganizerRequest, TeamRequest }
 import ./rejection { Rejection }
 import ./state { database }
+import ./upload
 
 const max_sign_in_line = 512
 
@@ -18,7 +21,11 @@ pub const options: listener.Options = listener.Options {
   limits: tasks.Limits { cpu: :per_slice(10s), memory: 32 << 20 },
 }
 
-pub fn handle_connection(edit connection: listener.Connection, accounts: Accounts) {
+pub fn handle_connection(
+  edit connection: listener.Connection,
+  accounts: Accounts,
+  files: PieceFiles,
+) {
   connection.mark_idle()
   caller = accounts.sign_in(connection.socket, connection.read_line(max_sign_in_line))
     else return connection.send("ERR denied\n")
@@ -30,7 +37,7 @@ pub fn handle_connection(edit connection: listener.Connection, accounts: Account
   loop {
     connection.mark_idle()  // A shutdown doesn't wait for a connection that is between requests.
     line = connection.read_line(protocol.max_line_size)
-    respond(edit connection, caller, line) catch e {
+    respond(edit connection, files, caller, line) catch e {
       match e {
         Rejection(reason) => {
           connection.send("ERR {reason.name}\n")
@@ -38,24 +45,27 @@ pub fn handle_connection(edit connection: listener.Connection, accounts: Account
           // The client may be speaking another protocol, so its later lines mustn't run.
           if reason is :unknown { return }
         }
-        error.Error(failure) => {
-          Log.line("can't serve a request: {failure}")
-          return connection.send("ERR down\n")
-        }
+        error.Error(failure) => return send_down(edit connection, "{failure}")
+        io.Error(failure) => return send_down(edit connection, "{failure}")
         listener.EndReason(reason) => fail reason
       }
     }
   }
 }
 
-fn respond(edit connection: listener.Connection, caller: Caller, line: [u8]) {
+fn respond(edit connection: listener.Connection, files: PieceFiles, caller: Caller, line: [u8]) {
   match caller {
-    :team(team) => serve_team(edit connection, team, protocol.parse_team_request(line))
+    :team(team) => serve_team(edit connection, files, team, protocol.parse_team_request(line))
     :organizer(_) => serve_organizer(edit connection, protocol.parse_organizer_request(line))
   }
 }
 
-fn serve_team(edit connection: listener.Connection, team: TeamName, request: TeamRequest) {
+fn serve_team(
+  edit connection: listener.Connection,
+  files: PieceFiles,
+  team: TeamName,
+  request: TeamRequest,
+) {
   match request {
     :time => send_time(edit connection)
     :register(manifest) => {
@@ -67,6 +77,10 @@ fn serve_team(edit connection: listener.Connection, team: TeamName, request: Tea
       pieces = database.state().submissions.missing_pieces(team, number)
       send_listing(edit connection, pieces.map(piece => piece.text()))
     }
+    :put(piece) => {
+      upload.put(edit connection, files, team, piece)
+      connection.send("OK\n")
+    }
   }
 }
 
@@ -74,6 +88,11 @@ fn serve_organizer(edit connection: listener.Connection, request: OrganizerReque
   match request {
     :time => send_time(edit connection)
   }
+}
+
+fn send_down(edit connection: listener.Connection, cause: LogLine) {
+  Log.line("can't serve a request: {cause}")
+  connection.send("ERR down\n")
 }
 
 fn send_time(edit connection: listener.Connection) {

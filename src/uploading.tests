@@ -1,0 +1,43 @@
+// Scenes about which pieces are accepted.
+import server/scenarios { power_loss, start }
+import ./scenes { ask, piece, put, register, send, send_bytes, sign_in, wait_until, with_server }
+
+with scenarios
+
+test "after the deadline, only a piece on one of the team's timely lists is accepted" {
+  with_server(() => {
+    sign_in(["ann", "bob"])
+    expect register("ann", ["timely"]) == "OK 1"
+    wait_until(1s)
+    expect register("ann", ["tardy"]) == "ERR late"
+    expect put("ann", "tardy") == "ERR unlisted"
+    expect put("bob", "timely") == "ERR unlisted"
+    expect send("ann", "PUT {piece("timely").replace("6:", "7:")}") == "ERR unlisted"
+
+    expect ask("ann", "timely") == "GO"
+    expect send_bytes("ann", "forged") == "ERR mismatch"
+    expect send("ann", "MISSING 1") == "OK 1\n{piece("timely")}"
+    expect put("ann", "timely") == "OK"
+    expect send("ann", "MISSING 1") == "OK 0"
+  })
+}
+
+test "a piece is sent once for all of a team's entries, but is no use to another team" {
+  with_server(() => {
+    sign_in(["ann", "bob"])
+    expect register("ann", ["same", "first"]) == "OK 1"
+    expect register("ann", ["same", "second", "same"]) == "OK 2"
+    expect put("ann", "same") == "OK"
+    expect ask("ann", "same") == "OK"
+    expect register("ann", ["same"]) == "OK 3"
+    expect register("bob", ["same"]) == "OK 1"
+
+    power_loss()
+    start([])
+    sign_in(["ann-2", "bob-2"])
+    expect send("ann-2", "MISSING 1") == "OK 1\n{piece("first")}"
+    expect send("ann-2", "MISSING 2") == "OK 1\n{piece("second")}"
+    expect send("ann-2", "MISSING 3") == "OK 0"
+    expect send("bob-2", "MISSING 1") == "OK 1\n{piece("same")}"
+  })
+}
