@@ -1,9 +1,10 @@
 // Why a request was rejected. The client gets "ERR" and the case's name.
 pub type Rejection =
-  | unknown   // There's no such command, or not for this kind of client.
-  | bad       // An argument is malformed or out of range, or there are too many or too few.
-  | missing   // There's no such team, entry or file.
-  | late      // The deadline has passed.
-  | quota     // The team has registered too many entries or pieces.
-  | unlisted  // The piece isn't on any list that the team registered in time.
-  | mismatch  // The bytes don't have the piece's checksum.
+  | unknown     // There's no such command, or not for this kind of client.
+  | bad         // An argument is malformed or out of range, or there are too many or too few.
+  | missing     // There's no such team, entry or file.
+  | late        // The deadline has passed.
+  | quota       // The team has registered too many entries or pieces.
+  | unlisted    // The piece isn't on any list that the team registered in time.
+  | mismatch    // The bytes don't have the piece's checksum.
+  | grace_over  // The team's grace has run out.
