@@ -1,0 +1,139 @@
+// The queue for turns to send a piece, and the event's clock, which ends turns and graces.
+import server/saved_state
+import server/store
+import ./accounts { TeamName }
+import ./rejection { Rejection }
+import ./schedule { Capacity }
+import ./standing { Standing, Ticket }
+
+data ByPlace {
+  queued: store.Index<(Moment, Ticket)>,  // in the order that they asked
+  sending: store.Index<Moment>,           // by when the turn began
+  away: store.Index<Moment>,              // by when the grace ends
+}
+
+ByPlace is store.Indexes<TeamName, Standing> {
+  fn add_keys(edit self, _team: TeamName, standing: Standing) {
+    match standing.place {
+      :queued(since, ticket) => @queued.add((since, ticket))
+      :sending(since, _) => @sending.add(since)
+      :away => @away.add(standing.grace_ends)
+      :closed => {}
+    }
+  }
+}
+
+data Counters { now: Moment = Moment.epoch(), tickets: Int = 0 }
+
+pub type Turns {
+  pub readonly capacity: Capacity = Capacity { slots: 1, turn: 1m },
+  standings: store.Table<TeamName, Standing, store.InMemory, ByPlace> = store.Table(),
+  // This has one row. As a plain field, it would wake every waiting connection at every change.
+  counters: store.Table<Int, Counters> = store.Table(),
+}
+
+pub Turns is store.Tables
+
+pub fn Turns.new() -> Turns { Turns {} }
+
+pub fn Turns.guard_rules(self, before: Turns, edit tx: saved_state.Tx) {
+  tx.guard_rule("the clock never goes back", @now() >= before.now())
+  tx.guard_rule("no more teams send than there are slots", @sending_count() <= @capacity.slots)
+
+  stays_closed = @standings.all_old_rows(before.standings, it => it.place is not :closed)
+  tx.guard_rule("a grace that's over stays over", stays_closed)
+}
+
+// The time of the latest change. Every edit happens at this time, so call `advance` first.
+pub fn Turns.now(self) -> Moment { @current_counters().now }
+
+fn Turns.current_counters(self) -> Counters { @counters.get(0) else Counters {} }
+
+pub fn Turns.standing(self, team: TeamName) -> Standing {
+  @standings.get(team) else panic("every team is enrolled at startup")
+}
+
+fn Turns.update<E>(edit self, team: TeamName, make_edit: fn(edit Standing) fails E) {
+  var standing = @standing(team)
+  make_edit(edit standing)
+  @standings.put(team, standing)
+}
+
+// ## Starting
+
+pub fn Turns.enroll(edit self, team: TeamName, grace_ends: Moment) {
+  if not @standings.has(team) { @standings.insert(team, Standing(grace_ends)) }
+}
+
+// Empties the queue and ends every turn, since their connections ended with the last run.
+pub fn Turns.restart(edit self, capacity: Capacity, time: Moment) {
+  now = @set_clock(time)
+  @capacity = capacity
+  for team in @standings.all_by(it => it.queued).keys() { @update(team, it => it.leave(now)) }
+  for team in @standings.all_by(it => it.sending).keys() { @update(team, it => it.leave(now)) }
+}
+
+// ## Time
+
+// If the machine's clock is set back, this one stands still, so what has ended stays ended.
+fn Turns.set_clock(edit self, time: Moment) -> Moment {
+  now = max(time, @now())
+  @counters.put(0, Counters { ..@current_counters(), now })
+  now
+}
+
+// Moves the clock on, and ends the turns and the graces that have run out.
+pub fn Turns.advance(edit self, time: Moment) {
+  now = @set_clock(time)
+  for team in @overdue_senders(now) { @update(team, it => it.leave(now)) }
+  for team in @standings.all_by(it => it.away).through(now).keys() {
+    @update(team, it => it.close_if_out_of_time(now))
+  }
+
+  @grant_turns()
+}
+
+// Returns whether `advance` would end anything.
+pub fn Turns.is_due(self, now: Moment) -> Bool {
+  not @overdue_senders(now).is_empty() or @standings.all_by(it => it.away).through(now).count() > 0
+}
+
+fn Turns.overdue_senders(self, now: Moment) -> List<TeamName> {
+  @standings.all_by(it => it.sending).through(now - @capacity.turn).keys()
+}
+
+// ## The queue
+
+// Puts a team in the queue, which it leaves at once if there's a free slot.
+pub fn Turns.ask(edit self, team: TeamName) -> Ticket fails Rejection {
+  var counters = @current_counters()
+  counters.tickets += 1
+  ticket = Ticket(counters.tickets)
+  @update(team, it => it.ask(ticket, counters.now))
+  @counters.put(0, counters)
+  @grant_turns()
+  ticket
+}
+
+// Ends a request, unless it has been replaced or has already ended.
+pub fn Turns.release(edit self, team: TeamName, ticket: Ticket) {
+  if @standing(team).ticket() != ticket { return }
+  now = @now()
+  @update(team, it => it.leave(now))
+  @grant_turns()
+}
+
+fn Turns.grant_turns(edit self) {
+  now = @now()
+  free_slots = @capacity.slots - @sending_count()
+  for team in @standings.all_by(it => it.queued).limit(free_slots).keys() {
+    @update(team, it => it.begin_turn(now))
+  }
+}
+
+fn Turns.sending_count(self) -> Size { @standings.all_by(it => it.sending).count() }
+
+// Returns where a request is in the queue, counting from 1.
+pub fn Turns.position(self, since: Moment, ticket: Ticket) -> Size {
+  @standings.all_by(it => it.queued).through((since, ticket)).count()
+}

@@ -1,0 +1,74 @@
+const start = Moment.epoch()
+
+// Every team's grace ends 60 seconds from the start, and a turn may take 20.
+fn turns_with(slots: schedule.Slots) -> Turns {
+  var turns = Turns()
+  turns.restart(Capacity { slots, turn: 20s }, start)
+  for team in ["ann", "bob", "cy"] { turns.enroll(team, start + 60s) }
+
+  turns
+}
+
+fn Turns.senders(self) -> List<TeamName> { @standings.all_by(it => it.sending).keys().sorted() }
+
+test "turns go in the order that teams asked, as slots come free" {
+  var turns = turns_with(slots: 1)
+  first = turns.ask("cy")
+  second = turns.ask("bob")
+  third = turns.ask("ann")
+  expect turns.senders() == ["cy"]
+  expect turns.position(start, second) == 1 and turns.position(start, third) == 2
+
+  turns.release("cy", first)
+  _ = turns.ask("cy")
+  expect turns.senders() == ["bob"]
+  turns.release("bob", second)
+  expect turns.senders() == ["ann"]
+}
+
+test "a turn that goes on too long passes to the next team, which is repaid its wait" {
+  var turns = turns_with(slots: 2)
+  for team in ["ann", "bob", "cy"] { _ = turns.ask(team) }
+
+  expect turns.senders() == ["ann", "bob"] and not turns.is_due(start + 20s - 1ms)
+  expect turns.is_due(start + 20s)
+  turns.advance(start + 20s)
+  expect turns.senders() == ["cy"]
+
+  turns.advance(start + 80s - 1ms)
+  expect turns.standing("ann").place is :closed and turns.standing("cy").place is :away
+  turns.advance(start + 80s)
+  expect turns.ask("cy") fails Rejection.grace_over
+}
+
+test "a request that was replaced can't end the newer one" {
+  var turns = turns_with(slots: 1)
+  stale = turns.ask("ann")
+  _ = turns.ask("ann")
+  turns.release("ann", stale)
+  expect turns.senders() == ["ann"]
+}
+
+test "the clock stands still while the machine's is set back" {
+  var turns = turns_with(slots: 1)
+  turns.advance(start + 9s)
+  turns.advance(start + 2s)
+  expect turns.now() == start + 9s
+}
+
+test "the rules refuse changes that no command makes" {
+  var before = turns_with(slots: 1)
+  _ = before.ask("ann")
+  _ = before.ask("bob")
+  before.update("cy", it => it.close_if_out_of_time(start + 1h))
+
+  var after = copy before, tx = saved_state.fake_tx("", start)
+  match each(0..3) {
+    0 => after.counters.put(0, Counters { now: start - 1ms })
+    1 => after.update("bob", it => it.begin_turn(start))
+    else => after.standings.put("cy", Standing(start + 2h))
+  }
+
+  after.guard_rules(before, edit tx)
+  expect tx.broken_rule is not none
+}
