@@ -1,4 +1,5 @@
-// deadline-rush --listen HOST:PORT --deadline TIME [--grace 10m] [--data DIR]
+// deadline-rush --listen HOST:PORT --deadline TIME [--grace 10m] [--slots 4] [--turn 2m] [--data
+// DIR]
 //
 // Takes a hackathon's submissions. README.md describes the protocol.
 import cli
@@ -8,19 +9,22 @@ import tasks
 import server/config
 import server/listener
 import server/saved_state
-import ./accounts { Accounts, TeamName }
+import ./accounts { Accounts }
 import ./piece_files { PieceFiles }
-import ./schedule { Grace, Schedule }
+import ./schedule { Capacity, Grace, Schedule, Slots, TurnLength }
 import ./state { database }
 import ./talk
+import ./timekeeper
 
 // Takes a hackathon's submissions. TEAMS and ORGANIZERS each hold name:token pairs, with commas
 // between them.
 data Options is cli.Cli {
-  listen: net.Address,  // where clients connect
-  deadline: Moment,     // when registration closes, such as 2027-03-01T17:00:00Z
-  grace: Grace = 10m,   // how long each team may go on uploading, not counting its waits
-  data: cli.File?,      // the folder that holds the submissions (data by default)
+  listen: net.Address,    // where clients connect
+  deadline: Moment,       // when registration closes, such as 2027-03-01T17:00:00Z
+  grace: Grace = 10m,     // how long each team may go on uploading, not counting its waits
+  slots: Slots = 4,       // how many teams may send at once
+  turn: TurnLength = 2m,  // how long a team may take to send one piece
+  data: cli.File?,        // the folder that holds the submissions (data by default)
 }
 
 // The exit code is 2 for a bad setting, 3 if the data is in use, 4 if it's damaged, and 1 for any
@@ -32,21 +36,22 @@ fn main() {
   data: Path = options.data?.path() else "data"
   with saved_state.Store = database.open_in(data, saved_state.Options {}) {
     database.upkeep().run(() => {
-      start_event(Schedule { deadline: options.deadline, grace: options.grace }, accounts.roster)
-      run_listener(options.listen, accounts, PieceFiles.open(data, accounts.roster))
+      schedule = Schedule { deadline: options.deadline, grace: options.grace }
+      check_unchanged(schedule)
+      files = PieceFiles.open(data, accounts.roster)
+      state.start(schedule, Capacity { slots: options.slots, turn: options.turn }, accounts.roster)
+      run_listener(options.listen, accounts, files)
     })
   }
 }
 
-fn start_event(schedule: Schedule, roster: [TeamName]) {
+fn check_unchanged(schedule: Schedule) {
   if database.state().schedule is some(saved) and saved != schedule {
     fail config.exit_error(
       2,
       "this data is for --deadline {saved.deadline} --grace {saved.grace}, which can't change",
     )
   }
-
-  state.change((state, _) => state.start(schedule, roster))
 }
 
 fn run_listener(address: net.Address, accounts: Accounts, files: PieceFiles) {
@@ -57,6 +62,7 @@ fn run_listener(address: net.Address, accounts: Accounts, files: PieceFiles) {
     port => Console.line("listening on {address.line_with_port(port)}"),
     connection => talk.handle_connection(edit connection, accounts, files),
     talk.send_goodbye,
+    background: timekeeper.run,
   )
   if not has_listened { tasks.quit(1) }
 }

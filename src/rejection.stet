@@ -8,3 +8,5 @@ pub type Rejection =
   | unlisted    // The piece isn't on any list that the team registered in time.
   | mismatch    // The bytes don't have the piece's checksum.
   | grace_over  // The team's grace has run out.
+  | replaced    // The team sent another PUT while this one was queued.
+  | turn_over   // The piece took too long, or the team sent another PUT during it.

@@ -8,7 +8,7 @@ import ./main
 // A scene starts just after 09:00.
 pub const deadline = "2027-03-01T09:01:00.000Z"
 
-// Starts the server with the teams ann, bob and cy, and the organizer org.
+// Starts the server with the teams ann, bob and cy, the organizer org, and one slot.
 pub fn with_server(flags: [Str] = [], scene: fn()) {
   var settings: List<Str> = [
     "TEAMS=ann:ann-0123456789abcdef,bob:bob-0123456789abcdef,cy:cy-0123456789abcdef",
@@ -16,6 +16,7 @@ pub fn with_server(flags: [Str] = [], scene: fn()) {
     "--listen=127.0.0.1:8090",
     "--deadline=2027-03-01T09:01:00Z",
     "--grace=60s",
+    "--slots=1",
   ]
   settings.extend(flags)
   scenarios.run(main.main, settings: settings, scene)
@@ -26,6 +27,11 @@ pub fn send(connection: Str, line: Str) -> Text { send_bytes(connection, "{line}
 
 pub fn send_bytes(connection: Str, bytes: [u8]) -> Text {
   write_bytes(connection, bytes, 10s).bytes().utf8_lossy().trim_end()
+}
+
+// Returns what has arrived, or what comes next, without the reminders of a team's position.
+pub fn receive(connection: Str) -> Text {
+  send_bytes(connection, "").lines().filter(line => not line.starts_with("WAIT")).join("\n")
 }
 
 // Opens a connection for each name. The part before any dash says who signs in, so "ann-2" is a

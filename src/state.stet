@@ -3,12 +3,19 @@ import server/rules
 import server/saved_state
 import server/store
 import ./accounts { TeamName }
-import ./schedule { Schedule }
+import ./history { EntryNumber }
+import ./manifest { Manifest }
+import ./piece_files { Saved }
+import ./rejection { Rejection }
+import ./schedule { Capacity, Schedule }
+import ./standing { Ticket }
 import ./submissions { Submissions }
+import ./turns { Turns }
 
 pub type State {
   pub readonly schedule: Schedule? = none,  // It's set at the first start.
   pub submissions: Submissions = Submissions(),
+  pub turns: Turns = Turns(),
 }
 
 pub State is store.Tables
@@ -22,20 +29,52 @@ pub State is saved_state.Stored {
     tx.guard_rule("the deadline and the grace never change", schedule_is_fixed)
 
     after.submissions.guard_rules(before.submissions, edit tx)
+    after.turns.guard_rules(before.turns, edit tx)
   }
 }
 
-// Runs `apply` on a draft of the State with the time of the change, and waits until its edits are
+// Brings a draft of the State up to the present, runs `apply` on it, and waits until the edits are
 // on disk. If it fails, they're discarded.
 pub fn change<T: Copy + Owned, E: Copy + Owned>(
-  apply: pure fn(edit State, Moment) -> T fails E uses nothing,
+  apply: pure fn(edit State) -> T fails E uses nothing,
 ) -> T {
-  database.change(rules.no_caller(), (state, tx) => apply(edit state, tx.now))
+  database.change(rules.no_caller(), (state, tx) => {
+    state.turns.advance(tx.now)
+    apply(edit state)
+  })
 }
 
-pub fn State.start(edit self, schedule: Schedule, roster: [TeamName]) {
+// This has to be the first change of each run.
+pub fn start(schedule: Schedule, capacity: Capacity, roster: [TeamName]) {
+  database.change(rules.no_caller(), (state, tx) => state.start(schedule, capacity, roster, tx.now))
+}
+
+pub fn State.start(
+  edit self,
+  schedule: Schedule,
+  capacity: Capacity,
+  roster: [TeamName],
+  time: Moment,
+) {
   @schedule = schedule
-  for team in roster { @submissions.enroll(team, schedule.deadline) }
+  @turns.restart(capacity, time)
+  for team in roster {
+    @submissions.enroll(team, schedule.deadline)
+    @turns.enroll(team, schedule.deadline + schedule.grace)
+  }
+}
+
+// Returns the entry's number, or none if it's too late.
+pub fn State.register(edit self, team: TeamName, manifest: Manifest) -> EntryNumber? {
+  @submissions.register(team, manifest, @turns.now())
+}
+
+// The piece counts even if its turn ran out while it was being saved, unless the team has since
+// been closed.
+pub fn State.finish_turn(edit self, saved: Saved, ticket: Ticket) {
+  if @turns.standing(saved.team).place is :closed { fail Rejection.grace_over }
+  @submissions.accept(saved, @turns.now())
+  @turns.release(saved.team, ticket)
 }
 
 pub fn State.deadline(self) -> Moment {

@@ -18,6 +18,7 @@ pub const options: listener.Options = listener.Options {
   idle_timeout: 10m,
   request_read_timeout: 5m,  // The network is expected to be very slow.
   shutdown_timeout: 4s,
+  memory_per_connection: 256 << 10,  // Only the few that have a turn hold a piece.
   limits: tasks.Limits { cpu: :per_slice(10s), memory: 32 << 20 },
 }
 
@@ -42,8 +43,8 @@ pub fn handle_connection(
         Rejection(reason) => {
           connection.send("ERR {reason.name}\n")
 
-          // The client may be speaking another protocol, so its later lines mustn't run.
-          if reason is :unknown { return }
+          // What follows may be another protocol or the rest of a piece, so it mustn't be run.
+          if reason is :unknown | :turn_over { return }
         }
         error.Error(failure) => return send_down(edit connection, "{failure}")
         io.Error(failure) => return send_down(edit connection, "{failure}")
@@ -69,8 +70,7 @@ fn serve_team(
   match request {
     :time => send_time(edit connection)
     :register(manifest) => {
-      number = state.change((state, now) => state.submissions.register(team, manifest, now))
-        else fail Rejection.late
+      number = state.change(state => state.register(team, manifest)) else fail Rejection.late
       connection.send("OK {number}\n")
     }
     :missing(number) => {

@@ -1,14 +1,78 @@
-// The PUT command, which takes one piece.
+// The PUT command, which waits for a turn and then takes one piece.
 import server/listener
+import server/saved_state
 import ./accounts { TeamName }
 import ./manifest { Piece }
 import ./piece_files { PieceFiles }
+import ./rejection { Rejection }
+import ./standing { Place, Ticket }
 import ./state { database }
+
+const reminder_interval = 5s  // How often a queued client is told its position.
+const max_silence = 30s       // A sender that's silent for this long loses its turn.
+
+// However the command ends, even in a panic, this gives up the team's place or its turn.
+unique type Request { team: TeamName, ticket: Ticket } cleanup release(team, ticket)
+
+fn release(team: TeamName, ticket: Ticket) {
+  // If this isn't saved, the turn still ends when its time is up.
+  state.change(state => state.turns.release(team, ticket)) catch e {
+    Log.line("can't end {team}'s turn: {e}")
+  }
+}
 
 // Returns once the piece is stored.
 pub fn put(edit connection: listener.Connection, files: PieceFiles, team: TeamName, piece: Piece) {
   if not database.state().submissions.needs(team, piece) { return }
+  ticket = state.change(state => state.turns.ask(team))
+  request = Request { team, ticket }
+  wait_for_turn(edit connection, request)
   connection.send("GO\n")
-  saved = files.save(team, piece, connection.read_exact(piece.size))
-  state.change((state, now) => state.submissions.accept(saved, now))
+  saved = files.save(team, piece, read_piece(edit connection, request, piece.size))
+  state.change(state => state.finish_turn(saved, ticket))
+  request.cancel_cleanup()
+}
+
+fn wait_for_turn(edit connection: listener.Connection, request: Request) {
+  loop {
+    news = request.watch()
+    match request.place() else fail Rejection.replaced {
+      :queued(since, ticket) => {
+        connection.send("WAIT {database.state().turns.position(since, ticket)}\n")
+        connection.flush()
+      }
+      else => return
+    }
+
+    if connection.wait_for(news.key, reminder_interval, () => news.is_due()) is :peer_closed {
+      fail listener.EndReason.closed
+    }
+  }
+}
+
+fn read_piece(edit connection: listener.Connection, request: Request, size: Int) -> List<u8> {
+  var bytes = List<u8>()
+  while bytes.size < size {
+    news = request.watch()
+    if request.place() is none { fail Rejection.turn_over }
+    match connection.wait_for_input_or(news.key, max_silence, () => news.is_due()) {
+      :input => bytes.append(connection.read_some(size - bytes.size))
+      :condition_met => {}
+      :timed_out => fail Rejection.turn_over
+    }
+  }
+
+  bytes
+}
+
+// Returns none once the request has ended or been replaced.
+fn Request.place(self) -> Place? {
+  standing = database.state().turns.standing(@team)
+  if standing.ticket() == @ticket { standing.place } else { none }
+}
+
+// Becomes due when the team's place changes. Call it before `place`, so that no change is missed.
+fn Request.watch(self) -> saved_state.Watch {
+  place = database.state().turns.standing(@team).place
+  database.watch(state => state.turns.standing(@team).place != place)
 }
