@@ -62,7 +62,7 @@ fn run_listener(address: net.Address, accounts: Accounts, files: PieceFiles) {
     port => Console.line("listening on {address.line_with_port(port)}"),
     connection => talk.handle_connection(edit connection, accounts, files),
     talk.send_goodbye,
-    background: timekeeper.run,
+    background: () => timekeeper.run(files),
   )
   if not has_listened { tasks.quit(1) }
 }

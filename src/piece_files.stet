@@ -32,6 +32,19 @@ pub fn PieceFiles.save(self, team: TeamName, piece: Piece, bytes: [u8]) -> Saved
   Saved { team, piece }
 }
 
+// Returns whether a piece of the largest size could be saved now.
+pub fn PieceFiles.has_room(self) -> Bool {
+  probe: Path = "{@folder}/probe.tmp"  // No team's name has a dot.
+  {
+    io.save(probe, List.filled(manifest.max_piece_size, u8(0)))
+    io.remove(probe)
+  } catch _ {
+    return false
+  }
+
+  true
+}
+
 fn PieceFiles.path(self, team: TeamName, piece: Piece) -> Path {
   "{@folder}/{team}/{codec.hex(piece.digest)}"
 }

@@ -16,6 +16,7 @@ pub type Standing {
   pub readonly place: Place = :away,
   pub readonly grace_ends: Moment,          // This leaves out a wait that's still going on.
   pub readonly time_queued: Duration = 0s,  // So does this.
+  pub readonly time_repaid: Duration = 0s,  // What was added for the server's failures.
 }
 
 pub Standing is store.Row
@@ -67,6 +68,18 @@ pub fn Standing.leave(edit self, now: Moment) {
   claim keeps_time(old self, self, now)
 
   if @place is not :closed { @move_to(:away, now) }
+}
+
+// Gives back time that the server's failure took. A queued team's grace was already paused.
+pub fn Standing.repay(edit self, lost: Duration) {
+  require lost >= 0s
+  claim @place == old @place
+  claim @grace_ends
+    == if @place is :away | :sending(_, _) { old @grace_ends + lost } else { old @grace_ends }
+
+  if @place is :queued(_, _) | :closed { return }
+  @grace_ends += lost
+  @time_repaid += lost
 }
 
 // A team that asked in time gets its whole turn, so it isn't closed until that's over.

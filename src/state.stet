@@ -1,4 +1,5 @@
 // The stored data, and the rules that every change to it has to follow.
+import server/listener
 import server/rules
 import server/saved_state
 import server/store
@@ -38,8 +39,11 @@ pub State is saved_state.Stored {
 pub fn change<T: Copy + Owned, E: Copy + Owned>(
   apply: pure fn(edit State) -> T fails E uses nothing,
 ) -> T {
+  is_stopping = listener.is_draining()  // Nobody can connect then, so no grace should run.
   database.change(rules.no_caller(), (state, tx) => {
-    state.turns.advance(tx.now)
+    // Otherwise a tick, which adds no data, could use up grace while every request is refused.
+    tx.allow_when_full()
+    state.turns.advance(tx.now, is_stopping)
     apply(edit state)
   })
 }
@@ -57,7 +61,7 @@ pub fn State.start(
   time: Moment,
 ) {
   @schedule = schedule
-  @turns.restart(capacity, time)
+  @turns.restart(schedule.deadline, capacity, time)
   for team in roster {
     @submissions.enroll(team, schedule.deadline)
     @turns.enroll(team, schedule.deadline + schedule.grace)

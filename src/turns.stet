@@ -23,9 +23,14 @@ ByPlace is store.Indexes<TeamName, Standing> {
   }
 }
 
-data Counters { now: Moment = Moment.epoch(), tickets: Int = 0 }
+data Counters { now: Moment = Moment.epoch(), tickets: Int = 0, is_storage_down: Bool = false }
+
+// While anyone's grace is running, the time is saved every second. A gap longer than this means
+// that the server wasn't working.
+const max_gap = 5s
 
 pub type Turns {
+  deadline: Moment = Moment.epoch(),
   pub readonly capacity: Capacity = Capacity { slots: 1, turn: 1m },
   standings: store.Table<TeamName, Standing, store.InMemory, ByPlace> = store.Table(),
   // This has one row. As a plain field, it would wake every waiting connection at every change.
@@ -66,7 +71,9 @@ pub fn Turns.enroll(edit self, team: TeamName, grace_ends: Moment) {
 }
 
 // Empties the queue and ends every turn, since their connections ended with the last run.
-pub fn Turns.restart(edit self, capacity: Capacity, time: Moment) {
+pub fn Turns.restart(edit self, deadline: Moment, capacity: Capacity, time: Moment) {
+  @deadline = deadline
+  @repay_everyone(@grace_used_by(time))
   now = @set_clock(time)
   @capacity = capacity
   for team in @standings.all_by(it => it.queued).keys() { @update(team, it => it.leave(now)) }
@@ -83,7 +90,10 @@ fn Turns.set_clock(edit self, time: Moment) -> Moment {
 }
 
 // Moves the clock on, and ends the turns and the graces that have run out.
-pub fn Turns.advance(edit self, time: Moment) {
+pub fn Turns.advance(edit self, time: Moment, is_stopping: Bool = false) {
+  gap = @grace_used_by(time)
+  if gap > max_gap or is_stopping or @is_storage_down() { @repay_everyone(gap) }
+
   now = @set_clock(time)
   for team in @overdue_senders(now) { @update(team, it => it.leave(now)) }
   for team in @standings.all_by(it => it.away).through(now).keys() {
@@ -93,13 +103,40 @@ pub fn Turns.advance(edit self, time: Moment) {
   @grant_turns()
 }
 
-// Returns whether `advance` would end anything.
+// Returns whether a turn has run out, or anyone's grace may be running.
 pub fn Turns.is_due(self, now: Moment) -> Bool {
-  not @overdue_senders(now).is_empty() or @standings.all_by(it => it.away).through(now).count() > 0
+  if now < @deadline { return not @overdue_senders(now).is_empty() }
+  @sending_count() > 0 or @standings.all_by(it => it.away).count() > 0
 }
 
 fn Turns.overdue_senders(self, now: Moment) -> List<TeamName> {
   @standings.all_by(it => it.sending).through(now - @capacity.turn).keys()
+}
+
+// ## Outages
+
+// Returns how much grace would be used up between the latest change and `time`.
+fn Turns.grace_used_by(self, time: Moment) -> Duration { max(time - max(@now(), @deadline), 0s) }
+
+fn Turns.repay_everyone(edit self, lost: Duration) {
+  for team in @standings.all().keys() { @update(team, it => it.repay(lost)) }
+}
+
+pub fn Turns.is_storage_down(self) -> Bool { @current_counters().is_storage_down }
+
+// Notes that a piece couldn't be saved. Its sender gets the turn's time back, and nobody's grace
+// runs until `mark_storage_up`.
+pub fn Turns.mark_storage_down(edit self, team: TeamName) {
+  if @standing(team).place is :sending(since, _) {
+    lost = @now() - since
+    @update(team, it => it.repay(lost))
+  }
+
+  @counters.put(0, Counters { ..@current_counters(), is_storage_down: true })
+}
+
+pub fn Turns.mark_storage_up(edit self) {
+  @counters.put(0, Counters { ..@current_counters(), is_storage_down: false })
 }
 
 // ## The queue

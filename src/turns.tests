@@ -1,15 +1,20 @@
 const start = Moment.epoch()
 
-// Every team's grace ends 60 seconds from the start, and a turn may take 20.
+// The deadline is 30 seconds from the start, and grace ends 30 after that. A turn may take 20.
 fn turns_with(slots: schedule.Slots) -> Turns {
   var turns = Turns()
-  turns.restart(Capacity { slots, turn: 20s }, start)
+  turns.restart(start + 30s, Capacity { slots, turn: 20s }, start)
   for team in ["ann", "bob", "cy"] { turns.enroll(team, start + 60s) }
 
   turns
 }
 
 fn Turns.senders(self) -> List<TeamName> { @standings.all_by(it => it.sending).keys().sorted() }
+
+// Lets time pass as it does in a server that's working.
+fn Turns.run_until(edit self, time: Moment) {
+  while @now() < time { @advance(min(@now() + 1s, time)) }
+}
 
 test "turns go in the order that teams asked, as slots come free" {
   var turns = turns_with(slots: 1)
@@ -35,10 +40,27 @@ test "a turn that goes on too long passes to the next team, which is repaid its 
   turns.advance(start + 20s)
   expect turns.senders() == ["cy"]
 
-  turns.advance(start + 80s - 1ms)
+  turns.run_until(start + 80s - 1ms)
   expect turns.standing("ann").place is :closed and turns.standing("cy").place is :away
   turns.advance(start + 80s)
   expect turns.ask("cy") fails Rejection.grace_over
+}
+
+test "an outage is repaid from the deadline on, and only once to a team that was queued" {
+  var turns = turns_with(slots: 1)
+  turns.advance(start + 25s)
+  for team in ["ann", "bob"] { _ = turns.ask(team) }
+
+  later = start + 1h
+  if each(true, false) {
+    turns.advance(later)
+  } else {
+    turns.restart(start + 30s, turns.capacity, later)
+  }
+
+  expect turns.standing("ann").time_left(later) == 30s
+  expect turns.standing("bob").time_left(later) == 35s
+  expect turns.standing("cy").time_left(later) == 30s
 }
 
 test "a request that was replaced can't end the newer one" {

@@ -1,4 +1,5 @@
 // The PUT command, which waits for a turn and then takes one piece.
+import io
 import server/listener
 import server/saved_state
 import ./accounts { TeamName }
@@ -28,7 +29,12 @@ pub fn put(edit connection: listener.Connection, files: PieceFiles, team: TeamNa
   request = Request { team, ticket }
   wait_for_turn(edit connection, request)
   connection.send("GO\n")
-  saved = files.save(team, piece, read_piece(edit connection, request, piece.size))
+  bytes = read_piece(edit connection, request, piece.size)
+  saved = files.save(team, piece, bytes) catch io.Error(failure) {
+    state.change(state => state.turns.mark_storage_down(team))
+    fail failure
+  }
+
   state.change(state => state.finish_turn(saved, ticket))
   request.cancel_cleanup()
 }

@@ -1,0 +1,98 @@
+// Scenes in which the server fails after the deadline. Grace is 60 seconds.
+import server/scenarios { kill, power_loss, send_sigterm, set_disk_fault, start, wait }
+import ./scenes { ask, put, register, send_bytes, sign_in, wait_until, with_server }
+
+with scenarios
+
+fn with_teams(scene: fn()) {
+  with_server(() => {
+    for team in ["ann", "bob"] {
+      sign_in([team])
+      expect register(team, ["one", "two"]) == "OK 1"
+    }
+
+    scene()
+  })
+}
+
+test "time that the server is down uses up nobody's grace, and frees its slots" {
+  with_teams(() => {
+    wait_until(50s)
+    expect ask("ann", "one") == "GO"
+    expect ask("bob", "one") == "WAIT 1"
+    match each(0..3) {
+      0 => kill()
+      1 => power_loss()
+      else => send_sigterm()
+    }
+
+    wait(5m)
+    start([])
+    sign_in(["ann-2", "bob-2"])
+    wait(6s)
+    for connection in ["bob-2", "ann-2"] { expect put(connection, "one") == "OK" }
+
+    wait(6s)
+    for connection in ["bob-2", "ann-2"] { expect put(connection, "two") == "ERR grace_over" }
+  })
+}
+
+test "a restart doesn't reopen a grace that had ended" {
+  with_teams(() => {
+    wait_until(62s)
+    power_loss()
+    wait(5m)
+    start([])
+    sign_in(["ann-2"])
+    expect put("ann-2", "one") == "ERR grace_over"
+  })
+}
+
+test "time that the disk is full uses up nobody's grace" {
+  with_teams(() => {
+    wait_until(50s)
+    expect ask("ann", "one") == "GO"
+    set_disk_fault(:full)
+    expect send_bytes("ann", "one") == "ERR down"
+    wait(2m)
+    set_disk_fault(:ok)
+    wait(5s)
+    expect put("bob", "one") == "OK"
+    wait(7s)
+    expect put("bob", "two") == "ERR grace_over"
+  })
+}
+
+// Nothing can be saved under a name that a folder has.
+fn block(name: Str) { scenarios.write_file("data/pieces/{name}/file", "") }
+
+fn block_anns_piece(contents: Str) {
+  (_, digest) = scenes.piece(contents).cut(':')
+  block("ann/{digest else panic("a piece has a digest")}")
+}
+
+test "a turn whose piece can't be saved is repaid" {
+  with_teams(() => {
+    wait_until(50s)
+    block_anns_piece("one")
+    expect ask("ann", "one") == "GO"
+    wait(8s)
+    expect send_bytes("ann", "one") == "ERR down"
+
+    sign_in(["ann-2"])
+    wait_until(66s)
+    expect put("bob", "two") == "ERR grace_over"
+    expect put("ann-2", "two") == "OK"
+  })
+}
+
+test "grace is paused for as long as pieces can't be saved, even if the store can" {
+  with_teams(() => {
+    wait_until(50s)
+    block_anns_piece("one")
+    block("probe.tmp")
+    expect put("ann", "one") == "ERR down"
+    wait(2m)
+    expect put("bob", "one") == "OK"
+  })
+}
