@@ -53,6 +53,11 @@ pub fn History.is_complete(self, number: Int) -> Bool {
   1 <= number <= @entries.size and @entries[number - 1].progress is :completed(_)
 }
 
+pub fn History.latest_complete(self) -> EntryNumber? {
+  index = try @entries.find_last_where(entry => entry.progress is :completed(_))
+  index + 1
+}
+
 fn progress_with(missing: Int, now: Moment) -> Progress {
   if Count.of(missing) is some(count) { :missing(count) } else { :completed(now) }
 }

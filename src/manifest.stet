@@ -42,6 +42,8 @@ pub fn Piece.parse(word: Str) -> Piece? {
 
 pub fn Piece.text(self) -> Text { "{@size}:{codec.hex(@digest)}" }
 
+pub fn File.size(self) -> Int { @pieces.sum(piece => piece.size) }
+
 // Reads each file's name, followed by its pieces in order.
 pub fn Manifest.parse(words: [Str]) -> Manifest? {
   var files = List<File>()

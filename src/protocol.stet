@@ -1,4 +1,5 @@
 // Parses a line into a request. README.md lists the commands.
+import ./accounts { TeamName }
 import ./history { EntryNumber }
 import ./manifest { Manifest, Piece }
 import ./rejection { Rejection }
@@ -6,9 +7,9 @@ import ./rejection { Rejection }
 // This leaves room for the largest list.
 pub const max_line_size = 160 << 10
 
-pub type TeamRequest = time | register(Manifest) | missing(EntryNumber) | put(Piece)
+pub type TeamRequest = time | register(Manifest) | missing(EntryNumber) | put(Piece) | status
 
-pub type OrganizerRequest = | time
+pub type OrganizerRequest = time | report | explain(TeamName)
 
 pub fn parse_team_request(line: [u8]) -> TeamRequest {
   words = split(line)
@@ -17,7 +18,8 @@ pub fn parse_team_request(line: [u8]) -> TeamRequest {
     ["REGISTER", ..] => :register(Manifest.parse(words[1..]) else fail Rejection.bad)
     ["MISSING", number] => :missing(parse_entry_number(number))
     ["PUT", piece] => :put(Piece.parse(piece) else fail Rejection.bad)
-    ["TIME" | "MISSING" | "PUT", ..] => fail Rejection.bad
+    ["STATUS"] => :status
+    ["TIME" | "MISSING" | "PUT" | "STATUS", ..] => fail Rejection.bad
     else => fail Rejection.unknown
   }
 }
@@ -25,7 +27,9 @@ pub fn parse_team_request(line: [u8]) -> TeamRequest {
 pub fn parse_organizer_request(line: [u8]) -> OrganizerRequest {
   match split(line)[..] {
     ["TIME"] => :time
-    ["TIME", ..] => fail Rejection.bad
+    ["REPORT"] => :report
+    ["EXPLAIN", team] => :explain(parse_team(team))
+    ["TIME" | "REPORT" | "EXPLAIN", ..] => fail Rejection.bad
     else => fail Rejection.unknown
   }
 }
@@ -34,6 +38,8 @@ fn split(line: [u8]) -> List<Str> {
   text = line.utf8() else fail Rejection.unknown
   text.words().list()
 }
+
+fn parse_team(word: Str) -> TeamName { TeamName.of(word) else fail Rejection.bad }
 
 fn parse_entry_number(word: Str) -> EntryNumber {
   number = word.parse_digits(10) else fail Rejection.bad

@@ -12,6 +12,7 @@ import ./schedule { Capacity, Schedule }
 import ./standing { Ticket }
 import ./submissions { Submissions }
 import ./turns { Turns }
+import ./verdict { Verdict }
 
 pub type State {
   pub readonly schedule: Schedule? = none,  // It's set at the first start.
@@ -31,6 +32,12 @@ pub State is saved_state.Stored {
 
     after.submissions.guard_rules(before.submissions, edit tx)
     after.turns.guard_rules(before.turns, edit tx)
+
+    finals_are_kept = after.submissions.all_changed_teams(before.submissions, team => {
+      not before.verdict(team).is_final or after.verdict(team) == before.verdict(team)
+    })
+
+    tx.guard_rule("a final verdict never changes", finals_are_kept)
   }
 }
 
@@ -79,6 +86,10 @@ pub fn State.finish_turn(edit self, saved: Saved, ticket: Ticket) {
   if @turns.standing(saved.team).place is :closed { fail Rejection.grace_over }
   @submissions.accept(saved, @turns.now())
   @turns.release(saved.team, ticket)
+}
+
+pub fn State.verdict(self, team: TeamName) -> Verdict {
+  Verdict(@submissions.history(team), @turns.standing(team), @turns.now())
 }
 
 pub fn State.deadline(self) -> Moment {

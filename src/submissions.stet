@@ -60,9 +60,26 @@ pub fn Submissions.enroll(edit self, team: TeamName, deadline: Moment) {
   if not @histories.has(team) { @histories.insert(team, History(deadline)) }
 }
 
-pub fn Submissions.history(self, team: TeamName) -> History {
-  @histories.get(team) else fail Rejection.missing
+pub fn Submissions.teams(self) -> List<TeamName> { @histories.all().keys() }
+
+// Returns whether `rule` holds of each team whose history differs from what it was `before`.
+pub fn Submissions.all_changed_teams(
+  self,
+  before: Submissions,
+  rule: fn(TeamName) -> Bool,
+) -> Bool {
+  @histories.all_changes(before.histories, (team, was, _) => was is none or rule(team))
 }
+
+pub fn Submissions.manifest(self, team: TeamName, number: EntryNumber) -> Manifest {
+  @manifests.get((team, number)) else fail Rejection.missing
+}
+
+pub fn Submissions.history(self, team: TeamName) -> History {
+  @histories.get(team) else panic("every team is enrolled at startup")
+}
+
+pub fn Submissions.has_team(self, team: TeamName) -> Bool { @histories.has(team) }
 
 // Returns the entry's number, or none if it's too late. That isn't a failure, since the try is
 // saved.
@@ -123,6 +140,5 @@ fn Submissions.is_stored(self, team: TeamName, piece: Piece) -> Bool {
 }
 
 pub fn Submissions.missing_pieces(self, team: TeamName, number: EntryNumber) -> List<Piece> {
-  manifest = @manifests.get((team, number)) else fail Rejection.missing
-  manifest.distinct_pieces().filter(piece => not @is_stored(team, piece))
+  @manifest(team, number).distinct_pieces().filter(piece => not @is_stored(team, piece))
 }

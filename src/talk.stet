@@ -9,6 +9,7 @@ import ./accounts { Accounts, Caller, TeamName }
 import ./piece_files { PieceFiles }
 import ./protocol { OrganizerRequest, TeamRequest }
 import ./rejection { Rejection }
+import ./report
 import ./state { database }
 import ./upload
 
@@ -81,12 +82,15 @@ fn serve_team(
       upload.put(edit connection, files, team, piece)
       connection.send("OK\n")
     }
+    :status => send_explanation(edit connection, team)
   }
 }
 
 fn serve_organizer(edit connection: listener.Connection, request: OrganizerRequest) {
   match request {
     :time => send_time(edit connection)
+    :report => send_listing(edit connection, report.summaries(database.state()))
+    :explain(team) => send_explanation(edit connection, team)
   }
 }
 
@@ -97,6 +101,10 @@ fn send_down(edit connection: listener.Connection, cause: LogLine) {
 
 fn send_time(edit connection: listener.Connection) {
   connection.send("OK {Clock.now()} {database.state().deadline()}\n")
+}
+
+fn send_explanation(edit connection: listener.Connection, team: TeamName) {
+  send_listing(edit connection, report.explain(database.state(), team, Clock.now()))
 }
 
 fn send_listing(edit connection: listener.Connection, lines: [Text]) {

@@ -1,0 +1,102 @@
+// Scenes about what organizers are told. Grace is 60 seconds.
+import server/scenarios { move_clock, power_loss, start, wait }
+import ./scenes { ask, put, receive, register, send, send_bytes, sign_in, wait_until, with_server }
+
+with scenarios
+
+fn report() -> List<Text> { send("org", "REPORT").lines().map(line => copy line) }
+
+test "the report falls back to the latest complete entry, and says why" {
+  with_server(() => {
+    sign_in(["ann", "bob", "cy", "org"])
+    expect register("ann", ["one"]) == "OK 1"
+    expect register("ann", ["two"]) == "OK 2"
+    expect register("ann", ["two", "three"]) == "OK 3"
+    expect register("bob", ["one"]) == "OK 1"
+    for contents in ["two", "one"] { expect put("ann", contents) == "OK" }
+
+    expect report() == [
+      "OK 3",
+      "ann 2 provisional Entry 3 still lacks 1 of 2 pieces, so entry 2 stands as the latest complete one.",
+      "bob none provisional Entry 1 still lacks 1 of 1 piece, and there's no complete entry to fall back on.",
+      "cy none provisional Nothing was registered before the deadline.",
+    ]
+
+    wait_until(30s)
+    expect put("bob", "one") == "OK"
+    expect register("cy", ["one"]) == "ERR late"
+    expect report()[1].starts_with("ann 2 provisional")
+    expect report()[2] == "bob 1 final Entry 1 is the latest timely one, and is complete."
+
+    wait_until(62s)
+    expect report() == [
+      "OK 3",
+      "ann 2 final Entry 3 lacked 1 of 2 pieces when grace ended, so entry 2 stands as the latest complete one.",
+      "bob 1 final Entry 1 is the latest timely one, and is complete.",
+      "cy none final Nothing was registered before the deadline. A list came too late to count.",
+    ]
+  })
+}
+
+test "a team and the organizers get the same explanation" {
+  with_server(() => {
+    sign_in(["ann", "bob", "org"])
+    for team in ["ann", "bob"] { expect register(team, ["one", "two"]) == "OK 1" }
+
+    expect register("ann", ["three"]) == "OK 2"
+    expect ask("bob", "one") == "GO"
+    expect ask("ann", "one") == "WAIT 1"
+    wait(20s)
+    expect send_bytes("bob", "one") == "OK"
+    expect receive("ann") == "GO"
+    expect send_bytes("ann", "one") == "OK"
+    expect put("ann", "two") == "OK"
+    wait_until(5s)
+    expect register("ann", ["four"]) == "ERR late"
+
+    explanation = send("org", "EXPLAIN ann")
+    expect send("ann", "STATUS") == explanation
+    expect without_fractions(explanation) == """
+      OK 7
+      ann 1 provisional Entry 2 still lacks 1 of 1 piece, so entry 1 stands as the latest complete one. A list came too late to count.
+      deadline 2027-03-01T09:01:00Z
+      grace open ends 2027-03-01T09:02:20Z waited 20s repaid 0s
+      entry 1 registered 2027-03-01T09:00:00Z completed 2027-03-01T09:00:21Z
+      entry 2 registered 2027-03-01T09:00:00Z missing 1 of 1
+      late 2027-03-01T09:01:05Z
+      file demo 6
+      """
+
+    expect send("org", "EXPLAIN dee") == "ERR missing"
+    expect send("bob", "EXPLAIN ann") == "ERR unknown"
+  })
+}
+
+fn without_fractions(text: Str) -> Text {
+  var kept = "", at = 0
+  while at < text.size {
+    if text[at] == '.' and text.get(at + 1) is some('0'..='9') {
+      at = text.skip(at + 1, ascii_set("0123456789"))
+    } else {
+      kept.push_char(Char(text[at]))
+      at += 1
+    }
+  }
+
+  kept
+}
+
+test "setting the clock back reopens nothing, even after a restart" {
+  with_server(() => {
+    sign_in(["ann"])
+    expect register("ann", ["one"]) == "OK 1"
+    wait_until(62s)
+    move_clock(-1h)
+    power_loss()
+    start([])
+    sign_in(["ann-2", "org"])
+    expect register("ann-2", ["two"]) == "ERR late"
+    expect put("ann-2", "one") == "ERR grace_over"
+    expect report()[1].starts_with("ann none final")
+  })
+}

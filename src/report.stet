@@ -1,0 +1,79 @@
+// Puts each team's verdict and the reasons for it into words.
+import ./accounts { TeamName }
+import ./history { Entry, History }
+import ./rejection { Rejection }
+import ./standing { Standing }
+import ./state { State }
+import ./verdict { Verdict }
+
+// Returns a line for each team.
+pub fn summaries(state: State) -> List<Text> {
+  state.submissions.teams().map(team => summary(state, team))
+}
+
+// Returns a team's line of the report, and then the facts behind it.
+pub fn explain(state: State, team: TeamName, now: Moment) -> List<Text> {
+  if not state.submissions.has_team(team) { fail Rejection.missing }
+  history = state.submissions.history(team)
+  var lines: List<Text> = [summary(state, team), "deadline {history.deadline}"]
+  lines.push(describe_grace(state.turns.standing(team), max(now, state.turns.now())))
+  for i, entry in history.entries { lines.push("entry {i + 1} {describe_entry(entry)}") }
+
+  if history.first_late_try is some(time) { lines.push("late {time}") }
+  if state.verdict(team).official is some(number) {
+    for file in state.submissions.manifest(team, number).files {
+      lines.push("file {file.name} {file.size()}")
+    }
+  }
+
+  lines
+}
+
+fn summary(state: State, team: TeamName) -> Text {
+  history = state.submissions.history(team)
+  verdict = state.verdict(team)
+  official = if verdict.official is some(number) { "{number}" } else { "none" }
+  status = if verdict.is_final { "final" } else { "provisional" }
+  late = if history.first_late_try is none { "" } else { " A list came too late to count." }
+  "{team} {official} {status} {reason(history, verdict)}{late}"
+}
+
+fn reason(history: History, verdict: Verdict) -> Text {
+  latest = history.entries.last() else return "Nothing was registered before the deadline."
+  number = history.entries.size
+  :missing(count) =
+    latest.progress else return "Entry {number} is the latest timely one, and is complete."
+
+  pieces = "{count} of {latest.pieces.with_noun("piece", "pieces")}"
+  shortfall = if verdict.is_final {
+    "Entry {number} lacked {pieces} when grace ended"
+  } else {
+    "Entry {number} still lacks {pieces}"
+  }
+
+  if verdict.official is some(earlier) {
+    "{shortfall}, so entry {earlier} stands as the latest complete one."
+  } else {
+    "{shortfall}, and there's no complete entry to fall back on."
+  }
+}
+
+fn describe_grace(standing: Standing, now: Moment) -> Text {
+  place = match standing.place {
+    :away => "open"
+    :queued(_, _) => "queued"
+    :sending(_, _) => "sending"
+    :closed => "closed"
+  }
+
+  ends = now + standing.time_left(now)
+  queued = standing.time_queued + standing.current_wait(now)
+  "grace {place} ends {ends} waited {queued} repaid {standing.time_repaid}"
+}
+
+fn describe_entry(entry: Entry) -> Text {
+  match entry.progress {
+    :missing(count) => "registered {entry.registered} missing {count} of {entry.pieces}"
+    :completed(time) => "registered {entry.registered} completed {time}"
+  }
+}
