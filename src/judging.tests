@@ -1,6 +1,8 @@
 // Scenes about what organizers are told. Grace is 60 seconds.
-import server/scenarios { move_clock, power_loss, start, wait }
-import ./scenes { ask, put, receive, register, send, send_bytes, sign_in, wait_until, with_server }
+import server/scenarios { checkpoint, move_clock, power_loss, start, wait, write_file }
+import ./scenes {
+  ask, piece, put, receive, register, send, send_bytes, sign_in, wait_until, with_server,
+}
 
 with scenarios
 
@@ -98,5 +100,37 @@ test "setting the clock back reopens nothing, even after a restart" {
     expect register("ann-2", ["two"]) == "ERR late"
     expect put("ann-2", "one") == "ERR grace_over"
     expect report()[1].starts_with("ann none final")
+  })
+}
+
+test "organizers can fetch the files of a complete entry, and teams can't" {
+  with_server(() => {
+    sign_in(["ann", "org"])
+    list = "demo.txt {piece("ha")} {piece("ha")} {piece("!")} notes {piece("read me")}"
+    expect send("ann", "REGISTER {list}") == "OK 1"
+    for contents in ["!", "ha"] { expect put("ann", contents) == "OK" }
+
+    expect send("org", "FETCH ann 1 demo.txt") == "ERR incomplete"
+    expect put("ann", "read me") == "OK"
+    expect send("org", "FETCH ann 1 demo.txt") == "OK 5\nhaha!"
+    expect send("org", "FETCH ann 1 notes") == "OK 7\nread me"
+    for wrong in ["ann 1 other", "ann 2 notes", "bob 1 notes", "dee 1 notes"] {
+      expect send("org", "FETCH {wrong}") == "ERR missing"
+    }
+
+    expect send("ann", "FETCH ann 1 notes") == "ERR unknown"
+  })
+}
+
+test "a piece that was damaged on disk isn't sent" {
+  with_server(() => {
+    sign_in(["ann", "org"])
+    expect register("ann", ["good"]) == "OK 1"
+    expect put("ann", "good") == "OK"
+    write_file("data/pieces/ann/{piece("good").trim_prefix("4:")}", "evil")
+
+    since = checkpoint()
+    expect not send("org", "FETCH ann 1 demo").contains("evil")
+    expect since.was_logged("is damaged")
   })
 }

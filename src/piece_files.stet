@@ -1,5 +1,6 @@
 // The pieces' bytes, which are kept beside the store, in a folder for each team.
 import codec
+import error
 import io
 import sha256
 import ./accounts { TeamName }
@@ -30,6 +31,18 @@ pub fn PieceFiles.save(self, team: TeamName, piece: Piece, bytes: [u8]) -> Saved
   if not matches(piece, bytes) { fail Rejection.mismatch }
   io.save(@path(team, piece), bytes)
   Saved { team, piece }
+}
+
+// Checks the bytes again, so that a damaged file isn't passed off as the team's work.
+pub fn PieceFiles.load(self, team: TeamName, piece: Piece) -> List<u8> {
+  claim if succeeds {
+    result.size == piece.size and sha256.sha256(result) == piece.digest
+  }
+
+  path = @path(team, piece)
+  bytes = io.read(path, max_bytes: piece.size)
+  if not matches(piece, bytes) { fail error.other("{path} is damaged") }
+  bytes
 }
 
 // Returns whether a piece of the largest size could be saved now.

@@ -1,7 +1,7 @@
 // Parses a line into a request. README.md lists the commands.
 import ./accounts { TeamName }
 import ./history { EntryNumber }
-import ./manifest { Manifest, Piece }
+import ./manifest { FileName, Manifest, Piece }
 import ./rejection { Rejection }
 
 // This leaves room for the largest list.
@@ -9,7 +9,11 @@ pub const max_line_size = 160 << 10
 
 pub type TeamRequest = time | register(Manifest) | missing(EntryNumber) | put(Piece) | status
 
-pub type OrganizerRequest = time | report | explain(TeamName)
+pub type OrganizerRequest =
+  | time
+  | report
+  | explain(TeamName)
+  | fetch(TeamName, EntryNumber, FileName)
 
 pub fn parse_team_request(line: [u8]) -> TeamRequest {
   words = split(line)
@@ -29,7 +33,9 @@ pub fn parse_organizer_request(line: [u8]) -> OrganizerRequest {
     ["TIME"] => :time
     ["REPORT"] => :report
     ["EXPLAIN", team] => :explain(parse_team(team))
-    ["TIME" | "REPORT" | "EXPLAIN", ..] => fail Rejection.bad
+    ["FETCH", team, number, name] =>
+      :fetch(parse_team(team), parse_entry_number(number), parse_file_name(name))
+    ["TIME" | "REPORT" | "EXPLAIN" | "FETCH", ..] => fail Rejection.bad
     else => fail Rejection.unknown
   }
 }
@@ -40,6 +46,8 @@ fn split(line: [u8]) -> List<Str> {
 }
 
 fn parse_team(word: Str) -> TeamName { TeamName.of(word) else fail Rejection.bad }
+
+fn parse_file_name(word: Str) -> FileName { FileName.of(word) else fail Rejection.bad }
 
 fn parse_entry_number(word: Str) -> EntryNumber {
   number = word.parse_digits(10) else fail Rejection.bad

@@ -10,3 +10,4 @@ pub type Rejection =
   | grace_over  // The team's grace has run out.
   | replaced    // The team sent another PUT while this one was queued.
   | turn_over   // The piece took too long, or the team sent another PUT during it.
+  | incomplete  // The entry lacks some pieces, so its files can't be fetched.

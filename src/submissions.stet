@@ -3,7 +3,7 @@ import server/saved_state
 import server/store
 import ./accounts { TeamName }
 import ./history { EntryNumber, History }
-import ./manifest { Manifest, Piece }
+import ./manifest { File, FileName, Manifest, Piece }
 import ./piece_files { Saved }
 import ./rejection { Rejection }
 
@@ -141,4 +141,15 @@ fn Submissions.is_stored(self, team: TeamName, piece: Piece) -> Bool {
 
 pub fn Submissions.missing_pieces(self, team: TeamName, number: EntryNumber) -> List<Piece> {
   @manifest(team, number).distinct_pieces().filter(piece => not @is_stored(team, piece))
+}
+
+pub fn Submissions.complete_file(
+  self,
+  team: TeamName,
+  number: EntryNumber,
+  name: FileName,
+) -> File {
+  manifest = @manifest(team, number)
+  if not @history(team).is_complete(number) { fail Rejection.incomplete }
+  manifest.files.first_where(file => file.name == name) else fail Rejection.missing
 }

@@ -6,6 +6,7 @@ import net
 import tasks
 import server/listener
 import ./accounts { Accounts, Caller, TeamName }
+import ./manifest { File }
 import ./piece_files { PieceFiles }
 import ./protocol { OrganizerRequest, TeamRequest }
 import ./rejection { Rejection }
@@ -58,7 +59,7 @@ pub fn handle_connection(
 fn respond(edit connection: listener.Connection, files: PieceFiles, caller: Caller, line: [u8]) {
   match caller {
     :team(team) => serve_team(edit connection, files, team, protocol.parse_team_request(line))
-    :organizer(_) => serve_organizer(edit connection, protocol.parse_organizer_request(line))
+    :organizer(_) => serve_organizer(edit connection, files, protocol.parse_organizer_request(line))
   }
 }
 
@@ -86,11 +87,32 @@ fn serve_team(
   }
 }
 
-fn serve_organizer(edit connection: listener.Connection, request: OrganizerRequest) {
+fn serve_organizer(
+  edit connection: listener.Connection,
+  files: PieceFiles,
+  request: OrganizerRequest,
+) {
   match request {
     :time => send_time(edit connection)
     :report => send_listing(edit connection, report.summaries(database.state()))
     :explain(team) => send_explanation(edit connection, team)
+    :fetch(team, number, name) => {
+      file = database.state().submissions.complete_file(team, number, name)
+      send_file(edit connection, files, team, file)
+    }
+  }
+}
+
+fn send_file(edit connection: listener.Connection, files: PieceFiles, team: TeamName, file: File) {
+  connection.send("OK {file.size()}\n")
+  for piece in file.pieces {
+    // An ERR line would pass for part of the file, so the connection is reset instead.
+    bytes = files.load(team, piece) catch e {
+      Log.line("can't send {team}'s {file.name}: {e}")
+      fail listener.EndReason.aborted
+    }
+
+    connection.send(bytes)
   }
 }
 
