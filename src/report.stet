@@ -61,7 +61,7 @@ fn reason(history: History, verdict: Verdict) -> Text {
 fn describe_grace(standing: Standing, now: Moment) -> Text {
   place = match standing.place {
     :away => "open"
-    :queued(_, _) => "queued"
+    :queued(_, _, _) => "queued"
     :sending(_, _) => "sending"
     :closed => "closed"
   }

@@ -7,8 +7,9 @@ import ./rejection { Rejection }
 pub type Ticket = distinct Int
 
 pub type Place =
-  | away                                    // It has asked for nothing, and its grace is running.
-  | queued(since: Moment, ticket: Ticket)   // Its grace is paused.
+  | away  // It has asked for nothing, and its grace is running.
+  // Its grace is paused. `first` sets its place.
+  | queued(since: Moment, first: Ticket, ticket: Ticket)
   | sending(since: Moment, ticket: Ticket)  // It has a turn, and its grace is running.
   | closed                                  // Its grace is over, for good.
 
@@ -26,19 +27,19 @@ pub fn Standing.new(grace_ends: Moment) -> Standing { Standing { grace_ends } }
 // How long the team can go on asking for turns, if it's never queued again.
 pub fn Standing.time_left(self, now: Moment) -> Duration {
   // **Waiting is free.** However long a team is queued, it has the time that it came with.
-  claim if @place is :queued(since, _) { result == @grace_ends - since }
-  claim if @place is not :queued(_, _) { result == @grace_ends - now }
+  claim if @place is :queued(since, _, _) { result == @grace_ends - since }
+  claim if @place is not :queued(_, _, _) { result == @grace_ends - now }
 
   @grace_ends - now + @current_wait(now)
 }
 
 pub fn Standing.current_wait(self, now: Moment) -> Duration {
-  if @place is :queued(since, _) { now - since } else { 0s }
+  if @place is :queued(since, _, _) { now - since } else { 0s }
 }
 
 pub fn Standing.ticket(self) -> Ticket? {
   match @place {
-    :queued(_, ticket) | :sending(_, ticket) => ticket
+    :queued(_, _, ticket) | :sending(_, ticket) => ticket
     :away | :closed => none
   }
 }
@@ -47,18 +48,22 @@ pub fn Standing.ticket(self) -> Ticket? {
 // team that was queued keeps its place, and one that had a turn goes to the back.
 pub fn Standing.ask(edit self, ticket: Ticket, now: Moment) {
   claim succeeds == (old @place is not :closed and (old self).time_left(now) > 0s)
-  claim if succeeds { @place is :queued(_, held) and held == ticket } else { self == old self }
+  claim if succeeds { @place is :queued(_, _, held) and held == ticket } else { self == old self }
   claim @time_left(now) == (old self).time_left(now)
+  claim if old @place is :queued(_, was, _) { @place is :queued(_, first, _) and first == was }
 
   if @place is :closed or @time_left(now) <= 0s { fail Rejection.grace_over }
-  @place = if @place is :queued(since, _) { :queued(since, ticket) } else { :queued(now, ticket) }
+  @place = match @place {
+    :queued(since, first, _) => :queued(since, first, ticket)
+    else => :queued(now, ticket, ticket)
+  }
 }
 
 pub fn Standing.begin_turn(edit self, now: Moment) {
   claim @place is :sending(since, ticket) and since == now and ticket == (old self).ticket()
   claim keeps_time(old self, self, now)
 
-  :queued(_, ticket) = @place else panic("only a queued team gets a turn")
+  :queued(_, _, ticket) = @place else panic("only a queued team gets a turn")
   @move_to(:sending(now, ticket), now)
 }
 
@@ -77,7 +82,7 @@ pub fn Standing.repay(edit self, lost: Duration) {
   claim @grace_ends
     == if @place is :away | :sending(_, _) { old @grace_ends + lost } else { old @grace_ends }
 
-  if @place is :queued(_, _) | :closed { return }
+  if @place is :queued(_, _, _) | :closed { return }
   @grace_ends += lost
   @time_repaid += lost
 }

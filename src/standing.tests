@@ -5,7 +5,7 @@ test "a team that asks with a millisecond left still has it after a day in the q
   standing.ask(Ticket(1), start)
   standing.close_if_out_of_time(start + 12h)
   standing.ask(Ticket(2), start + 12h)
-  expect standing.place == :queued(start, Ticket(2))
+  expect standing.place == :queued(start, Ticket(1), Ticket(2))
 
   if each(true, false) { standing.begin_turn(start + 24h) } else { standing.leave(start + 24h) }
   expect standing.time_left(start + 24h) == 1ms and standing.time_queued == 24h

@@ -7,15 +7,15 @@ import ./schedule { Capacity }
 import ./standing { Standing, Ticket }
 
 data ByPlace {
-  queued: store.Index<(Moment, Ticket)>,  // in the order that they asked
-  sending: store.Index<Moment>,           // by when the turn began
-  away: store.Index<Moment>,              // by when the grace ends
+  queued: store.Index<Ticket>,   // in the order that they asked
+  sending: store.Index<Moment>,  // by when the turn began
+  away: store.Index<Moment>,     // by when the grace ends
 }
 
 ByPlace is store.Indexes<TeamName, Standing> {
   fn add_keys(edit self, _team: TeamName, standing: Standing) {
     match standing.place {
-      :queued(since, ticket) => @queued.add((since, ticket))
+      :queued(_, first, _) => @queued.add(first)
       :sending(since, _) => @sending.add(since)
       :away => @away.add(standing.grace_ends)
       :closed => {}
@@ -170,7 +170,7 @@ fn Turns.grant_turns(edit self) {
 
 fn Turns.sending_count(self) -> Size { @standings.all_by(it => it.sending).count() }
 
-// Returns where a request is in the queue, counting from 1.
-pub fn Turns.position(self, since: Moment, ticket: Ticket) -> Size {
-  @standings.all_by(it => it.queued).through((since, ticket)).count()
+// Returns where the team that joined with this ticket is in the queue, counting from 1.
+pub fn Turns.position(self, first: Ticket) -> Size {
+  @standings.all_by(it => it.queued).through(first).count()
 }

@@ -22,7 +22,7 @@ test "turns go in the order that teams asked, as slots come free" {
   second = turns.ask("bob")
   third = turns.ask("ann")
   expect turns.senders() == ["cy"]
-  expect turns.position(start, second) == 1 and turns.position(start, third) == 2
+  expect turns.position(second) == 1 and turns.position(third) == 2
 
   turns.release("cy", first)
   _ = turns.ask("cy")
@@ -61,6 +61,15 @@ test "an outage is repaid from the deadline on, and only once to a team that was
   expect turns.standing("ann").time_left(later) == 30s
   expect turns.standing("bob").time_left(later) == 35s
   expect turns.standing("cy").time_left(later) == 30s
+}
+
+test "a team that asks again stays ahead of one that joined in the same millisecond" {
+  var turns = turns_with(slots: 1)
+  first = turns.ask("ann")
+  for team in ["bob", "cy", "bob"] { _ = turns.ask(team) }
+
+  turns.release("ann", first)
+  expect turns.senders() == ["bob"]
 }
 
 test "a request that was replaced can't end the newer one" {

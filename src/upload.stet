@@ -43,8 +43,8 @@ fn wait_for_turn(edit connection: listener.Connection, request: Request) {
   loop {
     news = request.watch()
     match request.place() else fail Rejection.replaced {
-      :queued(since, ticket) => {
-        connection.send("WAIT {database.state().turns.position(since, ticket)}\n")
+      :queued(_, first, _) => {
+        connection.send("WAIT {database.state().turns.position(first)}\n")
         connection.flush()
       }
       else => return
