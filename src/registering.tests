@@ -57,3 +57,26 @@ test "a bad request is refused, and the connection stays open" {
     expect register("org", ["demo"]) == "ERR unknown"
   })
 }
+
+test "lists that a team registers at once get different numbers, unless they're the same" {
+  with_server(() => {
+    connections = ["ann-1", "ann-2"]
+    sign_in(connections)
+    same = simulate(only: [], () => tasks.map(connections, it => register(it, ["same"])))
+    expect same == ["OK 1", "OK 1"]
+    different = simulate(only: [], () => tasks.map(connections, it => register(it, [it])))
+    expect different.sorted() == ["OK 2", "OK 3"]
+  })
+}
+
+test "whatever fails, a list is registered whole or not at all, and a confirmed one is kept" {
+  with_server(() => {
+    sign_in(["ann"])
+    reply = simulate(() => register("ann", ["one", "two"]))
+
+    sign_in(["ann-2"])
+    missing = send("ann-2", "MISSING 1")
+    was_saved = missing == "OK 2\n{piece("one")}\n{piece("two")}"
+    expect was_saved or (missing == "ERR missing" and reply != "OK 1")
+  })
+}

@@ -1,5 +1,6 @@
 // Scenes about which pieces are accepted.
-import server/scenarios { power_loss, start }
+import tasks
+import server/scenarios { power_loss, set_disk_fault, start, wait }
 import ./scenes { ask, piece, put, register, send, send_bytes, sign_in, wait_until, with_server }
 
 with scenarios
@@ -39,5 +40,41 @@ test "a piece is sent once for all of a team's entries, but is no use to another
     expect send("ann-2", "MISSING 2") == "OK 1\n{piece("second")}"
     expect send("ann-2", "MISSING 3") == "OK 0"
     expect send("bob-2", "MISSING 1") == "OK 1\n{piece("same")}"
+  })
+}
+
+test "whatever fails, a confirmed piece is kept, and any other can be sent again" {
+  with_server(() => {
+    sign_in(["ann"])
+    expect register("ann", ["demo"]) == "OK 1"
+    reply = simulate(() => put("ann", "demo"))
+
+    sign_in(["ann-2"])
+    if reply != "OK" { expect put("ann-2", "demo") == "OK" }
+    power_loss()
+    start([])
+    sign_in(["org"])
+    expect send("org", "FETCH ann 1 demo") == "OK 4\ndemo"
+  })
+}
+
+test "a piece that's sent again while it's being saved counts once" {
+  with_server(() => {
+    sign_in(["ann", "ann-2"])
+    expect register("ann", ["one", "two"]) == "OK 1"
+    expect ask("ann", "one") == "GO"
+    set_disk_fault(:slow(200ms))
+    replies = simulate(
+      only: [],
+      () => tasks.all(
+        () => send_bytes("ann", "one"),
+        () => {
+          wait(100ms)
+          put("ann-2", "one")
+        },
+      ),
+    )
+    expect replies == ("OK", "OK")
+    expect send("ann", "STATUS").contains("missing 1 of 2")
   })
 }
