@@ -1,0 +1,117 @@
+// Runs the built server with 300 teams that all upload after the deadline, and then with the
+// largest list. The test runner sets PROGRAM and PORT.
+import codec
+import exec
+import net
+import settings
+import sha256
+import tasks
+import server/listener
+
+const team_count = 300
+
+fn token(name: Str) -> Text { "{name}-0123456789abcdef" }
+
+fn main() {
+  port = settings.port("PORT") else panic("PORT isn't set")
+  teams = List.filled_by(team_count, i => "team-{i}")
+  with_server(port, "rush", teams, Clock.now() + 10s, deadline => rush(port, teams, deadline))
+  with_server(port, "large", ["ann"], Clock.now() + 1h, _ => send_largest_list(port))
+}
+
+fn with_server<E>(
+  port: net.Port,
+  data: Str,
+  teams: [Text],
+  deadline: Moment,
+  work: fn(Moment) fails E,
+) {
+  program = Env.get("PROGRAM") else panic("PROGRAM isn't set")
+  flags: List<Text> = ["--listen=127.0.0.1:{port}", "--deadline={deadline}", "--data={data}"]
+  variables: List<exec.Variable> = [
+    exec.Variable { name: "TEAMS", value: teams.map(team => "{team}:{token(team)}").join(",") },
+    exec.Variable { name: "ORGANIZERS", value: "org:{token("org")}" },
+  ]
+  options = exec.Start { output: :pipe, error: :inherit, env: variables }
+  :started(server) =
+    exec.start(exec.any_program(program, flags), options) else panic("the server didn't start")
+  if Exec.stream(server, :output)?.next() is none { panic("the server didn't start") }
+
+  work(deadline)
+  if exec.stop(server, :term, 10s) is not :exited(0) { panic("the server didn't stop cleanly") }
+}
+
+fn rush(port: net.Port, teams: [Text], deadline: Moment) {
+  _ = tasks.map(teams, team => as_client(port, "TEAM", team, client => {
+    pieces = List.filled_by(3, i => "{team} {i} ".repeat(5_000))
+    check(ask(edit client, "REGISTER demo {pieces.map(it => name_of(it)).join(" ")}"), "OK 1")
+    _ = tasks.sleep(deadline - Clock.now())
+    for piece in pieces { put(edit client, piece) }
+  }))
+
+  as_client(port, "ORGANIZER", "org", client => {
+    check(ask(edit client, "REPORT"), "OK {teams.size}")
+    for team in teams.sorted() {
+      check(
+        receive(edit client),
+        "{team} 1 final Entry 1 is the latest timely one, and is complete.",
+      )
+    }
+  })
+}
+
+// It has 64 files with the longest names, and 2,048 pieces of the largest size. To spare the disk,
+// every file has the same 32.
+fn send_largest_list(port: net.Port) {
+  pieces = List.filled_by(32, i => i.zero_pad(4).repeat(1 << 18))
+  names = pieces.map(it => name_of(it)).join(" ")
+  files = List.filled_by(64, i => i.zero_pad(100))
+  as_client(port, "TEAM", "ann", client => {
+    check(ask(edit client, "REGISTER {files.map(file => "{file} {names}").join(" ")}"), "OK 1")
+    for piece in pieces { put(edit client, piece) }
+  })
+
+  as_client(port, "ORGANIZER", "org", client => {
+    check(ask(edit client, "FETCH ann 1 {files[63]}"), "OK {32 << 20}")
+    for piece in pieces {
+      if client.read_exact(piece.size) != piece { panic("a piece came back changed") }
+    }
+  })
+}
+
+fn as_client(
+  port: net.Port,
+  role: Str,
+  name: Str,
+  talk: fn(edit listener.Connection) fails listener.EndReason,
+) {
+  socket = net.connect("127.0.0.1", port)
+  var client = listener.wrap_outgoing(socket.id(), 60s)
+  check(ask(edit client, "{role} {token(name)}"), "OK {name}")
+  talk(edit client)
+}
+
+fn name_of(piece: Str) -> Text { "{piece.size}:{codec.hex(sha256.sha256(piece))}" }
+
+fn put(edit client: listener.Connection, piece: Str) {
+  var reply = ask(edit client, "PUT {name_of(piece)}")
+  while reply.starts_with("WAIT ") { reply = receive(edit client) }
+
+  check(reply, "GO")
+  client.send(piece)
+  check(receive(edit client), "OK")
+}
+
+fn ask(edit client: listener.Connection, line: Str) -> Text {
+  client.send("{line}\n")
+  receive(edit client)
+}
+
+fn receive(edit client: listener.Connection) -> Text { client.read_line(1_000).utf8_lossy() }
+
+fn check(reply: Str, expected: Str) {
+  if reply != expected {
+    Log.line("expected {expected}, but got {reply}")
+    panic("wrong reply")
+  }
+}
