@@ -1,7 +1,7 @@
 // Scenes about registering lists.
 import tasks
-import server/scenarios { power_loss, set_disk_fault, start, wait }
-import ./scenes { piece, register, send, sign_in, wait_until, with_server }
+import server/scenarios { close, power_loss, set_disk_fault, start, wait }
+import ./scenes { piece, register, send, send_bytes, sign_in, wait_until, with_server }
 
 with scenarios
 
@@ -44,6 +44,16 @@ test "a slow disk doesn't make a list late" {
     })
 
     expect replies == ["OK 1", "OK 1", "OK 1"]
+  })
+}
+
+test "a list that's cut off by a dropped connection isn't registered" {
+  with_server(() => {
+    sign_in(["ann", "ann-2"])
+    expect send_bytes("ann", "REGISTER demo {piece("one")}") == ""
+    close("ann")
+    wait(1s)
+    expect send("ann-2", "MISSING 1") == "ERR missing"
   })
 }
 
