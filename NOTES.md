@@ -13,3 +13,17 @@
 5. A list or a piece that the server has confirmed is never lost.
 6. Once a verdict is called final, it never changes.
 7. Turns go in the order that teams asked, and no more teams send at once than there's room for.
+
+## Other rules
+- A list is timely if its whole line has arrived before the deadline. The deadline's own moment is late.
+- Registering an older list again makes a new entry, which is how a team goes back to it.
+- A piece that a team has sent counts for all of that team's entries, and for no other team's.
+- Grace ends at the deadline plus `--grace`, plus the team's time in the queue, plus any time repaid. It runs while the team is sending, idle or disconnected.
+- A team that asks before its grace ends gets that whole turn, so its last piece may arrive up to `--turn` later.
+- A turn is for one piece, and is lost after 30 seconds of silence. Part of a piece isn't kept, so a team on a very slow link should list small pieces.
+- A team has one request for a turn at a time. A newer `PUT` takes over its place in the queue, or ends its turn and joins the back. Closing the connection gives up either.
+- After the deadline, every team that isn't closed is repaid the time that the server was stopped, stalled for over 5 seconds, or known to be unable to save pieces. A turn whose piece couldn't be saved is repaid too, so a team may get that time twice.
+- If the machine's clock is set back, the event's clock stands still until the machine's catches up.
+- A team that's removed from TEAMS can't sign in, but stays in the report.
+- A team's name is 1 to 40 of `a-z 0-9 - _`. A file's is 1 to 100 of `A-Z a-z 0-9 . - _`, and can't begin with a dot or a dash. A file can't be empty.
+- A connection is closed after 10 idle minutes, or if one line takes 5 minutes to arrive.

@@ -1,3 +1,66 @@
 # Deadline Rush
 
-A TCP server for hackathon submissions. Teams register their files' checksums before the deadline, and finish uploading afterward.
+A TCP server for hackathon submissions. A team registers a short list of its files' checksums before the deadline, and sends the bytes a piece at a time, before or after it. Teams take turns, and a team's grace is paused while it waits for one. If its last entry isn't finished in time, its latest complete one stands. Organizers get each official entry, with the reasoning.
+
+## Running it
+
+    stet build
+    export TEAMS=ann:ann-0123456789abcdef,bob:bob-0123456789abcdef
+    export ORGANIZERS=org:org-0123456789abcdef
+    tmp/main --listen 127.0.0.1:7000 --deadline 2030-03-01T17:00:00Z
+
+For a real event, make each token from 16 random bytes. They aren't encrypted in transit, so on a network that others can read, put a TLS tunnel in front.
+
+| Option | Default | |
+|-|-|-|
+| `--grace` | 10m | How long a team may go on after the deadline, not counting its waits |
+| `--slots` | 4 | How many teams may send at once |
+| `--turn` | 2m | How long a team may take to send one piece |
+| `--data` | data | The folder for the submissions. Its deadline and grace are fixed at its first start |
+
+In another terminal, submit some files with the example client, and read the report:
+
+    TOKEN=ann-0123456789abcdef examples/submit.sh 127.0.0.1 7000 README.md SPEC.md
+    exec 3<> /dev/tcp/127.0.0.1/7000
+    printf 'ORGANIZER org-0123456789abcdef\nREPORT\n' >&3; head -4 <&3
+
+The report has each team's name, its official entry, whether that can still change, and why:
+
+    OK org
+    OK 2
+    ann 1 provisional Entry 1 is the latest timely one, and is complete.
+    bob none provisional Nothing was registered before the deadline.
+
+## The protocol
+A request is one line of words. The reply is `OK …` or `ERR word`, and a listing is `OK n` followed by n lines. A *piece* is 1 byte to 1 MiB of a file, and is written as `SIZE:SHA256`, with the digest in hex. A connection begins with `TEAM token` or `ORGANIZER token`, and gets `OK name`.
+
+| From | Request | Reply |
+|-|-|-|
+| a team | `REGISTER file piece… [file piece…]…` | `OK entry`. Entries count from 1. Repeating the latest list is safe, even after the deadline |
+| | `MISSING entry` | A listing of the pieces that haven't arrived |
+| | `PUT piece` | `WAIT position` every 5 seconds while it's queued, and then `GO`. Only then send the bytes, and get `OK`. If the piece is already stored, just `OK` |
+| | `STATUS` | What `EXPLAIN` would say of this team |
+| an organizer | `REPORT` | A listing with a line for each team, as above. `final` replaces `provisional` once the verdict can't change |
+| | `EXPLAIN team` | A listing of that line, the deadline, the grace, each entry, the first late try, and the official entry's files |
+| | `FETCH team entry file` | `OK size`, and then the bytes of a complete entry's file. The connection is reset if a piece is damaged |
+| either | `TIME` | `OK now deadline` |
+
+src/rejection.stet explains each error but these: `denied` is a bad sign-in, `too_long` an overlong line, `busy` too many connections, and `down` a failure of the server's, after which the request is safe to repeat. The connection is closed after those four, `unknown` and `turn_over`.
+
+A list may have 64 files and 2,048 pieces. A team may register 100 lists, with 20,000 different pieces between them.
+
+## How sure it is
+**Proved**
+- An entry is added exactly when the server's clock is before the deadline, and every entry in a team's history is timely. Keeping that clock, and the quotas, are only tested.
+- A team has as much time left after a wait in the queue as it had before, whether it gets its turn, leaves or asks again. It can't be closed while it's queued. That the server queues and releases teams at the right moments is only tested.
+- The official entry is the latest one that's marked complete, and there is one whenever any is. A verdict isn't final before the deadline, or while a later entry could still be finished. Putting it into words is only tested.
+- A piece's bytes are saved, or read back for an organizer, only if they have its size and checksum. That's checked on every call, and the proof is that the check can't be skipped.
+
+**Checked at every change,** which isn't saved if it fails: a piece is stored only if its team had listed it, an entry is marked complete only if all of its pieces are stored, lists and final verdicts never change, an ended grace stays ended, and no more teams send than there are slots.
+
+**Only tested:** the order of turns, repaying outages, who may use which command, parsing, and that confirmed lists and pieces survive crashes and disk faults. The rules are compared with a second-by-second model, and the built server is run with 300 teams at once and with the largest list.
+
+## In src/
+- **talk** handles a connection, **protocol** and **manifest** parse its lines, **accounts** signs it in, and **upload** runs a `PUT`.
+- **state** is what's saved. Its **submissions** hold each team's **history** of entries, and its **turns** hold each team's **standing** in the queue. **piece_files** keeps the bytes, and **timekeeper** keeps the clock moving.
+- **verdict** picks the official entry, and **report** explains it.

@@ -1,7 +1,4 @@
-// deadline-rush --listen HOST:PORT --deadline TIME [--grace 10m] [--slots 4] [--turn 2m] [--data
-// DIR]
-//
-// Takes a hackathon's submissions. README.md describes the protocol.
+// A server for a hackathon's submissions. README.md describes the protocol.
 import cli
 import net
 import system
