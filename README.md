@@ -51,7 +51,7 @@ A list may have 64 files and 2,048 pieces. A team may register 100 lists, with 2
 
 ## How sure it is
 **Proved**
-- An entry is added exactly when the server's clock is before the deadline, and every entry in a team's history is timely. Keeping that clock, and the quotas, are only tested.
+- A team's history takes a new entry exactly when it's before the deadline, and every entry in it is timely. Keeping the clock, spotting a repeated list and the quotas are only tested.
 - A team has as much time left after a wait in the queue as it had before, whether it gets its turn, leaves or asks again. It can't be closed while it's queued. That the server queues and releases teams at the right moments is only tested.
 - The official entry is the latest one that's marked complete, and there is one whenever any is. A verdict isn't final before the deadline, or while a later entry could still be finished. Putting it into words is only tested.
 - A piece's bytes are saved, or read back for an organizer, only if they have its size and checksum. That's checked on every call, and the proof is that the check can't be skipped.
