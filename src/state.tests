@@ -14,11 +14,13 @@ const turn_seconds = 3
 type Team = Int where 0 <= it < 3
 type Content = u8 where it < 4  // Each piece is one byte.
 type Seconds = Int where 1 <= it <= 4
+type FileContents = List<Content> where 1 <= it.size <= 3
+type Files = List<FileContents> where 1 <= it.size <= 3
 
 type Step =
   | pass(Seconds)
   | crash_for(Seconds)
-  | register(Team, Content, Content)
+  | register(Team, Files)
   | ask(Team)
   | deliver(Team, Content)
   | disconnect(Team)
@@ -26,7 +28,7 @@ type Step =
 // ## The model
 
 data ModelTeam {
-  lists: List<List<u8>> = [],
+  lists: List<Files> = [],
   delivered: List<u8> = [],
   seconds_left: Int = deadline_second + grace_seconds,
   turn_left: Int = 0,
@@ -72,8 +74,7 @@ fn Model.apply(edit self, step: Step) -> Text {
       for _ in 0..seconds { @pass_second(is_down: true) }
       for team in 0..3 { @disconnect(team) }
     }
-    :register(team, first, second) => {
-      list: List<u8> = [first, second]
+    :register(team, list) => {
       if @teams[team].lists.last() != list {
         if @second >= deadline_second { return "late" }
         @teams[team].lists.push(list)
@@ -88,7 +89,7 @@ fn Model.apply(edit self, step: Step) -> Text {
     }
     :deliver(team, content) => {
       if @teams[team].turn_left == 0 { return "no turn" }
-      if not @teams[team].lists.any(list => list.has(content)) { return "unlisted" }
+      if not @teams[team].has_listed(content) { return "unlisted" }
       @teams[team].delivered.push(content)
       @disconnect(team)
     }
@@ -98,10 +99,25 @@ fn Model.apply(edit self, step: Step) -> Text {
   "ok"
 }
 
+fn ModelTeam.has_listed(self, content: Content) -> Bool {
+  @lists.any(list => list.any(file => file.has(content)))
+}
+
+fn ModelTeam.missing(self, list: Files) -> List<Content> {
+  var missing = List<Content>()
+  for file in list {
+    for content in file {
+      if not @delivered.has(content) and not missing.has(content) { missing.push(content) }
+    }
+  }
+
+  missing
+}
+
 fn ModelTeam.official(self) -> Int {
   var official = 0
   for i, list in @lists {
-    if list.all(content => @delivered.has(content)) { official = i + 1 }
+    if @missing(list).is_empty() { official = i + 1 }
   }
 
   official
@@ -110,6 +126,11 @@ fn ModelTeam.official(self) -> Int {
 // ## The real State
 
 fn piece_of(content: Content) -> Piece { Piece { size: 1, digest: sha256.sha256([content]) } }
+
+fn manifest_of(list: Files) -> Manifest {
+  files = List.filled_by(list.size, i => File { name: "file-{i}", pieces: list[i].map(piece_of) })
+  Manifest { files }
+}
 
 fn State.restart(edit self, capacity: Capacity, time: Moment) {
   schedule = Schedule { deadline: Moment.from_seconds(deadline_second), grace: grace_seconds * 1s }
@@ -120,9 +141,8 @@ fn State.apply(edit self, files: PieceFiles, step: Step) -> Text {
   match step {
     :pass(seconds) => for _ in 0..seconds { @turns.advance(@turns.now() + 1s) }
     :crash_for(seconds) => @restart(@turns.capacity, @turns.now() + seconds * 1s)
-    :register(team, first, second) => {
-      file = File { name: "demo", pieces: [piece_of(first), piece_of(second)] }
-      number = @register(roster[team], Manifest { files: [file] }) else return "late"
+    :register(team, list) => {
+      number = @register(roster[team], manifest_of(list)) else return "late"
       return "{number}"
     }
     :ask(team) => _ = @turns.ask(roster[team])
@@ -151,11 +171,24 @@ fn expect_agreement(state: State, model: Model) {
       :closed => expect team.is_closed
     }
 
+    expect_same_entries(state.submissions, roster[i], team)
     verdict = state.verdict(roster[i])
     expect (verdict.official else 0) == team.official()
     can_change =
       model.second < deadline_second or (not team.is_closed and team.official() < team.lists.size)
     expect verdict.is_final != can_change
+  }
+}
+
+fn expect_same_entries(submissions: Submissions, name: TeamName, team: ModelTeam) {
+  entries = submissions.history(name).entries
+  expect entries.size == team.lists.size
+  for i, list in team.lists {
+    missing = team.missing(list)
+    expect submissions.manifest(name, i + 1) == manifest_of(list)
+    expect submissions.missing_pieces(name, i + 1) == missing.map(piece_of)
+    expect entries[i].pieces == ModelTeam {}.missing(list).size
+    expect missing.size == if entries[i].progress is :missing(count) { count } else { 0 }
   }
 }
 
@@ -193,7 +226,7 @@ test "a piece that's saved after its team was closed can't change the verdict" {
   var state = State {}
   files = PieceFiles.open("data", roster)
   state.restart(Capacity { slots: 1, turn: 1s }, Moment.epoch())
-  for step in [Step.register(0, 1, 1), :ask(0), :pass(4), :pass(4), :pass(4), :pass(4)] {
+  for step in [Step.register(0, [[1]]), :ask(0), :pass(4), :pass(4), :pass(4), :pass(4)] {
     _ = state.apply(files, step)
   }
 
