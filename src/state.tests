@@ -1,4 +1,5 @@
 // Compares the State with a plain model of the spec, which counts down second by second.
+import random
 import sha256
 import system { FakeDisk }
 import ./manifest { File, Piece }
@@ -17,13 +18,24 @@ type Seconds = Int where 1 <= it <= 4
 type FileContents = List<Content> where 1 <= it.size <= 3
 type Files = List<FileContents> where 1 <= it.size <= 3
 
+type StallSeconds = Int where 1 <= it <= 9
+type SlotCount = Int where 1 <= it <= 3
+
+// Which of a team's requests a step is for. Even its latest may have ended.
+type Request = latest | replaced
+
 type Step =
   | pass(Seconds)
-  | crash_for(Seconds)
   | register(Team, Files)
   | ask(Team)
-  | deliver(Team, Content)
-  | disconnect(Team)
+  | deliver(Team, Request, Content)
+  | disconnect(Team, Request)
+  | stall_for(StallSeconds)
+  | set_clock_back(Seconds)
+  | fail_to_save(Team)
+  | mend_storage
+  | begin_shutdown  // It goes on until the next restart.
+  | restart_after(Seconds, SlotCount)
 
 // ## The model
 
@@ -32,15 +44,32 @@ data ModelTeam {
   delivered: List<u8> = [],
   seconds_left: Int = deadline_second + grace_seconds,
   turn_left: Int = 0,
+  requests: Int = 0,
   is_closed: Bool = false,
+  waited: Int = 0,
+  repaid: Int = 0,
 }
 
-data Model { slots: Int, teams: List<ModelTeam>, queue: List<Int> = [], second: Int = 0 }
+data Model {
+  slots: Int,
+  teams: List<ModelTeam> = List.filled(3, ModelTeam {}),
+  queue: List<Int> = [],
+  second: Int = 0,
+  is_storage_down: Bool = false,
+  is_stopping: Bool = false,
+}
 
 fn Model.pass_second(edit self, is_down: Bool) {
+  is_repaid = (is_down or @is_storage_down or @is_stopping) and @second >= deadline_second
   for i in 0..3 {
-    is_free = @queue.has(i) or (is_down and @second >= deadline_second)
-    if not is_free { @teams[i].seconds_left -= 1 }
+    if @queue.has(i) {
+      @teams[i].waited += 1
+    } else if is_repaid and not @teams[i].is_closed {
+      @teams[i].repaid += 1
+    } else {
+      @teams[i].seconds_left -= 1
+    }
+
     if @teams[i].turn_left > 0 { @teams[i].turn_left -= 1 }
   }
 
@@ -70,10 +99,6 @@ fn Model.apply(edit self, step: Step) -> Text {
       @pass_second(is_down: false)
       @grant_turns()
     }
-    :crash_for(seconds) => {
-      for _ in 0..seconds { @pass_second(is_down: true) }
-      for team in 0..3 { @disconnect(team) }
-    }
     :register(team, list) => {
       if @teams[team].lists.last() != list {
         if @second >= deadline_second { return "late" }
@@ -85,15 +110,41 @@ fn Model.apply(edit self, step: Step) -> Text {
     :ask(team) => {
       if @teams[team].seconds_left <= 0 { return "grace_over" }
       @teams[team].turn_left = 0
+      @teams[team].requests += 1
       if not @queue.has(team) { @queue.push(team) }
     }
-    :deliver(team, content) => {
-      if @teams[team].turn_left == 0 { return "no turn" }
+    :deliver(team, request, content) => {
+      if @teams[team].requests <= Int(request) { return "no request" }
+      if @teams[team].is_closed { return "grace_over" }
       if not @teams[team].has_listed(content) { return "unlisted" }
       @teams[team].delivered.push(content)
-      @disconnect(team)
+      if request is :latest { @disconnect(team) }
     }
-    :disconnect(team) => @disconnect(team)
+    :disconnect(team, request) => {
+      if @teams[team].requests <= Int(request) { return "no request" }
+      if request is :latest { @disconnect(team) }
+    }
+    :stall_for(seconds) => {
+      after_deadline = List.filled_by(seconds, i => @second + i).count(it => it >= deadline_second)
+      for _ in 0..seconds { @pass_second(is_down: after_deadline > 5) }
+    }
+    :set_clock_back(_) => {}
+    :fail_to_save(team) => {
+      @is_storage_down = true
+      edit sender = @teams[team]
+      if sender.turn_left > 0 {
+        sender.seconds_left += turn_seconds - sender.turn_left
+        sender.repaid += turn_seconds - sender.turn_left
+      }
+    }
+    :mend_storage => @is_storage_down = false
+    :begin_shutdown => @is_stopping = true
+    :restart_after(seconds, slots) => {
+      for _ in 0..seconds { @pass_second(is_down: true) }
+      for team in 0..3 { @disconnect(team) }
+      @slots = slots
+      @is_stopping = false
+    }
   }
 
   "ok"
@@ -132,38 +183,72 @@ fn manifest_of(list: Files) -> Manifest {
   Manifest { files }
 }
 
-fn State.restart(edit self, capacity: Capacity, time: Moment) {
-  schedule = Schedule { deadline: Moment.from_seconds(deadline_second), grace: grace_seconds * 1s }
-  @start(schedule, capacity, roster, time)
+// The State, and what a running server keeps beside it.
+type Server {
+  files: PieceFiles,
+  state: State = State {},
+  tickets: List<List<Ticket>> = [[], [], []],  // Each team's, with the latest first.
+  is_stopping: Bool = false,
 }
 
-fn State.apply(edit self, files: PieceFiles, step: Step) -> Text {
+fn Server.new(slots: SlotCount) -> Server {
+  var server = Server { files: PieceFiles.open("data", roster) }
+  server.restart_after(0s, slots)
+  server
+}
+
+fn Server.restart_after(edit self, gap: Duration, slots: SlotCount) {
+  schedule = Schedule { deadline: Moment.from_seconds(deadline_second), grace: grace_seconds * 1s }
+  @state.start(
+    schedule,
+    Capacity { slots, turn: turn_seconds * 1s },
+    roster,
+    @state.turns.now() + gap,
+  )
+  @is_stopping = false
+}
+
+fn Server.tick_after(edit self, gap: Duration) {
+  @state.turns.advance(@state.turns.now() + gap, @is_stopping)
+}
+
+fn Server.apply(edit self, step: Step) -> Text {
   match step {
-    :pass(seconds) => for _ in 0..seconds { @turns.advance(@turns.now() + 1s) }
-    :crash_for(seconds) => @restart(@turns.capacity, @turns.now() + seconds * 1s)
+    :pass(seconds) => for _ in 0..seconds { @tick_after(1s) }
     :register(team, list) => {
-      number = @register(roster[team], manifest_of(list)) else return "late"
+      number = @state.register(roster[team], manifest_of(list)) else return "late"
       return "{number}"
     }
-    :ask(team) => _ = @turns.ask(roster[team])
-    :deliver(team, content) => {
-      :sending(_, ticket) = @turns.standing(roster[team]).place else return "no turn"
-      @finish_turn(files.save(roster[team], piece_of(content), [content]), ticket)
+    :ask(team) => @tickets[team].insert(0, @state.turns.ask(roster[team]))
+    :deliver(team, request, content) => {
+      ticket = @tickets[team].get(Int(request)) else return "no request"
+      @state.finish_turn(@files.save(roster[team], piece_of(content), [content]), ticket)
     }
-    :disconnect(team) => {
-      if @turns.standing(roster[team]).ticket() is some(ticket) {
-        @turns.release(roster[team], ticket)
-      }
+    :disconnect(team, request) => {
+      ticket = @tickets[team].get(Int(request)) else return "no request"
+      @state.turns.release(roster[team], ticket)
     }
+    :stall_for(seconds) => @tick_after(seconds * 1s)
+    :set_clock_back(seconds) => @tick_after(seconds * -1s)
+    :fail_to_save(team) => @state.turns.mark_storage_down(roster[team])
+    :mend_storage => @state.turns.mark_storage_up()
+    :begin_shutdown => @is_stopping = true
+    :restart_after(seconds, slots) => @restart_after(seconds * 1s, slots)
   }
 
   "ok"
 }
 
+// ## Comparing them
+
 fn expect_agreement(state: State, model: Model) {
+  now = state.turns.now()
+  expect now == Moment.from_seconds(model.second)
   for i, team in model.teams {
     standing = state.turns.standing(roster[i])
-    expect standing.time_left(state.turns.now()) == team.seconds_left * 1s or team.is_closed
+    expect standing.time_left(now) == team.seconds_left * 1s
+    expect standing.time_queued + standing.current_wait(now) == team.waited * 1s
+    expect standing.time_repaid == team.repaid * 1s
     match standing.place {
       :away => expect not team.is_closed and team.turn_left == 0 and not model.queue.has(i)
       :queued(_, first, _) => expect model.queue.find(i) == state.turns.position(first) - 1
@@ -192,45 +277,82 @@ fn expect_same_entries(submissions: Submissions, name: TeamName, team: ModelTeam
   }
 }
 
-// The steps are repeated, so that even a short run goes past the deadline and the grace.
-test "the State agrees with the model, and keeps its rules" (
-  has_two_slots: Bool,
-  steps: List<Step>,
-) {
-  slots = if has_two_slots { 2 } else { 1 }
-  files = PieceFiles.open("data", roster)
-  var model = Model { slots, teams: List.filled(3, ModelTeam {}) }, state = State {}
-  state.restart(Capacity { slots, turn: turn_seconds * 1s }, Moment.epoch())
-  for _ in 0..3 {
-    for step in steps.first_items(25) {
-      before = copy state
-      answer = state.apply(files, step) catch Rejection(reason) {
-        state = copy before
-        reason.name
-      }
-
-      state.turns.advance(state.turns.now())
-      expect answer == model.apply(step)
-      model.grant_turns()
-      model.close_teams()
-      expect_agreement(state, model)
-
-      var tx = saved_state.fake_tx("", state.turns.now())
-      saved_state.run_rules(before, state, edit tx)
-      expect tx.broken_rule is none
+fn compare(slots: SlotCount, steps: [Step]) {
+  var server = Server(slots), model = Model { slots }
+  for step in steps {
+    before = copy server.state
+    answer = server.apply(step) catch Rejection(reason) {
+      server.state = copy before
+      reason.name
     }
+
+    // A free slot is filled at once, but a grace is only closed by the next tick.
+    expect answer == model.apply(step)
+    model.grant_turns()
+    for i, team in model.teams {
+      expect (server.state.turns.standing(roster[i]).place is :sending(_, _))
+        == (team.turn_left > 0)
+    }
+
+    server.tick_after(0s)
+    model.close_teams()
+    expect_agreement(server.state, model)
+
+    var tx = saved_state.fake_tx("", server.state.turns.now())
+    saved_state.run_rules(before, server.state, edit tx)
+    expect tx.broken_rule is none
   }
 }
 
-test "a piece that's saved after its team was closed can't change the verdict" {
-  var state = State {}
-  files = PieceFiles.open("data", roster)
-  state.restart(Capacity { slots: 1, turn: 1s }, Moment.epoch())
-  for step in [Step.register(0, [[1]]), :ask(0), :pass(4), :pass(4), :pass(4), :pass(4)] {
-    _ = state.apply(files, step)
+// The steps are repeated, so that even a short run goes past the deadline and the grace.
+test "the State agrees with the model, and keeps its rules" (slots: SlotCount, steps: List<Step>) {
+  round = steps.first_items(25)
+  compare(slots, round + round + round)
+}
+
+// Generated steps are mostly failures, which seldom leave anyone queued. These are mostly requests.
+fn draw_busy_step(edit rng: random.Rng) -> Step {
+  team = rng.below(3)
+  request = if rng.chance(0.2) { Request.replaced } else { :latest }
+  match rng.below(100) {
+    0..=29 => :ask(team)
+    30..=49 => :deliver(team, request, u8(rng.below(4)))
+    50..=64 => :register(team, draw_files(edit rng))
+    65..=79 => :pass(1)
+    80..=83 => :disconnect(team, request)
+    84..=87 => :stall_for(1 + rng.below(9))
+    88..=90 => :fail_to_save(team)
+    91..=95 => :mend_storage
+    96 => :set_clock_back(1 + rng.below(4))
+    97 => :begin_shutdown
+    else => :restart_after(1 + rng.below(4), 1 + rng.below(3))
+  }
+}
+
+fn draw_files(edit rng: random.Rng) -> Files {
+  var files = List<FileContents>()
+  for _ in 0..=rng.below(3) {
+    size = 1 + rng.below(3)
+    files.push(List.filled_by(size, _ => u8(rng.below(4))))
   }
 
-  saved = files.save("ann", piece_of(1), [1])
+  files
+}
+
+test "the State agrees with the model when failures meet a busy queue" (seed: u64) {
+  var rng = random.new(seed)
+  steps = List.filled_by(120, _ => draw_busy_step(edit rng))
+  compare(1 + rng.below(2), steps)
+}
+
+test "a piece that's saved after its team was closed can't change the verdict" {
+  var server = Server(slots: 1)
+  for step in [Step.register(0, [[1]]), :ask(0), :pass(4), :pass(4), :pass(4), :pass(4)] {
+    _ = server.apply(step)
+  }
+
+  edit state = server.state
+  saved = server.files.save("ann", piece_of(1), [1])
   expect state.finish_turn(saved, Ticket(1)) fails Rejection.grace_over
 
   // The store's rules would also stop it.
