@@ -108,3 +108,19 @@ spec fn keeps_time(before: Standing, after: Standing, now: Moment) -> Bool {
     after.time_left(now) == before.time_left(now)
   }
 }
+
+// Whether a team has all the grace at `now` that it would have had if it had been left as it `was`.
+// For a team that was queued, that's all that it had when it joined.
+pub spec fn Standing.keeps_grace(self, was: Standing, now: Moment) -> Bool {
+  @runs_out(now) >= was.runs_out(now)
+    and if was.place is :closed {
+      self == was
+    } else if @place is :closed {
+      was.runs_out(now) <= now
+    }
+}
+
+// When a team's grace ends, if it isn't queued after `now`.
+spec fn Standing.runs_out(self, now: Moment) -> Moment {
+  if @place is :queued(since, _, _) { now + (@grace_ends - since) } else { @grace_ends }
+}

@@ -38,6 +38,11 @@ pub State is saved_state.Stored {
     })
 
     tx.guard_rule("a final verdict never changes", finals_are_kept)
+
+    if not tx.skips_proof {
+      // Time that a team spends queued never uses up its grace.
+      proved require after.turns.keeps_grace(before.turns)
+    }
   }
 }
 

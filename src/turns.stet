@@ -49,6 +49,17 @@ pub fn Turns.guard_rules(self, before: Turns, edit tx: saved_state.Tx) {
   tx.guard_rule("a grace that's over stays over", stays_closed)
 }
 
+// Whether every team has kept its grace since `before`, and has been closed only if that ran out.
+pub spec fn Turns.keeps_grace(self, before: Turns) -> Bool {
+  @now() >= before.now() and every team: TeamName {
+    if before.standing_of(team) is some(was) {
+      @standing_of(team) is some(standing) and standing.keeps_grace(was, @now())
+    }
+  }
+}
+
+pub spec fn Turns.standing_of(self, team: TeamName) -> Standing? { @standings.row(team) }
+
 // The time of the latest change. Every edit happens at this time, so call `advance` first.
 pub fn Turns.now(self) -> Moment { @current_counters().now }
 
@@ -72,12 +83,14 @@ pub fn Turns.enroll(edit self, team: TeamName, grace_ends: Moment) {
 
 // Empties the queue and ends every turn, since their connections ended with the last run.
 pub fn Turns.restart(edit self, deadline: Moment, capacity: Capacity, time: Moment) {
+  claim @now() == max(time, (old self).now()) and @keeps_grace(old self)
+
   @deadline = deadline
   @repay_everyone(@grace_used_by(time))
-  now = @set_clock(time)
+  _ = @set_clock(time)
   @capacity = capacity
-  for team in @standings.all_by(it => it.queued).keys() { @update(team, it => it.leave(now)) }
-  for team in @standings.all_by(it => it.sending).keys() { @update(team, it => it.leave(now)) }
+  @dismiss(@standings.all_by(it => it.queued).keys())
+  @dismiss(@standings.all_by(it => it.sending).keys())
 }
 
 // ## Time
@@ -91,16 +104,32 @@ fn Turns.set_clock(edit self, time: Moment) -> Moment {
 
 // Moves the clock on, and ends the turns and the graces that have run out.
 pub fn Turns.advance(edit self, time: Moment, is_stopping: Bool = false) {
+  claim @now() == max(time, (old self).now()) and @keeps_grace(old self)
+
   gap = @grace_used_by(time)
   if gap > max_gap or is_stopping or @is_storage_down() { @repay_everyone(gap) }
 
   now = @set_clock(time)
-  for team in @overdue_senders(now) { @update(team, it => it.leave(now)) }
+  @dismiss(@overdue_senders(now))
+  @end_graces()
+  @grant_turns()
+}
+
+// Ends these teams' requests.
+fn Turns.dismiss(edit self, teams: [TeamName]) {
+  claim @now() == (old self).now() and @keeps_grace(old self)
+
+  now = @now()
+  for team in teams { @update(team, it => it.leave(now)) }
+}
+
+fn Turns.end_graces(edit self) {
+  claim @now() == (old self).now() and @keeps_grace(old self)
+
+  now = @now()
   for team in @standings.all_by(it => it.away).through(now).keys() {
     @update(team, it => it.close_if_out_of_time(now))
   }
-
-  @grant_turns()
 }
 
 // Returns whether a turn has run out, or anyone's grace may be running.
@@ -119,6 +148,15 @@ fn Turns.overdue_senders(self, now: Moment) -> List<TeamName> {
 fn Turns.grace_used_by(self, time: Moment) -> Duration { max(time - max(@now(), @deadline), 0s) }
 
 fn Turns.repay_everyone(edit self, lost: Duration) {
+  claim @now() == (old self).now() and @keeps_grace(old self)
+  claim every team: TeamName {
+    if (old self).standing_of(team) is some(was) {
+      @standing_of(team) is some(standing)
+        and standing.place == was.place
+        and standing.grace_ends >= was.grace_ends
+    }
+  }
+
   for team in @standings.all().keys() { @update(team, it => it.repay(lost)) }
 }
 
@@ -127,6 +165,8 @@ pub fn Turns.is_storage_down(self) -> Bool { @current_counters().is_storage_down
 // Notes that a piece couldn't be saved. Its sender gets the turn's time back, and nobody's grace
 // runs until `mark_storage_up`.
 pub fn Turns.mark_storage_down(edit self, team: TeamName) {
+  claim @now() == (old self).now() and @keeps_grace(old self)
+
   if @standing(team).place is :sending(since, _) {
     lost = @now() - since
     @update(team, it => it.repay(lost))
@@ -143,6 +183,8 @@ pub fn Turns.mark_storage_up(edit self) {
 
 // Puts a team in the queue, which it leaves at once if there's a free slot.
 pub fn Turns.ask(edit self, team: TeamName) -> Ticket fails Rejection {
+  claim @now() == (old self).now() and @keeps_grace(old self)
+
   var counters = @current_counters()
   counters.tickets += 1
   ticket = Ticket(counters.tickets)
@@ -154,6 +196,8 @@ pub fn Turns.ask(edit self, team: TeamName) -> Ticket fails Rejection {
 
 // Ends a request, unless it has been replaced or has already ended.
 pub fn Turns.release(edit self, team: TeamName, ticket: Ticket) {
+  claim @now() == (old self).now() and @keeps_grace(old self)
+
   if @standing(team).ticket() != ticket { return }
   now = @now()
   @update(team, it => it.leave(now))
@@ -161,6 +205,8 @@ pub fn Turns.release(edit self, team: TeamName, ticket: Ticket) {
 }
 
 fn Turns.grant_turns(edit self) {
+  claim @now() == (old self).now() and @keeps_grace(old self)
+
   now = @now()
   free_slots = @capacity.slots - @sending_count()
   for team in @standings.all_by(it => it.queued).limit(free_slots).keys() {
