@@ -60,6 +60,13 @@ pub spec fn Turns.keeps_grace(self, before: Turns) -> Bool {
 
 pub spec fn Turns.standing_of(self, team: TeamName) -> Standing? { @standings.row(team) }
 
+spec fn Turns.ticket_of(self, team: TeamName) -> Ticket? { (try @standing_of(team)).ticket() }
+
+// The ticket that sets a team's place in the queue, or none if it isn't queued.
+spec fn Turns.first_ticket(self, team: TeamName) -> Ticket? {
+  if (try @standing_of(team)).place is :queued(_, first, _) { first } else { none }
+}
+
 // The time of the latest change. Every edit happens at this time, so call `advance` first.
 pub fn Turns.now(self) -> Moment { @current_counters().now }
 
@@ -104,6 +111,11 @@ fn Turns.set_clock(edit self, time: Moment) -> Moment {
 
 // Moves the clock on, and ends the turns and the graces that have run out.
 pub fn Turns.advance(edit self, time: Moment, is_stopping: Bool = false) {
+  // However long a team waits, it leaves the queue only for its turn.
+  claim every team: TeamName {
+    if (old self).first_ticket(team) is not none { @ticket_of(team) == (old self).ticket_of(team) }
+  }
+
   claim @now() == max(time, (old self).now()) and @keeps_grace(old self)
 
   gap = @grace_used_by(time)
@@ -117,6 +129,10 @@ pub fn Turns.advance(edit self, time: Moment, is_stopping: Bool = false) {
 
 // Ends these teams' requests.
 fn Turns.dismiss(edit self, teams: [TeamName]) {
+  claim every team: TeamName {
+    teams.has(team) or @standing_of(team) == (old self).standing_of(team)
+  }
+
   claim @now() == (old self).now() and @keeps_grace(old self)
 
   now = @now()
@@ -124,6 +140,7 @@ fn Turns.dismiss(edit self, teams: [TeamName]) {
 }
 
 fn Turns.end_graces(edit self) {
+  claim every team: TeamName { @ticket_of(team) == (old self).ticket_of(team) }
   claim @now() == (old self).now() and @keeps_grace(old self)
 
   now = @now()
@@ -183,6 +200,14 @@ pub fn Turns.mark_storage_up(edit self) {
 
 // Puts a team in the queue, which it leaves at once if there's a free slot.
 pub fn Turns.ask(edit self, team: TeamName) -> Ticket fails Rejection {
+  // A team that has time left is never refused.
+  claim (old self).standing_of(team) is some(was)
+    and succeeds == (was.place is not :closed and was.time_left(@now()) > 0s)
+  claim if succeeds { @ticket_of(team) == result }
+  claim every other: TeamName {
+    other == team or @ticket_of(other) == (old self).ticket_of(other)
+  }
+
   claim @now() == (old self).now() and @keeps_grace(old self)
 
   var counters = @current_counters()
@@ -196,6 +221,11 @@ pub fn Turns.ask(edit self, team: TeamName) -> Ticket fails Rejection {
 
 // Ends a request, unless it has been replaced or has already ended.
 pub fn Turns.release(edit self, team: TeamName, ticket: Ticket) {
+  claim every other: TeamName {
+    held = (old self).ticket_of(other)
+    @ticket_of(other) == if other == team and held == ticket { none } else { held }
+  }
+
   claim @now() == (old self).now() and @keeps_grace(old self)
 
   if @standing(team).ticket() != ticket { return }
@@ -205,13 +235,43 @@ pub fn Turns.release(edit self, team: TeamName, ticket: Ticket) {
 }
 
 fn Turns.grant_turns(edit self) {
+  claim every team: TeamName { @ticket_of(team) == (old self).ticket_of(team) }
+
+  // Nobody gets a turn while a team with an earlier ticket is left waiting.
+  claim every team: TeamName {
+    every other: TeamName {
+      if (old self).first_ticket(team) is some(first)
+          and @first_ticket(team) is none
+          and @first_ticket(other) is some(waiting) {
+        first <= waiting
+      }
+    }
+  }
+
   claim @now() == (old self).now() and @keeps_grace(old self)
 
   now = @now()
-  free_slots = @capacity.slots - @sending_count()
-  for team in @standings.all_by(it => it.queued).limit(free_slots).keys() {
+  chosen = @next_in_line(@capacity.slots - @sending_count())
+  for done, team in chosen {
+    invariant every other: TeamName {
+      @first_ticket(other)
+        == if chosen[..done].has(other) { none } else { (old self).first_ticket(other) }
+    }
+
     @update(team, it => it.begin_turn(now))
   }
+}
+
+fn Turns.next_in_line(self, count: Int) -> List<TeamName> {
+  claim every team in result {
+    every other: TeamName {
+      if not result.has(other) and @first_ticket(other) is some(waiting) {
+        @first_ticket(team) is some(first) and first <= waiting
+      }
+    }
+  }
+
+  @standings.all_by(it => it.queued).limit(count).keys()
 }
 
 fn Turns.sending_count(self) -> Size { @standings.all_by(it => it.sending).count() }
