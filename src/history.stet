@@ -44,9 +44,19 @@ pub fn History.register(edit self, now: Moment, pieces: Size, missing: Size) -> 
 
 // Notes that one of the pieces that an entry was missing has arrived.
 pub fn History.count_arrival(edit self, number: EntryNumber, now: Moment) {
+  claim @deadline == old @deadline and @entries.size == old @entries.size
+  claim every other: EntryNumber {
+    @marked_missing(other) == (old self).marked_missing(other) - Int(other == number)
+  }
+
   edit entry = @entries[number - 1]
   :missing(missing) = entry.progress else panic("a complete entry wants no pieces")
   entry.progress = progress_with(missing - 1, now)
+}
+
+// How many pieces an entry is marked as lacking.
+pub spec fn History.marked_missing(self, number: EntryNumber) -> Int {
+  if @entries.get(number - 1)?.progress is some(:missing(count)) { count } else { 0 }
 }
 
 pub fn History.is_complete(self, number: Int) -> Bool {

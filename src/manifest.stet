@@ -64,8 +64,31 @@ pub fn Manifest.parse(words: [Str]) -> Manifest? {
 
 // Returns the pieces in order, each only once, since one upload serves for all of its uses.
 pub fn Manifest.distinct_pieces(self) -> List<Piece> {
+  claim every piece: Piece { result.count_of(piece) == Int(@lists(piece)) }
+
   var pieces = Set<Piece>()
   for file in @files { pieces.extend(file.pieces) }
 
   pieces.keys()
+}
+
+pub spec fn Manifest.lists(self, piece: Piece) -> Bool {
+  any file in @files { file.pieces.has(piece) }
+}
+
+// What claims count in place of `distinct_pieces`.
+pub spec fn Manifest.each_piece_once(self) -> [Piece] {
+  opaque
+
+  claim every piece: Piece { result.count_of(piece) == Int(@lists(piece)) }
+
+  without_repeats(@files.flat_map(file => file.pieces))
+}
+
+spec fn without_repeats(pieces: [Piece]) -> [Piece] {
+  claim every piece: Piece { result.count_of(piece) == Int(pieces.has(piece)) }
+
+  last = pieces.last() else return []
+  earlier = pieces[..pieces.size - 1]
+  if earlier.has(last) { without_repeats(earlier) } else { without_repeats(earlier) + [last] }
 }

@@ -40,11 +40,18 @@ pub State is saved_state.Stored {
     tx.guard_rule("a final verdict never changes", finals_are_kept)
 
     if not tx.skips_proof {
+      proved require if before.is_valid() { after.is_valid() }
+
       // Time that a team spends queued never uses up its grace.
       proved require after.turns.keeps_grace(before.turns)
     }
   }
 }
+
+// This is true of a new State, and every change keeps it true. Nothing tests it at run time.
+pub spec fn State.is_valid(self) -> Bool { @submissions.is_valid() }
+
+pub proof fn new_state_is_valid() { claim State {}.is_valid() }
 
 // Brings a draft of the State up to the present, runs `apply` on it, and waits until the edits are
 // on disk. If it fails, they're discarded.

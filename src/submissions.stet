@@ -1,4 +1,6 @@
 // What each team has registered, and which of its pieces have arrived.
+part submissions_spec, proofs/submissions
+
 import server/saved_state
 import server/store
 import ./accounts { TeamName }
@@ -57,7 +59,10 @@ fn Submissions.has_right_counts(self, team: TeamName, was: History?, now: Histor
 }
 
 pub fn Submissions.enroll(edit self, team: TeamName, deadline: Moment) {
+  claim if (old self).is_valid() { @is_valid() }
+
   if not @histories.has(team) { @histories.insert(team, History(deadline)) }
+  proof same_entries_keep_valid(old self, self)
 }
 
 pub fn Submissions.teams(self) -> List<TeamName> { @histories.all().keys() }
@@ -89,6 +94,8 @@ pub fn Submissions.register(
   manifest: Manifest,
   now: Moment,
 ) -> EntryNumber? {
+  claim if succeeds and (old self).is_valid() { @is_valid() }
+
   var history = @history(team)
 
   // A team whose reply was lost can send its latest list again, even after the deadline.
@@ -99,22 +106,38 @@ pub fn Submissions.register(
 
   pieces = manifest.distinct_pieces()
   missing = pieces.filter(piece => not @is_stored(team, piece))
+  prove every piece: Piece {
+    missing.count_of(piece) == Int(manifest.lists(piece) and not @has_stored(team, piece))
+  }
+
+  proof counts_missing(self, team, manifest, missing)
   registered = history.register(now, pieces.size, missing.size)
   @histories.put(team, history)
-  number = try registered
+  number = registered else {
+    proof same_entries_keep_valid(old self, self)
+    return none
+  }
 
   @manifests.insert((team, number), manifest)
-  for piece in missing { @want(team, piece, number) }
+  @want(team, missing, number)
+  proof registering_keeps_valid(old self, self, team, number, manifest)
 
   if number > max_entries or @pieces.count_under(team) > max_listed_pieces { fail Rejection.quota }
   number
 }
 
-fn Submissions.want(edit self, team: TeamName, piece: Piece, number: EntryNumber) {
-  var entries = List<EntryNumber>()
-  if @pieces.get((team, piece)) is some(:wanted(earlier)) { entries = earlier }
-  entries.push(number)
-  @pieces.put((team, piece), :wanted(entries))
+fn Submissions.want(edit self, team: TeamName, pieces: [Piece], number: EntryNumber) {
+  claim identical(@histories, old @histories) and identical(@manifests, old @manifests)
+  claim @adds_wants(old self, team, pieces, number)
+
+  for done, piece in pieces {
+    invariant @adds_wants(old self, team, pieces[..done], number)
+
+    var entries = List<EntryNumber>()
+    if @pieces.get((team, piece)) is some(:wanted(earlier)) { entries = earlier }
+    entries.push(number)
+    @pieces.put((team, piece), :wanted(entries))
+  }
 }
 
 // Returns whether a piece has yet to arrive. It fails if the team never listed it in time.
@@ -125,14 +148,25 @@ pub fn Submissions.needs(self, team: TeamName, piece: Piece) -> Bool {
 
 // Counts a piece toward every entry that lists it.
 pub fn Submissions.accept(edit self, saved: Saved, now: Moment) {
+  claim if (old self).is_valid() { @is_valid() }
+
   key = (saved.team, saved.piece)
   state = @pieces.get(key) else fail Rejection.unlisted
   :wanted(numbers) = state else return
   var history = @history(saved.team)
-  for number in numbers { history.count_arrival(number, now) }
+  spec was = history
+  for done, number in numbers {
+    invariant history.deadline == was.deadline and history.entries.size == was.entries.size
+    invariant every other: EntryNumber {
+      history.marked_missing(other) == was.marked_missing(other) - numbers[..done].count_of(other)
+    }
+
+    history.count_arrival(number, now)
+  }
 
   @histories.put(saved.team, history)
   @pieces.put(key, :stored)
+  proof storing_keeps_valid(old self, self, saved.team, saved.piece)
 }
 
 fn Submissions.is_stored(self, team: TeamName, piece: Piece) -> Bool {

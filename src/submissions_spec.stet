@@ -1,0 +1,101 @@
+// The terms that claims about submissions use.
+part of submissions
+
+pub spec fn Submissions.history_of(self, team: TeamName) -> History? { @histories.row(team) }
+
+pub spec fn Submissions.list_of(self, team: TeamName, number: EntryNumber) -> Manifest? {
+  @manifests.row((team, number))
+}
+
+pub spec fn Submissions.entry_count(self, team: TeamName) -> Int {
+  if @history_of(team) is some(history) { history.entries.size } else { 0 }
+}
+
+pub spec fn Submissions.lists(self, team: TeamName, number: EntryNumber, piece: Piece) -> Bool {
+  @list_of(team, number) is some(list) and list.lists(piece)
+}
+
+pub spec fn Submissions.has_listed(self, team: TeamName, piece: Piece) -> Bool {
+  any number: EntryNumber { @lists(team, number, piece) }
+}
+
+pub spec fn Submissions.has_stored(self, team: TeamName, piece: Piece) -> Bool {
+  @pieces.row((team, piece)) is some(:stored)
+}
+
+// Whether an entry has been registered, and every piece of each of its files is stored.
+pub spec fn Submissions.is_finished(self, team: TeamName, number: EntryNumber) -> Bool {
+  @list_of(team, number) is some(list) and every piece: Piece {
+    if list.lists(piece) { @has_stored(team, piece) }
+  }
+}
+
+// How many pieces the team's history says that an entry lacks.
+pub spec fn Submissions.marked_missing(self, team: TeamName, number: EntryNumber) -> Int {
+  if @history_of(team) is some(history) { history.marked_missing(number) } else { 0 }
+}
+
+// How many of a list's pieces really haven't been stored.
+spec fn Submissions.really_missing(self, team: TeamName, list: Manifest) -> Int {
+  opaque
+  list.each_piece_once().count(piece => not @has_stored(team, piece))
+}
+
+// How many times an entry would be credited with a piece, if that arrived now.
+spec fn Submissions.wants(self, team: TeamName, number: EntryNumber, piece: Piece) -> Int {
+  if @pieces.row((team, piece)) is some(:wanted(numbers)) { numbers.count_of(number) } else { 0 }
+}
+
+// Whether the three tables agree.
+pub spec fn Submissions.is_valid(self) -> Bool {
+  opaque
+  @entries_have_lists() and @counts_are_right() and @wants_are_right() and @pieces_are_listed()
+}
+
+// An entry is marked complete exactly when all of its pieces are stored.
+pub proof fn marks_are_right(submissions: Submissions, team: TeamName, number: EntryNumber) {
+  require submissions.is_valid()
+  claim submissions.is_finished(team, number)
+    == (submissions.history_of(team) is some(history) and history.is_complete(number))
+
+  prove submissions.entries_have_lists() and submissions.counts_are_right()
+
+  if submissions.list_of(team, number) is some(list) { none_missing(submissions, team, list) }
+}
+
+spec fn Submissions.entries_have_lists(self) -> Bool {
+  every team: TeamName {
+    every number: EntryNumber {
+      (@list_of(team, number) is not none) == (number <= @entry_count(team))
+    }
+  }
+}
+
+spec fn Submissions.counts_are_right(self) -> Bool {
+  every team: TeamName {
+    every number: EntryNumber {
+      if @list_of(team, number) is some(list) {
+        @marked_missing(team, number) == @really_missing(team, list)
+      }
+    }
+  }
+}
+
+spec fn Submissions.wants_are_right(self) -> Bool {
+  every team: TeamName {
+    every number: EntryNumber {
+      every piece: Piece {
+        @wants(team, number, piece)
+          == Int(@lists(team, number, piece) and not @has_stored(team, piece))
+      }
+    }
+  }
+}
+
+spec fn Submissions.pieces_are_listed(self) -> Bool {
+  every team: TeamName {
+    every piece: Piece {
+      @pieces.row((team, piece)) is none or @has_listed(team, piece)
+    }
+  }
+}
