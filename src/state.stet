@@ -1,11 +1,13 @@
 // The stored data, and the rules that every change to it has to follow.
+part state_spec
+
 import server/listener
 import server/rules
 import server/saved_state
 import server/store
 import ./accounts { TeamName }
 import ./history { EntryNumber }
-import ./manifest { Manifest }
+import ./manifest { Manifest, Piece }
 import ./piece_files { Saved }
 import ./rejection { Rejection }
 import ./schedule { Capacity, Schedule }
@@ -39,19 +41,13 @@ pub State is saved_state.Stored {
 
     tx.guard_rule("a final verdict never changes", finals_are_kept)
 
-    if not tx.skips_proof {
+    // A change to the schedule isn't saved, so it needs no proof.
+    if not tx.skips_proof and schedule_is_fixed {
       proved require if before.is_valid() { after.is_valid() }
-
-      // Time that a team spends queued never uses up its grace.
-      proved require after.turns.keeps_grace(before.turns)
+      proved require if before.is_valid() { after.may_follow(before, tx.now) }
     }
   }
 }
-
-// This is true of a new State, and every change keeps it true. Nothing tests it at run time.
-pub spec fn State.is_valid(self) -> Bool { @submissions.is_valid() }
-
-pub proof fn new_state_is_valid() { claim State {}.is_valid() }
 
 // Brings a draft of the State up to the present, runs `apply` on it, and waits until the edits are
 // on disk. If it fails, they're discarded.
@@ -95,6 +91,15 @@ pub fn State.register(edit self, team: TeamName, manifest: Manifest) -> EntryNum
 // The piece counts even if its turn ran out while it was being saved, unless the team has since
 // been closed.
 pub fn State.finish_turn(edit self, saved: Saved, ticket: Ticket) {
+  claim @schedule == old @schedule and @turns.now() == (old @turns).now()
+  claim @turns.keeps_grace(old @turns) and @submissions.keeps_all_of(old @submissions)
+  claim if (old self).is_valid() { @is_valid() and @stores_only_listed_pieces(old self) }
+  claim every team: TeamName {
+    every number: EntryNumber {
+      identical(@submissions.list_of(team, number), (old @submissions).list_of(team, number))
+    }
+  }
+
   if @turns.standing(saved.team).place is :closed { fail Rejection.grace_over }
   @submissions.accept(saved, @turns.now())
   @turns.release(saved.team, ticket)

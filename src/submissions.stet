@@ -59,6 +59,12 @@ fn Submissions.has_right_counts(self, team: TeamName, was: History?, now: Histor
 }
 
 pub fn Submissions.enroll(edit self, team: TeamName, deadline: Moment) {
+  claim identical(@manifests, old @manifests) and identical(@pieces, old @pieces)
+  claim every other: TeamName {
+    @history_of(other)?.deadline == (old self).history_of(other)?.deadline
+      or @history_of(other)?.deadline == deadline
+  }
+
   claim if (old self).is_valid() { @is_valid() }
 
   if not @histories.has(team) { @histories.insert(team, History(deadline)) }
@@ -94,6 +100,19 @@ pub fn Submissions.register(
   manifest: Manifest,
   now: Moment,
 ) -> EntryNumber? {
+  claim every other: TeamName {
+    @history_of(other)?.deadline == (old self).history_of(other)?.deadline
+  }
+
+  claim @keeps_all_of(old self)
+  claim every other: TeamName {
+    every piece: Piece {
+      @has_stored(other, piece) == (old self).has_stored(other, piece)
+    }
+  }
+
+  claim identical(@manifests, old @manifests)
+    or (@history_of(team) is some(history) and now < history.deadline)
   claim if succeeds and (old self).is_valid() { @is_valid() }
 
   var history = @history(team)
@@ -148,6 +167,20 @@ pub fn Submissions.needs(self, team: TeamName, piece: Piece) -> Bool {
 
 // Counts a piece toward every entry that lists it.
 pub fn Submissions.accept(edit self, saved: Saved, now: Moment) {
+  claim every other: TeamName {
+    @history_of(other)?.deadline == (old self).history_of(other)?.deadline
+  }
+
+  claim identical(@manifests, old @manifests)
+  claim if (old self).is_valid() { succeeds == (old self).has_listed(saved.team, saved.piece) }
+  claim every team: TeamName {
+    every piece: Piece {
+      @has_stored(team, piece)
+        == ((old self).has_stored(team, piece)
+          or (succeeds and team == saved.team and piece == saved.piece))
+    }
+  }
+
   claim if (old self).is_valid() { @is_valid() }
 
   key = (saved.team, saved.piece)

@@ -46,6 +46,19 @@ spec fn Submissions.wants(self, team: TeamName, number: EntryNumber, piece: Piec
   if @pieces.row((team, piece)) is some(:wanted(numbers)) { numbers.count_of(number) } else { 0 }
 }
 
+// Whether every list is still there as it was `before`, and every stored piece is still stored.
+pub spec fn Submissions.keeps_all_of(self, before: Submissions) -> Bool {
+  every team: TeamName {
+    (every number: EntryNumber {
+      before.list_of(team, number) is none
+        or identical(@list_of(team, number), before.list_of(team, number))
+    })
+      and every piece: Piece {
+        if before.has_stored(team, piece) { @has_stored(team, piece) }
+      }
+  }
+}
+
 // Whether the three tables agree.
 pub spec fn Submissions.is_valid(self) -> Bool {
   opaque

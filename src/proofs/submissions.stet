@@ -72,6 +72,19 @@ proof fn storing_lowers_count(
   }
 }
 
+pub proof fn same_lists_give_same_count(before: Submissions, after: Submissions, team: TeamName) {
+  require before.is_valid(), after.is_valid()
+  claim if every number: EntryNumber {
+    (after.list_of(team, number) is none) == (before.list_of(team, number) is none)
+  } {
+    after.entry_count(team) == before.entry_count(team)
+  }
+
+  prove before.entries_have_lists() and after.entries_have_lists()
+  prove before.list_of(team, before.entry_count(team) + 1) is none
+  prove after.list_of(team, after.entry_count(team) + 1) is none
+}
+
 // ## Changes
 
 proof fn same_entries_keep_valid(before: Submissions, after: Submissions) {

@@ -1,0 +1,100 @@
+// The rules of NOTES.md, as they're proved of the saved State. `State.rules` shows that every
+// change starts from a valid State, leaves one, and meets `may_follow`. None of this runs.
+part of state
+
+pub spec fn State.is_valid(self) -> Bool {
+  @submissions.is_valid() and every team: TeamName {
+    if @submissions.history_of(team) is some(history) { @schedule?.deadline == history.deadline }
+  }
+}
+
+pub proof fn new_state_is_valid() { claim State {}.is_valid() }
+
+// `time` is what the machine's clock says.
+pub spec fn State.may_follow(self, before: State, time: Moment) -> Bool {
+  @adds_only_timely_lists(before, time)
+    and @stores_only_listed_pieces(before)
+    and @turns.keeps_grace(before.turns)               // Rule 3
+    and @submissions.keeps_all_of(before.submissions)  // Rules 1 and 5
+}
+
+// Rule 1. Neither the machine's clock nor the event's has reached the deadline.
+spec fn State.adds_only_timely_lists(self, before: State, time: Moment) -> Bool {
+  every team: TeamName {
+    every number: EntryNumber {
+      if before.submissions.list_of(team, number) is none
+          and @submissions.list_of(team, number) is not none {
+        @schedule is some(schedule)
+          and time < schedule.deadline
+          and @turns.now() < schedule.deadline
+      }
+    }
+  }
+}
+
+// Rule 2. The team has to have listed the piece itself, and its grace can't be over.
+spec fn State.stores_only_listed_pieces(self, before: State) -> Bool {
+  every team: TeamName {
+    every piece: Piece {
+      if @submissions.has_stored(team, piece) and not before.submissions.has_stored(team, piece) {
+        before.submissions.has_listed(team, piece)
+          and before.turns.standing_of(team)?.place is not some(:closed)
+      }
+    }
+  }
+}
+
+// Rule 4. The official entry has all of its pieces stored, and no later one has. There's one
+// whenever any has.
+pub proof fn latest_finished_entry_is_official(state: State, team: TeamName, number: EntryNumber) {
+  require state.is_valid()
+  claim if state.verdict(team) returns verdict {
+    (verdict.official == number)
+      == (state.submissions.is_finished(team, number) and every later: EntryNumber {
+        later <= number or not state.submissions.is_finished(team, later)
+      })
+  }
+
+  claim if state.verdict(team) returns verdict {
+    if state.submissions.is_finished(team, number) {
+      verdict.official is some(official) and official >= number
+    }
+  }
+
+  prove every other: EntryNumber {
+    state.submissions.is_finished(team, other)
+      == (state.submissions.history_of(team) is some(history) and history.is_complete(other))
+  } by {
+    submissions.marks_are_right(state.submissions, team, other)
+  }
+}
+
+// Rule 6.
+pub proof fn final_verdicts_never_change(
+  before: State,
+  after: State,
+  time: Moment,
+  team: TeamName,
+) {
+  require before.is_valid(), after.is_valid(), after.may_follow(before, time)
+  require before.schedule is none or after.schedule == before.schedule
+  claim if before.verdict(team) returns was and after.verdict(team) returns verdict {
+    if was.is_final { verdict == was }
+  }
+
+  prove every number: EntryNumber {
+    before.submissions.is_finished(team, number)
+      == (before.submissions.history_of(team) is some(history) and history.is_complete(number))
+  } by {
+    submissions.marks_are_right(before.submissions, team, number)
+  }
+
+  prove every number: EntryNumber {
+    after.submissions.is_finished(team, number)
+      == (after.submissions.history_of(team) is some(history) and history.is_complete(number))
+  } by {
+    submissions.marks_are_right(after.submissions, team, number)
+  }
+
+  submissions.same_lists_give_same_count(before.submissions, after.submissions, team)
+}
