@@ -85,12 +85,46 @@ pub fn State.start(
 
 // Returns the entry's number, or none if it's too late.
 pub fn State.register(edit self, team: TeamName, manifest: Manifest) -> EntryNumber? {
+  // A list that's confirmed is the team's latest entry.
+  claim if succeeds and result is some(number) {
+    number == @submissions.entry_count(team) and @submissions.list_of(team, number) == manifest
+  }
+
+  // **A timely list** within the quotas is confirmed, and so is a repeat of the latest at any time.
+  claim if (old self).is_valid()
+      and (old self).is_before_deadline()
+      and (old @submissions).has_room_for(team, manifest) {
+    succeeds and result is not none
+  }
+
+  claim if (old @submissions).is_latest(team, manifest) {
+    succeeds and result is not none and identical(self, old self)
+  }
+
   @submissions.register(team, manifest, @turns.now())
 }
 
 // The piece counts even if its turn ran out while it was being saved, unless the team has since
 // been closed.
 pub fn State.finish_turn(edit self, saved: Saved, ticket: Ticket) {
+  // **A listed piece** is stored unless its team is closed, and counts for each entry that lacked
+  // it.
+  claim if (old self).is_valid() {
+    succeeds
+      == ((old @submissions).has_listed(saved.team, saved.piece)
+        and not (old self).is_closed(saved.team))
+  }
+
+  claim if succeeds and (old self).is_valid() {
+    @submissions.has_stored(saved.team, saved.piece) and every number: EntryNumber {
+      if (old @submissions).lacks(saved.team, number, saved.piece) {
+        @submissions.marked_missing(saved.team, number)
+          == (old @submissions).marked_missing(saved.team, number) - 1
+      }
+    }
+  }
+
+  // The rest are for `State.rules`.
   claim @schedule == old @schedule and @turns.now() == (old @turns).now()
   claim @turns.keeps_grace(old @turns) and @submissions.keeps_all_of(old @submissions)
   claim if (old self).is_valid() { @is_valid() and @stores_only_listed_pieces(old self) }

@@ -10,6 +10,14 @@ pub spec fn State.is_valid(self) -> Bool {
 
 pub proof fn new_state_is_valid() { claim State {}.is_valid() }
 
+spec fn State.is_before_deadline(self) -> Bool {
+  @schedule is some(schedule) and @turns.now() < schedule.deadline
+}
+
+spec fn State.is_closed(self, team: TeamName) -> Bool {
+  @turns.standing_of(team)?.place is some(:closed)
+}
+
 // `time` is what the machine's clock says.
 pub spec fn State.may_follow(self, before: State, time: Moment) -> Bool {
   @adds_only_timely_lists(before, time)
@@ -37,8 +45,7 @@ spec fn State.stores_only_listed_pieces(self, before: State) -> Bool {
   every team: TeamName {
     every piece: Piece {
       if @submissions.has_stored(team, piece) and not before.submissions.has_stored(team, piece) {
-        before.submissions.has_listed(team, piece)
-          and before.turns.standing_of(team)?.place is not some(:closed)
+        before.submissions.has_listed(team, piece) and not before.is_closed(team)
       }
     }
   }

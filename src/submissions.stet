@@ -100,6 +100,19 @@ pub fn Submissions.register(
   manifest: Manifest,
   now: Moment,
 ) -> EntryNumber? {
+  claim if succeeds and result is some(number) {
+    number == @entry_count(team) and @is_latest(team, manifest)
+  }
+
+  claim if (old self).is_latest(team, manifest) {
+    succeeds and result is not none and identical(self, old self)
+  } else if @history_of(team) is some(history) and now < history.deadline {
+    succeeds == (old self).has_room_for(team, manifest)
+      and (fails or (result is some(number) and number == (old self).entry_count(team) + 1))
+  } else {
+    succeeds and result is none
+  }
+
   claim every other: TeamName {
     @history_of(other)?.deadline == (old self).history_of(other)?.deadline
   }
@@ -146,11 +159,17 @@ pub fn Submissions.register(
 }
 
 fn Submissions.want(edit self, team: TeamName, pieces: [Piece], number: EntryNumber) {
+  proved require every piece: Piece { pieces.count_of(piece) <= 1 }
   claim identical(@histories, old @histories) and identical(@manifests, old @manifests)
   claim @adds_wants(old self, team, pieces, number)
+  claim @piece_count(team) == (old self).piece_count(team) + (old self).count_new(team, pieces)
 
   for done, piece in pieces {
     invariant @adds_wants(old self, team, pieces[..done], number)
+    invariant @piece_count(team)
+      == (old self).piece_count(team) + (old self).count_new(team, pieces[..done])
+
+    prove pieces[..done].count_of(piece) == 0
 
     var entries = List<EntryNumber>()
     if @pieces.get((team, piece)) is some(:wanted(earlier)) { entries = earlier }
@@ -167,6 +186,12 @@ pub fn Submissions.needs(self, team: TeamName, piece: Piece) -> Bool {
 
 // Counts a piece toward every entry that lists it.
 pub fn Submissions.accept(edit self, saved: Saved, now: Moment) {
+  claim every number: EntryNumber {
+    if (old self).is_valid() and (old self).lacks(saved.team, number, saved.piece) {
+      @marked_missing(saved.team, number) == (old self).marked_missing(saved.team, number) - 1
+    }
+  }
+
   claim every other: TeamName {
     @history_of(other)?.deadline == (old self).history_of(other)?.deadline
   }

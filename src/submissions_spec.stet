@@ -23,6 +23,10 @@ pub spec fn Submissions.has_stored(self, team: TeamName, piece: Piece) -> Bool {
   @pieces.row((team, piece)) is some(:stored)
 }
 
+pub spec fn Submissions.lacks(self, team: TeamName, number: EntryNumber, piece: Piece) -> Bool {
+  @lists(team, number, piece) and not @has_stored(team, piece)
+}
+
 // Whether an entry has been registered, and every piece of each of its files is stored.
 pub spec fn Submissions.is_finished(self, team: TeamName, number: EntryNumber) -> Bool {
   @list_of(team, number) is some(list) and every piece: Piece {
@@ -44,6 +48,24 @@ spec fn Submissions.really_missing(self, team: TeamName, list: Manifest) -> Int 
 // How many times an entry would be credited with a piece, if that arrived now.
 spec fn Submissions.wants(self, team: TeamName, number: EntryNumber, piece: Piece) -> Int {
   if @pieces.row((team, piece)) is some(:wanted(numbers)) { numbers.count_of(number) } else { 0 }
+}
+
+pub spec fn Submissions.is_latest(self, team: TeamName, list: Manifest) -> Bool {
+  @history_of(team) is some(history)
+    and history.entries.size >= 1
+    and @list_of(team, history.entries.size) == list
+}
+
+// Whether a team could add this list and stay within the quotas that README.md gives.
+pub spec fn Submissions.has_room_for(self, team: TeamName, list: Manifest) -> Bool {
+  @entry_count(team) < 100
+    and @piece_count(team) + @count_new(team, list.each_piece_once()) <= 20_000
+}
+
+spec fn Submissions.piece_count(self, team: TeamName) -> Int { @pieces.count_in(:under(team)) }
+
+spec fn Submissions.count_new(self, team: TeamName, pieces: [Piece]) -> Int {
+  pieces.count(piece => @pieces.row((team, piece)) is none)
 }
 
 // Whether every list is still there as it was `before`, and every stored piece is still stored.
@@ -98,8 +120,7 @@ spec fn Submissions.wants_are_right(self) -> Bool {
   every team: TeamName {
     every number: EntryNumber {
       every piece: Piece {
-        @wants(team, number, piece)
-          == Int(@lists(team, number, piece) and not @has_stored(team, piece))
+        @wants(team, number, piece) == Int(@lacks(team, number, piece))
       }
     }
   }

@@ -14,7 +14,12 @@ proof fn counts_missing(
   }
 
   claim submissions.really_missing(team, list) == missing.size
+  claim submissions.count_new(team, list.each_piece_once()) == submissions.count_new(team, missing)
 
+  permutation_size(
+    missing.filter(piece => submissions.pieces.row((team, piece)) is none),
+    list.each_piece_once().filter(piece => submissions.pieces.row((team, piece)) is none),
+  )
   permutation_size(
     missing,
     list.each_piece_once().filter(piece => not submissions.has_stored(team, piece)),
