@@ -11,7 +11,8 @@ import ./piece_files { PieceFiles }
 import ./protocol { OrganizerRequest, TeamRequest }
 import ./rejection { Rejection }
 import ./report
-import ./state { database }
+import ./state { State, database }
+import ./submissions { Submissions }
 import ./upload
 
 const max_sign_in_line = 512
@@ -29,6 +30,16 @@ pub fn handle_connection(
   accounts: Accounts,
   files: PieceFiles,
 ) {
+  // A connection is only ever served as whoever signed in on it.
+  claim before serve_organizer(_, _, _) { Accounts.sign_in returned some(:organizer(_)) }
+  claim before serve_team(_, _, team, _) {
+    any Accounts.sign_in(_, _, _) returned caller { caller is some(:team(name)) and name == team }
+  }
+
+  // Only an organizer gets the report, or anyone's files.
+  claim never uses report.summaries except [serve_organizer]
+  claim never uses PieceFiles.load except [serve_organizer]
+
   connection.mark_idle()
   caller = accounts.sign_in(connection.socket, connection.read_line(max_sign_in_line))
     else return connection.send("ERR denied\n")
@@ -69,6 +80,12 @@ fn serve_team(
   team: TeamName,
   request: TeamRequest,
 ) {
+  // A team acts and reads only as itself.
+  claim before State.register(_, who, _) { who == team }
+  claim before Submissions.missing_pieces(_, who, _) { who == team }
+  claim before upload.put(_, _, who, _) { who == team }
+  claim before report.explain(_, who, _) { who == team }
+
   match request {
     :time => send_time(edit connection)
     :register(manifest) => {

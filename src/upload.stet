@@ -4,10 +4,11 @@ import server/listener
 import server/saved_state
 import ./accounts { TeamName }
 import ./manifest { Piece }
-import ./piece_files { PieceFiles }
+import ./piece_files { PieceFiles, Saved }
 import ./rejection { Rejection }
 import ./standing { Place, Ticket }
 import ./state { database }
+import ./submissions { Submissions }
 
 const reminder_interval = 5s  // How often a queued client is told its position.
 const max_silence = 30s       // A sender that's silent for this long loses its turn.
@@ -24,6 +25,13 @@ fn release(team: TeamName, ticket: Ticket) {
 
 // Returns once the piece is stored.
 pub fn put(edit connection: listener.Connection, files: PieceFiles, team: TeamName, piece: Piece) {
+  // A piece is confirmed only if it was already stored, or once its bytes and then its row are
+  // saved.
+  claim if succeeds {
+    Submissions.needs(_, team, piece) returned false
+      or any record(saved, _) returned _ { saved.team == team and saved.piece == piece }
+  }
+
   if not database.state().submissions.needs(team, piece) { return }
   ticket = state.change(state => state.turns.ask(team))
   request = Request { team, ticket }
@@ -35,8 +43,14 @@ pub fn put(edit connection: listener.Connection, files: PieceFiles, team: TeamNa
     fail failure
   }
 
-  state.change(state => state.finish_turn(saved, ticket))
+  record(saved, ticket)
   request.cancel_cleanup()
+}
+
+fn record(saved: Saved, ticket: Ticket) {
+  claim if succeeds { saved_state.Database.change returned _ }
+
+  state.change(state => state.finish_turn(saved, ticket))
 }
 
 fn wait_for_turn(edit connection: listener.Connection, request: Request) {
