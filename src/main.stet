@@ -8,6 +8,7 @@ import server/listener
 import server/saved_state
 import ./accounts { Accounts }
 import ./piece_files { PieceFiles }
+import ./privacy
 import ./schedule { Capacity, Grace, Schedule, Slots, TurnLength }
 import ./state { database }
 import ./talk

@@ -1,6 +1,7 @@
 // Puts each team's verdict and the reasons for it into words.
 import ./accounts { TeamName }
 import ./history { Entry, History }
+import ./manifest { Manifest }
 import ./rejection { Rejection }
 import ./standing { Standing }
 import ./state { State }
@@ -8,30 +9,34 @@ import ./verdict { Verdict }
 
 // Returns a line for each team.
 pub fn summaries(state: State) -> List<Text> {
-  state.submissions.teams().map(team => summary(state, team))
+  state.submissions.teams()
+    .map(team => summary(team, state.submissions.history(team), state.verdict(team)))
 }
 
 // Returns a team's line of the report, and then the facts behind it.
 pub fn explain(state: State, team: TeamName, now: Moment) -> List<Text> {
   if not state.submissions.has_team(team) { fail Rejection.missing }
   history = state.submissions.history(team)
-  var lines: List<Text> = [summary(state, team), "deadline {history.deadline}"]
-  lines.push(describe_grace(state.turns.standing(team), max(now, state.turns.now())))
+  verdict = state.verdict(team)
+  official = verdict.official.map(number => state.submissions.manifest(team, number))
+  grace = describe_grace(state.turns.standing(team), max(now, state.turns.now()))
+  list_facts(summary(team, history, verdict), history, grace, official)
+}
+
+// This isn't given the State, so that privacy.stet needn't look inside it.
+fn list_facts(headline: Text, history: History, grace: Text, official: Manifest?) -> List<Text> {
+  var lines: List<Text> = [headline, "deadline {history.deadline}", grace]
   for i, entry in history.entries { lines.push("entry {i + 1} {describe_entry(entry)}") }
 
   if history.first_late_try is some(time) { lines.push("late {time}") }
-  if state.verdict(team).official is some(number) {
-    for file in state.submissions.manifest(team, number).files {
-      lines.push("file {file.name} {file.size()}")
-    }
+  if official is some(list) {
+    for file in list.files { lines.push("file {file.name} {file.size()}") }
   }
 
   lines
 }
 
-fn summary(state: State, team: TeamName) -> Text {
-  history = state.submissions.history(team)
-  verdict = state.verdict(team)
+fn summary(team: TeamName, history: History, verdict: Verdict) -> Text {
   official = if verdict.official is some(number) { "{number}" } else { "none" }
   status = if verdict.is_final { "final" } else { "provisional" }
   late = if history.first_late_try is none { "" } else { " A list came too late to count." }

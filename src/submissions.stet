@@ -232,6 +232,11 @@ fn Submissions.is_stored(self, team: TeamName, piece: Piece) -> Bool {
 }
 
 pub fn Submissions.missing_pieces(self, team: TeamName, number: EntryNumber) -> List<Piece> {
+  claim match @list_of(team, number) {
+    some(list) => succeeds and result == @not_stored(team, list.distinct_pieces())
+    none => fails Rejection.missing
+  }
+
   @manifest(team, number).distinct_pieces().filter(piece => not @is_stored(team, piece))
 }
 

@@ -62,3 +62,14 @@ test "the rules refuse changes that no command makes" {
     })
   }).contains("complete only if")
 }
+
+test "a rival that has used up its quotas takes nothing from a team's" {
+  var submissions = with_ann()
+  rival: TeamName = each("an", "ann-2")
+  submissions.enroll(rival, start + 1h)
+  for team in [rival, "ann"] {
+    for n in 1..=100 {
+      expect submissions.register(team, manifest_of(n * 200, 200), start) == n
+    }
+  }
+}

@@ -45,6 +45,10 @@ spec fn Submissions.really_missing(self, team: TeamName, list: Manifest) -> Int 
   list.each_piece_once().count(piece => not @has_stored(team, piece))
 }
 
+pub spec fn Submissions.not_stored(self, team: TeamName, pieces: [Piece]) -> [Piece] {
+  pieces.filter(piece => not @has_stored(team, piece))
+}
+
 // How many times an entry would be credited with a piece, if that arrived now.
 spec fn Submissions.wants(self, team: TeamName, number: EntryNumber, piece: Piece) -> Int {
   if @pieces.row((team, piece)) is some(:wanted(numbers)) { numbers.count_of(number) } else { 0 }
@@ -79,6 +83,16 @@ pub spec fn Submissions.keeps_all_of(self, before: Submissions) -> Bool {
         if before.has_stored(team, piece) { @has_stored(team, piece) }
       }
   }
+}
+
+pub spec fn Submissions.has_same_rows(self, other: Submissions, team: TeamName) -> Bool {
+  identical(@history_of(team), other.history_of(team))
+    and (every number: EntryNumber {
+      identical(@list_of(team, number), other.list_of(team, number))
+    })
+    and every piece: Piece {
+      identical(@pieces.row((team, piece)), other.pieces.row((team, piece)))
+    }
 }
 
 // Whether the three tables agree.

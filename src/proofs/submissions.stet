@@ -90,6 +90,15 @@ pub proof fn same_lists_give_same_count(before: Submissions, after: Submissions,
   prove after.list_of(team, after.entry_count(team) + 1) is none
 }
 
+pub proof fn same_rows_lack_same_pieces(one: Submissions, other: Submissions, team: TeamName) {
+  require one.has_same_rows(other, team)
+  claim every pieces: List<Piece> {
+    one.not_stored(team, pieces) == other.not_stored(team, pieces)
+  }
+
+  prove every piece: Piece { one.has_stored(team, piece) == other.has_stored(team, piece) }
+}
+
 // ## Changes
 
 proof fn same_entries_keep_valid(before: Submissions, after: Submissions) {
