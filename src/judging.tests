@@ -2,6 +2,7 @@
 import server/scenarios { checkpoint, move_clock, power_loss, start, wait, write_file }
 import ./scenes {
   ask, piece, put, receive, register, send, send_bytes, sign_in, wait_until, with_server,
+  without_fractions,
 }
 
 with scenarios
@@ -74,18 +75,34 @@ test "a team and the organizers get the same explanation" {
   })
 }
 
-fn without_fractions(text: Str) -> Text {
-  var kept = "", at = 0
-  while at < text.size {
-    if text[at] == '.' and text.get(at + 1) is some('0'..='9') {
-      at = text.skip(at + 1, ascii_set("0123456789"))
-    } else {
-      kept.push_char(Char(text[at]))
-      at += 1
-    }
-  }
+test "a verdict is final within a second of the grace's end, with no request to prompt it" {
+  grace = each(60..64) * 1s
+  with_server(["--grace={grace}"], () => {
+    sign_in(["ann", "org"])
+    expect register("ann", ["one"]) == "OK 1"
+    wait_until(grace - 200ms)
+    expect report()[1].starts_with("ann none provisional")
+    wait_until(grace + 1.2s)
+    expect report()[1].starts_with("ann none final")
+  })
+}
 
-  kept
+test "a team that's removed can't sign in but keeps its entry, and one that's added is late" {
+  with_server(() => {
+    sign_in(["ann"])
+    expect register("ann", ["one"]) == "OK 1"
+    expect put("ann", "one") == "OK"
+    wait_until(1s)
+    power_loss()
+    start(["TEAMS=dee:dee-0123456789abcdef"])
+
+    expect send("ann-2", "TEAM ann-0123456789abcdef") == "ERR denied"
+    sign_in(["dee", "org"])
+    expect register("dee", ["one"]) == "ERR late"
+    expect report()[..2]
+      == ["OK 4", "ann 1 final Entry 1 is the latest timely one, and is complete."]
+    expect send("org", "FETCH ann 1 demo") == "OK 3\none"
+  })
 }
 
 test "setting the clock back reopens nothing, even after a restart" {

@@ -1,6 +1,6 @@
 // Scenes about starting, stopping and signing in.
-import server/scenarios { checkpoint, run_command, send_sigterm, write_bytes }
-import ./scenes { deadline, send, sign_in, with_server }
+import server/scenarios { checkpoint, run_command, send_sigterm, wait, write_bytes }
+import ./scenes { deadline, send, send_bytes, sign_in, with_server }
 
 with scenarios
 
@@ -24,8 +24,30 @@ test "a connection that doesn't begin with the right token is closed" {
 test "a line that isn't a command closes the connection" {
   with_server(() => {
     sign_in(["ann"])
-    reply = write_bytes("ann", "HELLO\nTIME\n", 1s)
+    line = each(copy "HELLO".bytes, [0xff])
+    reply = write_bytes("ann", concat([line, "\nTIME\n"]), 1s)
     expect reply.bytes() == "ERR unknown\n" and reply.is_closed()
+  })
+}
+
+test "an overlong line closes the connection" {
+  with_server(() => {
+    sign_in(["ann"])
+    (connection, size) = each(("stranger", 600), ("ann", 161 << 10))
+    reply = write_bytes(connection, "TIME{" ".repeat(size)}\n", 1s)
+    expect reply.bytes() == "ERR too_long\n" and reply.is_closed()
+  })
+}
+
+test "a connection may be idle for ten minutes, and a line may take five" {
+  with_server(() => {
+    sign_in(["ann", "bob"])
+    (begun, rest, limit) = each(("", "TIME", 10m), ("TI", "ME", 5m))
+    for team in ["ann", "bob"] { _ = write_bytes(team, begun, 1s) }
+
+    wait(limit - 5s)
+    expect send("ann", rest).starts_with("OK ")
+    expect write_bytes("bob", "", 10s).is_closed()
   })
 }
 

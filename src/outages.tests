@@ -1,6 +1,6 @@
 // Scenes in which the server fails after the deadline. Grace is 60 seconds.
-import server/scenarios { kill, power_loss, send_sigterm, set_disk_fault, start, wait }
-import ./scenes { ask, put, register, send_bytes, sign_in, wait_until, with_server }
+import server/scenarios { kill, move_clock, power_loss, send_sigterm, set_disk_fault, start, wait }
+import ./scenes { ask, put, receive, register, send_bytes, sign_in, wait_until, with_server }
 
 with scenarios
 
@@ -34,6 +34,24 @@ test "time that the server is down uses up nobody's grace, and frees its slots" 
 
     wait(6s)
     for connection in ["bob-2", "ann-2"] { expect put(connection, "two") == "ERR grace_over" }
+  })
+}
+
+test "a stall uses up nobody's grace" {
+  with_teams(() => {
+    wait_until(50s)
+    expect ask("ann", "one") == "GO"
+    expect ask("bob", "one") == "WAIT 1"
+    move_clock(1h)
+    expect receive("ann") == "ERR turn_over"
+    expect receive("bob") == "GO"
+    expect send_bytes("bob", "one") == "OK"
+
+    sign_in(["ann-2"])
+    wait(6s)
+    expect put("ann-2", "one") == "OK"
+    wait(6s)
+    for connection in ["bob", "ann-2"] { expect put(connection, "two") == "ERR grace_over" }
   })
 }
 

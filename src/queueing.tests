@@ -1,7 +1,10 @@
 // Scenes about turns and grace. There's one slot, and grace is 60 seconds.
 import tasks
-import server/scenarios { close, wait, write_bytes }
-import ./scenes { ask, put, receive, register, send, send_bytes, sign_in, wait_until, with_server }
+import server/scenarios { close, move_clock, wait, write_bytes }
+import ./scenes {
+  ask, put, receive, register, send, send_bytes, sign_in, wait_until, with_server,
+  without_fractions,
+}
 
 with scenarios
 
@@ -99,5 +102,53 @@ test "a team that reconnects keeps its place, and never holds two" {
     expect ask("ann-2", "two") == "WAIT 2"
     expect receive("ann") == "ERR turn_over"
     expect receive("bob-2") == "GO"
+  })
+}
+
+test "a wait or a turn that's longer than the connection's timeouts costs a team nothing" {
+  with_teams(["--turn=20m"], () => {
+    wait_until(58s)
+    expect ask("ann", long_piece) == "GO"
+    expect ask("bob", "one") == "WAIT 1"
+    for i in 0..long_piece.size - 1 {
+      expect write_bytes("ann", long_piece[i..i + 1], 29s).bytes() == ""
+    }
+
+    expect send_bytes("ann", long_piece.last_bytes(1)) == "OK"
+    expect receive("bob") == "GO"
+    expect send_bytes("bob", "one") == "OK"
+    expect put("bob", "two") == "OK"
+  })
+}
+
+test "a queued team is told its position every five seconds" {
+  with_teams(() => {
+    expect ask("ann", "one") == "GO"
+    expect ask("bob", "one") == "WAIT 1"
+    expect ask("cy", "one") == "WAIT 2"
+    wait(7s)
+    close("bob")
+    wait(9s)
+    expect send_bytes("cy", "") == "WAIT 2\nWAIT 1\nWAIT 1"
+  })
+}
+
+fn grace_of(team: Str) -> Text { without_fractions(send("org", "EXPLAIN {team}").lines()[3]) }
+
+test "the explanation counts a wait that's still going on, even if the clock is set back" {
+  with_teams(() => {
+    sign_in(["org"])
+    wait_until(50s)
+    expect ask("ann", "one") == "GO"
+    expect ask("bob", "one") == "WAIT 1"
+    wait(20.3s)
+    if each(true, false) {
+      expect register("cy", ["this saves the time"]) == "ERR late"
+      move_clock(-1h)
+    }
+
+    expect grace_of("bob") == "grace queued ends 2027-03-01T09:02:20Z waited 20s repaid 0s"
+    expect grace_of("ann") == "grace sending ends 2027-03-01T09:02:00Z waited 0s repaid 0s"
+    expect grace_of("cy") == "grace closed ends 2027-03-01T09:02:00Z waited 0s repaid 0s"
   })
 }

@@ -60,8 +60,14 @@ test "a list that's cut off by a dropped connection isn't registered" {
 test "a bad request is refused, and the connection stays open" {
   with_server(() => {
     sign_in(["ann", "org"])
-    for line in ["REGISTER", "REGISTER demo", "MISSING", "MISSING 0", "MISSING x", "TIME now"] {
+    for line in [
+      "REGISTER", "REGISTER demo", "MISSING", "MISSING 0", "MISSING x", "PUT 3:aa", "TIME now",
+    ] {
       expect send("ann", line) == "ERR bad"
+    }
+
+    for line in ["REPORT all", "EXPLAIN", "EXPLAIN ../ann", "FETCH ann 1", "FETCH ann 1 ../demo"] {
+      expect send("org", line) == "ERR bad"
     }
 
     expect register("org", ["demo"]) == "ERR unknown"

@@ -68,3 +68,18 @@ pub fn put(connection: Str, contents: Str) -> Text {
   answer = ask(connection, contents)
   if answer.starts_with("GO") { send_bytes(connection, contents) } else { answer }
 }
+
+// Drops the fractions of a second from a reply's times.
+pub fn without_fractions(text: Str) -> Text {
+  var kept = "", at = 0
+  while at < text.size {
+    if text[at] == '.' and text.get(at + 1) is some('0'..='9') {
+      at = text.skip(at + 1, ascii_set("0123456789"))
+    } else {
+      kept.push_char(Char(text[at]))
+      at += 1
+    }
+  }
+
+  kept
+}

@@ -244,6 +244,11 @@ fn Server.apply(edit self, step: Step) -> Text {
 fn expect_agreement(state: State, model: Model) {
   now = state.turns.now()
   expect now == Moment.from_seconds(model.second)
+
+  // The timekeeper has to tick for as long as anyone's grace could run.
+  needs_ticks = model.second >= deadline_second and model.teams.any(team => not team.is_closed)
+  expect state.turns.is_due(now) == needs_ticks
+
   for i, team in model.teams {
     standing = state.turns.standing(roster[i])
     expect standing.time_left(now) == team.seconds_left * 1s
