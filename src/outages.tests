@@ -1,4 +1,5 @@
 // Scenes in which the server fails after the deadline. Grace is 60 seconds.
+import tasks
 import server/scenarios { kill, move_clock, power_loss, send_sigterm, set_disk_fault, start, wait }
 import ./scenes { ask, put, receive, register, send_bytes, sign_in, wait_until, with_server }
 
@@ -78,6 +79,54 @@ test "time that the disk is full uses up nobody's grace" {
     expect put("bob", "one") == "OK"
     wait(7s)
     expect put("bob", "two") == "ERR grace_over"
+  })
+}
+
+// Ann asks with 10 seconds left, so this turn is her last unless she gets its time back.
+fn begin_last_turn() {
+  wait_until(50s)
+  expect ask("ann", "one") == "GO"
+  wait(20s)
+}
+
+fn expect_turn_was_repaid() {
+  sign_in(["ann-2"])
+  expect put("ann-2", "one") == "OK"
+  wait(11s)
+  expect put("ann-2", "two") == "ERR grace_over"
+}
+
+test "a turn whose piece can't be saved is repaid, even if the store can't be written either" {
+  with_teams(() => {
+    begin_last_turn()
+    outage = each(10s, 5m)
+    set_disk_fault(:full)
+    (reply, _) = tasks.all(
+      () => send_bytes("ann", "one"),
+      () => {
+        wait(outage)
+        set_disk_fault(:ok)
+      },
+    )
+
+    expect reply == "ERR down"
+    wait(5s)
+    expect_turn_was_repaid()
+  })
+}
+
+test "a turn that's cut short by a crash, a shutdown or a stall is repaid" {
+  with_teams(() => {
+    begin_last_turn()
+    if each(true, false) {
+      move_clock(1h)
+      wait(2s)
+    } else {
+      if each(true, false) { power_loss() } else { send_sigterm() }
+      start([])
+    }
+
+    expect_turn_was_repaid()
   })
 }
 

@@ -44,6 +44,7 @@ data ModelTeam {
   delivered: List<u8> = [],
   seconds_left: Int = deadline_second + grace_seconds,
   turn_left: Int = 0,
+  turn_cost: Int = 0,  // This turn's seconds since the deadline and the last outage.
   requests: Int = 0,
   is_closed: Bool = false,
   waited: Int = 0,
@@ -60,7 +61,8 @@ data Model {
 }
 
 fn Model.pass_second(edit self, is_down: Bool) {
-  is_repaid = (is_down or @is_storage_down or @is_stopping) and @second >= deadline_second
+  is_outage = is_down or @is_stopping
+  is_repaid = (is_outage or @is_storage_down) and @second >= deadline_second
   for i in 0..3 {
     if @queue.has(i) {
       @teams[i].waited += 1
@@ -71,14 +73,26 @@ fn Model.pass_second(edit self, is_down: Bool) {
     }
 
     if @teams[i].turn_left > 0 { @teams[i].turn_left -= 1 }
+    if @second >= deadline_second and not is_outage { @teams[i].turn_cost += 1 }
   }
 
   @second += 1
 }
 
+fn Model.begin_outage(edit self) {
+  for edit team in @teams {
+    if team.turn_left == 0 { continue }
+    team.seconds_left += team.turn_cost
+    team.repaid += team.turn_cost
+    team.turn_cost = 0
+  }
+}
+
 fn Model.grant_turns(edit self) {
   while not @queue.is_empty() and @teams.count(team => team.turn_left > 0) < @slots {
-    @teams[@queue.remove(0)].turn_left = turn_seconds
+    edit team = @teams[@queue.remove(0)]
+    team.turn_left = turn_seconds
+    team.turn_cost = 0
   }
 }
 
@@ -98,6 +112,7 @@ fn Model.apply(edit self, step: Step) -> Text {
     :pass(seconds) => for _ in 0..seconds {
       @pass_second(is_down: false)
       @grant_turns()
+      @close_teams()
     }
     :register(team, list) => {
       if @teams[team].lists.last() != list {
@@ -126,6 +141,7 @@ fn Model.apply(edit self, step: Step) -> Text {
     }
     :stall_for(seconds) => {
       after_deadline = List.filled_by(seconds, i => @second + i).count(it => it >= deadline_second)
+      if after_deadline > 5 { @begin_outage() }
       for _ in 0..seconds { @pass_second(is_down: after_deadline > 5) }
     }
     :set_clock_back(_) => {}
@@ -138,8 +154,12 @@ fn Model.apply(edit self, step: Step) -> Text {
       }
     }
     :mend_storage => @is_storage_down = false
-    :begin_shutdown => @is_stopping = true
+    :begin_shutdown => {
+      @begin_outage()
+      @is_stopping = true
+    }
     :restart_after(seconds, slots) => {
+      @begin_outage()
       for _ in 0..seconds { @pass_second(is_down: true) }
       for team in 0..3 { @disconnect(team) }
       @slots = slots
@@ -348,6 +368,10 @@ test "the State agrees with the model when failures meet a busy queue" (seed: u6
   var rng = random.new(seed)
   steps = List.filled_by(120, _ => draw_busy_step(edit rng))
   compare(1 + rng.below(2), steps)
+}
+
+test "a team whose last turn ends while pieces can't be saved is repaid only until then" {
+  compare(1, [:pass(4), :pass(4), :pass(4), :ask(1), :pass(2), :fail_to_save(0), :pass(2)])
 }
 
 test "a piece that's saved after its team was closed can't change the verdict" {

@@ -23,7 +23,12 @@ ByPlace is store.Indexes<TeamName, Standing> {
   }
 }
 
-data Counters { now: Moment = Moment.epoch(), tickets: Int = 0, is_storage_down: Bool = false }
+data Counters {
+  now: Moment = Moment.epoch(),
+  tickets: Int = 0,
+  is_storage_down: Bool = false,
+  last_outage_end: Moment = Moment.epoch(),  // Turns have been repaid up to here.
+}
 
 // While anyone's grace is running, the time is saved every second. A gap longer than this means
 // that the server wasn't working.
@@ -93,6 +98,7 @@ pub fn Turns.restart(edit self, deadline: Moment, capacity: Capacity, time: Mome
   claim @now() == max(time, (old self).now()) and @keeps_grace(old self)
 
   @deadline = deadline
+  @repay_turns(time)
   @repay_everyone(@grace_used_by(time))
   _ = @set_clock(time)
   @capacity = capacity
@@ -119,7 +125,9 @@ pub fn Turns.advance(edit self, time: Moment, is_stopping: Bool = false) {
   claim @now() == max(time, (old self).now()) and @keeps_grace(old self)
 
   gap = @grace_used_by(time)
-  if gap > max_gap or is_stopping or @is_storage_down() { @repay_everyone(gap) }
+  is_outage = gap > max_gap or is_stopping
+  if is_outage { @repay_turns(time) }
+  if is_outage or @is_storage_down() { @repay_everyone(gap) }
 
   now = @set_clock(time)
   @dismiss(@overdue_senders(now))
@@ -165,16 +173,35 @@ fn Turns.overdue_senders(self, now: Moment) -> List<TeamName> {
 fn Turns.grace_used_by(self, time: Moment) -> Duration { max(time - max(@now(), @deadline), 0s) }
 
 fn Turns.repay_everyone(edit self, lost: Duration) {
-  claim @now() == (old self).now() and @keeps_grace(old self)
-  claim every team: TeamName {
-    if (old self).standing_of(team) is some(was) {
+  claim @only_adds_grace(old self)
+
+  for team in @standings.all().keys() { @update(team, it => it.repay(lost)) }
+}
+
+// An outage may have cost each sender its piece, so it gets back its turn's time since the
+// deadline.
+fn Turns.repay_turns(edit self, outage_end: Moment) {
+  claim @only_adds_grace(old self)
+
+  counters = @current_counters()
+  for team in @standings.all_by(it => it.sending).keys() {
+    :sending(since, _) = @standing(team).place else panic("the index has only senders")
+    from = max(since, max(@deadline, counters.last_outage_end))
+    @update(team, it => it.repay(max(counters.now - from, 0s)))
+  }
+
+  @counters.put(0, Counters { ..counters, last_outage_end: max(outage_end, counters.now) })
+}
+
+spec fn Turns.only_adds_grace(self, before: Turns) -> Bool {
+  @now() == before.now() and every team: TeamName {
+    if before.standing_of(team) is some(was) {
       @standing_of(team) is some(standing)
         and standing.place == was.place
         and standing.grace_ends >= was.grace_ends
+        and (was.place is not :closed or standing == was)
     }
   }
-
-  for team in @standings.all().keys() { @update(team, it => it.repay(lost)) }
 }
 
 pub fn Turns.is_storage_down(self) -> Bool { @current_counters().is_storage_down }
