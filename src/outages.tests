@@ -1,7 +1,7 @@
 // Scenes in which the server fails after the deadline. Grace is 60 seconds.
 import tasks
 import server/scenarios { kill, move_clock, power_loss, send_sigterm, set_disk_fault, start, wait }
-import ./scenes { ask, put, receive, register, send_bytes, sign_in, wait_until, with_server }
+import ./scenes { ask, put, receive, register, send, send_bytes, sign_in, wait_until, with_server }
 
 with scenarios
 
@@ -99,7 +99,7 @@ fn expect_turn_was_repaid() {
 test "a turn whose piece can't be saved is repaid, even if the store can't be written either" {
   with_teams(() => {
     begin_last_turn()
-    outage = each(10s, 5m)
+    outage = each(2s, 4.5s, 5.5s, 10s, 5m)
     set_disk_fault(:full)
     (reply, _) = tasks.all(
       () => send_bytes("ann", "one"),
@@ -127,6 +127,35 @@ test "a turn that's cut short by a crash, a shutdown or a stall is repaid" {
     }
 
     expect_turn_was_repaid()
+  })
+}
+
+test "whatever fails, a team's last piece is stored or its turn is repaid" {
+  with_teams(() => {
+    begin_last_turn()
+
+    // A network outage resets the connection, which looks just like a team that gave up its turn.
+    _ = simulate(except: [:outage], () => send_bytes("ann", "one"))
+
+    // A simulation ends with a long wait, so it's too late to send the piece again.
+    sign_in(["ann-2"])
+    status = send("ann-2", "STATUS")
+    ["grace", _, "ends", end, ..] = status.lines()[3].words().list() else panic("it has a grace")
+    expect status.contains("missing 1 of 2") or end >= "2027-03-01T09:02:19"
+  })
+}
+
+test "a turn that a team wastes isn't repaid" {
+  with_teams(() => {
+    begin_last_turn()
+    match each(0..3) {
+      0 => expect send_bytes("ann", "bad") == "ERR mismatch"
+      1 => scenarios.close("ann")
+      else => wait(11s)
+    }
+
+    sign_in(["ann-2"])
+    expect put("ann-2", "one") == "ERR grace_over"
   })
 }
 

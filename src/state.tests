@@ -44,7 +44,7 @@ data ModelTeam {
   delivered: List<u8> = [],
   seconds_left: Int = deadline_second + grace_seconds,
   turn_left: Int = 0,
-  turn_cost: Int = 0,  // This turn's seconds since the deadline and the last outage.
+  turn_cost: Int = 0,  // This turn's seconds since the last outage.
   requests: Int = 0,
   is_closed: Bool = false,
   waited: Int = 0,
@@ -73,7 +73,7 @@ fn Model.pass_second(edit self, is_down: Bool) {
     }
 
     if @teams[i].turn_left > 0 { @teams[i].turn_left -= 1 }
-    if @second >= deadline_second and not is_outage { @teams[i].turn_cost += 1 }
+    if not is_outage { @teams[i].turn_cost += 1 }
   }
 
   @second += 1
@@ -149,8 +149,8 @@ fn Model.apply(edit self, step: Step) -> Text {
       @is_storage_down = true
       edit sender = @teams[team]
       if sender.turn_left > 0 {
-        sender.seconds_left += turn_seconds - sender.turn_left
-        sender.repaid += turn_seconds - sender.turn_left
+        sender.seconds_left += sender.turn_cost
+        sender.repaid += sender.turn_cost
       }
     }
     :mend_storage => @is_storage_down = false

@@ -32,7 +32,7 @@ data Counters {
 
 // While anyone's grace is running, the time is saved every second. A gap longer than this means
 // that the server wasn't working.
-const max_gap = 5s
+pub const max_gap = 5s
 
 pub type Turns {
   deadline: Moment = Moment.epoch(),
@@ -178,19 +178,20 @@ fn Turns.repay_everyone(edit self, lost: Duration) {
   for team in @standings.all().keys() { @update(team, it => it.repay(lost)) }
 }
 
-// An outage may have cost each sender its piece, so it gets back its turn's time since the
-// deadline.
+// An outage may have cost each sender its piece.
 fn Turns.repay_turns(edit self, outage_end: Moment) {
   claim @only_adds_grace(old self)
 
-  counters = @current_counters()
-  for team in @standings.all_by(it => it.sending).keys() {
-    :sending(since, _) = @standing(team).place else panic("the index has only senders")
-    from = max(since, max(@deadline, counters.last_outage_end))
-    @update(team, it => it.repay(max(counters.now - from, 0s)))
-  }
+  for team in @standings.all_by(it => it.sending).keys() { @repay_turn(team) }
 
-  @counters.put(0, Counters { ..counters, last_outage_end: max(outage_end, counters.now) })
+  @counters.put(0, Counters { ..@current_counters(), last_outage_end: max(outage_end, @now()) })
+}
+
+// Gives back the time that a team's turn has taken so far, if it has one.
+fn Turns.repay_turn(edit self, team: TeamName) {
+  :sending(since, _) = @standing(team).place else return
+  lost = @now() - max(since, @current_counters().last_outage_end)
+  @update(team, it => it.repay(lost))
 }
 
 spec fn Turns.only_adds_grace(self, before: Turns) -> Bool {
@@ -211,11 +212,7 @@ pub fn Turns.is_storage_down(self) -> Bool { @current_counters().is_storage_down
 pub fn Turns.mark_storage_down(edit self, team: TeamName) {
   claim @now() == (old self).now() and @keeps_grace(old self)
 
-  if @standing(team).place is :sending(since, _) {
-    lost = @now() - since
-    @update(team, it => it.repay(lost))
-  }
-
+  @repay_turn(team)
   @counters.put(0, Counters { ..@current_counters(), is_storage_down: true })
 }
 

@@ -1,5 +1,5 @@
 // The PUT command, which waits for a turn and then takes one piece.
-import io
+import tasks
 import server/listener
 import server/saved_state
 import ./accounts { TeamName }
@@ -9,9 +9,11 @@ import ./rejection { Rejection }
 import ./standing { Place, Ticket }
 import ./state { database }
 import ./submissions { Submissions }
+import ./turns
 
 const reminder_interval = 5s  // How often a queued client is told its position.
 const max_silence = 30s       // A sender that's silent for this long loses its turn.
+const retry_interval = 100ms
 
 // However the command ends, even in a panic, this gives up the team's place or its turn.
 unique type Request { team: TeamName, ticket: Ticket } cleanup release(team, ticket)
@@ -20,6 +22,22 @@ fn release(team: TeamName, ticket: Ticket) {
   // If this isn't saved, the turn still ends when its time is up.
   state.change(state => state.turns.release(team, ticket)) catch e {
     Log.line("can't end {team}'s turn: {e}")
+  }
+}
+
+// A piece that has arrived. If the server loses it, even in a panic, this repays the team's turn.
+unique type Unsaved { team: TeamName } cleanup repay_failed_save(team)
+
+// The store may be failing too. If it fails for longer than this tries, that's repaid as a stall.
+fn repay_failed_save(team: TeamName) {
+  give_up = Clock.monotonic() + turns.max_gap
+  loop {
+    state.change(state => state.turns.mark_storage_down(team)) catch e {
+      if Clock.monotonic() <= give_up and tasks.sleep(retry_interval) is :woke { continue }
+      Log.line("can't repay {team}'s turn: {e}")
+    }
+
+    return
   }
 }
 
@@ -38,12 +56,15 @@ pub fn put(edit connection: listener.Connection, files: PieceFiles, team: TeamNa
   wait_for_turn(edit connection, request)
   connection.send("GO\n")
   bytes = read_piece(edit connection, request, piece.size)
-  saved = files.save(team, piece, bytes) catch io.Error(failure) {
-    state.change(state => state.turns.mark_storage_down(team))
-    fail failure
+
+  unsaved = Unsaved { team }
+  saved = files.save(team, piece, bytes) catch Rejection(reason) {
+    unsaved.cancel_cleanup()  // Wrong bytes are the team's own fault.
+    fail reason
   }
 
   record(saved, ticket)
+  unsaved.cancel_cleanup()
   request.cancel_cleanup()
 }
 
