@@ -89,6 +89,7 @@ pub proof fn final_verdicts_never_change(
     if was.is_final { verdict == was }
   }
 
+  // Both verdicts go by the marks, which follow from the lists and the stored pieces.
   prove every number: EntryNumber {
     before.submissions.is_finished(team, number)
       == (before.submissions.history_of(team) is some(history) and history.is_complete(number))

@@ -138,9 +138,6 @@ pub fn Submissions.register(
 
   pieces = manifest.distinct_pieces()
   missing = pieces.filter(piece => not @is_stored(team, piece))
-  prove every piece: Piece {
-    missing.count_of(piece) == Int(manifest.lists(piece) and not @has_stored(team, piece))
-  }
 
   proof counts_missing(self, team, manifest, missing)
   registered = history.register(now, pieces.size, missing.size)
@@ -214,7 +211,6 @@ pub fn Submissions.accept(edit self, saved: Saved, now: Moment) {
   var history = @history(saved.team)
   spec was = history
   for done, number in numbers {
-    invariant history.deadline == was.deadline and history.entries.size == was.entries.size
     invariant every other: EntryNumber {
       history.marked_missing(other) == was.marked_missing(other) - numbers[..done].count_of(other)
     }

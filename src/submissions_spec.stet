@@ -107,8 +107,6 @@ pub proof fn marks_are_right(submissions: Submissions, team: TeamName, number: E
   claim submissions.is_finished(team, number)
     == (submissions.history_of(team) is some(history) and history.is_complete(number))
 
-  prove submissions.entries_have_lists() and submissions.counts_are_right()
-
   if submissions.list_of(team, number) is some(list) { none_missing(submissions, team, list) }
 }
 

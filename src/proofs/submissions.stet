@@ -30,12 +30,6 @@ proof fn none_missing(submissions: Submissions, team: TeamName, list: Manifest) 
   claim (submissions.really_missing(team, list) == 0) == every piece: Piece {
     if list.lists(piece) { submissions.has_stored(team, piece) }
   }
-
-  prove every piece: Piece { list.each_piece_once().has(piece) == list.lists(piece) } by {
-    count_of_positive(list.each_piece_once(), piece)
-  }
-
-  count_range(list.each_piece_once(), piece => not submissions.has_stored(team, piece))
 }
 
 proof fn same_pieces_keep_counts(before: Submissions, after: Submissions) {
@@ -84,10 +78,6 @@ pub proof fn same_lists_give_same_count(before: Submissions, after: Submissions,
   } {
     after.entry_count(team) == before.entry_count(team)
   }
-
-  prove before.entries_have_lists() and after.entries_have_lists()
-  prove before.list_of(team, before.entry_count(team) + 1) is none
-  prove after.list_of(team, after.entry_count(team) + 1) is none
 }
 
 pub proof fn same_rows_lack_same_pieces(one: Submissions, other: Submissions, team: TeamName) {
@@ -110,14 +100,6 @@ proof fn same_entries_keep_valid(before: Submissions, after: Submissions) {
   }
 
   claim if before.is_valid() { after.is_valid() }
-
-  same_pieces_keep_counts(before, after)
-  if before.is_valid() {
-    prove after.entries_have_lists()
-    prove after.counts_are_right()
-    prove after.wants_are_right()
-    prove after.pieces_are_listed()
-  }
 }
 
 // Whether an entry has come to want each of `wanted`, and no other piece's row has changed.
@@ -183,9 +165,7 @@ proof fn registering_keeps_valid(
 
   same_pieces_keep_counts(before, after)
   if before.is_valid() {
-    prove before.list_of(owner, added) is none
     prove after.entries_have_lists()
-    prove after.counts_are_right()
     prove after.wants_are_right()
     prove after.pieces_are_listed()
   }
@@ -221,7 +201,6 @@ proof fn storing_keeps_valid(
       storing_lowers_count(before, after, sender, sent, team, list)
     }
 
-    prove after.entries_have_lists()
     prove after.counts_are_right()
     prove after.wants_are_right()
     prove after.pieces_are_listed()
