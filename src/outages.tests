@@ -1,6 +1,8 @@
 // Scenes in which the server fails after the deadline. Grace is 60 seconds.
 import tasks
-import server/scenarios { kill, move_clock, power_loss, send_sigterm, set_disk_fault, start, wait }
+import server/scenarios {
+  close, kill, move_clock, power_loss, send_sigterm, set_disk_fault, start, wait,
+}
 import ./scenes { ask, put, receive, register, send, send_bytes, sign_in, wait_until, with_server }
 
 with scenarios
@@ -150,12 +152,26 @@ test "a turn that a team wastes isn't repaid" {
     begin_last_turn()
     match each(0..3) {
       0 => expect send_bytes("ann", "bad") == "ERR mismatch"
-      1 => scenarios.close("ann")
+      1 => close("ann")
       else => wait(11s)
     }
 
     sign_in(["ann-2"])
     expect put("ann-2", "one") == "ERR grace_over"
+  })
+}
+
+test "a team can't get its turn back by hanging up while its piece is being saved" {
+  with_teams(() => {
+    begin_last_turn()
+    set_disk_fault(:slow(300ms))
+    _ = scenarios.write_bytes("ann", "one", 100ms)
+    close("ann")
+    wait(5s)
+
+    sign_in(["ann-2"])
+    expect ask("ann-2", "one") == "OK"
+    expect ask("ann-2", "two") == "ERR grace_over"
   })
 }
 

@@ -58,12 +58,11 @@ pub fn put(edit connection: listener.Connection, files: PieceFiles, team: TeamNa
   bytes = read_piece(edit connection, request, piece.size)
 
   unsaved = Unsaved { team }
-  saved = files.save(team, piece, bytes) catch Rejection(reason) {
-    unsaved.cancel_cleanup()  // Wrong bytes are the team's own fault.
+  record(files.save(team, piece, bytes), ticket) catch Rejection(reason) {
+    unsaved.cancel_cleanup()  // A refusal isn't a failure of the server's.
     fail reason
   }
 
-  record(saved, ticket)
   unsaved.cancel_cleanup()
   request.cancel_cleanup()
 }
