@@ -113,11 +113,8 @@ pub fn Submissions.register(
     succeeds and result is none
   }
 
-  claim every other: TeamName {
-    @history_of(other)?.deadline == (old self).history_of(other)?.deadline
-  }
-
-  claim @keeps_all_of(old self)
+  // The rest are for `State.rules`.
+  claim @keeps_deadlines(old self) and @keeps_all_of(old self)
   claim every other: TeamName {
     every piece: Piece {
       @has_stored(other, piece) == (old self).has_stored(other, piece)
@@ -177,6 +174,9 @@ fn Submissions.want(edit self, team: TeamName, pieces: [Piece], number: EntryNum
 
 // Returns whether a piece has yet to arrive. It fails if the team never listed it in time.
 pub fn Submissions.needs(self, team: TeamName, piece: Piece) -> Bool {
+  claim if @is_valid() { succeeds == @has_listed(team, piece) }
+  claim if succeeds { result == not @has_stored(team, piece) }
+
   state = @pieces.get((team, piece)) else fail Rejection.unlisted
   state is :wanted(_)
 }
@@ -189,11 +189,7 @@ pub fn Submissions.accept(edit self, saved: Saved, now: Moment) {
     }
   }
 
-  claim every other: TeamName {
-    @history_of(other)?.deadline == (old self).history_of(other)?.deadline
-  }
-
-  claim identical(@manifests, old @manifests)
+  claim @keeps_deadlines(old self) and identical(@manifests, old @manifests)
   claim if (old self).is_valid() { succeeds == (old self).has_listed(saved.team, saved.piece) }
   claim every team: TeamName {
     every piece: Piece {

@@ -85,6 +85,12 @@ pub spec fn Submissions.keeps_all_of(self, before: Submissions) -> Bool {
   }
 }
 
+spec fn Submissions.keeps_deadlines(self, before: Submissions) -> Bool {
+  every team: TeamName {
+    @history_of(team)?.deadline == before.history_of(team)?.deadline
+  }
+}
+
 pub spec fn Submissions.has_same_rows(self, other: Submissions, team: TeamName) -> Bool {
   identical(@history_of(team), other.history_of(team))
     and (every number: EntryNumber {
