@@ -4,6 +4,8 @@
 - **Does waiting before the deadline extend grace?** The spec says "time spent waiting on others", with no start, so all of it counts. Two teams could bank grace by queueing behind each other early. That delays their final verdicts, but can't change what they registered.
 - **What if the server is down at the deadline?** The deadline stands, since nothing could show that a later list was ready in time. Only grace is made up for.
 - **May a piece be sent before it's registered, while there's still time?** The spec only forbids that after the deadline. Here it's always refused, because a piece on no list can't count for anything.
+- **Is a turn repaid if an outage interrupts it?** The spec only speaks of time in the queue. Here it is, since a crash in a team's last turn would otherwise cost it the entry. A team can gain up to one `--turn` from each outage.
+- **Does a list count as arrived while it's behind another request on its connection?** Not here, since a connection's lines are read one at a time. A team whose `PUT` is queued has to register on a second connection.
 
 ## Rules that must always hold
 1. A list counts only if it was registered before the deadline, and it never changes afterward.
@@ -23,7 +25,7 @@
 - A turn is for one piece, and is lost after 30 seconds of silence. Part of a piece isn't kept, so a team on a very slow link should list small pieces.
 - A team has one request for a turn at a time. A newer `PUT` takes over its place in the queue, or ends its turn and joins the back. Closing the connection gives up either.
 - After the deadline, every team that isn't closed is repaid the time that the server was stopped, stalled for over 5 seconds, or known to be unable to save pieces. Only the part of a stall that's after the deadline counts toward those 5.
-- A turn whose piece couldn't be saved is repaid. So is one that a stop or such a stall interrupts, even if its piece then arrives. If pieces couldn't be saved during that turn, a team may get that time twice.
+- A turn whose piece couldn't be saved is repaid, if it hadn't ended by then. So is one that a stop or such a stall interrupts, even if its piece then arrives. If pieces couldn't be saved during that turn, a team may get that time twice.
 - If the store can't be written either, `ERR down` for a piece takes up to 5 seconds longer, while the server tries to save the repayment.
 - If the machine's clock is set back, the event's clock stands still until the machine's catches up.
 - A team that's removed from TEAMS can't sign in, but stays in the report.

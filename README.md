@@ -50,17 +50,32 @@ src/rejection.stet explains each error but these: `denied` is a bad sign-in, `to
 A list may have 64 files and 2,048 pieces. A team may register 100 lists, with 20,000 different pieces between them.
 
 ## How sure it is
-**Proved**
-- A team's history takes a new entry exactly when it's before the deadline, and every entry in it is timely. Keeping the clock, spotting a repeated list and the quotas are only tested.
-- A team has as much time left after a wait in the queue as it had before, whether it gets its turn, leaves or asks again. It can't be closed while it's queued. That the server queues and releases teams at the right moments is only tested.
-- The official entry is the latest one that's marked complete, and there is one whenever any is. A verdict isn't final before the deadline, or while a later entry could still be finished. Putting it into words is only tested.
+The proofs take the store's word for how its tables work, and say nothing of a call that panics, whose change isn't saved.
+
+**Proved of every change to the saved data,** starting from an empty folder (src/state_spec.stet). That includes restarts, ticks of the clock, and any command that's added later.
+- A list is added only while the machine's clock and the event's are both before the deadline. It's never changed or removed.
+- A piece is stored only if it's on one of its own team's lists, and that team hadn't been closed. It stays stored.
+- Time in the queue uses up none of a team's grace, and no change shortens anyone's. A team is closed only once it has none left, and then stays closed. That a team gets no *more* than it's owed, and is closed on time, is only tested.
+- An entry is marked complete exactly when all of its pieces are stored. The official entry is the latest such entry, and there's one whenever any is complete.
+- A final verdict never changes, given that the deadline doesn't. Putting a verdict into words is only tested.
+
+**Proved of one step**
+- A timely list within the quotas becomes the team's latest entry. A repeat of the latest is confirmed at any time.
+- A team that has time left is never refused a place in the queue. Neither the clock nor another team's asking or leaving takes it out, except for its turn. Turns go to the earliest tickets. Numbering the tickets, and filling every free slot, are only tested.
+- Once a listed piece's bytes are saved, it's stored unless its team is closed, and counts for every entry that lacked it.
+- `PUT` succeeds only if the piece was already stored, or once its bytes and the change that records them have been saved.
 - A piece's bytes are saved, or read back for an organizer, only if they have its size and checksum. That's checked on every call, and the proof is that the check can't be skipped.
+- A team's commands run as the team that signed in, and only an organizer gets the report or a file. Checking a token is only tested.
+- What `MISSING` and `STATUS` say, and whether `PUT` wants a piece, don't depend on any other team's lists or pieces. That leaves out timing and the queue, which shows that others are sending. For `REGISTER`'s reply, it's only tested.
 
-**Checked at every change,** which isn't saved if it fails: a piece is stored only if its team had listed it, an entry is marked complete only if all of its pieces are stored, lists and final verdicts never change, an ended grace stays ended, and no more teams send than there are slots.
+**Checked at every change,** which isn't saved if it fails: the deadline and the grace never change, and no more teams send than there are slots. Several of the proved rules are checked there too.
 
-**Only tested:** the order of turns, repaying outages, who may use which command, parsing, and that confirmed lists and pieces survive crashes and disk faults. The rules are compared with a second-by-second model, and the built server is run with 300 teams at once and with the largest list.
+**Only tested:** repaying outages and lost turns, timeouts, parsing, that a connection joins and leaves the queue at the right moments, and that confirmed lists and pieces survive crashes and disk faults. The rules are compared with a second-by-second model, in runs that mix queueing with stalls, failed saves, shutdowns, stale requests and restarts. The built server is run with 300 teams at once and with the largest list.
+
+**Not tested:** `ERR busy`, and that requests are still served when the server's memory is nearly full.
 
 ## In src/
 - **talk** handles a connection, **protocol** and **manifest** parse its lines, **accounts** signs it in, and **upload** runs a `PUT`.
 - **state** is what's saved. Its **submissions** hold each team's **history** of entries, and its **turns** hold each team's **standing** in the queue. **piece_files** keeps the bytes, and **timekeeper** keeps the clock moving.
 - **verdict** picks the official entry, and **report** explains it.
+- **state_spec** and **submissions_spec** state what's proved of the saved data, and **proofs/** has their lemmas. **privacy** proves that teams can't see each other's work.
