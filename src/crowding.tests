@@ -1,0 +1,86 @@
+// Scenes in which a team opens many connections.
+import server/scenarios { close, set_disk_fault, wait, write_bytes }
+import ./scenes { ask, piece, put, receive, register, send, send_bytes, sign_in, with_server }
+
+with scenarios
+
+fn names(who: Str, count: Int) -> List<Text> { List.filled_by(count, i => "{who}-{i}") }
+
+fn is_open(connection: Str) -> Bool { not write_bytes(connection, "", 1ms).is_closed() }
+
+type Conduct = idle | half_line | put | register
+
+test "whatever a team's connections do, it holds at most 16, and a rival is served" (
+  conducts: [Conduct; 4],
+  is_disk_stuck: Bool,
+) {
+  with_server(() => {
+    sign_in(["ann", "bob"])
+    expect register("bob", ["one"]) == "OK 1"
+    if is_disk_stuck { set_disk_fault(:slow(20s)) }
+    connections = names("bob", 40)
+    for i, connection in connections {
+      request = match conducts[i % 4] {
+        :idle => ""
+        :half_line => "REGIS"
+        :put => "PUT {piece("one")}\n"
+        :register => "REGISTER demo {piece(connection)}\n"
+      }
+
+      _ = write_bytes(connection, "TEAM bob-0123456789abcdef\n{request}", 10ms)
+    }
+
+    expect connections.count(connection => is_open(connection)) <= 16
+    sign_in(["cy"])
+    expect send("ann", "TIME").starts_with("OK ")
+  })
+}
+
+test "a team that keeps losing its connection can always make another" {
+  with_server(() => {
+    connections = names("ann", 40)
+    for connection in connections { sign_in([connection]) }
+
+    for connection in connections.last_items(8) { expect register(connection, ["one"]) == "OK 1" }
+  })
+}
+
+test "a team's other connections don't cost it an upload or its place in the queue" {
+  with_server(() => {
+    for team in ["ann", "bob"] {
+      sign_in([team])
+      expect register(team, ["one", "two"]) == "OK 1"
+    }
+
+    expect ask("ann", "one") == "GO"
+    expect ask("bob", "one") == "WAIT 1"
+    for connection in names("ann", 20) + names("bob", 20) { sign_in([connection]) }
+
+    expect send_bytes("ann", "one") == "OK"
+    expect receive("bob") == "GO"
+    expect send_bytes("bob", "one") == "OK"
+    for team in ["ann", "bob"] { expect put(team, "two") == "OK" }
+  })
+}
+
+test "a connection that has closed takes none of its team's room" {
+  with_server(() => {
+    sign_in(["ann"])
+    for connection in names("ann", 20) {
+      sign_in([connection])
+      close(connection)
+      wait(10ms)
+    }
+
+    expect register("ann", ["one"]) == "OK 1"
+  })
+}
+
+test "an organizer may have any number of connections" {
+  with_server(() => {
+    connections = names("org", 40)
+    for connection in connections { sign_in([connection]) }
+
+    for connection in connections { expect send(connection, "REPORT").starts_with("OK 3") }
+  })
+}
