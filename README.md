@@ -9,7 +9,7 @@ A TCP server for hackathon submissions. A team registers a short list of its fil
     export ORGANIZERS=org:org-0123456789abcdef
     tmp/main --listen 127.0.0.1:7000 --deadline 2030-03-01T17:00:00Z
 
-For a real event, make each token from 16 random bytes. They aren't encrypted in transit, so on a network that others can read, put a TLS tunnel in front.
+For a real event, make each token from 16 random bytes. They aren't encrypted in transit, so on a network that others can read, put a TLS tunnel in front. Set `ulimit -n` to at least 32 for each team, plus 200, so that there's room for all of their connections.
 
 | Option | Default | |
 |-|-|-|
@@ -49,6 +49,8 @@ src/rejection.stet explains each error but these: `denied` is a bad sign-in, `to
 
 A list may have 64 files and 2,048 pieces. A team may register 100 lists, with 20,000 different pieces between them.
 
+A team keeps the 8 connections that it has used most lately. Any others get `ERR busy` once they're between requests, and so does a new one while the team has 16.
+
 ## How sure it is
 The proofs take the store's word for how its tables work, and say nothing of a call that panics, whose change isn't saved.
 
@@ -70,12 +72,12 @@ The proofs take the store's word for how its tables work, and say nothing of a c
 
 **Checked at every change,** which isn't saved if it fails: the deadline and the grace never change, and no more teams send than there are slots. Several of the proved rules are checked there too.
 
-**Only tested:** repaying outages and lost turns, timeouts, parsing, that a connection joins and leaves the queue at the right moments, and that confirmed lists and pieces survive crashes and disk faults. The rules are compared with a second-by-second model, in runs that mix queueing with stalls, failed saves, shutdowns, stale requests and restarts. The built server is run with 300 teams at once and with the largest list.
+**Only tested:** repaying outages and lost turns, timeouts, the limit on connections, parsing, that a connection joins and leaves the queue at the right moments, and that confirmed lists and pieces survive crashes and disk faults. The rules are compared with a second-by-second model, in runs that mix queueing with stalls, failed saves, shutdowns, stale requests and restarts. The built server is run with 300 teams at once, with the largest list, and with more connections than it has room for.
 
-**Not tested:** `ERR busy`, and that requests are still served when the server's memory is nearly full.
+**Not tested:** that requests are still served when the server's memory is nearly full.
 
 ## In src/
-- **talk** handles a connection, **protocol** and **manifest** parse its lines, **accounts** signs it in, and **upload** runs a `PUT`.
+- **talk** handles a connection, **protocol** and **manifest** parse its lines, **accounts** signs it in, **sessions** limits how many a team has, and **upload** runs a `PUT`.
 - **state** is what's saved. Its **submissions** hold each team's **history** of entries, and its **turns** hold each team's **standing** in the queue. **piece_files** keeps the bytes, and **timekeeper** keeps the clock moving.
 - **verdict** picks the official entry, and **report** explains it.
 - **state_spec** and **submissions_spec** state what's proved of the saved data, and **proofs/** has their lemmas. **privacy** proves that teams can't see each other's work.

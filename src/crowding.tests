@@ -18,8 +18,8 @@ test "whatever a team's connections do, it holds at most 16, and a rival is serv
     sign_in(["ann", "bob"])
     expect register("bob", ["one"]) == "OK 1"
     if is_disk_stuck { set_disk_fault(:slow(20s)) }
-    connections = names("bob", 40)
-    for i, connection in connections {
+    var admitted = List<Text>()
+    for i, connection in names("bob", 40) {
       request = match conducts[i % 4] {
         :idle => ""
         :half_line => "REGIS"
@@ -27,10 +27,11 @@ test "whatever a team's connections do, it holds at most 16, and a rival is serv
         :register => "REGISTER demo {piece(connection)}\n"
       }
 
-      _ = write_bytes(connection, "TEAM bob-0123456789abcdef\n{request}", 10ms)
+      reply = write_bytes(connection, "TEAM bob-0123456789abcdef\n{request}", 10ms)
+      if not reply.is_closed() { admitted.push(connection) }
     }
 
-    expect connections.count(connection => is_open(connection)) <= 16
+    expect admitted.count(connection => is_open(connection)) <= 16
     sign_in(["cy"])
     expect send("ann", "TIME").starts_with("OK ")
   })

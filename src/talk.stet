@@ -11,6 +11,7 @@ import ./piece_files { PieceFiles }
 import ./protocol { OrganizerRequest, TeamRequest }
 import ./rejection { Rejection }
 import ./report
+import ./sessions { Session }
 import ./state { State, database }
 import ./submissions { Submissions }
 import ./upload
@@ -43,6 +44,7 @@ pub fn handle_connection(
   connection.mark_idle()
   caller = accounts.sign_in(connection.socket, connection.read_line(max_sign_in_line))
     else return connection.send("ERR denied\n")
+  session = Session.open(caller) else fail listener.EndReason.full
   match caller {
     :team(name) => connection.send("OK {name}\n")
     :organizer(name) => connection.send("OK {name}\n")
@@ -50,7 +52,7 @@ pub fn handle_connection(
 
   loop {
     connection.mark_idle()  // A shutdown doesn't wait for a connection that is between requests.
-    line = connection.read_line(protocol.max_line_size)
+    line = session.read_line(edit connection, protocol.max_line_size)
     respond(edit connection, files, caller, line) catch e {
       match e {
         Rejection(reason) => {
