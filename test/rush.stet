@@ -1,5 +1,5 @@
-// Runs the built server with 300 teams that all upload after the deadline, and then with the
-// largest list. The test runner sets PROGRAM and PORT.
+// Runs the built server with 300 teams that all upload after the deadline, then with a backlog of
+// lists at the deadline, and then with the largest list. The test runner sets PROGRAM and PORT.
 import codec
 import exec
 import net
@@ -16,6 +16,7 @@ fn main() {
   port = settings.port("PORT") else panic("PORT isn't set")
   teams = List.filled_by(team_count, i => "team-{i}")
   with_server(port, "rush", teams, Clock.now() + 10s, deadline => rush(port, teams, deadline))
+  with_server(port, "backlog", teams, Clock.now() + 6s, deadline => backlog(port, teams, deadline))
   with_server(port, "large", ["ann"], Clock.now() + 1h, _ => send_largest_list(port))
 }
 
@@ -58,6 +59,30 @@ fn rush(port: net.Port, teams: [Text], deadline: Moment) {
       )
     }
   })
+}
+
+// One team's list arrives a second early, behind seconds of work on its rivals' long ones. Another
+// arrives just too late, while the first is still waiting.
+fn backlog(port: net.Port, teams: [Text], deadline: Moment) {
+  pieces = List.filled_by(2_000, i => name_of("{i}")).join(" ")
+  rivals = teams[2..] + teams[2..]
+  _ = tasks.all(
+    () => tasks.map_index(rivals.size, i => {
+      register_at(port, rivals[i], deadline - 1.5s, "demo-{i} {pieces}")
+    }),
+    () => check(register_at(port, teams[0], deadline - 1s, "demo {name_of("timely")}"), "OK 1"),
+    () => check(register_at(port, teams[1], deadline + 10ms, "demo {name_of("late")}"), "ERR late"),
+  )
+}
+
+fn register_at(port: net.Port, team: Str, time: Moment, list: Str) -> Text {
+  var reply = ""
+  as_client(port, "TEAM", team, client => {
+    _ = tasks.sleep(time - Clock.now())
+    reply = ask(edit client, "REGISTER {list}")
+  })
+
+  reply
 }
 
 // It has 64 files with the longest names, and 2,048 pieces of the largest size. To spare the disk,
