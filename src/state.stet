@@ -54,6 +54,11 @@ pub State is saved_state.Stored {
 pub fn change<T: Copy + Owned, E: Copy + Owned>(
   apply: pure fn(edit State) -> T fails E uses nothing,
 ) -> T {
+  // A change happens at the time that it was asked for, however long it waits for the store.
+  claim before saved_state.Database.change(_, _, _) { read_clock returned _ }
+  claim before Turns.advance(_, time, _) { read_clock returned time }
+  claim read_clock.calls.size <= 1
+
   is_stopping = listener.is_draining()  // Nobody can connect then, so no grace should run.
   database.change(rules.no_caller(), (state, tx) => {
     // Otherwise a tick, which adds no data, could use up grace while every request is refused.
@@ -61,6 +66,13 @@ pub fn change<T: Copy + Owned, E: Copy + Owned>(
     state.turns.advance(tx.now, is_stopping)
     apply(edit state)
   })
+}
+
+// Returns the machine's time, in the whole milliseconds that are saved.
+fn read_clock() -> Moment {
+  claim last Clock.now returned time and result == Moment.from_ms(time.ms())
+
+  Moment.from_ms(Clock.now().ms())
 }
 
 // This has to be the first change of each run.
