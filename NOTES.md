@@ -17,7 +17,7 @@
 7. Turns go in the order that teams asked, and no more teams send at once than there's room for.
 
 ## Other rules
-- A list is timely if its whole line has arrived before the deadline. The deadline's own moment is late.
+- A list is timely if the server has read its whole line before the deadline, even if it's saved later. The deadline's own moment is late.
 - Registering an older list again makes a new entry, which is how a team goes back to it.
 - A piece that a team has sent counts for all of that team's entries, and for no other team's.
 - Grace ends at the deadline plus `--grace`, plus the team's time in the queue, plus any time repaid. It runs while the team is sending, idle or disconnected.

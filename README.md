@@ -55,13 +55,14 @@ A team keeps the 8 connections that it has used most lately. Any others get `ERR
 The proofs take the store's word for how its tables work, and say nothing of a call that panics, whose change isn't saved.
 
 **Proved of every change to the saved data,** starting from an empty folder (src/state_spec.stet). That includes restarts, ticks of the clock, and any command that's added later.
-- A list is added only while the machine's clock and the event's are both before the deadline. It's never changed or removed.
+- A list is added only while the event's clock is before the deadline. It's never changed or removed.
 - A piece is stored only if it's on one of its own team's lists, and that team hadn't been closed. It stays stored.
 - Time in the queue uses up none of a team's grace, and no change shortens anyone's. A team is closed only once it has none left, and then stays closed. That a team gets no *more* than it's owed, and is closed on time, is only tested.
 - An entry is marked complete exactly when all of its pieces are stored. The official entry is the latest such entry, and there's one whenever any is complete.
 - A final verdict never changes, given that the deadline doesn't. Putting a verdict into words is only tested.
 
 **Proved of one step**
+- A request moves the event's clock on to the time at which it was read, however long it then waits for the store, and `REGISTER` can't skip that. That a later change waits for the timely lists is only tested.
 - A timely list within the quotas becomes the team's latest entry. A repeat of the latest is confirmed at any time.
 - A team that has time left is never refused a place in the queue. Neither the clock nor another team's asking or leaving takes it out, except for its turn. Turns go to the earliest tickets. Numbering the tickets, and filling every free slot, are only tested.
 - Once a listed piece's bytes are saved, it's stored unless its team is closed, and counts for every entry that lacked it.
@@ -72,12 +73,12 @@ The proofs take the store's word for how its tables work, and say nothing of a c
 
 **Checked at every change,** which isn't saved if it fails: the deadline and the grace never change, and no more teams send than there are slots. Several of the proved rules are checked there too.
 
-**Only tested:** repaying outages and lost turns, timeouts, the limit on connections, parsing, that a connection joins and leaves the queue at the right moments, and that confirmed lists and pieces survive crashes and disk faults. The rules are compared with a second-by-second model, in runs that mix queueing with stalls, failed saves, shutdowns, stale requests and restarts. The built server is run with 300 teams at once, with the largest list, and with more connections than it has room for.
+**Only tested:** repaying outages and lost turns, timeouts, the limit on connections, parsing, that a connection joins and leaves the queue at the right moments, and that confirmed lists and pieces survive crashes and disk faults. The rules are compared with a second-by-second model, in runs that mix queueing with stalls, failed saves, shutdowns, stale requests and restarts. The built server is run with 300 teams at once, with a backlog of lists at the deadline, with the largest list, and with more connections than it has room for.
 
 **Not tested:** that requests are still served when the server's memory is nearly full.
 
 ## In src/
 - **talk** handles a connection, **protocol** and **manifest** parse its lines, **accounts** signs it in, **sessions** limits how many a team has, and **upload** runs a `PUT`.
-- **state** is what's saved. Its **submissions** hold each team's **history** of entries, and its **turns** hold each team's **standing** in the queue. **piece_files** keeps the bytes, and **timekeeper** keeps the clock moving.
+- **state** is what's saved. Its **submissions** hold each team's **history** of entries, and its **turns** hold each team's **standing** in the queue. **piece_files** keeps the bytes, **timekeeper** keeps the clock moving, and **list_line** holds it at the deadline until the timely lists are in.
 - **verdict** picks the official entry, and **report** explains it.
 - **state_spec** and **submissions_spec** state what's proved of the saved data, and **proofs/** has their lemmas. **privacy** proves that teams can't see each other's work.

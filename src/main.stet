@@ -1,12 +1,14 @@
 // A server for a hackathon's submissions. README.md describes the protocol.
 import cli
 import net
+import semaphore
 import system
 import tasks
 import server/config
 import server/listener
 import server/saved_state
 import ./accounts { Accounts }
+import ./list_line
 import ./piece_files { PieceFiles }
 import ./privacy
 import ./schedule { Capacity, Grace, Schedule, Slots, TurnLength }
@@ -32,7 +34,8 @@ fn main() {
   options = cli.read<Options>("deadline-rush")
   accounts = Accounts.from_env()
   data: Path = options.data?.path() else "data"
-  with saved_state.Store = database.open_in(data, saved_state.Options {}) {
+  with saved_state.Store = database.open_in(data, saved_state.Options {}),
+      list_line.Pace = semaphore.Semaphore.new(1) {
     database.upkeep().run(() => {
       schedule = Schedule { deadline: options.deadline, grace: options.grace }
       check_unchanged(schedule)

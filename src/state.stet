@@ -7,6 +7,7 @@ import server/saved_state
 import server/store
 import ./accounts { TeamName }
 import ./history { EntryNumber }
+import ./list_line
 import ./manifest { Manifest, Piece }
 import ./piece_files { Saved }
 import ./rejection { Rejection }
@@ -44,7 +45,7 @@ pub State is saved_state.Stored {
     // A change to the schedule isn't saved, so it needs no proof.
     if not tx.skips_proof and schedule_is_fixed {
       proved require if before.is_valid() { after.is_valid() }
-      proved require if before.is_valid() { after.may_follow(before, tx.now) }
+      proved require if before.is_valid() { after.may_follow(before) }
     }
   }
 }
@@ -52,6 +53,7 @@ pub State is saved_state.Stored {
 // Brings a draft of the State up to the present, runs `apply` on it, and waits until the edits are
 // on disk. If it fails, they're discarded.
 pub fn change<T: Copy + Owned, E: Copy + Owned>(
+  adds_list: Bool = false,
   apply: pure fn(edit State) -> T fails E uses nothing,
 ) -> T {
   // A change happens at the time that it was asked for, however long it waits for the store.
@@ -59,11 +61,16 @@ pub fn change<T: Copy + Owned, E: Copy + Owned>(
   claim before Turns.advance(_, time, _) { read_clock returned time }
   claim read_clock.calls.size <= 1
 
+  time = read_clock()
   is_stopping = listener.is_draining()  // Nobody can connect then, so no grace should run.
+  is_timely = time < database.state().deadline()
+  if not is_timely { list_line.wait_until_empty() }
+  _place = if is_timely and adds_list { list_line.join() } else { none }
+
   database.change(rules.no_caller(), (state, tx) => {
     // Otherwise a tick, which adds no data, could use up grace while every request is refused.
     tx.allow_when_full()
-    state.turns.advance(tx.now, is_stopping)
+    state.turns.advance(time, is_stopping)
     apply(edit state)
   })
 }

@@ -18,23 +18,20 @@ spec fn State.is_closed(self, team: TeamName) -> Bool {
   @turns.standing_of(team)?.place is some(:closed)
 }
 
-// `time` is what the machine's clock says.
-pub spec fn State.may_follow(self, before: State, time: Moment) -> Bool {
-  @adds_only_timely_lists(before, time)
+pub spec fn State.may_follow(self, before: State) -> Bool {
+  @adds_only_timely_lists(before)
     and @stores_only_listed_pieces(before)
     and @turns.keeps_grace(before.turns)               // Rule 3
     and @submissions.keeps_all_of(before.submissions)  // Rules 1 and 5
 }
 
-// Rule 1. Neither the machine's clock nor the event's has reached the deadline.
-spec fn State.adds_only_timely_lists(self, before: State, time: Moment) -> Bool {
+// Rule 1. The event's clock hasn't reached the deadline. `change` shows how that clock is set.
+spec fn State.adds_only_timely_lists(self, before: State) -> Bool {
   every team: TeamName {
     every number: EntryNumber {
       if before.submissions.list_of(team, number) is none
           and @submissions.list_of(team, number) is not none {
-        @schedule is some(schedule)
-          and time < schedule.deadline
-          and @turns.now() < schedule.deadline
+        @is_before_deadline()
       }
     }
   }
@@ -77,13 +74,8 @@ pub proof fn latest_finished_entry_is_official(state: State, team: TeamName, num
 }
 
 // Rule 6.
-pub proof fn final_verdicts_never_change(
-  before: State,
-  after: State,
-  time: Moment,
-  team: TeamName,
-) {
-  require before.is_valid(), after.is_valid(), after.may_follow(before, time)
+pub proof fn final_verdicts_never_change(before: State, after: State, team: TeamName) {
+  require before.is_valid(), after.is_valid(), after.may_follow(before)
   require before.schedule is none or after.schedule == before.schedule
   claim if before.verdict(team) returns was and after.verdict(team) returns verdict {
     if was.is_final { verdict == was }

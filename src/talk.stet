@@ -14,6 +14,7 @@ import ./report
 import ./sessions { Session }
 import ./state { State, database }
 import ./submissions { Submissions }
+import ./turns { Turns }
 import ./upload
 
 const max_sign_in_line = 512
@@ -88,10 +89,14 @@ fn serve_team(
   claim before upload.put(_, _, who, _) { who == team }
   claim before report.explain(_, who, _) { who == team }
 
+  // A list is judged by a clock that has been moved on for this request.
+  claim before State.register(_, _, _) { Turns.advance called }
+
   match request {
     :time => send_time(edit connection)
     :register(manifest) => {
-      number = state.change(state => state.register(team, manifest)) else fail Rejection.late
+      number = state.change(adds_list: true, state => state.register(team, manifest))
+        else fail Rejection.late
       connection.send("OK {number}\n")
     }
     :missing(number) => {
