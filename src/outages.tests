@@ -208,3 +208,29 @@ test "grace is paused for as long as pieces can't be saved, even if the store ca
     expect put("bob", "one") == "OK"
   })
 }
+
+// Stalls the disk for at least `length`, during which cy makes a request at each interval. It
+// returns once the disk is working again.
+fn stall_disk(length: Duration, interval: Duration, request: Str) {
+  needs_disk = "REGISTER demo {scenes.piece("another")}\n"
+  set_disk_fault(:slow(length))
+  _ = scenarios.write_bytes("bob", needs_disk, 10ms)
+  for i in 0..length.ms().ceil_div(interval.ms()) {
+    _ = tasks.all(
+      () => scenarios.write_bytes("cy-{i}", "TEAM cy-0123456789abcdef\n{request}\n", 100ms),
+      () => wait(interval),
+    )
+  }
+
+  set_disk_fault(:ok)
+  sign_in(["bob-2"])
+  expect not scenarios.write_bytes("bob-2", needs_disk, 5m).bytes().is_empty()
+}
+
+test "a stalled disk uses up nobody's grace, even if requests keep coming" {
+  with_teams(() => {
+    wait_until(40s)
+    stall_disk(30s, 3s, each("TIME", "REGISTER demo {scenes.piece("late")}"))
+    expect put("ann", "one") == "OK"
+  })
+}
