@@ -1,5 +1,6 @@
 // Scenes in which the server fails after the deadline. Grace is 60 seconds.
 import tasks
+import time
 import server/scenarios {
   close, kill, move_clock, power_loss, send_sigterm, set_disk_fault, start, wait,
 }
@@ -232,5 +233,48 @@ test "a stalled disk uses up nobody's grace, even if requests keep coming" {
     wait_until(40s)
     stall_disk(30s, 3s, each("TIME", "REGISTER demo {scenes.piece("late")}"))
     expect put("ann", "one") == "OK"
+  })
+}
+
+type StallSeconds = Int where 7 <= it <= 30
+type IntervalSeconds = Int where 2 <= it <= 6
+type StartSecond = Int where -3 <= it <= 57
+type Meanwhile = nothing | register | put
+
+fn parse_time(text: Str) -> Moment { time.parse(text) else panic("the time is valid") }
+
+fn after_deadline(offset: Duration) -> Moment { parse_time(scenes.deadline) + offset }
+
+fn grace_end(connection: Str) -> Moment {
+  status = send(connection, "STATUS")
+  ["grace", _, "ends", end, ..] = status.lines()[3].words().list() else panic("it has a grace")
+  parse_time(end)
+}
+
+test "a stalled disk is repaid in full, whenever it begins and whatever is asked during it" (
+  begins: StartSecond,
+  length: StallSeconds,
+  interval: IntervalSeconds,
+  meanwhile: Meanwhile,
+) {
+  with_teams(() => {
+    sign_in(["cy"])
+    expect register("cy", ["one"]) == "OK 1"
+    request = match meanwhile {
+      :nothing => "TIME"
+      :register => "REGISTER demo {scenes.piece("two")}"
+      :put => "PUT {scenes.piece("one")}"
+    }
+
+    // Only the part of a stall that's after the deadline counts.
+    stall = (length + max(-begins, 0)) * 1s
+    wait_until(begins * 1s)
+    stall_disk(stall, interval * 1s, request)
+    recovered = Moment.from_ms(scenarios.checkpoint().at)
+
+    // A tick that began to sync just as the disk recovered is still held up for a whole stall.
+    wait(stall + 2s)
+    repaid = grace_end("ann") - after_deadline(60s)
+    expect length * 1s <= repaid <= recovered - after_deadline(max(begins, 0) * 1s) + stall + 2s
   })
 }
