@@ -62,7 +62,7 @@ The proofs take the store's word for how its tables work, and say nothing of a c
 - A final verdict never changes, given that the deadline doesn't. Putting a verdict into words is only tested.
 
 **Proved of one step**
-- A request moves the event's clock on to the time at which it was read, however long it then waits for the store, and `REGISTER` can't skip that. That a later change waits for the timely lists is only tested.
+- The event's clock reaches the deadline with the first request or tick that's read at or after it, however long each waits for the store, and `REGISTER` can't skip that step. That such a change waits for the timely lists is only tested.
 - A timely list within the quotas becomes the team's latest entry. A repeat of the latest is confirmed at any time.
 - A team that has time left is never refused a place in the queue. Neither the clock nor another team's asking or leaving takes it out, except for its turn. Turns go to the earliest tickets. Numbering the tickets, and filling every free slot, are only tested.
 - Once a listed piece's bytes are saved, it's stored unless its team is closed, and counts for every entry that lacked it.

@@ -58,10 +58,11 @@ pub fn change<T: Copy + Owned, E: Copy + Owned>(
 ) -> T {
   // A change happens at the time that it was asked for, however long it waits for the store.
   claim before saved_state.Database.change(_, _, _) { read_clock returned _ }
-  claim before Turns.advance(_, time, _) { read_clock returned time }
+  claim before State.catch_up(_, time, _, _) { read_clock returned time }
   claim read_clock.calls.size <= 1
 
   time = read_clock()
+  saved_time = database.state().turns.now()
   is_stopping = listener.is_draining()  // Nobody can connect then, so no grace should run.
   is_timely = time < database.state().deadline()
   if not is_timely { list_line.wait_until_empty() }
@@ -70,7 +71,7 @@ pub fn change<T: Copy + Owned, E: Copy + Owned>(
   database.change(rules.no_caller(), (state, tx) => {
     // Otherwise a tick, which adds no data, could use up grace while every request is refused.
     tx.allow_when_full()
-    state.turns.advance(time, is_stopping)
+    state.catch_up(time, saved_time, is_stopping)
     apply(edit state)
   })
 }
@@ -100,6 +101,20 @@ pub fn State.start(
     @submissions.enroll(team, schedule.deadline)
     @turns.enroll(team, schedule.deadline + schedule.grace)
   }
+}
+
+// Moves the event's clock on to `time`, when the disk had it at `saved_time`.
+//
+// While its last move isn't on disk, it goes no further than the deadline. So if the disk stalls,
+// no grace runs, and the first change afterward sees the whole stall.
+fn State.catch_up(edit self, time: Moment, saved_time: Moment, is_stopping: Bool) {
+  // The event's clock reaches the deadline with the first request that isn't before it.
+  claim @is_before_deadline() == ((old self).is_before_deadline() and time < @deadline())
+
+  @turns.advance(
+    if @turns.now() == saved_time { time } else { min(time, @deadline()) },
+    is_stopping,
+  )
 }
 
 // Returns the entry's number, or none if it's too late.

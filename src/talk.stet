@@ -14,7 +14,6 @@ import ./report
 import ./sessions { Session }
 import ./state { State, database }
 import ./submissions { Submissions }
-import ./turns { Turns }
 import ./upload
 
 const max_sign_in_line = 512
@@ -90,7 +89,7 @@ fn serve_team(
   claim before report.explain(_, who, _) { who == team }
 
   // A list is judged by a clock that has been moved on for this request.
-  claim before State.register(_, _, _) { Turns.advance called }
+  claim before State.register(_, _, _) { State.catch_up called }
 
   match request {
     :time => send_time(edit connection)
