@@ -8,8 +8,8 @@ import ./scenes { ask, put, receive, register, send, send_bytes, sign_in, wait_u
 
 with scenarios
 
-fn with_teams(scene: fn()) {
-  with_server(() => {
+fn with_teams(flags: [Str] = [], scene: fn()) {
+  with_server(flags, () => {
     for team in ["ann", "bob"] {
       sign_in([team])
       expect register(team, ["one", "two"]) == "OK 1"
@@ -276,5 +276,15 @@ test "a stalled disk is repaid in full, whenever it begins and whatever is asked
     wait(stall + 2s)
     repaid = grace_end("ann") - after_deadline(60s)
     expect length * 1s <= repaid <= recovered - after_deadline(max(begins, 0) * 1s) + stall + 2s
+  })
+}
+
+test "a piece that arrives during its turn counts, even if the turn ends while it's being saved" {
+  with_teams(["--turn=20s"], () => {
+    wait_until(50s)
+    expect ask("ann", "one") == "GO"
+    wait(18s)
+    set_disk_fault(:slow(1.5s))
+    expect send_bytes("ann", "one") == "OK"
   })
 }
