@@ -288,3 +288,29 @@ test "a piece that arrives during its turn counts, even if the turn ends while i
     expect send_bytes("ann", "one") == "OK"
   })
 }
+
+test "however late in its turn a piece arrives, it's stored or the whole turn is repaid" {
+  left = each(300ms, 1s, 3s, 10s)
+  sync = each(10ms, 500ms, 1.5s)
+  can_save = each(false, true)
+  with_teams(["--turn=20s"], () => {
+    if not can_save { block_anns_piece("one") }
+    wait_until(50s)
+    expect ask("ann", "one") == "GO"
+    expect ask("bob", "one") == "WAIT 1"
+    wait_until(70s - left)
+    set_disk_fault(:slow(sync))
+    reply = scenarios.write_bytes("ann", "one", 1m).bytes().utf8_lossy()
+    set_disk_fault(:ok)
+
+    sign_in(["ann-2"])
+    if can_save {
+      expect reply == "OK\n"
+    } else {
+      expect reply == "ERR down\n"
+      expect grace_end("ann-2") >= after_deadline(80s - left - 100ms)
+    }
+
+    expect receive("bob") == "GO"
+  })
+}
