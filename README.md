@@ -65,7 +65,7 @@ The proofs take the store's word for how its tables work, and say nothing of a c
 - The event's clock reaches the deadline with the first request or tick that's read at or after it, however long each waits for the store, and `REGISTER` can't skip that step. That such a change waits for the timely lists is only tested.
 - A timely list within the quotas becomes the team's latest entry. A repeat of the latest is confirmed at any time.
 - A team that has time left is never refused a place in the queue. Neither the clock nor another team's asking or leaving takes it out, except for its turn. Turns go to the earliest tickets. Numbering the tickets, and filling every free slot, are only tested.
-- Once a listed piece's bytes are saved, it's stored unless its team is closed, and counts for every entry that lacked it.
+- Once a listed piece's bytes are saved, it's stored unless its team is closed, and counts for every entry that lacked it. The clock doesn't end a turn whose piece is marked as being saved. Marking it is only tested.
 - `PUT` succeeds only if the piece was already stored, or once its bytes and the change that records them have been saved.
 - A piece's bytes are saved, or read back for an organizer, only if they have its size and checksum. That's checked on every call, and the proof is that the check can't be skipped.
 - A team's commands run as the team that signed in, and only an organizer gets the report or a file. Checking a token is only tested.
@@ -79,6 +79,6 @@ The proofs take the store's word for how its tables work, and say nothing of a c
 
 ## In src/
 - **talk** handles a connection, **protocol** and **manifest** parse its lines, **accounts** signs it in, **sessions** limits how many a team has, and **upload** runs a `PUT`.
-- **state** is what's saved. Its **submissions** hold each team's **history** of entries, and its **turns** hold each team's **standing** in the queue. **piece_files** keeps the bytes, **timekeeper** keeps the clock moving, and **list_line** holds it at the deadline until the timely lists are in.
+- **state** is what's saved. Its **submissions** hold each team's **history** of entries, and its **turns** hold each team's **standing** in the queue. **piece_files** keeps the bytes, **saves** knows which are on their way to the disk, **timekeeper** keeps the clock moving, and **list_line** holds it at the deadline until the timely lists are in.
 - **verdict** picks the official entry, and **report** explains it.
 - **state_spec** and **submissions_spec** state what's proved of the saved data, and **proofs/** has their lemmas. **privacy** proves that teams can't see each other's work.

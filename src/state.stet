@@ -11,6 +11,7 @@ import ./list_line
 import ./manifest { Manifest, Piece }
 import ./piece_files { Saved }
 import ./rejection { Rejection }
+import ./saves
 import ./schedule { Capacity, Schedule }
 import ./standing { Ticket }
 import ./submissions { Submissions }
@@ -58,12 +59,13 @@ pub fn change<T: Copy + Owned, E: Copy + Owned>(
 ) -> T {
   // A change happens at the time that it was asked for, however long it waits for the store.
   claim before saved_state.Database.change(_, _, _) { read_clock returned _ }
-  claim before State.catch_up(_, time, _, _) { read_clock returned time }
+  claim before State.catch_up(_, time, _, _, _) { read_clock returned time }
   claim read_clock.calls.size <= 1
 
   time = read_clock()
   saved_time = database.state().turns.now()
   is_stopping = listener.is_draining()  // Nobody can connect then, so no grace should run.
+  saving = saves.tickets()
   is_timely = time < database.state().deadline()
   if not is_timely { list_line.wait_until_empty() }
   _place = if is_timely and adds_list { list_line.join() } else { none }
@@ -71,7 +73,7 @@ pub fn change<T: Copy + Owned, E: Copy + Owned>(
   database.change(rules.no_caller(), (state, tx) => {
     // Otherwise a tick, which adds no data, could use up grace while every request is refused.
     tx.allow_when_full()
-    state.catch_up(time, saved_time, is_stopping)
+    state.catch_up(time, saved_time, is_stopping, saving)
     apply(edit state)
   })
 }
@@ -107,14 +109,18 @@ pub fn State.start(
 //
 // While its last move isn't on disk, it goes no further than the deadline. So if the disk stalls,
 // no grace runs, and the first change afterward sees the whole stall.
-fn State.catch_up(edit self, time: Moment, saved_time: Moment, is_stopping: Bool) {
+fn State.catch_up(
+  edit self,
+  time: Moment,
+  saved_time: Moment,
+  is_stopping: Bool,
+  saving: [Ticket],
+) {
   // The event's clock reaches the deadline with the first request that isn't before it.
   claim @is_before_deadline() == ((old self).is_before_deadline() and time < @deadline())
 
-  @turns.advance(
-    if @turns.now() == saved_time { time } else { min(time, @deadline()) },
-    is_stopping,
-  )
+  reached = if @turns.now() == saved_time { time } else { min(time, @deadline()) }
+  @turns.advance(reached, is_stopping, saving)
 }
 
 // Returns the entry's number, or none if it's too late.
@@ -138,8 +144,8 @@ pub fn State.register(edit self, team: TeamName, manifest: Manifest) -> EntryNum
   @submissions.register(team, manifest, @turns.now())
 }
 
-// The piece counts even if its turn ran out while it was being saved, unless the team has since
-// been closed.
+// The piece counts even if a newer request has ended its turn, unless the team has since been
+// closed.
 pub fn State.finish_turn(edit self, saved: Saved, ticket: Ticket) {
   // **A listed piece** is stored unless its team is closed, and counts for each entry that lacked
   // it.

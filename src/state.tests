@@ -28,6 +28,7 @@ type Step =
   | pass(Seconds)
   | register(Team, Files)
   | ask(Team)
+  | begin_save(Team)
   | deliver(Team, Request, Content)
   | disconnect(Team, Request)
   | stall_for(StallSeconds)
@@ -45,6 +46,8 @@ data ModelTeam {
   seconds_left: Int = deadline_second + grace_seconds,
   turn_left: Int = 0,
   turn_cost: Int = 0,  // This turn's seconds since the last outage.
+  is_saving: Bool = false,
+  is_overdue: Bool = false,  // Its turn only goes on because its piece is being saved.
   requests: Int = 0,
   is_closed: Bool = false,
   waited: Int = 0,
@@ -72,7 +75,12 @@ fn Model.pass_second(edit self, is_down: Bool) {
       @teams[i].seconds_left -= 1
     }
 
-    if @teams[i].turn_left > 0 { @teams[i].turn_left -= 1 }
+    if @teams[i].turn_left == 1 and @teams[i].is_saving {
+      @teams[i].is_overdue = true
+    } else if @teams[i].turn_left > 0 {
+      @teams[i].turn_left -= 1
+    }
+
     if not is_outage { @teams[i].turn_cost += 1 }
   }
 
@@ -92,6 +100,8 @@ fn Model.grant_turns(edit self) {
   while not @queue.is_empty() and @teams.count(team => team.turn_left > 0) < @slots {
     edit team = @teams[@queue.remove(0)]
     team.turn_left = turn_seconds
+    team.is_saving = false
+    team.is_overdue = false
     team.turn_cost = 0
   }
 }
@@ -128,6 +138,7 @@ fn Model.apply(edit self, step: Step) -> Text {
       @teams[team].requests += 1
       if not @queue.has(team) { @queue.push(team) }
     }
+    :begin_save(team) => @teams[team].is_saving = true
     :deliver(team, request, content) => {
       if @teams[team].requests <= Int(request) { return "no request" }
       if @teams[team].is_closed { return "grace_over" }
@@ -208,6 +219,7 @@ type Server {
   files: PieceFiles,
   state: State = State {},
   tickets: List<List<Ticket>> = [[], [], []],  // Each team's, with the latest first.
+  saving: List<Ticket> = [],
   is_stopping: Bool = false,
 }
 
@@ -229,7 +241,7 @@ fn Server.restart_after(edit self, gap: Duration, slots: SlotCount) {
 }
 
 fn Server.tick_after(edit self, gap: Duration) {
-  @state.turns.advance(@state.turns.now() + gap, @is_stopping)
+  @state.turns.advance(@state.turns.now() + gap, @is_stopping, @saving)
 }
 
 fn Server.apply(edit self, step: Step) -> Text {
@@ -240,6 +252,10 @@ fn Server.apply(edit self, step: Step) -> Text {
       return "{number}"
     }
     :ask(team) => @tickets[team].insert(0, @state.turns.ask(roster[team]))
+    :begin_save(team) => {
+      place = @state.turns.standing(roster[team]).place
+      if place is :sending(_, ticket) { @saving.push(ticket) }
+    }
     :deliver(team, request, content) => {
       ticket = @tickets[team].get(Int(request)) else return "no request"
       @state.finish_turn(@files.save(roster[team], piece_of(content), [content]), ticket)
@@ -267,7 +283,8 @@ fn expect_agreement(state: State, model: Model) {
 
   // The timekeeper has to tick for as long as anyone's grace could run.
   needs_ticks = model.second >= deadline_second and model.teams.any(team => not team.is_closed)
-  expect state.turns.is_due(now) == needs_ticks
+  is_overdue = model.teams.any(team => team.turn_left > 0 and team.is_overdue)
+  expect state.turns.is_due(now) == (needs_ticks or is_overdue)
 
   for i, team in model.teams {
     standing = state.turns.standing(roster[i])
@@ -341,7 +358,8 @@ fn draw_busy_step(edit rng: random.Rng) -> Step {
   request = if rng.chance(0.2) { Request.replaced } else { :latest }
   match rng.below(100) {
     0..=29 => :ask(team)
-    30..=49 => :deliver(team, request, u8(rng.below(4)))
+    30..=33 => :begin_save(team)
+    34..=49 => :deliver(team, request, u8(rng.below(4)))
     50..=64 => :register(team, draw_files(edit rng))
     65..=79 => :pass(1)
     80..=83 => :disconnect(team, request)

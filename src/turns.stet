@@ -115,11 +115,19 @@ fn Turns.set_clock(edit self, time: Moment) -> Moment {
   now
 }
 
-// Moves the clock on, and ends the turns and the graces that have run out.
-pub fn Turns.advance(edit self, time: Moment, is_stopping: Bool = false) {
+// Moves the clock on, and ends the turns and the graces that have run out. `saving` has the tickets
+// whose pieces have arrived.
+pub fn Turns.advance(edit self, time: Moment, is_stopping: Bool = false, saving: [Ticket] = []) {
   // However long a team waits, it leaves the queue only for its turn.
   claim every team: TeamName {
     if (old self).first_ticket(team) is not none { @ticket_of(team) == (old self).ticket_of(team) }
+  }
+
+  // A team isn't closed while its piece is being saved.
+  claim every team: TeamName {
+    if (old self).ticket_of(team) is some(ticket) and saving.has(ticket) {
+      @ticket_of(team) == ticket
+    }
   }
 
   claim @now() == max(time, (old self).now()) and @keeps_grace(old self)
@@ -130,7 +138,7 @@ pub fn Turns.advance(edit self, time: Moment, is_stopping: Bool = false) {
   if is_outage or @is_storage_down() { @repay_everyone(gap) }
 
   now = @set_clock(time)
-  @dismiss(@overdue_senders(now))
+  @dismiss(@overdue_senders(now).filter(team => not @holds_any(team, saving)))
   @end_graces()
   @grant_turns()
 }
@@ -165,6 +173,10 @@ pub fn Turns.is_due(self, now: Moment) -> Bool {
 
 fn Turns.overdue_senders(self, now: Moment) -> List<TeamName> {
   @standings.all_by(it => it.sending).through(now - @capacity.turn).keys()
+}
+
+fn Turns.holds_any(self, team: TeamName, tickets: [Ticket]) -> Bool {
+  @standing(team).ticket() is some(ticket) and tickets.has(ticket)
 }
 
 // ## Outages

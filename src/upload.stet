@@ -6,6 +6,7 @@ import ./accounts { TeamName }
 import ./manifest { Piece }
 import ./piece_files { PieceFiles, Saved }
 import ./rejection { Rejection }
+import ./saves
 import ./standing { Place, Ticket }
 import ./state { database }
 import ./submissions { Submissions }
@@ -57,6 +58,7 @@ pub fn put(edit connection: listener.Connection, files: PieceFiles, team: TeamNa
   connection.send("GO\n")
   bytes = read_piece(edit connection, request, piece.size)
 
+  _saving = saves.begin(ticket)
   unsaved = Unsaved { team }
   record(files.save(team, piece, bytes), ticket) catch Rejection(reason) {
     unsaved.cancel_cleanup()  // A refusal isn't a failure of the server's.
