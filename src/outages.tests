@@ -314,3 +314,16 @@ test "however late in its turn a piece arrives, it's stored or the whole turn is
     expect receive("bob") == "GO"
   })
 }
+
+test "a team that's told that the server is down can ask again, however brief the failure" {
+  with_teams(() => {
+    wait_until(57s)
+    set_disk_fault(:full)
+    expect ask("ann", "one") == "ERR down"
+    wait(3.5s)
+    set_disk_fault(:ok)
+
+    sign_in(["ann-2"])
+    expect put("ann-2", "one") == "OK"
+  })
+}
