@@ -327,3 +327,22 @@ test "a team that's told that the server is down can ask again, however brief th
     expect put("ann-2", "one") == "OK"
   })
 }
+
+test "all the time that the store fails is repaid, however it's split up" {
+  length = each(1.5s, 3s, 4.5s, 8s)
+  count = each(1, 4)
+  with_teams(() => {
+    wait_until(10s)
+    for _ in 0..count {
+      set_disk_fault(:full)
+      wait(length)
+      set_disk_fault(:ok)
+      wait(4s)
+    }
+
+    // The server only knows of its last tick before a failure, and its first one after.
+    wait(10s)
+    repaid = grace_end("ann") - after_deadline(60s)
+    expect length * count <= repaid <= (length + 2.1s) * count
+  })
+}
