@@ -24,8 +24,8 @@
 - A team that asks before its grace ends gets that whole turn, so its last piece may arrive up to `--turn` later. Once a piece has arrived, its turn lasts until it's saved.
 - A turn is for one piece, and is lost after 30 seconds of silence. Part of a piece isn't kept, so a team on a very slow link should list small pieces.
 - A team has one request for a turn at a time. A newer `PUT` takes over its place in the queue, or ends its turn and joins the back. Closing the connection gives up either.
-- After the deadline, every team that isn't closed is repaid the time that the server was stopped, stalled for over 5 seconds, or known to be unable to save pieces. Only the part of a stall that's after the deadline counts toward those 5.
-- A turn whose piece couldn't be saved is repaid, unless a newer `PUT` had ended it. So is one that a stop or such a stall interrupts, even if its piece then arrives. If pieces couldn't be saved during that turn, a team may get that time twice.
+- After the deadline, every team that isn't closed is repaid the time that the server was stopped, stalled for over 5 seconds, or known to be unable to save pieces or changes. Only the part of a stall that's after the deadline counts toward those 5.
+- A turn whose piece couldn't be saved is repaid, unless a newer `PUT` had ended it. So is one that a stop, such a stall or a failure of the store interrupts, even if its piece then arrives. If pieces couldn't be saved during that turn, a team may get that time twice.
 - If the store can't be written either, `ERR down` for a piece takes up to 5 seconds longer, while the server tries to save the repayment.
 - After the deadline, the event's clock waits for the disk, so while that's slow or stalled, the times in an explanation may be early by as much.
 - If the machine's clock is set back, the event's clock stands still until the machine's catches up.

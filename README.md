@@ -79,6 +79,6 @@ The proofs take the store's word for how its tables work, and say nothing of a c
 
 ## In src/
 - **talk** handles a connection, **protocol** and **manifest** parse its lines, **accounts** signs it in, **sessions** limits how many a team has, and **upload** runs a `PUT`.
-- **state** is what's saved. Its **submissions** hold each team's **history** of entries, and its **turns** hold each team's **standing** in the queue. **piece_files** keeps the bytes, **saves** knows which are on their way to the disk, **timekeeper** keeps the clock moving, and **list_line** holds it at the deadline until the timely lists are in.
+- **state** is what's saved. Its **submissions** hold each team's **history** of entries, and its **turns** hold each team's **standing** in the queue. **piece_files** keeps the bytes, **saves** knows which are on their way to the disk and whether the store has just failed, **timekeeper** keeps the clock moving, and **list_line** holds it at the deadline until the timely lists are in.
 - **verdict** picks the official entry, and **report** explains it.
 - **state_spec** and **submissions_spec** state what's proved of the saved data, and **proofs/** has their lemmas. **privacy** proves that teams can't see each other's work.

@@ -1,6 +1,7 @@
 // The stored data, and the rules that every change to it has to follow.
 part state_spec
 
+import error
 import server/listener
 import server/rules
 import server/saved_state
@@ -64,7 +65,9 @@ pub fn change<T: Copy + Owned, E: Copy + Owned>(
 
   time = read_clock()
   saved_time = database.state().turns.now()
-  is_stopping = listener.is_draining()  // Nobody can connect then, so no grace should run.
+
+  // Nobody can connect during a shutdown, or get a turn while the store fails.
+  is_down = listener.is_draining() or saves.has_failed_since(saved_time)
   saving = saves.tickets()
   is_timely = time < database.state().deadline()
   if not is_timely { list_line.wait_until_empty() }
@@ -73,9 +76,12 @@ pub fn change<T: Copy + Owned, E: Copy + Owned>(
   database.change(rules.no_caller(), (state, tx) => {
     // Otherwise a tick, which adds no data, could use up grace while every request is refused.
     tx.allow_when_full()
-    state.catch_up(time, saved_time, is_stopping, saving)
+    state.catch_up(time, saved_time, is_down, saving)
     apply(edit state)
-  })
+  }) catch error.Error(failure) {
+    saves.note_failure(database.state().turns.now())
+    fail failure
+  }
 }
 
 // Returns the machine's time, in the whole milliseconds that are saved.
@@ -109,18 +115,12 @@ pub fn State.start(
 //
 // While its last move isn't on disk, it goes no further than the deadline. So if the disk stalls,
 // no grace runs, and the first change afterward sees the whole stall.
-fn State.catch_up(
-  edit self,
-  time: Moment,
-  saved_time: Moment,
-  is_stopping: Bool,
-  saving: [Ticket],
-) {
+fn State.catch_up(edit self, time: Moment, saved_time: Moment, is_down: Bool, saving: [Ticket]) {
   // The event's clock reaches the deadline with the first request that isn't before it.
   claim @is_before_deadline() == ((old self).is_before_deadline() and time < @deadline())
 
   reached = if @turns.now() == saved_time { time } else { min(time, @deadline()) }
-  @turns.advance(reached, is_stopping, saving)
+  @turns.advance(reached, is_down, saving)
 }
 
 // Returns the entry's number, or none if it's too late.

@@ -115,9 +115,9 @@ fn Turns.set_clock(edit self, time: Moment) -> Moment {
   now
 }
 
-// Moves the clock on, and ends the turns and the graces that have run out. `saving` has the tickets
-// whose pieces have arrived.
-pub fn Turns.advance(edit self, time: Moment, is_stopping: Bool = false, saving: [Ticket] = []) {
+// Moves the clock on, and ends the turns and the graces that have run out. `is_down` says that the
+// server hasn't been working, however briefly. `saving` has the tickets whose pieces have arrived.
+pub fn Turns.advance(edit self, time: Moment, is_down: Bool = false, saving: [Ticket] = []) {
   // However long a team waits, it leaves the queue only for its turn.
   claim every team: TeamName {
     if (old self).first_ticket(team) is not none { @ticket_of(team) == (old self).ticket_of(team) }
@@ -133,7 +133,7 @@ pub fn Turns.advance(edit self, time: Moment, is_stopping: Bool = false, saving:
   claim @now() == max(time, (old self).now()) and @keeps_grace(old self)
 
   gap = @grace_used_by(time)
-  is_outage = gap > max_gap or is_stopping
+  is_outage = gap > max_gap or is_down
   if is_outage { @repay_turns(time) }
   if is_outage or @is_storage_down() { @repay_everyone(gap) }
 

@@ -29,7 +29,7 @@ fn release(team: TeamName, ticket: Ticket) {
 // A piece that has arrived. If the server loses it, even in a panic, this repays the team's turn.
 unique type Unsaved { team: TeamName } cleanup repay_failed_save(team)
 
-// The store may be failing too. If it fails for longer than this tries, that's repaid as a stall.
+// The store may be failing too. If it fails for longer than this tries, that's repaid as an outage.
 fn repay_failed_save(team: TeamName) {
   give_up = Clock.monotonic() + turns.max_gap
   loop {
