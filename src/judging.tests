@@ -151,3 +151,12 @@ test "a piece that was damaged on disk isn't sent" {
     expect since.was_logged("is damaged")
   })
 }
+
+test "TIME doesn't go back before the deadline when the machine's clock does" {
+  with_server(() => {
+    sign_in(["ann"])
+    wait_until(5s)
+    move_clock(-1h)
+    expect send("ann", "TIME").starts_with("OK 2027-03-01T09:01:0")
+  })
+}
