@@ -160,3 +160,15 @@ test "TIME doesn't go back before the deadline when the machine's clock does" {
     expect send("ann", "TIME").starts_with("OK 2027-03-01T09:01:0")
   })
 }
+
+test "however the clock is set, TIME is before the deadline exactly when a list is accepted" {
+  with_server(() => {
+    sign_in(["ann"])
+    for step in 0..3 {
+      move_clock(each(-2m, 0s, 2m))
+      wait(3s)
+      ["OK", now, due] = send("ann", "TIME").words().list() else panic("it has two times")
+      expect (now < due) == register("ann", ["{step}"]).starts_with("OK")
+    }
+  })
+}
