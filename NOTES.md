@@ -28,7 +28,7 @@
 - A turn whose piece couldn't be saved is repaid, unless a newer `PUT` had ended it. So is one that a stop, such a stall or a failure of the store interrupts, even if its piece then arrives. If pieces couldn't be saved during that turn, a team may get that time twice.
 - If the store can't be written either, `ERR down` for a piece takes up to 5 seconds longer, while the server tries to save the repayment.
 - After the deadline, the event's clock waits for the disk, so while that's slow or stalled, the times in an explanation may be early by as much.
-- If the machine's clock is set back, the event's clock stands still until the machine's catches up.
+- If the machine's clock is set back, the event's clock, which `TIME` shows, stands still until the machine's catches up.
 - A team that's removed from TEAMS can't sign in, but stays in the report.
 - A team's name is 1 to 40 of `a-z 0-9 - _`. A file's is 1 to 100 of `A-Z a-z 0-9 . - _`, and can't begin with a dot or a dash. A file can't be empty.
 - A connection is closed after 10 idle minutes, or if one line takes 5 minutes to arrive.

@@ -19,7 +19,7 @@ pub fn explain(state: State, team: TeamName, now: Moment) -> List<Text> {
   history = state.submissions.history(team)
   verdict = state.verdict(team)
   official = verdict.official.map(number => state.submissions.manifest(team, number))
-  grace = describe_grace(state.turns.standing(team), max(now, state.turns.now()))
+  grace = describe_grace(state.turns.standing(team), state.turns.shown_time(now))
   list_facts(summary(team, history, verdict), history, grace, official)
 }
 

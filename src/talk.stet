@@ -145,7 +145,8 @@ fn send_down(edit connection: listener.Connection, cause: LogLine) {
 }
 
 fn send_time(edit connection: listener.Connection) {
-  connection.send("OK {Clock.now()} {database.state().deadline()}\n")
+  saved = database.state()
+  connection.send("OK {saved.turns.shown_time(Clock.now())} {saved.deadline()}\n")
 }
 
 fn send_explanation(edit connection: listener.Connection, team: TeamName) {

@@ -75,6 +75,9 @@ spec fn Turns.first_ticket(self, team: TeamName) -> Ticket? {
 // The time of the latest change. Every edit happens at this time, so call `advance` first.
 pub fn Turns.now(self) -> Moment { @current_counters().now }
 
+// What to tell a client that the time is, when the machine's clock says `time`.
+pub fn Turns.shown_time(self, time: Moment) -> Moment { max(time, @now()) }
+
 fn Turns.current_counters(self) -> Counters { @counters.get(0) else Counters {} }
 
 pub fn Turns.standing(self, team: TeamName) -> Standing {
