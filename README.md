@@ -57,12 +57,12 @@ The proofs take the store's word for how its tables work, and say nothing of a c
 **Proved of every change to the saved data,** starting from an empty folder (src/state_spec.stet). That includes restarts, ticks of the clock, and any command that's added later.
 - A list is added only while the event's clock is before the deadline. It's never changed or removed.
 - A piece is stored only if it's on one of its own team's lists, and that team hadn't been closed. It stays stored.
-- Time in the queue uses up none of a team's grace, and no change shortens anyone's. A team is closed only once it has none left, and then stays closed. That a team gets no *more* than it's owed, and is closed on time, is only tested.
+- Time in the queue uses up none of a team's grace, going by the event's clock, and no change shortens anyone's. A team is closed only once it has none left, and then stays closed. That a team gets no *more* than it's owed, and is closed on time, is only tested.
 - An entry is marked complete exactly when all of its pieces are stored. The official entry is the latest such entry, and there's one whenever any is complete.
 - A final verdict never changes, given that the deadline doesn't. Putting a verdict into words is only tested.
 
 **Proved of one step**
-- The event's clock reaches the deadline with the first request or tick that's read at or after it, however long each waits for the store, and `REGISTER` can't skip that step. That such a change waits for the timely lists is only tested.
+- The event's clock reaches the deadline with the first change that's asked for at or after it, however long each waits for the store, and `REGISTER` can't skip that step. That such a change waits for the timely lists, and that the clock keeps up afterward, are only tested.
 - A timely list within the quotas becomes the team's latest entry. A repeat of the latest is confirmed at any time.
 - A team that has time left is never refused a place in the queue. Neither the clock nor another team's asking or leaving takes it out, except for its turn. Turns go to the earliest tickets. Numbering the tickets, and filling every free slot, are only tested.
 - Once a listed piece's bytes are saved, it's stored unless its team is closed, and counts for every entry that lacked it. The clock doesn't end a turn whose piece is marked as being saved. Marking it is only tested.
@@ -75,7 +75,7 @@ The proofs take the store's word for how its tables work, and say nothing of a c
 
 **Only tested:** repaying outages and lost turns, timeouts, the limit on connections, parsing, that a connection joins and leaves the queue at the right moments, and that confirmed lists and pieces survive crashes and disk faults. The rules are compared with a second-by-second model, in runs that mix queueing with stalls, failed saves, shutdowns, stale requests and restarts. The built server is run with 300 teams at once, with a backlog of lists at the deadline, with the largest list, and with more connections than it has room for.
 
-**Not tested:** that requests are still served when the server's memory is nearly full.
+**Only tried by hand:** once the server's memory is nearly full, a new list gets `ERR down`, but listed pieces are still accepted. A team's lists can take about 8 MB.
 
 ## In src/
 - **talk** handles a connection, **protocol** and **manifest** parse its lines, **accounts** signs it in, **sessions** limits how many a team has, and **upload** runs a `PUT`.
