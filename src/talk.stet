@@ -145,8 +145,9 @@ fn send_down(edit connection: listener.Connection, cause: LogLine) {
 }
 
 fn send_time(edit connection: listener.Connection) {
-  saved = database.state()
-  connection.send("OK {saved.turns.shown_time(Clock.now())} {saved.deadline()}\n")
+  now = database.state().turns.shown_time(Clock.now())
+  deadline = database.state().deadline()
+  connection.send("OK {now} {deadline}\n")
 }
 
 fn send_explanation(edit connection: listener.Connection, team: TeamName) {
