@@ -1,5 +1,6 @@
 // Scenes in which something arrives behind a PUT. There's one slot, and grace is 10 minutes.
-import server/scenarios { set_disk_fault, write_bytes, write_bytes_until }
+import tasks
+import server/scenarios { set_disk_fault, wait, write_bytes, write_bytes_until }
 import ./scenes {
   ask, piece, receive, register, send, send_bytes, sign_in, wait_until, with_server,
   without_fractions,
@@ -68,5 +69,82 @@ test "half a line ends a queued PUT, and begins the next request" {
     expect send_bytes("ann", "one") == "OK"
     expect receive("cy") == "GO"
     expect send_bytes("bob", new_list()[40..]) == "OK 2"
+  })
+}
+
+table Sync  | length: Duration {
+  quick     | 1ms
+  slow      | 400ms
+  very_slow | 3s
+}
+
+table Pause | length: Duration {
+  no_pause  | 0s
+  short     | 10ms
+  long      | 500ms
+}
+
+type Chatter = time | status | missing | put
+type Chatters = List<(Chatter, Pause)> where it.size <= 3
+type Cut = Int where 0 <= it <= 80
+
+// Sends each part and then pauses, without waiting for replies. Returns all of those that come.
+fn send_parts(connection: Str, parts: [(Text, Pause)]) -> List<Text> {
+  var unsent = "", replies = List<u8>()
+  for (part, pause) in parts {
+    unsent.add(part)
+    if pause is :no_pause { continue }
+    (reply, _) = tasks.all(() => write_bytes(connection, unsent, 1ms), () => wait(pause.length))
+    replies.extend(reply.bytes())
+    unsent.clear()
+  }
+
+  replies.extend(write_bytes(connection, unsent, 1ms).bytes())
+  wait(12s)
+  replies.extend(write_bytes(connection, "", 1ms).bytes())
+  without_reminders(replies)
+}
+
+test "whatever is sent behind a queued PUT is answered, and is timely if it arrived in time" (
+  sync: Sync,
+  is_rivals_turn_saved: Bool,
+  pauses: [Pause; 2],
+  chatters: Chatters,
+  cut: Cut,
+) {
+  put = "PUT {piece("one")}\n"
+  var parts: List<(Text, Pause)> = [(put, pauses[0])]
+  var expected: List<Text> = ["ERR replaced"]
+  for (chatter, pause) in chatters {
+    (request, reply) = match chatter {
+      :time => ("TIME\n", "OK 2027-03-01T09:00:5")
+      :status => ("STATUS\n", "OK 4\nbob none\ndeadline\ngrace open\nentry 1")
+      :missing => ("MISSING 1\n", "OK 1\n3:")
+      :put => (put[..], "ERR replaced")
+    }
+
+    parts.push((request, pause))
+    for line in reply.lines() { expected.push(line) }
+  }
+
+  parts.push((new_list()[..cut], pauses[1]))
+  parts.push((new_list()[cut..], :no_pause))
+  expected.push("OK 2")
+
+  with_teams(() => {
+    wait_until(-10s)
+    if is_rivals_turn_saved { expect ask("ann", "one") == "GO" }
+    wait_until(-2.8s)
+    set_disk_fault(:slow(sync.length))
+    if not is_rivals_turn_saved { _ = write_bytes("ann", put, 10ms) }
+    replies = send_parts("bob", parts)
+    expect replies.size == expected.size
+    for i, reply in replies { expect reply.starts_with(expected[i]) }
+
+    // Bob has left the queue, whether or not the disk had him in it when he spoke.
+    set_disk_fault(:ok)
+    expect ask("cy", "one") == "WAIT 1"
+    expect send_until("ann", "one", "OK").last() == "OK"
+    expect receive("cy") == "GO"
   })
 }
