@@ -5,7 +5,6 @@
 - **What if the server is down at the deadline?** The deadline stands, since nothing could show that a later list was ready in time. Only grace is made up for.
 - **May a piece be sent before it's registered, while there's still time?** The spec only forbids that after the deadline. Here it's always refused, because a piece on no list can't count for anything.
 - **Is a turn repaid if an outage interrupts it?** The spec only speaks of time in the queue. Here it is, since a crash in a team's last turn would otherwise cost it the entry. A team can gain up to one `--turn` from each outage.
-- **Does a list count as arrived while it's behind another request on its connection?** Not here, since a connection's lines are read one at a time. Whatever follows a `PUT` is taken for the piece's bytes, so a team whose `PUT` is queued has to register on a second connection.
 - **Should a team get time to reconnect after a restart?** Here it gets back just the grace that it had, and loses its place in the queue. One that joined with 2 seconds left is closed 2 seconds after the restart. Giving each such team at least a minute would mend that.
 - **Does waiting for the server's disk count as being queued?** Not here, unless it's a stall. Grace runs while a turn and its piece are saved, and while the last timely lists are. That's normally milliseconds, but if each sync takes 3 seconds, one piece costs over 10. Such time could be repaid.
 - **Can a clock that was wrongly ahead be undone?** Not here. If the server ever sees a time past the deadline, registration is closed for good in that data folder. Reopening it would mean taking back final verdicts.
@@ -19,15 +18,17 @@
 5. A list or a piece that the server has confirmed is never lost.
 6. Once a verdict is called final, it never changes.
 7. Turns go in the order that teams asked, and no more teams send at once than there's room for.
+8. A request that reaches the server while my `PUT` is queued is never taken for my piece's bytes.
 
 ## Other rules
-- A list is timely if the server has read its whole line before the deadline, even if it's saved later. The deadline's own moment is late.
+- A list is timely if the server has read its whole line before the deadline, even if it's saved later. The deadline's own moment is late. A connection's lines are read one at a time, so a list that's behind another isn't read until that one is saved.
 - Registering an older list again makes a new entry, which is how a team goes back to it.
 - A piece that a team has sent counts for all of that team's entries, and for no other team's.
 - Grace ends at the deadline plus `--grace`, plus the team's time in the queue, plus any time repaid. It runs while the team is sending, idle or disconnected.
 - A team that asks before its grace ends gets that whole turn, so its last piece may arrive up to `--turn` later. Once a piece has arrived, its turn lasts until it's saved. If an outage ends a request, the team has to ask again.
 - A turn is for one piece, and is lost after 30 seconds of silence. Part of a piece isn't kept, so a team on a very slow link should list small pieces.
-- A team has one request for a turn at a time. A newer `PUT` takes over its place in the queue, or ends its turn and joins the back. Closing the connection gives up either.
+- A team has one request for a turn at a time. A newer `PUT` on another connection takes over its place in the queue, or ends its turn and joins the back. Closing the connection gives up either.
+- Ending a queued `PUT` never waits for the disk. Before the deadline, a `PUT` that isn't saved yet counts as queued if other teams hold, or have asked for, every slot. One that was queued stays so until its `GO` is sent.
 - After the deadline, every team that isn't closed is repaid the time that the server was stopped, stalled for over 5 seconds, or known to be unable to save pieces or changes. Only the part of a stall that's after the deadline counts toward those 5.
 - A turn whose piece couldn't be saved is repaid, unless a newer `PUT` had ended it. So is one that a stop, such a stall or a failure of the store interrupts, even if its piece then arrives. If pieces couldn't be saved during that turn, a team may get that time twice.
 - If the store can't be written either, `ERR down` for a piece takes up to 5 seconds longer, while the server tries to save the repayment.

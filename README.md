@@ -45,6 +45,8 @@ A request is one line of words. The reply is `OK …` or `ERR word`, and a listi
 | | `FETCH team entry file` | `OK size`, and then the bytes of a complete entry's file. The connection is reset if a piece is damaged |
 | either | `TIME` | `OK now deadline` |
 
+Anything that arrives on a connection whose `PUT` is still queued ends that `PUT` at once with `ERR replaced`, and begins the next request. The team keeps the credit for its wait, but gives up its place, even if that request is another `PUT`. Whatever arrives once the turn is granted is the piece's bytes, so a request that crosses with `GO` is lost, as is one behind a `PUT` that finds a free slot. **Send lists on a second connection.**
+
 src/rejection.stet explains each error but these: `denied` is a bad sign-in, `too_long` an overlong line, `busy` too many connections, and `down` a failure of the server's, after which the request is safe to repeat. The connection is closed after those four, `unknown` and `turn_over`.
 
 A list may have 64 files and 2,048 pieces. A team may register 100 lists, with 20,000 different pieces between them.
@@ -73,12 +75,12 @@ The proofs take the store's word for how its tables work, and say nothing of a c
 
 **Checked at every change,** which isn't saved if it fails: the deadline and the grace never change, and no more teams send than there are slots. Several of the proved rules are checked there too.
 
-**Only tested:** repaying outages and lost turns, timeouts, the limit on connections, parsing, that a connection joins and leaves the queue at the right moments, and that confirmed lists and pieces survive crashes and disk faults. The rules are compared with a second-by-second model, in runs that mix queueing with stalls, failed saves, shutdowns, stale requests and restarts. The built server is run with 300 teams at once, with a backlog of lists at the deadline, with the largest list, and with more connections than it has room for.
+**Only tested:** repaying outages and lost turns, timeouts, the limit on connections, parsing, that a connection joins and leaves the queue at the right moments, that a request behind a queued `PUT` is answered and isn't made late, and that confirmed lists and pieces survive crashes and disk faults. The rules are compared with a second-by-second model, in runs that mix queueing with stalls, failed saves, shutdowns, stale requests and restarts. The built server is run with 300 teams at once, with a backlog of lists at the deadline, with the largest list, and with more connections than it has room for.
 
 **Only tried by hand:** once the server's memory is nearly full, a new list gets `ERR down`, but listed pieces are still accepted. A team's lists can take about 8 MB.
 
 ## In src/
-- **talk** handles a connection, **protocol** and **manifest** parse its lines, **accounts** signs it in, **sessions** limits how many a team has, and **upload** runs a `PUT`.
-- **state** is what's saved. Its **submissions** hold each team's **history** of entries, and its **turns** hold each team's **standing** in the queue. **piece_files** keeps the bytes, **saves** knows which are on their way to the disk and whether the store has just failed, **timekeeper** keeps the clock moving, and **list_line** holds it at the deadline until the timely lists are in.
+- **talk** handles a connection, **protocol** and **manifest** parse its lines, **accounts** signs it in, **sessions** limits how many a team has, **upload** runs a `PUT`, and its **clerk** asks the store for the turn.
+- **state** is what's saved. Its **submissions** hold each team's **history** of entries, and its **turns** hold each team's **standing** in the queue. **piece_files** keeps the bytes, **saves** knows which are on their way to the disk and whether the store has just failed, **unsettled** knows who has joined or left the queue since it was saved, **timekeeper** keeps the clock moving, and **list_line** holds it at the deadline until the timely lists are in.
 - **verdict** picks the official entry, and **report** explains it.
 - **state_spec** and **submissions_spec** state what's proved of the saved data, and **proofs/** has their lemmas. **privacy** proves that teams can't see each other's work.

@@ -1,6 +1,6 @@
-// Scenes in which something arrives behind a PUT. There's one slot, and grace is 10 minutes.
+// Scenes in which something arrives behind a PUT. There's one slot, and grace is 60 seconds.
 import tasks
-import server/scenarios { set_disk_fault, wait, write_bytes, write_bytes_until }
+import server/scenarios { close, move_clock, set_disk_fault, wait, write_bytes, write_bytes_until }
 import ./scenes {
   ask, piece, receive, register, send, send_bytes, sign_in, wait_until, with_server,
   without_fractions,
@@ -8,8 +8,8 @@ import ./scenes {
 
 with scenarios
 
-fn with_teams(scene: fn()) {
-  with_server(["--grace=10m"], () => {
+fn with_teams(flags: [Str] = [], scene: fn()) {
+  with_server(flags, () => {
     for team in ["ann", "bob", "cy"] {
       sign_in([team])
       expect register(team, ["one"]) == "OK 1"
@@ -32,7 +32,7 @@ fn send_until(connection: Str, bytes: [u8], last: Str) -> List<Text> {
 }
 
 test "a list that's sent behind a queued PUT ends it, and counts" {
-  with_teams(() => {
+  with_teams(["--grace=10m"], () => {
     wait_until(-10.2s)
     expect ask("ann", "one") == "GO"
     wait_until(-10s)
@@ -132,6 +132,8 @@ test "whatever is sent behind a queued PUT is answered, and is timely if it arri
   expected.push("OK 2")
 
   with_teams(() => {
+    // A minute after it starts, the store has work of its own, which a slow disk drags out.
+    move_clock(45s)
     wait_until(-10s)
     if is_rivals_turn_saved { expect ask("ann", "one") == "GO" }
     wait_until(-2.8s)
@@ -146,5 +148,108 @@ test "whatever is sent behind a queued PUT is answered, and is timely if it arri
     expect ask("cy", "one") == "WAIT 1"
     expect send_until("ann", "one", "OK").last() == "OK"
     expect receive("cy") == "GO"
+  })
+}
+
+test "a PUT behind a queued PUT goes to the back, and the team keeps the credit for its wait" {
+  with_teams(() => {
+    wait_until(each(-30s, 59s))
+    expect ask("ann", "one") == "GO"
+    expect ask("bob", "one") == "WAIT 1"
+    expect ask("cy", "one") == "WAIT 2"
+    wait(3s)
+    set_disk_fault(:slow(each(Sync.all).length))
+    expect ask("bob", "one").starts_with("ERR replaced")
+    wait(10s)
+    set_disk_fault(:ok)
+    wait(4s)
+    for team in ["ann", "cy", "bob"] {
+      if team != "ann" { expect receive(team) == "GO" }
+      expect send_bytes(team, "one") == "OK"
+    }
+  })
+}
+
+test "a list that arrives while its PUT's turn is still being saved isn't taken for the piece" {
+  with_teams(() => {
+    expect ask("ann", "one") == "GO"
+    expect ask("bob", "one") == "WAIT 1"
+    expect ask("cy", "one") == "WAIT 2"
+    set_disk_fault(:slow(1s))
+    close("ann")
+    wait(each(0ms, 500ms, 999ms))
+    expect send_until("bob", new_list(), "OK 2") == ["ERR replaced", "OK 2"]
+    expect receive("cy") == "GO"
+  })
+}
+
+test "a PUT that another connection replaced doesn't hold up a list" {
+  with_teams(() => {
+    sign_in(["bob-2"])
+    wait_until(-10s)
+    expect ask("ann", "one") == "GO"
+    expect ask("bob", "one") == "WAIT 1"
+    wait_until(-4s)
+    set_disk_fault(:slow(3s))
+    expect ask("bob-2", "one") == "WAIT 1"
+    expect send_until("bob", new_list(), "OK 2") == ["ERR replaced", "OK 2"]
+
+    set_disk_fault(:ok)
+    expect send_bytes("ann", "one") == "OK"
+    expect receive("bob-2") == "GO"
+  })
+}
+
+test "what follows a PUT that was never queued is the piece" {
+  with_teams(() => {
+    wait_until(each(-30s, 30s))
+    set_disk_fault(:slow(each(1ms, 400ms)))
+    expect send_until("bob", "PUT {piece("one")}\none", "OK") == ["GO", "OK"]
+  })
+}
+
+test "after the deadline, a PUT with a request behind it is replaced, unless it's refused" {
+  with_teams(() => {
+    wait_until(55s)
+    expect ask("ann", "one") == "GO"
+    requests = "PUT {piece("one")}\n{new_list()}"
+    expect send_until("bob", requests, "ERR late") == ["ERR replaced", "ERR late"]
+    wait_until(61s)
+    expect send_until("bob", requests, "ERR late") == ["ERR grace_over", "ERR late"]
+  })
+}
+
+test "a team that hangs up before its PUT is saved leaves no place behind, and nobody is repaid" {
+  with_teams(() => {
+    expect ask("ann", "one") == "GO"
+    set_disk_fault(:slow(8s))
+    _ = write_bytes("bob", "PUT {piece("one")}\n{each("", "TIME\n")}", 100ms)
+    close("bob")
+    set_disk_fault(:ok)
+    wait(10s)
+    expect ask("cy", "one") == "WAIT 1"
+    sign_in(["org"])
+    expect send("org", "EXPLAIN ann").contains("repaid 0s")
+  })
+}
+
+test "a PUT that ends while the store is failing still gives up its place" {
+  with_teams(() => {
+    expect ask("ann", "one") == "GO"
+    expect ask("bob", "one") == "WAIT 1"
+    set_disk_fault(:full)
+    expect send_bytes("bob", "TI") == "ERR replaced"
+    wait(3s)
+    set_disk_fault(:ok)
+    wait(5s)
+    expect ask("cy", "one") == "WAIT 1"
+  })
+}
+
+test "a PUT that another connection replaces before its turn is saved gets no GO" {
+  with_teams(() => {
+    sign_in(["bob-2"])
+    set_disk_fault(:slow(1s))
+    expect tasks.map(["bob", "bob-2"], it => ask(it, "one")).sorted() == ["ERR replaced", "GO"]
   })
 }

@@ -5,6 +5,7 @@ import ./history { EntryNumber }
 import ./manifest { Piece }
 import ./rejection { Rejection }
 import ./report
+import ./standing { Ticket }
 import ./state { State }
 import ./submissions
 
@@ -37,10 +38,16 @@ pub fn missing_hides_rivals(one: State, other: State, team: TeamName, number: En
     == outcome(() => other.submissions.missing_pieces(team, number))
 }
 
-pub fn status_hides_rivals(one: State, other: State, team: TeamName, now: Moment) -> Bool
-    fails nothing {
+pub fn status_hides_rivals(
+  one: State,
+  other: State,
+  team: TeamName,
+  now: Moment,
+  withdrawals: [(TeamName, Ticket)],
+) -> Bool fails nothing {
   proved require differ_only_in_rivals(one, other, team)
   claim result
 
-  outcome(() => report.explain(one, team, now)) == outcome(() => report.explain(other, team, now))
+  outcome(() => report.explain(one, team, now, withdrawals))
+    == outcome(() => report.explain(other, team, now, withdrawals))
 }

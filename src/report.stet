@@ -3,7 +3,7 @@ import ./accounts { TeamName }
 import ./history { Entry, History }
 import ./manifest { Manifest }
 import ./rejection { Rejection }
-import ./standing { Standing }
+import ./standing { Standing, Ticket }
 import ./state { State }
 import ./verdict { Verdict }
 
@@ -13,13 +13,22 @@ pub fn summaries(state: State) -> List<Text> {
     .map(team => summary(team, state.submissions.history(team), state.verdict(team)))
 }
 
-// Returns a team's line of the report, and then the facts behind it.
-pub fn explain(state: State, team: TeamName, now: Moment) -> List<Text> {
+// Returns a team's line of the report, and then the facts behind it. `withdrawals` are the requests
+// that have ended, though the State may still have them.
+pub fn explain(
+  state: State,
+  team: TeamName,
+  now: Moment,
+  withdrawals: [(TeamName, Ticket)],
+) -> List<Text> {
   if not state.submissions.has_team(team) { fail Rejection.missing }
   history = state.submissions.history(team)
   verdict = state.verdict(team)
   official = verdict.official.map(number => state.submissions.manifest(team, number))
-  grace = describe_grace(state.turns.standing(team), state.turns.shown_time(now))
+  time = state.turns.shown_time(now)
+  var standing = state.turns.standing(team)
+  if standing.ticket() is some(ticket) and withdrawals.has((team, ticket)) { standing.leave(time) }
+  grace = describe_grace(standing, time)
   list_facts(summary(team, history, verdict), history, grace, official)
 }
 

@@ -17,6 +17,7 @@ import ./schedule { Capacity, Schedule }
 import ./standing { Ticket }
 import ./submissions { Submissions }
 import ./turns { Turns }
+import ./unsettled
 import ./verdict { Verdict }
 
 pub type State {
@@ -69,19 +70,24 @@ pub fn change<T: Copy + Owned, E: Copy + Owned>(
   // Nobody can connect during a shutdown, or get a turn while the store fails.
   is_down = listener.is_draining() or saves.has_failed_since(saved_time)
   saving = saves.tickets()
+  withdrawals = unsettled.withdrawals()
   is_timely = time < database.state().deadline()
   if not is_timely { list_line.wait_until_empty() }
   _place = if is_timely and adds_list { list_line.join() } else { none }
 
-  database.change(rules.no_caller(), (state, tx) => {
+  outcome = database.change(rules.no_caller(), (state, tx) => {
     // Otherwise a tick, which adds no data, could use up grace while every request is refused.
     tx.allow_when_full()
     state.catch_up(time, saved_time, is_down, saving)
+    state.turns.release_all(withdrawals)
     apply(edit state)
   }) catch error.Error(failure) {
     saves.note_failure(database.state().turns.now())
     fail failure
   }
+
+  unsettled.settle(withdrawals)
+  outcome
 }
 
 // Returns the machine's time, in the whole milliseconds that are saved.

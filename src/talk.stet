@@ -6,6 +6,7 @@ import net
 import tasks
 import server/listener
 import ./accounts { Accounts, Caller, TeamName }
+import ./clerk
 import ./manifest { File }
 import ./piece_files { PieceFiles }
 import ./protocol { OrganizerRequest, TeamRequest }
@@ -14,6 +15,7 @@ import ./report
 import ./sessions { Session }
 import ./state { State, database }
 import ./submissions { Submissions }
+import ./unsettled
 import ./upload
 
 const max_sign_in_line = 512
@@ -50,6 +52,17 @@ pub fn handle_connection(
     :organizer(name) => connection.send("OK {name}\n")
   }
 
+  with clerk.Clerk = clerk.Tray() {
+    tasks.cancel_when(() => serve_requests(edit connection, files, caller, session), clerk.run)
+  }
+}
+
+fn serve_requests(
+  edit connection: listener.Connection,
+  files: PieceFiles,
+  caller: Caller,
+  session: Session,
+) {
   loop {
     connection.mark_idle()  // A shutdown doesn't wait for a connection that is between requests.
     line = session.read_line(edit connection, protocol.max_line_size)
@@ -57,6 +70,7 @@ pub fn handle_connection(
       match e {
         Rejection(reason) => {
           connection.send("ERR {reason.name}\n")
+          if reason is :replaced { connection.flush() }  // The next reply may wait for the disk.
 
           // What follows may be another protocol or the rest of a piece, so it mustn't be run.
           if reason is :unknown | :turn_over { return }
@@ -86,7 +100,7 @@ fn serve_team(
   claim before State.register(_, who, _) { who == team }
   claim before Submissions.missing_pieces(_, who, _) { who == team }
   claim before upload.put(_, _, who, _) { who == team }
-  claim before report.explain(_, who, _) { who == team }
+  claim before report.explain(_, who, _, _) { who == team }
 
   // A list is judged by a clock that has been moved on for this request.
   claim before State.register(_, _, _) { State.catch_up called }
@@ -151,7 +165,8 @@ fn send_time(edit connection: listener.Connection) {
 }
 
 fn send_explanation(edit connection: listener.Connection, team: TeamName) {
-  send_listing(edit connection, report.explain(database.state(), team, Clock.now()))
+  lines = report.explain(database.state(), team, Clock.now(), unsettled.withdrawals())
+  send_listing(edit connection, lines)
 }
 
 fn send_listing(edit connection: listener.Connection, lines: [Text]) {

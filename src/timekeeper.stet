@@ -3,10 +3,22 @@
 import tasks
 import ./piece_files { PieceFiles }
 import ./state { database }
+import ./unsettled
 
 const interval = 1s
 
-pub fn run(files: PieceFiles) {
+pub fn run(files: PieceFiles) { _ = tasks.all(() => keep_time(files), save_withdrawals) }
+
+fn save_withdrawals() {
+  while unsettled.wait_for_withdrawal() {
+    state.change(_ => {}) catch e {
+      Log.line("can't save that a team has left the queue: {e}")
+      _ = tasks.sleep(interval)
+    }
+  }
+}
+
+fn keep_time(files: PieceFiles) {
   while tasks.sleep(interval) is :woke {
     tick(files) catch e { Log.line("can't save the time: {e}") }
   }

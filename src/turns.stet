@@ -273,6 +273,20 @@ pub fn Turns.release(edit self, team: TeamName, ticket: Ticket) {
   @grant_turns()
 }
 
+pub fn Turns.release_all(edit self, requests: [(TeamName, Ticket)]) {
+  claim @now() == (old self).now() and @keeps_grace(old self)
+
+  for (team, ticket) in requests { @release(team, ticket) }
+}
+
+// Returns whether a team would get its turn at once, even if all of `askers` came before it.
+pub fn Turns.has_slot_for(self, team: TeamName, askers: [TeamName]) -> Bool {
+  var rivals = Set.of(askers)
+  rivals.extend(@standings.all_by(it => it.sending).keys())
+  rivals.extend(@standings.all_by(it => it.queued).keys())
+  rivals.count(rival => rival != team) < @capacity.slots
+}
+
 fn Turns.grant_turns(edit self) {
   claim every team: TeamName { @ticket_of(team) == (old self).ticket_of(team) }
 

@@ -3,6 +3,7 @@ import tasks
 import server/listener
 import server/saved_state
 import ./accounts { TeamName }
+import ./clerk { Admission }
 import ./manifest { Piece }
 import ./piece_files { PieceFiles, Saved }
 import ./rejection { Rejection }
@@ -11,6 +12,7 @@ import ./standing { Place, Ticket }
 import ./state { database }
 import ./submissions { Submissions }
 import ./turns
+import ./unsettled
 
 const reminder_interval = 5s  // How often a queued client is told its position.
 const max_silence = 30s       // A sender that's silent for this long loses its turn.
@@ -52,9 +54,15 @@ pub fn put(edit connection: listener.Connection, files: PieceFiles, team: TeamNa
   }
 
   if not database.state().submissions.needs(team, piece) { return }
-  ticket = state.change(state => state.turns.ask(team))
+  Admission { ticket, was_queued } = ask_for_turn(edit connection, team)
   request = Request { team, ticket }
-  wait_for_turn(edit connection, request)
+  if not wait_for_turn(edit connection, request, was_queued) {
+    // A list may be next, so this can't wait for the disk as the cleanup would.
+    unsettled.withdraw(team, ticket)
+    request.cancel_cleanup()
+    fail Rejection.replaced
+  }
+
   connection.send("GO\n")
   bytes = read_piece(edit connection, request, piece.size)
 
@@ -75,21 +83,39 @@ fn record(saved: Saved, ticket: Ticket) {
   state.change(state => state.finish_turn(saved, ticket))
 }
 
-fn wait_for_turn(edit connection: listener.Connection, request: Request) {
+// Only the store can say whether a request is queued, and a list that waited to hear could be late.
+// So until the deadline, one that isn't sure of a slot is taken to be queued from the start.
+fn ask_for_turn(edit connection: listener.Connection, team: TeamName) -> Admission {
+  clerk.ask(team, key => {
+    // A client that has only stopped sending still gets its answer.
+    _ = connection.wait_for_input_or(key, forever, clerk.is_answered) catch :closed { return }
+    if clerk.is_answered() or Clock.now() >= database.state().deadline() { return }
+    if not database.state().turns.has_slot_for(team, unsettled.askers()) { fail Rejection.replaced }
+  })
+}
+
+// Returns false if a newer PUT takes the request's place first, or if it was queued and anything
+// has arrived behind it.
+fn wait_for_turn(edit connection: listener.Connection, request: Request, was_queued: Bool) -> Bool {
   loop {
     news = request.watch()
-    match request.place() else fail Rejection.replaced {
+    match request.place() else return false {
       :queued(_, first, _) => {
         connection.send("WAIT {database.state().turns.position(first)}\n")
         connection.flush()
       }
-      else => return
+      else => return not (was_queued and has_input(edit connection, news.key))
     }
 
-    if connection.wait_for(news.key, reminder_interval, () => news.is_due()) is :peer_closed {
-      fail listener.EndReason.closed
+    if connection.wait_for_input_or(news.key, reminder_interval, () => news.is_due()) is :input {
+      return false
     }
   }
+}
+
+// This includes what has reached the machine, but hasn't been read yet.
+fn has_input(edit connection: listener.Connection, key: tasks.Notify) -> Bool {
+  connection.wait_for_input_or(key, 0s, () => false) is :input
 }
 
 fn read_piece(edit connection: listener.Connection, request: Request, size: Int) -> List<u8> {

@@ -1,0 +1,52 @@
+// The comings and goings that the saved queue doesn't show yet.
+import tasks
+import ./accounts { TeamName }
+import ./standing { Ticket }
+
+const withdrew = tasks.Notify.new()
+
+shared port Unsettled = Moves { begin_ask, end_ask, askers, withdraw, withdrawals, settle }
+default Unsettled = Moves {}
+
+type Moves { asking: List<TeamName> = [], withdrawn: List<(TeamName, Ticket)> = [] }
+
+// A request for a turn that's on its way to the disk.
+pub unique type Asking { team: TeamName } cleanup Unsettled.end_ask(team)
+
+pub fn begin_ask(team: TeamName) -> Asking { Unsettled.begin_ask(team) }
+
+pub fn askers() -> List<TeamName> { Unsettled.askers() }
+
+// Ends a request without waiting for the disk. Every later change begins by releasing it, until one
+// has been saved.
+pub fn withdraw(team: TeamName, ticket: Ticket) { Unsettled.withdraw(team, ticket) }
+
+pub fn withdrawals() -> List<(TeamName, Ticket)> { Unsettled.withdrawals() }
+
+// Forgets these withdrawals, which have been saved.
+pub fn settle(saved: [(TeamName, Ticket)]) { Unsettled.settle(saved) }
+
+// Returns false if the task is canceled first.
+pub fn wait_for_withdrawal() -> Bool { withdrew.wait_until(() => not withdrawals().is_empty()) }
+
+fn Moves.begin_ask(edit self, team: TeamName) -> Asking {
+  @asking.push(team)
+  Asking { team }
+}
+
+fn Moves.end_ask(edit self, team: TeamName) {
+  if @asking.find(team) is some(at) { _ = @asking.swap_remove(at) }
+}
+
+fn Moves.askers(self) -> List<TeamName> { @asking }
+
+fn Moves.withdraw(edit self, team: TeamName, ticket: Ticket) {
+  @withdrawn.push((team, ticket))
+  withdrew.wake_all()
+}
+
+fn Moves.withdrawals(self) -> List<(TeamName, Ticket)> { @withdrawn }
+
+fn Moves.settle(edit self, saved: [(TeamName, Ticket)]) {
+  @withdrawn.retain(request => not saved.has(request))
+}
