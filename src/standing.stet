@@ -120,6 +120,10 @@ pub spec fn Standing.keeps_grace(self, was: Standing, now: Moment) -> Bool {
     }
 }
 
+pub spec fn Standing.has_time_left(self, now: Moment) -> Bool {
+  @place is not :closed and @time_left(now) > 0s
+}
+
 // When a team's grace ends, if it isn't queued after `now`.
 spec fn Standing.runs_out(self, now: Moment) -> Moment {
   if @place is :queued(since, _, _) { now + (@grace_ends - since) } else { @grace_ends }

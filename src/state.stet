@@ -109,6 +109,16 @@ pub fn State.start(
   roster: [TeamName],
   time: Moment,
 ) {
+  // **A restart** leaves a minute, or the whole grace if that's less, to each team that had any
+  // grace left when the server was last working.
+  claim every team: TeamName {
+    if old @schedule is not none and (old self).has_grace_left(team, schedule.deadline) {
+      @turns.standing_of(team) is some(standing)
+        and standing.place is :away
+        and standing.grace_ends >= time + min(1m, schedule.grace)
+    }
+  }
+
   @schedule = schedule
   @turns.restart(schedule.deadline, capacity, time)
   for team in roster {

@@ -173,6 +173,13 @@ fn Model.apply(edit self, step: Step) -> Text {
       @begin_outage()
       for _ in 0..seconds { @pass_second(is_down: true) }
       for team in 0..3 { @disconnect(team) }
+      for edit team in @teams {
+        while not team.is_closed and 0 < team.seconds_left < min(60, grace_seconds) {
+          team.seconds_left += 1
+          team.repaid += 1
+        }
+      }
+
       @slots = slots
       @is_stopping = false
     }

@@ -18,6 +18,10 @@ spec fn State.is_closed(self, team: TeamName) -> Bool {
   @turns.standing_of(team)?.place is some(:closed)
 }
 
+spec fn State.has_grace_left(self, team: TeamName, deadline: Moment) -> Bool {
+  @turns.standing_of(team) is some(standing) and standing.has_time_left(max(@turns.now(), deadline))
+}
+
 pub spec fn State.may_follow(self, before: State) -> Bool {
   @adds_only_timely_lists(before)
     and @stores_only_listed_pieces(before)
