@@ -5,7 +5,6 @@
 - **What if the server is down at the deadline?** The deadline stands, since nothing could show that a later list was ready in time. Only grace is made up for.
 - **May a piece be sent before it's registered, while there's still time?** The spec only forbids that after the deadline. Here it's always refused, because a piece on no list can't count for anything.
 - **Is a turn repaid if an outage interrupts it?** The spec only speaks of time in the queue. Here it is, since a crash in a team's last turn would otherwise cost it the entry. A team can gain up to one `--turn` from each outage.
-- **Should a team get time to reconnect after a restart?** Here it gets back just the grace that it had, and loses its place in the queue. One that joined with 2 seconds left is closed 2 seconds after the restart. Giving each such team at least a minute would mend that.
 - **Does waiting for the server's disk count as being queued?** Not here, unless it's a stall. Grace runs while a turn and its piece are saved, and while the last timely lists are. That's normally milliseconds, but if each sync takes 3 seconds, one piece costs over 10. Such time could be repaid.
 - **Can a clock that was wrongly ahead be undone?** Not here. If the server ever sees a time past the deadline, registration is closed for good in that data folder. Reopening it would mean taking back final verdicts.
 - **How much of the disk may one team fill?** Here about 20 GiB, whatever its size. A disk that's full at the deadline refuses everyone's lists. The limit could be a setting.
@@ -19,6 +18,7 @@
 6. Once a verdict is called final, it never changes.
 7. Turns go in the order that teams asked, and no more teams send at once than there's room for.
 8. A request that reaches the server while my `PUT` is queued is never taken for my piece's bytes.
+9. If I had grace left, a restart leaves me a minute to come back, or the whole `--grace` if that's less. It never reopens a closed team.
 
 ## Other rules
 - A list is timely if the server has read its whole line before the deadline, even if it's saved later. The deadline's own moment is late. A connection's lines are read one at a time, so a list that's behind another isn't read until that one is saved.
@@ -30,6 +30,7 @@
 - A team has one request for a turn at a time. A newer `PUT` on another connection takes over its place in the queue, or ends its turn and joins the back. Closing the connection gives up either.
 - Ending a queued `PUT` never waits for the disk. Before the deadline, a `PUT` that isn't saved yet counts as queued if other teams hold, or have asked for, every slot. One that was queued stays so until its `GO` is sent.
 - After the deadline, every team that isn't closed is repaid the time that the server was stopped, stalled for over 5 seconds, or known to be unable to save pieces or changes. Only the part of a stall that's after the deadline counts toward those 5.
+- A restart first repays the outage. Then each team that isn't closed and has some time left, even an idle one, is repaid enough to have a minute, or `--grace` if that's less. Every restart does that, but a first start or an outage with no restart doesn't.
 - A turn whose piece couldn't be saved is repaid, unless a newer `PUT` had ended it. So is one that a stop, such a stall or a failure of the store interrupts, even if its piece then arrives. If pieces couldn't be saved during that turn, a team may get that time twice.
 - If the store can't be written either, `ERR down` for a piece takes up to 5 seconds longer, while the server tries to save the repayment.
 - After the deadline, the event's clock waits for the disk, so while that's slow or stalled, the times in an explanation may be early by as much.

@@ -18,6 +18,8 @@ For a real event, make each token from 16 random bytes. They aren't encrypted in
 | `--turn` | 2m | How long a team may take to send one piece |
 | `--data` | data | The folder for the submissions. Its deadline and grace are fixed at its first start |
 
+After a crash or a shutdown, start it again on the same folder. The outage is repaid, and each team that had grace left has at least a minute to come back, or the whole `--grace` if that's less.
+
 In another terminal, submit some files with the example client, and read the report:
 
     TOKEN=ann-0123456789abcdef examples/submit.sh 127.0.0.1 7000 README.md SPEC.md
@@ -67,6 +69,7 @@ The proofs take the store's word for how its tables work, and say nothing of a c
 - The event's clock reaches the deadline with the first change that's asked for at or after it, however long each waits for the store, and `REGISTER` can't skip that step. That such a change waits for the timely lists, and that the clock keeps up afterward, are only tested.
 - A timely list within the quotas becomes the team's latest entry. A repeat of the latest is confirmed at any time.
 - A team that has time left is never refused a place in the queue. Neither the clock nor another team's asking or leaving takes it out, except for its turn. Turns go to the earliest tickets. Numbering the tickets, and filling every free slot, are only tested.
+- A restart's last step tops up every team that still has some time. That the whole restart leaves a minute to each team that had grace left, and no more than it should, is only tested.
 - Once a listed piece's bytes are saved, it's stored unless its team is closed, and counts for every entry that lacked it. The clock doesn't end a turn whose piece is marked as being saved. Marking it is only tested.
 - `PUT` succeeds only if the piece was already stored, or once its bytes and the change that records them have been saved.
 - A piece's bytes are saved, or read back for an organizer, only if they have its size and checksum. That's checked on every call, and the proof is that the check can't be skipped.

@@ -20,7 +20,8 @@ fn with_teams(flags: [Str] = [], scene: fn()) {
 }
 
 test "time that the server is down uses up nobody's grace, and frees its slots" {
-  with_teams(() => {
+  // They have 70 seconds left, which is more than a restart leaves anyway.
+  with_teams(["--grace=2m"], () => {
     wait_until(50s)
     expect ask("ann", "one") == "GO"
     expect ask("bob", "one") == "WAIT 1"
@@ -33,7 +34,7 @@ test "time that the server is down uses up nobody's grace, and frees its slots" 
     wait(5m)
     start([])
     sign_in(["ann-2", "bob-2"])
-    wait(6s)
+    wait(66s)
     for connection in ["bob-2", "ann-2"] { expect put(connection, "one") == "OK" }
 
     wait(6s)
@@ -92,10 +93,10 @@ fn begin_last_turn() {
   wait(20s)
 }
 
-fn expect_turn_was_repaid() {
+fn expect_turn_was_repaid(left: Duration = 10s) {
   sign_in(["ann-2"])
   expect put("ann-2", "one") == "OK"
-  wait(11s)
+  wait(left + 1s)
   expect put("ann-2", "two") == "ERR grace_over"
 }
 
@@ -124,12 +125,12 @@ test "a turn that's cut short by a crash, a shutdown or a stall is repaid" {
     if each(true, false) {
       move_clock(1h)
       wait(2s)
+      expect_turn_was_repaid()
     } else {
       if each(true, false) { power_loss() } else { send_sigterm() }
       start([])
+      expect_turn_was_repaid(left: 1m)
     }
-
-    expect_turn_was_repaid()
   })
 }
 

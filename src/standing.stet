@@ -87,6 +87,12 @@ pub fn Standing.repay(edit self, lost: Duration) {
   @time_repaid += lost
 }
 
+// Repays enough for a team that has some time left to have `least`.
+pub fn Standing.top_up(edit self, least: Duration, now: Moment) {
+  left = @time_left(now)
+  if 0s < left < least { @repay(least - left) }
+}
+
 // A team that asked in time gets its whole turn, so it isn't closed until that's over.
 pub fn Standing.close_if_out_of_time(edit self, now: Moment) {
   claim @place == if old @place is :away and old @grace_ends <= now { :closed } else { old @place }

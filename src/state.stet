@@ -20,6 +20,8 @@ import ./turns { Turns }
 import ./unsettled
 import ./verdict { Verdict }
 
+const time_to_reconnect = 1m
+
 pub type State {
   pub readonly schedule: Schedule? = none,  // It's set at the first start.
   pub submissions: Submissions = Submissions(),
@@ -111,7 +113,7 @@ pub fn State.start(
 ) {
   // **A restart** leaves a minute, or the whole grace if that's less, to each team that had any
   // grace left when the server was last working.
-  claim every team: TeamName {
+  tested claim every team: TeamName {
     if old @schedule is not none and (old self).has_grace_left(team, schedule.deadline) {
       @turns.standing_of(team) is some(standing)
         and standing.place is :away
@@ -119,11 +121,16 @@ pub fn State.start(
     }
   }
 
+  is_restart = @schedule is not none
   @schedule = schedule
   @turns.restart(schedule.deadline, capacity, time)
   for team in roster {
     @submissions.enroll(team, schedule.deadline)
     @turns.enroll(team, schedule.deadline + schedule.grace)
+  }
+
+  if is_restart {
+    @turns.top_up_everyone(min(time_to_reconnect, schedule.grace))
   }
 }
 

@@ -415,3 +415,18 @@ test "a piece that's saved after its team was closed can't change the verdict" {
   saved_state.run_rules(state, after, edit tx)
   expect tx.broken_rule is not none
 }
+
+test "a first start adds nothing, and a restart tops up only a grace that hasn't run out" {
+  schedule = Schedule { deadline: Moment.epoch(), grace: 10m }
+  capacity = Capacity { slots: 1, turn: 1m }
+  (left, topped_up) = each((-1ms, -1ms), (0s, 0s), (1ms, 1m), (59.999s, 1m), (60.001s, 60.001s))
+  now = schedule.deadline + 10m - left
+  var state = State {}
+  state.start(schedule, capacity, roster, now)
+  expect state.turns.standing("ann").time_left(now) == left
+
+  // The minute is by the event's clock, even if the machine's has been set back.
+  state.start(schedule, capacity, roster, now - each(0s, 5m))
+  expect state.turns.standing("ann").time_left(now) == topped_up
+  expect state.turns.standing("ann").time_repaid == topped_up - left
+}

@@ -193,6 +193,21 @@ fn Turns.repay_everyone(edit self, lost: Duration) {
   for team in @standings.all().keys() { @update(team, it => it.repay(lost)) }
 }
 
+// Leaves at least `least` to each team that has some time left, and isn't queued or closed.
+pub fn Turns.top_up_everyone(edit self, least: Duration) {
+  claim @only_adds_grace(old self)
+  claim every team: TeamName {
+    if (old self).standing_of(team) is some(was)
+        and was.place is :away
+        and was.grace_ends > @now() {
+      @standing_of(team) is some(standing) and standing.grace_ends >= @now() + least
+    }
+  }
+
+  now = @now()
+  for team in @standings.all().keys() { @update(team, it => it.top_up(least, now)) }
+}
+
 // An outage may have cost each sender its piece.
 fn Turns.repay_turns(edit self, outage_end: Moment) {
   claim @only_adds_grace(old self)
