@@ -7,7 +7,6 @@
 - **Is a turn repaid if an outage interrupts it?** The spec only speaks of time in the queue. Here it is, since a crash in a team's last turn would otherwise cost it the entry. A team can gain up to one `--turn` from each outage.
 - **Does waiting for the server's disk count as being queued?** Not here, unless it's a stall. Grace runs while a turn and its piece are saved, and while the last timely lists are. That's normally milliseconds, but if each sync takes 3 seconds, one piece costs over 10. Such time could be repaid.
 - **Can a clock that was wrongly ahead be undone?** Not here. If the server ever sees a time past the deadline, registration is closed for good in that data folder. Reopening it would mean taking back final verdicts.
-- **How much of the disk may one team fill?** Here about 20 GiB, whatever its size. A disk that's full at the deadline refuses everyone's lists. The limit could be a setting.
 
 ## Rules that must always hold
 1. A list counts only if it was registered before the deadline, and it never changes afterward.
@@ -19,6 +18,7 @@
 7. Turns go in the order that teams asked, and no more teams send at once than there's room for.
 8. A request that reaches the server while my `PUT` is queued is never taken for my piece's bytes.
 9. If I had grace left, a restart leaves me a minute to come back, or the whole `--grace` if that's less. It never reopens a closed team.
+10. No list takes my team's use up past the quota, and the quota never refuses a piece that I've already listed.
 
 ## Other rules
 - A list is timely if the server has read its whole line before the deadline, even if it's saved later. The deadline's own moment is late. A connection's lines are read one at a time, so a list that's behind another isn't read until that one is saved.

@@ -16,6 +16,7 @@ For a real event, make each token from 16 random bytes. They aren't encrypted in
 | `--grace` | 10m | How long a team may go on after the deadline, not counting its waits |
 | `--slots` | 4 | How many teams may send at once |
 | `--turn` | 2m | How long a team may take to send one piece |
+| `--quota` | 20000 | How many MiB of different pieces each team may list, from 1 to 20000. Drafts count. The disk needs room for every team's quota |
 | `--data` | data | The folder for the submissions. Its deadline and grace are fixed at its first start |
 
 After a crash or a shutdown, start it again on the same folder. The outage is repaid, and each team that had grace left has at least a minute to come back, or the whole `--grace` if that's less.
@@ -53,6 +54,8 @@ src/rejection.stet explains each error but these: `denied` is a bad sign-in, `to
 
 A list may have 64 files and 2,048 pieces. A team may register 100 lists, with 20,000 different pieces between them.
 
+A team's *use* is the total size of the different pieces on all of its lists, drafts included, whether or not they've been sent. A timely list that has a new piece, and would leave the use above `--quota`, gets `ERR quota` and changes nothing. A restart may change the quota. A team that's then over it keeps its lists, may send all their pieces, and may register lists with no new piece.
+
 A team keeps the 8 connections that it has used most lately. Any others get `ERR busy` once they're between requests, and so does a new one while the team has 16.
 
 ## How sure it is
@@ -67,7 +70,7 @@ The proofs take the store's word for how its tables work, and say nothing of a c
 
 **Proved of one step**
 - The event's clock reaches the deadline with the first change that's asked for at or after it, however long each waits for the store, and `REGISTER` can't skip that step. That such a change waits for the timely lists, and that the clock keeps up afterward, are only tested.
-- A timely list within the quotas becomes the team's latest entry. A repeat of the latest is confirmed at any time.
+- A timely list within the quotas becomes the team's latest entry. A repeat of the latest is confirmed at any time. Any other timely list is refused. Adding up a team's use and comparing it with `--quota` is only tested.
 - A team that has time left is never refused a place in the queue. Neither the clock nor another team's asking or leaving takes it out, except for its turn. Turns go to the earliest tickets. Numbering the tickets, and filling every free slot, are only tested.
 - A restart's last step tops up every team that still has some time. That the whole restart leaves a minute to each team that had grace left, and no more than it should, is only tested.
 - Once a listed piece's bytes are saved, it's stored unless its team is closed, and counts for every entry that lacked it. The clock doesn't end a turn whose piece is marked as being saved. Marking it is only tested.

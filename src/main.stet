@@ -11,7 +11,7 @@ import ./accounts { Accounts }
 import ./list_line
 import ./piece_files { PieceFiles }
 import ./privacy
-import ./schedule { Capacity, Grace, Schedule, Slots, TurnLength }
+import ./schedule { Capacity, Grace, Quota, Schedule, Slots, TurnLength, max_quota }
 import ./state { database }
 import ./talk
 import ./timekeeper
@@ -19,12 +19,13 @@ import ./timekeeper
 // Takes a hackathon's submissions. TEAMS and ORGANIZERS each hold name:token pairs, with commas
 // between them.
 data Options is cli.Cli {
-  listen: net.Address,    // where clients connect
-  deadline: Moment,       // when registration closes, such as 2027-03-01T17:00:00Z
-  grace: Grace = 10m,     // how long each team may go on uploading, not counting its waits
-  slots: Slots = 4,       // how many teams may send at once
-  turn: TurnLength = 2m,  // how long a team may take to send one piece
-  data: cli.File?,        // the folder that holds the submissions (data by default)
+  listen: net.Address,       // where clients connect
+  deadline: Moment,          // when registration closes, such as 2027-03-01T17:00:00Z
+  grace: Grace = 10m,        // how long each team may go on uploading, not counting its waits
+  slots: Slots = 4,          // how many teams may send at once
+  turn: TurnLength = 2m,     // how long a team may take to send one piece
+  quota: Quota = max_quota,  // how many MiB of different pieces each team may list
+  data: cli.File?,           // the folder that holds the submissions (data by default)
 }
 
 // The exit code is 2 for a bad setting, 3 if the data is in use, 4 if it's damaged, and 1 for any
@@ -41,7 +42,7 @@ fn main() {
       check_unchanged(schedule)
       files = PieceFiles.open(data, accounts.roster)
       state.start(schedule, Capacity { slots: options.slots, turn: options.turn }, accounts.roster)
-      run_listener(options.listen, accounts, files)
+      run_listener(options.listen, accounts, files, options.quota)
     })
   }
 }
@@ -55,13 +56,13 @@ fn check_unchanged(schedule: Schedule) {
   }
 }
 
-fn run_listener(address: net.Address, accounts: Accounts, files: PieceFiles) {
+fn run_listener(address: net.Address, accounts: Accounts, files: PieceFiles, quota: Quota) {
   has_listened = listener.serve(
     address.host,
     address.port,
     talk.options,
     port => Console.line("listening on {address.line_with_port(port)}"),
-    connection => talk.handle_connection(edit connection, accounts, files),
+    connection => talk.handle_connection(edit connection, accounts, files, quota),
     talk.send_goodbye,
     background: () => timekeeper.run(files),
   )

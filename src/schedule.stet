@@ -4,6 +4,10 @@ pub type Grace = Duration where it >= 0s, "can't be negative"
 pub type Slots = Int where it >= 1, "has to be at least 1"
 pub type TurnLength = Duration where it >= 1s, "has to be at least 1s"
 
+// How many MiB of different pieces a team may list. A restart may change it.
+pub type Quota = Int where 1 <= it <= max_quota, "has to be from 1 to 20000"
+pub const max_quota = 20_000
+
 // This is fixed at the first start.
 pub data Schedule { deadline: Moment, grace: Grace }
 

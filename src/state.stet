@@ -13,7 +13,7 @@ import ./manifest { Manifest, Piece }
 import ./piece_files { Saved }
 import ./rejection { Rejection }
 import ./saves
-import ./schedule { Capacity, Schedule }
+import ./schedule { Capacity, Quota, Schedule }
 import ./standing { Ticket }
 import ./submissions { Submissions }
 import ./turns { Turns }
@@ -147,7 +147,7 @@ fn State.catch_up(edit self, time: Moment, saved_time: Moment, is_down: Bool, sa
 }
 
 // Returns the entry's number, or none if it's too late.
-pub fn State.register(edit self, team: TeamName, manifest: Manifest) -> EntryNumber? {
+pub fn State.register(edit self, team: TeamName, manifest: Manifest, quota: Quota) -> EntryNumber? {
   // A list that's confirmed is the team's latest entry.
   claim if succeeds and result is some(number) {
     number == @submissions.entry_count(team) and @submissions.list_of(team, number) == manifest
@@ -156,7 +156,7 @@ pub fn State.register(edit self, team: TeamName, manifest: Manifest) -> EntryNum
   // **A timely list** within the quotas is confirmed, and so is a repeat of the latest at any time.
   claim if (old self).is_valid()
       and (old self).is_before_deadline()
-      and (old @submissions).has_room_for(team, manifest) {
+      and (old @submissions).has_room_for(team, manifest, quota) {
     succeeds and result is not none
   }
 
@@ -164,7 +164,7 @@ pub fn State.register(edit self, team: TeamName, manifest: Manifest) -> EntryNum
     succeeds and result is not none and identical(self, old self)
   }
 
-  @submissions.register(team, manifest, @turns.now())
+  @submissions.register(team, manifest, @turns.now(), quota)
 }
 
 // The piece counts even if a newer request has ended its turn, unless the team has since been

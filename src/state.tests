@@ -255,7 +255,7 @@ fn Server.apply(edit self, step: Step) -> Text {
   match step {
     :pass(seconds) => for _ in 0..seconds { @tick_after(1s) }
     :register(team, list) => {
-      number = @state.register(roster[team], manifest_of(list)) else return "late"
+      number = @state.register(roster[team], manifest_of(list), quota: 1) else return "late"
       return "{number}"
     }
     :ask(team) => @tickets[team].insert(0, @state.turns.ask(roster[team]))

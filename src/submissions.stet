@@ -5,13 +5,16 @@ import server/saved_state
 import server/store
 import ./accounts { TeamName }
 import ./history { EntryNumber, History }
-import ./manifest { File, FileName, Manifest, Piece }
+import ./manifest { File, FileName, Manifest, Piece, max_piece_size }
 import ./piece_files { Saved }
 import ./rejection { Rejection }
+import ./schedule { Quota, max_quota }
 
-// Each team's quotas. The second also limits its use of the disk, to about 20 GiB.
+// Each team's fixed quotas.
 const max_entries = 100
 const max_listed_pieces = 20_000
+
+const mebibyte = 1 << 20
 
 type PieceState = wanted(by: List<EntryNumber>) | stored
 
@@ -99,6 +102,7 @@ pub fn Submissions.register(
   team: TeamName,
   manifest: Manifest,
   now: Moment,
+  quota: Quota = max_quota,
 ) -> EntryNumber? {
   claim if succeeds and result is some(number) {
     number == @entry_count(team) and @is_latest(team, manifest)
@@ -107,7 +111,7 @@ pub fn Submissions.register(
   claim if (old self).is_latest(team, manifest) {
     succeeds and result is not none and identical(self, old self)
   } else if @history_of(team) is some(history) and now < history.deadline {
-    succeeds == (old self).has_room_for(team, manifest)
+    succeeds == (old self).has_room_for(team, manifest, quota)
       and (fails or (result is some(number) and number == (old self).entry_count(team) + 1))
   } else {
     succeeds and result is none
@@ -135,6 +139,7 @@ pub fn Submissions.register(
 
   pieces = manifest.distinct_pieces()
   missing = pieces.filter(piece => not @is_stored(team, piece))
+  if now < history.deadline and not @fits_quota(team, pieces, quota) { fail Rejection.quota }
 
   proof counts_missing(self, team, manifest, missing)
   registered = history.register(now, pieces.size, missing.size)
@@ -150,6 +155,17 @@ pub fn Submissions.register(
 
   if number > max_entries or @pieces.count_under(team) > max_listed_pieces { fail Rejection.quota }
   number
+}
+
+// Returns whether a team may list these pieces, which are all different. One that's over a lowered
+// quota may still list those that it already has.
+fn Submissions.fits_quota(self, team: TeamName, pieces: [Piece], quota: Quota) -> Bool {
+  // A team that's far from its quota needs no walk over its pieces.
+  if (@pieces.count_under(team) + pieces.size) * max_piece_size <= quota * mebibyte { return true }
+
+  added = pieces.filter(piece => not @pieces.has((team, piece))).sum(piece => piece.size)
+  used = @pieces.keys_in(:under(team)).sum(key => key.1.size)
+  added == 0 or used + added <= quota * mebibyte
 }
 
 fn Submissions.want(edit self, team: TeamName, pieces: [Piece], number: EntryNumber) {

@@ -61,9 +61,10 @@ pub spec fn Submissions.is_latest(self, team: TeamName, list: Manifest) -> Bool 
 }
 
 // Whether a team could add this list and stay within the quotas that README.md gives.
-pub spec fn Submissions.has_room_for(self, team: TeamName, list: Manifest) -> Bool {
+pub spec fn Submissions.has_room_for(self, team: TeamName, list: Manifest, quota: Quota) -> Bool {
   @entry_count(team) < 100
     and @piece_count(team) + @count_new(team, list.each_piece_once()) <= 20_000
+    and @fits_quota(team, list.distinct_pieces(), quota)
 }
 
 spec fn Submissions.piece_count(self, team: TeamName) -> Int { @pieces.count_in(:under(team)) }

@@ -12,6 +12,7 @@ import ./piece_files { PieceFiles }
 import ./protocol { OrganizerRequest, TeamRequest }
 import ./rejection { Rejection }
 import ./report
+import ./schedule { Quota }
 import ./sessions { Session }
 import ./state { State, database }
 import ./submissions { Submissions }
@@ -32,10 +33,11 @@ pub fn handle_connection(
   edit connection: listener.Connection,
   accounts: Accounts,
   files: PieceFiles,
+  quota: Quota,
 ) {
   // A connection is only ever served as whoever signed in on it.
   claim before serve_organizer(_, _, _) { Accounts.sign_in returned some(:organizer(_)) }
-  claim before serve_team(_, _, team, _) {
+  claim before serve_team(_, _, _, team, _) {
     any Accounts.sign_in(_, _, _) returned caller { caller is some(:team(name)) and name == team }
   }
 
@@ -53,20 +55,24 @@ pub fn handle_connection(
   }
 
   with clerk.Clerk = clerk.Tray() {
-    tasks.cancel_when(() => serve_requests(edit connection, files, caller, session), clerk.run)
+    tasks.cancel_when(
+      () => serve_requests(edit connection, files, quota, caller, session),
+      clerk.run,
+    )
   }
 }
 
 fn serve_requests(
   edit connection: listener.Connection,
   files: PieceFiles,
+  quota: Quota,
   caller: Caller,
   session: Session,
 ) {
   loop {
     connection.mark_idle()  // A shutdown doesn't wait for a connection that is between requests.
     line = session.read_line(edit connection, protocol.max_line_size)
-    respond(edit connection, files, caller, line) catch e {
+    respond(edit connection, files, quota, caller, line) catch e {
       match e {
         Rejection(reason) => {
           connection.send("ERR {reason.name}\n")
@@ -83,9 +89,16 @@ fn serve_requests(
   }
 }
 
-fn respond(edit connection: listener.Connection, files: PieceFiles, caller: Caller, line: [u8]) {
+fn respond(
+  edit connection: listener.Connection,
+  files: PieceFiles,
+  quota: Quota,
+  caller: Caller,
+  line: [u8],
+) {
   match caller {
-    :team(team) => serve_team(edit connection, files, team, protocol.parse_team_request(line))
+    :team(team) =>
+      serve_team(edit connection, files, quota, team, protocol.parse_team_request(line))
     :organizer(_) => serve_organizer(edit connection, files, protocol.parse_organizer_request(line))
   }
 }
@@ -93,22 +106,23 @@ fn respond(edit connection: listener.Connection, files: PieceFiles, caller: Call
 fn serve_team(
   edit connection: listener.Connection,
   files: PieceFiles,
+  quota: Quota,
   team: TeamName,
   request: TeamRequest,
 ) {
   // A team acts and reads only as itself.
-  claim before State.register(_, who, _) { who == team }
+  claim before State.register(_, who, _, _) { who == team }
   claim before Submissions.missing_pieces(_, who, _) { who == team }
   claim before upload.put(_, _, who, _) { who == team }
   claim before report.explain(_, who, _, _) { who == team }
 
   // A list is judged by a clock that has been moved on for this request.
-  claim before State.register(_, _, _) { State.catch_up called }
+  claim before State.register(_, _, _, _) { State.catch_up called }
 
   match request {
     :time => send_time(edit connection)
     :register(manifest) => {
-      number = state.change(adds_list: true, state => state.register(team, manifest))
+      number = state.change(adds_list: true, state => state.register(team, manifest, quota))
         else fail Rejection.late
       connection.send("OK {number}\n")
     }
