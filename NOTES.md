@@ -1,12 +1,7 @@
 # Notes
 
 ## Open questions about the spec
-- **Does waiting before the deadline extend grace?** The spec says "time spent waiting on others", with no start, so all of it counts. Two teams could bank grace by queueing behind each other early. That delays their final verdicts, but can't change what they registered.
-- **What if the server is down at the deadline?** The deadline stands, since nothing could show that a later list was ready in time. Only grace is made up for.
-- **May a piece be sent before it's registered, while there's still time?** The spec only forbids that after the deadline. Here it's always refused, because a piece on no list can't count for anything.
-- **Is a turn repaid if an outage interrupts it?** The spec only speaks of time in the queue. Here it is, since a crash in a team's last turn would otherwise cost it the entry. A team can gain up to one `--turn` from each outage.
-- **Does waiting for the server's disk count as being queued?** Not here, unless it's a stall. Grace runs while a turn and its piece are saved, and while the last timely lists are. That's normally milliseconds, but if each sync takes 3 seconds, one piece costs over 10. Such time could be repaid.
-- **Can a clock that was wrongly ahead be undone?** Not here. If the server ever sees a time past the deadline, registration is closed for good in that data folder. Reopening it would mean taking back final verdicts.
+None.
 
 ## Rules that must always hold
 1. A list counts only if it was registered before the deadline, and it never changes afterward.
@@ -22,9 +17,12 @@
 
 ## Other rules
 - A list is timely if the server has read its whole line before the deadline, even if it's saved later. The deadline's own moment is late. A connection's lines are read one at a time, so a list that's behind another isn't read until that one is saved.
+- The deadline stands if the server is down then. Only grace is made up for.
+- A piece must be registered before it's sent, even before the deadline.
 - Registering an older list again makes a new entry, which is how a team goes back to it.
 - A piece that a team has sent counts for all of that team's entries, and for no other team's.
 - Grace ends at the deadline plus `--grace`, plus the team's time in the queue, plus any time repaid. It runs while the team is sending, idle or disconnected.
+- Waiting before the deadline extends grace too.
 - A team that asks before its grace ends gets that whole turn, so its last piece may arrive up to `--turn` later. Once a piece has arrived, its turn lasts until it's saved. If an outage ends a request, the team has to ask again.
 - A turn is for one piece, and is lost after 30 seconds of silence. Part of a piece isn't kept, so a team on a very slow link should list small pieces.
 - A team has one request for a turn at a time. A newer `PUT` on another connection takes over its place in the queue, or ends its turn and joins the back. Closing the connection gives up either.
@@ -32,9 +30,12 @@
 - After the deadline, every team that isn't closed is repaid the time that the server was stopped, stalled for over 5 seconds, or known to be unable to save pieces or changes. Only the part of a stall that's after the deadline counts toward those 5.
 - A restart first repays the outage. Then each team that isn't closed and has some time left, even an idle one, is repaid enough to have a minute, or `--grace` if that's less. Every restart does that, but a first start or an outage with no restart doesn't.
 - A turn whose piece couldn't be saved is repaid, unless a newer `PUT` had ended it. So is one that a stop, such a stall or a failure of the store interrupts, even if its piece then arrives. If pieces couldn't be saved during that turn, a team may get that time twice.
+- An outage repays the turn that it interrupts, so a team can gain up to one `--turn` from each.
+- A disk that's slow, but not stalled, isn't repaid. Grace runs while a turn and its piece are saved, and while the last timely lists are.
 - If the store can't be written either, `ERR down` for a piece takes up to 5 seconds longer, while the server tries to save the repayment.
 - After the deadline, the event's clock waits for the disk, so while that's slow or stalled, the times in an explanation may be early by as much.
 - If the machine's clock is set back, the event's clock, which `TIME` shows, stands still until the machine's catches up.
+- A clock that was wrongly past the deadline can't be undone. Registration stays closed in that data folder.
 - A team that's removed from TEAMS can't sign in, but stays in the report.
 - A team's name is 1 to 40 of `a-z 0-9 - _`. A file's is 1 to 100 of `A-Z a-z 0-9 . - _`, and can't begin with a dot or a dash. A file can't be empty.
 - A connection is closed after 10 idle minutes, or if one line takes 5 minutes to arrive.

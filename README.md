@@ -11,6 +11,8 @@ A TCP server for hackathon submissions. A team registers a short list of its fil
 
 For a real event, make each token from 16 random bytes. They aren't encrypted in transit, so on a network that others can read, put a TLS tunnel in front. Set `ulimit -n` to at least 32 for each team, plus 200, so that there's room for all of their connections.
 
+Keep the data on a fast local disk, since time lost to a slow one isn't repaid. Check the machine's clock before you start the server: once it has seen a time past the deadline, registration is closed for good.
+
 | Option | Default | |
 |-|-|-|
 | `--grace` | 10m | How long a team may go on after the deadline, not counting its waits |
