@@ -74,7 +74,7 @@ The proofs take the store's word for how its tables work, and say nothing of a c
 - The event's clock reaches the deadline with the first change that's asked for at or after it, however long each waits for the store, and `REGISTER` can't skip that step. That such a change waits for the timely lists, and that the clock keeps up afterward, are only tested.
 - A timely list within the quotas becomes the team's latest entry. A repeat of the latest is confirmed at any time. Any other timely list is refused. Adding up a team's use and comparing it with `--quota` is only tested.
 - A team that has time left is never refused a place in the queue. Neither the clock nor another team's asking or leaving takes it out, except for its turn. Turns go to the earliest tickets. Numbering the tickets, and filling every free slot, are only tested.
-- A restart's last step tops up every team that still has some time. That the whole restart leaves a minute to each team that had grace left, and no more than it should, is only tested.
+- A restart leaves a minute, or the whole `--grace` if that's less, to each team that had grace left when the time was last saved. That nobody gains more than that is only tested.
 - Once a listed piece's bytes are saved, it's stored unless its team is closed, and counts for every entry that lacked it. The clock doesn't end a turn whose piece is marked as being saved. Marking it is only tested.
 - `PUT` succeeds only if the piece was already stored, or once its bytes and the change that records them have been saved.
 - A piece's bytes are saved, or read back for an organizer, only if they have its size and checksum. That's checked on every call, and the proof is that the check can't be skipped.

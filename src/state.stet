@@ -113,7 +113,7 @@ pub fn State.start(
 ) {
   // **A restart** leaves a minute, or the whole grace if that's less, to each team that had any
   // grace left when the server was last working.
-  tested claim every team: TeamName {
+  claim every team: TeamName {
     if old @schedule is not none and (old self).has_grace_left(team, schedule.deadline) {
       @turns.standing_of(team) is some(standing)
         and standing.place is :away
@@ -124,7 +124,18 @@ pub fn State.start(
   is_restart = @schedule is not none
   @schedule = schedule
   @turns.restart(schedule.deadline, capacity, time)
+  spec restarted = @turns
   for team in roster {
+    invariant if (old self).is_valid() and (old @schedule is none or old @schedule == schedule) {
+      @is_valid()
+    }
+
+    invariant @turns.now() == restarted.now()
+    invariant every other: TeamName {
+      restarted.standing_of(other) is none
+        or @turns.standing_of(other) == restarted.standing_of(other)
+    }
+
     @submissions.enroll(team, schedule.deadline)
     @turns.enroll(team, schedule.deadline + schedule.grace)
   }

@@ -100,13 +100,25 @@ pub fn Turns.enroll(edit self, team: TeamName, grace_ends: Moment) {
 pub fn Turns.restart(edit self, deadline: Moment, capacity: Capacity, time: Moment) {
   claim @now() == max(time, (old self).now()) and @keeps_grace(old self)
 
+  // However long the server was stopped, a team that had grace left still has some.
+  claim every team: TeamName {
+    if (old self).standing_of(team) is some(was)
+        and was.has_time_left(max((old self).now(), deadline)) {
+      @standing_of(team) is some(standing)
+        and standing.place is :away
+        and standing.grace_ends >= @now() + 1us
+    }
+  }
+
   @deadline = deadline
   @repay_turns(time)
   @repay_everyone(@grace_used_by(time))
   _ = @set_clock(time)
   @capacity = capacity
   @dismiss(@standings.all_by(it => it.queued).keys())
+  prove every team: TeamName { @first_ticket(team) is none }
   @dismiss(@standings.all_by(it => it.sending).keys())
+  prove every team: TeamName { @ticket_of(team) is none }
 }
 
 // ## Time
@@ -152,6 +164,13 @@ fn Turns.dismiss(edit self, teams: [TeamName]) {
     teams.has(team) or @standing_of(team) == (old self).standing_of(team)
   }
 
+  claim every team: TeamName {
+    if teams.has(team) and (old self).standing_of(team) is some(was) {
+      @standing_of(team) is some(standing)
+        and standing.place == if was.place is :closed { :closed } else { :away }
+    }
+  }
+
   claim @now() == (old self).now() and @keeps_grace(old self)
 
   now = @now()
@@ -189,6 +208,11 @@ fn Turns.grace_used_by(self, time: Moment) -> Duration { max(time - max(@now(), 
 
 fn Turns.repay_everyone(edit self, lost: Duration) {
   claim @only_adds_grace(old self)
+  claim every team: TeamName {
+    if (old self).standing_of(team) is some(was) and was.place is :away | :sending(_, _) {
+      @standing_of(team) is some(standing) and standing.grace_ends >= was.grace_ends + lost
+    }
+  }
 
   for team in @standings.all().keys() { @update(team, it => it.repay(lost)) }
 }
