@@ -14,14 +14,18 @@ None.
 8. A request that reaches the server while my `PUT` is queued is never taken for my piece's bytes.
 9. If I had grace left, a restart leaves me a minute to come back, or the whole `--grace` if that's less. It never reopens a closed team.
 10. No list takes my team's use up past the quota, and the quota never refuses a piece that I've already listed.
+11. A confirmed order takes effect exactly once, and stays on the record unchanged.
+12. My grace ends at the deadline, plus `--grace`, plus the waits, repayments and extensions that my `STATUS` shows.
+13. No order shortens anyone's time, reopens registration or a closed team, or changes a final verdict.
 
 ## Other rules
-- A list is timely if the server has read its whole line before the deadline, even if it's saved later. The deadline's own moment is late. A connection's lines are read one at a time, so a list that's behind another isn't read until that one is saved.
+- A list or a `POSTPONE` is timely if the server has read its whole line before the deadline, even if it's saved later. The deadline's own moment is late. A connection's lines are read one at a time, so one that's behind a list or an order isn't read until that is saved.
+- A list or a `POSTPONE` that's read while a timely `POSTPONE` is being saved is judged by the deadline that results.
 - The deadline stands if the server is down then. Only grace is made up for.
 - A piece must be registered before it's sent, even before the deadline.
 - Registering an older list again makes a new entry, which is how a team goes back to it.
 - A piece that a team has sent counts for all of that team's entries, and for no other team's.
-- Grace ends at the deadline plus `--grace`, plus the team's time in the queue, plus any time repaid. It runs while the team is sending, idle or disconnected.
+- Grace runs while a team is sending, idle or disconnected.
 - Waiting before the deadline extends grace too.
 - A team that asks before its grace ends gets that whole turn, so its last piece may arrive up to `--turn` later. Once a piece has arrived, its turn lasts until it's saved. If an outage ends a request, the team has to ask again.
 - A turn is for one piece, and is lost after 30 seconds of silence. Part of a piece isn't kept, so a team on a very slow link should list small pieces.
@@ -33,9 +37,13 @@ None.
 - An outage repays the turn that it interrupts, so a team can gain up to one `--turn` from each.
 - A disk that's slow, but not stalled, isn't repaid. Grace runs while a turn and its piece are saved, and while the last timely lists are.
 - If the store can't be written either, `ERR down` for a piece takes up to 5 seconds longer, while the server tries to save the repayment.
-- After the deadline, the event's clock waits for the disk, so while that's slow or stalled, the times in an explanation may be early by as much.
+- After the deadline, the event's clock waits for the disk, so while that's slow or stalled, the times in an explanation or an order may be early by as much.
 - If the machine's clock is set back, the event's clock, which `TIME` shows, stands still until the machine's catches up.
 - A clock that was wrongly past the deadline can't be undone. Registration stays closed in that data folder.
-- A team that's removed from TEAMS can't sign in, but stays in the report.
+- A team that's removed from TEAMS can't sign in, but stays in the report and in `PENDING`, and orders still reach it.
+- An order that isn't a repeat gets the first refusal that applies: `bad` for its form, then `late`, `missing` or `grace_over`, then `bad` for a time that's out of range, and then `quota`.
+- A repeat is known by the value of its seconds or time, however that's written. Its reason has to match exactly, apart from the spacing.
+- `EXTEND` reaches a team that isn't closed even if it has nothing left to send. Its verdict stays as it is.
+- Like `EXPLAIN`, `PENDING` takes a team for closed only once that's saved, which is normally within a second of its grace's end.
 - A team's name is 1 to 40 of `a-z 0-9 - _`. A file's is 1 to 100 of `A-Z a-z 0-9 . - _`, and can't begin with a dot or a dash. A file can't be empty.
 - A connection is closed after 10 idle minutes, or if one line takes 5 minutes to arrive.
