@@ -47,6 +47,7 @@ A request is one line of words. The reply is `OK …` or `ERR word`, and a listi
 | | `STATUS` | What `EXPLAIN` would say of this team |
 | an organizer | `REPORT` | A listing with a line for each team, as above. `final` replaces `provisional` once the verdict can't change |
 | | `EXPLAIN team` | A listing of that line, the deadline, the grace, each entry, the first late try, and the official entry's files |
+| | `PENDING` | A listing of the teams that aren't closed and whose latest entry is incomplete, with the soonest end of grace first, and ties by name |
 | | `FETCH team entry file` | `OK size`, and then the bytes of a complete entry's file. The connection is reset if a piece is damaged |
 | either | `TIME` | `OK now deadline` |
 

@@ -12,6 +12,7 @@ pub type TeamRequest = time | register(Manifest) | missing(EntryNumber) | put(Pi
 pub type OrganizerRequest =
   | time
   | report
+  | pending
   | explain(TeamName)
   | fetch(TeamName, EntryNumber, FileName)
 
@@ -32,10 +33,11 @@ pub fn parse_organizer_request(line: [u8]) -> OrganizerRequest {
   match split(line)[..] {
     ["TIME"] => :time
     ["REPORT"] => :report
+    ["PENDING"] => :pending
     ["EXPLAIN", team] => :explain(parse_team(team))
     ["FETCH", team, number, name] =>
       :fetch(parse_team(team), parse_entry_number(number), parse_file_name(name))
-    ["TIME" | "REPORT" | "EXPLAIN" | "FETCH", ..] => fail Rejection.bad
+    ["TIME" | "REPORT" | "PENDING" | "EXPLAIN" | "FETCH", ..] => fail Rejection.bad
     else => fail Rejection.unknown
   }
 }

@@ -1,10 +1,11 @@
 // Puts each team's verdict and the reasons for it into words.
 import ./accounts { TeamName }
-import ./history { Entry, History }
+import ./history { Entry, EntryNumber, History }
 import ./manifest { Manifest }
 import ./rejection { Rejection }
-import ./standing { Standing, Ticket }
+import ./standing { Place, Standing, Ticket }
 import ./state { State }
+import ./turns { Turns }
 import ./verdict { Verdict }
 
 // Returns a line for each team.
@@ -26,10 +27,39 @@ pub fn explain(
   verdict = state.verdict(team)
   official = verdict.official.map(number => state.submissions.manifest(team, number))
   time = state.turns.shown_time(now)
-  var standing = state.turns.standing(team)
-  if standing.ticket() is some(ticket) and withdrawals.has((team, ticket)) { standing.leave(time) }
-  grace = describe_grace(standing, time)
+  grace = describe_grace(shown_standing(state.turns, team, time, withdrawals), time)
   list_facts(summary(team, history, verdict), history, grace, official)
+}
+
+// Returns a line for each team that can still finish its latest entry, with the most urgent first.
+pub fn pending(state: State, now: Moment, withdrawals: [(TeamName, Ticket)]) -> List<Text> {
+  time = state.turns.shown_time(now)
+  var rows = List<(Moment, Text)>()
+  for team in state.submissions.teams() {
+    standing = shown_standing(state.turns, team, time, withdrawals)
+    history = state.submissions.history(team)
+    latest = EntryNumber.of(history.entries.size) else continue
+    if standing.place is :closed or history.is_complete(latest) { continue }
+
+    missing = state.submissions.missing_pieces(team, latest)
+    shortfall = "entry {latest} pieces {missing.size} bytes {missing.sum(piece => piece.size)}"
+    ends = time + standing.time_left(time)
+    rows.push((ends, "{team} {describe_place(standing.place)} {shortfall} ends {ends}"))
+  }
+
+  rows.sort_by(row => row.0)  // Ties stay in the order of their names.
+  rows.map(row => row.1)
+}
+
+fn shown_standing(
+  turns: Turns,
+  team: TeamName,
+  time: Moment,
+  withdrawals: [(TeamName, Ticket)],
+) -> Standing {
+  var standing = turns.standing(team)
+  if standing.ticket() is some(ticket) and withdrawals.has((team, ticket)) { standing.leave(time) }
+  standing
 }
 
 // This isn't given the State, so that privacy.stet needn't look inside it.
@@ -72,17 +102,19 @@ fn reason(history: History, verdict: Verdict) -> Text {
   }
 }
 
-fn describe_grace(standing: Standing, now: Moment) -> Text {
-  place = match standing.place {
+fn describe_place(place: Place) -> Text {
+  match place {
     :away => "open"
     :queued(_, _, _) => "queued"
     :sending(_, _) => "sending"
     :closed => "closed"
   }
+}
 
+fn describe_grace(standing: Standing, now: Moment) -> Text {
   ends = now + standing.time_left(now)
   queued = standing.time_queued + standing.current_wait(now)
-  "grace {place} ends {ends} waited {queued} repaid {standing.time_repaid}"
+  "grace {describe_place(standing.place)} ends {ends} waited {queued} repaid {standing.time_repaid}"
 }
 
 fn describe_entry(entry: Entry) -> Text {

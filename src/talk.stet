@@ -1,5 +1,6 @@
 // Handles one connection. A write gets its reply only once it's safely on disk, and a read sees
 // only what's on disk.
+import cores
 import error
 import io
 import net
@@ -41,8 +42,9 @@ pub fn handle_connection(
     any Accounts.sign_in(_, _, _) returned caller { caller is some(:team(name)) and name == team }
   }
 
-  // Only an organizer gets the report, or anyone's files.
+  // Only an organizer gets the report, the pending teams, or anyone's files.
   claim never uses report.summaries except [serve_organizer]
+  claim never uses report.pending except [serve_organizer]
   claim never uses PieceFiles.load except [serve_organizer]
 
   connection.mark_idle()
@@ -146,6 +148,7 @@ fn serve_organizer(
   match request {
     :time => send_time(edit connection)
     :report => send_listing(edit connection, report.summaries(database.state()))
+    :pending => send_pending(edit connection)
     :explain(team) => send_explanation(edit connection, team)
     :fetch(team, number, name) => {
       file = database.state().submissions.complete_file(team, number, name)
@@ -180,6 +183,17 @@ fn send_time(edit connection: listener.Connection) {
 
 fn send_explanation(edit connection: listener.Connection, team: TeamName) {
   lines = report.explain(database.state(), team, Clock.now(), unsettled.withdrawals())
+  send_listing(edit connection, lines)
+}
+
+// This looks at every piece of each unfinished entry, and lists mustn't lie unread meanwhile.
+fn send_pending(edit connection: listener.Connection) {
+  lines = {
+    (saved, now, withdrawals) = (database.state(), Clock.now(), unsettled.withdrawals())
+    cores.compute(() => report.pending(saved, now, withdrawals))
+      else fail error.other("it was canceled while it listed the pending teams")
+  }
+
   send_listing(edit connection, lines)
 }
 
