@@ -49,6 +49,8 @@ A request is one line of words. The reply is `OK …` or `ERR word`, and a listi
 | | `EXPLAIN team` | A listing of that line, the deadline, the grace, each entry, the first late try, and the official entry's files |
 | | `PENDING` | A listing of the teams that aren't closed and whose latest entry is incomplete, with the soonest end of grace first, and ties by name |
 | | `FETCH team entry file` | `OK size`, and then the bytes of a complete entry's file. The connection is reset if a piece is damaged |
+| | `EXTEND team seconds reason` | `OK order`. It adds 1 to 86400 seconds to the grace of a team that isn't closed, or with `*`, of all such teams |
+| | `LOG` | A listing of the orders, oldest first, with when each was given and by whom |
 | either | `TIME` | `OK now deadline` |
 
 Anything that arrives on a connection whose `PUT` is still queued ends that `PUT` at once with `ERR replaced`, and begins the next request. The team keeps the credit for its wait, but gives up its place, even if that request is another `PUT`. Whatever arrives once the turn is granted is the piece's bytes, so a request that crosses with `GO` is lost, as is one behind a `PUT` that finds a free slot. **Send lists on a second connection.**

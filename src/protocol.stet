@@ -2,6 +2,7 @@
 import ./accounts { TeamName }
 import ./history { EntryNumber }
 import ./manifest { FileName, Manifest, Piece }
+import ./orders { Action, Instruction, Reason, Seconds, Target }
 import ./rejection { Rejection }
 
 // This leaves room for the largest list.
@@ -15,6 +16,8 @@ pub type OrganizerRequest =
   | pending
   | explain(TeamName)
   | fetch(TeamName, EntryNumber, FileName)
+  | order(Instruction)
+  | log
 
 pub fn parse_team_request(line: [u8]) -> TeamRequest {
   words = split(line)
@@ -30,14 +33,22 @@ pub fn parse_team_request(line: [u8]) -> TeamRequest {
 }
 
 pub fn parse_organizer_request(line: [u8]) -> OrganizerRequest {
-  match split(line)[..] {
+  // A reason that was typed in another encoding is only a bad argument.
+  if not line.is_ascii() and line.words().first() is some("EXTEND") { fail Rejection.bad }
+
+  words = split(line)
+  match words[..] {
     ["TIME"] => :time
     ["REPORT"] => :report
     ["PENDING"] => :pending
     ["EXPLAIN", team] => :explain(parse_team(team))
     ["FETCH", team, number, name] =>
       :fetch(parse_team(team), parse_entry_number(number), parse_file_name(name))
-    ["TIME" | "REPORT" | "PENDING" | "EXPLAIN" | "FETCH", ..] => fail Rejection.bad
+    ["EXTEND", team, seconds, ..] =>
+      parse_order(:extend(parse_target(team), parse_seconds(seconds)), words[3..])
+    ["LOG"] => :log
+    ["TIME" | "REPORT" | "PENDING" | "EXPLAIN" | "FETCH" | "EXTEND" | "LOG", ..] =>
+      fail Rejection.bad
     else => fail Rejection.unknown
   }
 }
@@ -54,4 +65,18 @@ fn parse_file_name(word: Str) -> FileName { FileName.of(word) else fail Rejectio
 fn parse_entry_number(word: Str) -> EntryNumber {
   number = word.parse_digits(10) else fail Rejection.bad
   EntryNumber.of(number) else fail Rejection.bad
+}
+
+fn parse_order(action: Action, words: [Str]) -> OrganizerRequest {
+  reason = Reason.of(words.join(" ")) else fail Rejection.bad
+  :order(Instruction { action, reason })
+}
+
+fn parse_target(word: Str) -> Target {
+  if word == "*" { :all_open } else { :team(parse_team(word)) }
+}
+
+fn parse_seconds(word: Str) -> Seconds {
+  number = word.parse_digits(10) else fail Rejection.bad
+  Seconds.of(number) else fail Rejection.bad
 }

@@ -4,7 +4,7 @@ pub type Rejection =
   | bad         // An argument is malformed or out of range, or there are too many or too few.
   | missing     // There's no such team, entry or file.
   | late        // The deadline has passed.
-  | quota       // The list would give the team too many entries, pieces or bytes.
+  | quota       // The team would have too many entries, pieces or bytes, or the event orders.
   | unlisted    // The piece isn't on any list that the team registered in time.
   | mismatch    // The bytes don't have the piece's checksum.
   | grace_over  // The team's grace has run out.

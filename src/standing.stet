@@ -93,12 +93,20 @@ pub fn Standing.top_up(edit self, least: Duration, now: Moment) {
   if 0s < left < least { @repay(least - left) }
 }
 
-// A team that asked in time gets its whole turn, so it isn't closed until that's over.
+// Adds time that organizers gave, which is neither a wait nor a repayment.
+pub fn Standing.extend(edit self, extra: Duration) { @grace_ends += extra }
+
+// Whether the team is closed, or is about to be marked so. A team that asked in time gets its whole
+// turn, so it isn't closed until that's over.
+pub fn Standing.is_out_of_time(self, now: Moment) -> Bool {
+  @place is :closed or (@place is :away and @time_left(now) <= 0s)
+}
+
 pub fn Standing.close_if_out_of_time(edit self, now: Moment) {
   claim @place == if old @place is :away and old @grace_ends <= now { :closed } else { old @place }
   claim @grace_ends == old @grace_ends
 
-  if @place is :away and @time_left(now) <= 0s { @place = :closed }
+  if @is_out_of_time(now) { @place = :closed }
 }
 
 fn Standing.move_to(edit self, place: Place, now: Moment) {

@@ -10,6 +10,7 @@ import ./accounts { TeamName }
 import ./history { EntryNumber }
 import ./list_line
 import ./manifest { Manifest, Piece }
+import ./orders { Instruction, Order, OrderNumber, Orders }
 import ./piece_files { Saved }
 import ./rejection { Rejection }
 import ./saves
@@ -26,6 +27,7 @@ pub type State {
   pub readonly schedule: Schedule? = none,  // It's set at the first start.
   pub submissions: Submissions = Submissions(),
   pub turns: Turns = Turns(),
+  pub readonly orders: Orders = Orders(),
 }
 
 pub State is store.Tables
@@ -40,6 +42,7 @@ pub State is saved_state.Stored {
 
     after.submissions.guard_rules(before.submissions, edit tx)
     after.turns.guard_rules(before.turns, edit tx)
+    after.orders.guard_rules(before.orders, edit tx)
 
     finals_are_kept = after.submissions.all_changed_teams(before.submissions, team => {
       not before.verdict(team).is_final or after.verdict(team) == before.verdict(team)
@@ -211,6 +214,16 @@ pub fn State.finish_turn(edit self, saved: Saved, ticket: Ticket) {
   if @turns.standing(saved.team).place is :closed { fail Rejection.grace_over }
   @submissions.accept(saved, @turns.now())
   @turns.release(saved.team, ticket)
+}
+
+// Carries out an instruction and records it, unless it's a repeat. Returns its order's number.
+pub fn State.give_order(edit self, organizer: Str, instruction: Instruction) -> OrderNumber {
+  if @orders.find(instruction) is some(earlier) { return earlier }
+  extended = match instruction.action {
+    :extend(target, seconds) => @turns.extend(target, seconds * 1s)
+  }
+
+  @orders.add(Order { instruction, given: @turns.now(), organizer, extended })
 }
 
 pub fn State.verdict(self, team: TeamName) -> Verdict {

@@ -9,6 +9,7 @@ import server/listener
 import ./accounts { Accounts, Caller, TeamName }
 import ./clerk
 import ./manifest { File }
+import ./orders { Orders }
 import ./piece_files { PieceFiles }
 import ./protocol { OrganizerRequest, TeamRequest }
 import ./rejection { Rejection }
@@ -37,14 +38,15 @@ pub fn handle_connection(
   quota: Quota,
 ) {
   // A connection is only ever served as whoever signed in on it.
-  claim before serve_organizer(_, _, _) { Accounts.sign_in returned some(:organizer(_)) }
+  claim before serve_organizer(_, _, _, _) { Accounts.sign_in returned some(:organizer(_)) }
   claim before serve_team(_, _, _, team, _) {
     any Accounts.sign_in(_, _, _) returned caller { caller is some(:team(name)) and name == team }
   }
 
-  // Only an organizer gets the report, the pending teams, or anyone's files.
+  // Only an organizer gets the report, the pending teams, the log, or anyone's files.
   claim never uses report.summaries except [serve_organizer]
   claim never uses report.pending except [serve_organizer]
+  claim never uses Orders.lines except [serve_organizer]
   claim never uses PieceFiles.load except [serve_organizer]
 
   connection.mark_idle()
@@ -101,7 +103,8 @@ fn respond(
   match caller {
     :team(team) =>
       serve_team(edit connection, files, quota, team, protocol.parse_team_request(line))
-    :organizer(_) => serve_organizer(edit connection, files, protocol.parse_organizer_request(line))
+    :organizer(name) =>
+      serve_organizer(edit connection, files, name, protocol.parse_organizer_request(line))
   }
 }
 
@@ -143,6 +146,7 @@ fn serve_team(
 fn serve_organizer(
   edit connection: listener.Connection,
   files: PieceFiles,
+  organizer: Str,
   request: OrganizerRequest,
 ) {
   match request {
@@ -153,6 +157,16 @@ fn serve_organizer(
     :fetch(team, number, name) => {
       file = database.state().submissions.complete_file(team, number, name)
       send_file(edit connection, files, team, file)
+    }
+    :order(instruction) => {
+      // A repeat of one that's saved is confirmed even while the store is failing.
+      earlier = database.state().orders.find(instruction)
+      number = earlier else state.change(state => state.give_order(organizer, instruction))
+      connection.send("OK {number}\n")
+    }
+    :log => {
+      lines = database.state().orders.lines()
+      send_listing(edit connection, lines)
     }
   }
 }

@@ -2,6 +2,7 @@
 import server/saved_state
 import server/store
 import ./accounts { TeamName }
+import ./orders { Target }
 import ./rejection { Rejection }
 import ./schedule { Capacity }
 import ./standing { Standing, Ticket }
@@ -272,6 +273,22 @@ pub fn Turns.mark_storage_down(edit self, team: TeamName) {
 
 pub fn Turns.mark_storage_up(edit self) {
   @counters.put(0, Counters { ..@current_counters(), is_storage_down: false })
+}
+
+// ## Orders
+
+// Returns the teams that it reached. Each keeps its place or its turn.
+pub fn Turns.extend(edit self, target: Target, extra: Duration) -> Set<TeamName> {
+  if target is :team(team) and not @standings.has(team) { fail Rejection.missing }
+  var reached = Set<TeamName>()
+  for team in @standings.all().keys() {
+    if not target.covers(team) or @standing(team).is_out_of_time(@now()) { continue }
+    @update(team, it => it.extend(extra))
+    reached.add(team)
+  }
+
+  if reached.is_empty() { fail Rejection.grace_over }
+  reached
 }
 
 // ## The queue

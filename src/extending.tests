@@ -1,0 +1,142 @@
+// Scenes in which organizers extend a team's grace.
+import tasks
+import server/scenarios { kill, set_disk_fault, start, wait }
+import ./evening { at, grace_of, say, with_entries }
+import ./scenes { ask, put, receive, send, send_bytes, sign_in }
+
+with scenarios
+
+test "an extension is given once, to its own team, and only while that has time left" {
+  with_entries(() => {
+    at("17:05:00")
+    for line in ["EXTEND bob 300 laptop died", " EXTEND  bob 0300 laptop \t died "] {
+      expect say("org", line) == "OK 1"
+    }
+
+    expect grace_of("bob") == "grace open ends 17:15:00 waited 0s repaid 0s"
+    at("17:10:00")
+    expect say("org", "EXTEND ann 300 asked late") == "ERR grace_over"
+    expect say("org", "LOG") == "OK 1\norder 1 17:05:00 org EXTEND bob 300 laptop died"
+
+    sign_in(["bob"])
+    at("17:14:59")
+    expect put("bob", "one") == "OK"
+  })
+}
+
+test "EXTEND * reaches a team that's queued or in its last turn, but not one that's closed" {
+  with_entries(() => {
+    at("17:09:50")
+    sign_in(["ann", "bob"])
+    at("17:09:55")
+    expect ask("ann", "one") == "GO"
+    at("17:09:58")
+    expect ask("bob", "one") == "WAIT 1"
+    at("17:10:10")
+    expect say("org", "EXTEND * 60 wifi down") == "OK 1"
+    at("17:10:15")
+    expect send_bytes("ann", "one") == "OK"
+    expect receive("bob") == "GO"
+
+    expect grace_of("ann") == "grace open ends 17:11:00 waited 0s repaid 0s"
+    expect grace_of("bob") == "grace sending ends 17:11:17 waited 17s repaid 0s"
+    expect grace_of("cat") == "grace closed ends 17:10:00 waited 0s repaid 0s"
+  })
+}
+
+test "an extension outlasts a restart, after which any organizer's repeat changes nothing" {
+  with_entries(() => {
+    at("17:05:00")
+    expect say("org", "EXTEND bob 300 laptop died") == "OK 1"
+    at("17:14:30")
+    kill()
+    at("17:20:00")
+    start([])
+    expect send("pat", "ORGANIZER pat-0123456789abcdef") == "OK pat"
+    expect send("pat", "EXTEND bob 300 laptop died") == "OK 1"
+    expect grace_of("bob") == "grace open ends 17:21:00 waited 0s repaid 360s"
+    for team in ["ann", "cat"] { expect grace_of(team).starts_with("grace closed") }
+
+    at("17:20:10")
+    expect say("org", "EXTEND bob 300 laptop died again") == "OK 2"
+    expect grace_of("bob") == "grace open ends 17:26:00 waited 0s repaid 360s"
+    at("17:26:00")
+    expect say("org", "EXTEND * 60 anyone") == "ERR grace_over"
+    expect say("org", "EXTEND bob 300 laptop died") == "OK 1"
+    expect say("org", "LOG") == """
+      OK 2
+      order 1 17:05:00 org EXTEND bob 300 laptop died
+      order 2 17:20:10 org EXTEND bob 300 laptop died again
+      """
+  })
+}
+
+test "an extension that's malformed, out of range or from a team is refused" {
+  with_entries(() => {
+    at("16:50:00")
+    for rest in [
+      "",
+      "bob",
+      "bob 60",
+      "bob 0 x",
+      "bob 86401 x",
+      "bob -1 x",
+      "bob +1 x",
+      "bob 1.5 x",
+      "bob 5m x",
+      "bob {"9".repeat(30)} x",
+      "Bob 60 x",
+      "dan 0 x",
+      "bob 60 {"x".repeat(201)}",
+      "bob 60 café",
+    ] {
+      expect say("org", "EXTEND {rest}") == "ERR bad"
+    }
+
+    sign_in(["org"])
+    for byte in [u8(0), 0x1b, 0x7f, 0xe9] {
+      expect send_bytes("org", concat(["EXTEND bob 60 x", [byte], "\n"])) == "ERR bad"
+    }
+
+    expect say("org", "LOG all") == "ERR bad"
+    expect say("org", "EXTEND dan 60 x") == "ERR missing"
+    for line in ["EXTEND bob 60 x", "LOG"] { expect say("bob", line) == "ERR unknown" }
+
+    expect say("org", "LOG") == "OK 0"
+    expect grace_of("bob") == "grace open ends 17:10:00 waited 0s repaid 0s"
+    expect say("org", "EXTEND bob 86400 {"~".repeat(200)}") == "OK 1"
+  })
+}
+
+test "extensions that are sent at once add up, unless they're the same" {
+  with_entries(() => {
+    connections = ["org-1", "org-2"]
+    sign_in(connections)
+    same = simulate(only: [], () => tasks.map(connections, it => send(it, "EXTEND bob 60 same")))
+    expect same == ["OK 1", "OK 1"]
+    others = simulate(only: [], () => tasks.map(connections, it => send(it, "EXTEND * 60 {it}")))
+    expect others.sorted() == ["OK 2", "OK 3"]
+    expect grace_of("bob").contains("ends 17:13:00")
+  })
+}
+
+test "whatever fails, a confirmed extension is kept, and one that's sent again counts once" {
+  with_entries(() => {
+    sign_in(["org"])
+    reply = simulate(() => send("org", "EXTEND bob 300 laptop died"))
+    expect reply != "OK 1" or say("org", "LOG").starts_with("OK 1")
+    expect say("org", "EXTEND bob 300 laptop died") == "OK 1"
+    expect grace_of("bob") == "grace open ends 17:15:00 waited 0s repaid 0s"
+  })
+}
+
+test "while the disk is full, only a repeat is confirmed" {
+  with_entries(() => {
+    expect say("org", "EXTEND bob 300 laptop died") == "OK 1"
+    wait(1s)
+    set_disk_fault(:full)
+    expect say("org", "EXTEND bob 300 another") == "ERR down"
+    expect say("org", "EXTEND bob 300 laptop died") == "OK 1"
+    expect grace_of("bob") == "grace open ends 17:15:00 waited 0s repaid 0s"
+  })
+}

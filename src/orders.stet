@@ -1,0 +1,67 @@
+// The record of the time that organizers have given, and why.
+import server/saved_state
+import server/store
+import ./accounts { TeamName }
+import ./rejection { Rejection }
+
+const max_orders = 1_000
+
+// Orders count from 1, oldest first.
+pub type OrderNumber = Int where it >= 1
+
+pub type Seconds = Int where 1 <= it <= 86_400
+pub type Reason = Text where 1 <= it.size <= 200 and it.bytes.all(c => c is ' '..='~')
+
+pub type Target = team(TeamName) | all_open
+pub type Action = extend(target: Target, seconds: Seconds)
+
+// What an organizer asks for. One that equals an earlier order's is a repeat.
+pub data Instruction { action: Action, reason: Reason }
+
+pub data Order {
+  instruction: Instruction,
+  given: Moment,
+  organizer: Text,
+  extended: Set<TeamName>,  // The teams that an EXTEND reached.
+}
+
+pub fn Target.covers(self, team: TeamName) -> Bool { self is :all_open or self == :team(team) }
+
+pub type Orders { log: store.Table<OrderNumber, Order> = store.Table() }
+
+pub Orders is store.Tables
+
+pub fn Orders.new() -> Orders { Orders {} }
+
+pub fn Orders.guard_rules(self, before: Orders, edit tx: saved_state.Tx) {
+  tx.guard_rule("an order never changes", @log.all_old_rows(before.log, _ => false))
+}
+
+pub fn Orders.find(self, instruction: Instruction) -> OrderNumber? {
+  for row in @log.all() {
+    if row.read(order => order.instruction == instruction) { return row.key() }
+  }
+
+  none
+}
+
+pub fn Orders.add(edit self, take order: Order) -> OrderNumber {
+  number = @log.size() + 1
+  if number > max_orders { fail Rejection.quota }
+  @log.insert(number, order)
+  number
+}
+
+// Returns a line for each order, oldest first.
+pub fn Orders.lines(self) -> List<Text> {
+  @log.all().map(row => row.read(order => order.line(row.key())))
+}
+
+fn Order.line(self, number: OrderNumber) -> Text {
+  command = match @instruction.action {
+    :extend(:team(team), seconds) => "EXTEND {team} {seconds}"
+    :extend(:all_open, seconds) => "EXTEND * {seconds}"
+  }
+
+  "order {number} {@given} {@organizer} {command} {@instruction.reason}"
+}
