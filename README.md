@@ -46,7 +46,7 @@ A request is one line of words. The reply is `OK …` or `ERR word`, and a listi
 | | `PUT piece` | `WAIT position` every 5 seconds while it's queued, and then `GO`. Only then send the bytes, and get `OK`. If the piece is already stored, just `OK` |
 | | `STATUS` | What `EXPLAIN` would say of this team |
 | an organizer | `REPORT` | A listing with a line for each team, as above. `final` replaces `provisional` once the verdict can't change |
-| | `EXPLAIN team` | A listing of that line, the deadline, the grace, each entry, the first late try, and the official entry's files |
+| | `EXPLAIN team` | A listing of that line, the deadline, the grace, each entry, the first late try, the official entry's files, and the orders that concern the team |
 | | `PENDING` | A listing of the teams that aren't closed and whose latest entry is incomplete, with the soonest end of grace first, and ties by name |
 | | `FETCH team entry file` | `OK size`, and then the bytes of a complete entry's file. The connection is reset if a piece is damaged |
 | | `EXTEND team seconds reason` | `OK order`. It adds 1 to 86400 seconds to the grace of a team that isn't closed, or with `*`, of all such teams |

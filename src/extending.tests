@@ -2,7 +2,7 @@
 import tasks
 import server/scenarios { kill, set_disk_fault, start, wait }
 import ./evening { at, grace_of, say, with_entries }
-import ./scenes { ask, put, receive, send, send_bytes, sign_in }
+import ./scenes { ask, put, receive, register, send, send_bytes, sign_in }
 
 with scenarios
 
@@ -14,6 +14,8 @@ test "an extension is given once, to its own team, and only while that has time 
     }
 
     expect grace_of("bob") == "grace open ends 17:15:00 waited 0s repaid 0s"
+    expect say("bob", "STATUS").ends_with("\norder 1 17:05:00 org EXTEND bob 300 laptop died")
+    expect not say("ann", "STATUS").contains("order")
     at("17:10:00")
     expect say("org", "EXTEND ann 300 asked late") == "ERR grace_over"
     expect say("org", "LOG") == "OK 1\norder 1 17:05:00 org EXTEND bob 300 laptop died"
@@ -21,6 +23,10 @@ test "an extension is given once, to its own team, and only while that has time 
     sign_in(["bob"])
     at("17:14:59")
     expect put("bob", "one") == "OK"
+    report = say("org", "REPORT")
+    expect report.count("extra time") == 1
+    expect report.lines()[2]
+      == "bob 1 final Entry 1 is the latest timely one, and is complete. Organizers gave it extra time."
   })
 }
 
@@ -41,6 +47,48 @@ test "EXTEND * reaches a team that's queued or in its last turn, but not one tha
     expect grace_of("ann") == "grace open ends 17:11:00 waited 0s repaid 0s"
     expect grace_of("bob") == "grace sending ends 17:11:17 waited 17s repaid 0s"
     expect grace_of("cat") == "grace closed ends 17:10:00 waited 0s repaid 0s"
+    for team in ["ann", "bob"] {
+      expect say("org", "EXPLAIN {team}").ends_with("\norder 1 17:10:10 org EXTEND * 60 wifi down")
+    }
+
+    expect not say("org", "EXPLAIN cat").contains("order")
+    expect not say("org", "REPORT").contains("extra time")
+  })
+}
+
+test "an explanation ends with the team's own orders, and its first line with the extra time" {
+  with_entries(() => {
+    at("17:01:00")
+    sign_in(["bob"])
+    expect put("bob", "one") == "OK"
+    expect register("bob", ["two"]) == "ERR late"
+    for i, target in ["bob", "ann", "*"] {
+      at("17:0{i + 2}:00")
+      expect say("org", "EXTEND {target} 60 why") == "OK {i + 1}"
+    }
+
+    expect say("org", "EXPLAIN bob") == say("bob", "STATUS")
+    expect say("bob", "STATUS") == """
+      OK 8
+      bob 1 final Entry 1 is the latest timely one, and is complete. A list came too late to count. Organizers gave it extra time.
+      deadline 17:00:00
+      grace open ends 17:12:00 waited 0s repaid 0s
+      entry 1 registered 16:49:00 completed 17:01:00
+      late 17:01:00
+      file demo 3
+      order 1 17:02:00 org EXTEND bob 60 why
+      order 3 17:04:00 org EXTEND * 60 why
+      """
+  })
+}
+
+test "a team that's added later neither gets nor sees an earlier extension" {
+  with_entries(() => {
+    expect say("org", "EXTEND * 60 wifi down") == "OK 1"
+    kill()
+    start(["TEAMS=dan:dan-0123456789abcdef"])
+    expect say("org", "EXTEND * 60 wifi down") == "OK 1"
+    expect say("dan", "STATUS").ends_with("grace open ends 17:10:00 waited 0s repaid 0s")
   })
 }
 

@@ -57,6 +57,29 @@ pub fn Orders.lines(self) -> List<Text> {
   @log.all().map(row => row.read(order => order.line(row.key())))
 }
 
+// Returns the lines of the orders that a team may see.
+pub fn Orders.lines_for(self, team: TeamName) -> List<Text> {
+  var lines = List<Text>()
+  for row in @log.all() {
+    if row.read(order => order.concerns(team)) {
+      lines.push(row.read(order => order.line(row.key())))
+    }
+  }
+
+  lines
+}
+
+pub fn Orders.extended_by_name(self) -> Set<TeamName> {
+  var teams = Set<TeamName>()
+  for row in @log.all() {
+    if row.read(order => order.instruction.action) is :extend(:team(team), _) { teams.add(team) }
+  }
+
+  teams
+}
+
+fn Order.concerns(self, team: TeamName) -> Bool { @extended.has(team) }
+
 fn Order.line(self, number: OrderNumber) -> Text {
   command = match @instruction.action {
     :extend(:team(team), seconds) => "EXTEND {team} {seconds}"

@@ -16,7 +16,9 @@ fn outcome<T>(reply: fn() -> T fails Rejection) -> Outcome<T> {
 }
 
 spec fn differ_only_in_rivals(one: State, other: State, team: TeamName) -> Bool {
-  one.submissions.has_same_rows(other.submissions, team) and identical(one.turns, other.turns)
+  one.submissions.has_same_rows(other.submissions, team)
+    and identical(one.turns, other.turns)
+    and identical(one.orders, other.orders)
 }
 
 pub fn put_hides_rivals(one: State, other: State, team: TeamName, piece: Piece) -> Bool

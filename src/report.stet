@@ -10,8 +10,10 @@ import ./verdict { Verdict }
 
 // Returns a line for each team.
 pub fn summaries(state: State) -> List<Text> {
-  state.submissions.teams()
-    .map(team => summary(team, state.submissions.history(team), state.verdict(team)))
+  named = state.orders.extended_by_name()
+  state.submissions.teams().map(team => {
+    summary(team, state.submissions.history(team), state.verdict(team), named.has(team))
+  })
 }
 
 // Returns a team's line of the report, and then the facts behind it. `withdrawals` are the requests
@@ -28,7 +30,8 @@ pub fn explain(
   official = verdict.official.map(number => state.submissions.manifest(team, number))
   time = state.turns.shown_time(now)
   grace = describe_grace(shown_standing(state.turns, team, time, withdrawals), time)
-  list_facts(summary(team, history, verdict), history, grace, official)
+  headline = summary(team, history, verdict, state.orders.extended_by_name().has(team))
+  list_facts(headline, history, grace, official) + state.orders.lines_for(team)
 }
 
 // Returns a line for each team that can still finish its latest entry, with the most urgent first.
@@ -75,11 +78,12 @@ fn list_facts(headline: Text, history: History, grace: Text, official: Manifest?
   lines
 }
 
-fn summary(team: TeamName, history: History, verdict: Verdict) -> Text {
+fn summary(team: TeamName, history: History, verdict: Verdict, was_named: Bool) -> Text {
   official = if verdict.official is some(number) { "{number}" } else { "none" }
   status = if verdict.is_final { "final" } else { "provisional" }
   late = if history.first_late_try is none { "" } else { " A list came too late to count." }
-  "{team} {official} {status} {reason(history, verdict)}{late}"
+  extra = if was_named { " Organizers gave it extra time." } else { "" }
+  "{team} {official} {status} {reason(history, verdict)}{late}{extra}"
 }
 
 fn reason(history: History, verdict: Verdict) -> Text {
