@@ -19,9 +19,9 @@ Keep the data on a fast local disk, since time lost to a slow one isn't repaid. 
 | `--slots` | 4 | How many teams may send at once |
 | `--turn` | 2m | How long a team may take to send one piece |
 | `--quota` | 20000 | How many MiB of different pieces each team may list, from 1 to 20000. Drafts count. The disk needs room for every team's quota |
-| `--data` | data | The folder for the submissions. Its deadline and grace are fixed at its first start |
+| `--data` | data | The folder for the submissions. Its grace is fixed at its first start, and only `POSTPONE` moves its deadline |
 
-After a crash or a shutdown, start it again on the same folder. The outage is repaid, and each team that had grace left has at least a minute to come back, or the whole `--grace` if that's less.
+After a crash or a shutdown, start it again on the same folder. The outage is repaid, and each team that had grace left has at least a minute to come back, or the whole `--grace` if that's less. `--deadline` may be any that the event has had, and the latest is kept.
 
 In another terminal, submit some files with the example client, and read the report:
 
@@ -50,6 +50,7 @@ A request is one line of words. The reply is `OK …` or `ERR word`, and a listi
 | | `PENDING` | A listing of the teams that aren't closed and whose latest entry is incomplete, with the soonest end of grace first, and ties by name |
 | | `FETCH team entry file` | `OK size`, and then the bytes of a complete entry's file. The connection is reset if a piece is damaged |
 | | `EXTEND team seconds reason` | `OK order`. It adds 1 to 86400 seconds to the grace of a team that isn't closed, or with `*`, of all such teams |
+| | `POSTPONE time reason` | `OK order`. Before the deadline, it moves that and every grace later, by up to 24 hours. The time is written as for `--deadline` |
 | | `LOG` | A listing of the orders, oldest first, with when each was given and by whom |
 | either | `TIME` | `OK now deadline` |
 

@@ -42,6 +42,12 @@ pub fn History.register(edit self, now: Moment, pieces: Size, missing: Size) -> 
   @entries.size
 }
 
+pub fn History.postpone(edit self, deadline: Moment) {
+  require deadline >= @deadline
+
+  @deadline = deadline
+}
+
 // Notes that one of the pieces that an entry was missing has arrived.
 pub fn History.count_arrival(edit self, number: EntryNumber, now: Moment) {
   claim @deadline == old @deadline and @entries.size == old @entries.size

@@ -38,8 +38,7 @@ fn main() {
   with saved_state.Store = database.open_in(data, saved_state.Options {}),
       list_line.Pace = semaphore.Semaphore.new(1) {
     database.upkeep().run(() => {
-      schedule = Schedule { deadline: options.deadline, grace: options.grace }
-      check_unchanged(schedule)
+      schedule = current_schedule(Schedule { deadline: options.deadline, grace: options.grace })
       files = PieceFiles.open(data, accounts.roster)
       state.start(schedule, Capacity { slots: options.slots, turn: options.turn }, accounts.roster)
       run_listener(options.listen, accounts, files, options.quota)
@@ -47,13 +46,19 @@ fn main() {
   }
 }
 
-fn check_unchanged(schedule: Schedule) {
-  if database.state().schedule is some(saved) and saved != schedule {
+// A restart may name any deadline that the event has had, and keeps the latest.
+fn current_schedule(named: Schedule) -> Schedule {
+  saved = database.state().schedule else return named
+  is_known =
+    named.deadline == saved.deadline or database.state().orders.any_given_under(named.deadline)
+  if not is_known or named.grace != saved.grace {
     fail config.exit_error(
       2,
-      "this data is for --deadline {saved.deadline} --grace {saved.grace}, which can't change",
+      "this data is for --deadline {saved.deadline} --grace {saved.grace}, which a restart can't change",
     )
   }
+
+  saved
 }
 
 fn run_listener(address: net.Address, accounts: Accounts, files: PieceFiles, quota: Quota) {

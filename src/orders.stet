@@ -13,7 +13,7 @@ pub type Seconds = Int where 1 <= it <= 86_400
 pub type Reason = Text where 1 <= it.size <= 200 and it.bytes.all(c => c is ' '..='~')
 
 pub type Target = team(TeamName) | all_open
-pub type Action = extend(target: Target, seconds: Seconds)
+pub type Action = extend(target: Target, seconds: Seconds) | postpone(deadline: Moment)
 
 // What an organizer asks for. One that equals an earlier order's is a repeat.
 pub data Instruction { action: Action, reason: Reason }
@@ -22,7 +22,8 @@ pub data Order {
   instruction: Instruction,
   given: Moment,
   organizer: Text,
-  extended: Set<TeamName>,  // The teams that an EXTEND reached.
+  deadline_was: Moment,
+  extended: Set<TeamName> = Set(),  // The teams that an EXTEND reached.
 }
 
 pub fn Target.covers(self, team: TeamName) -> Bool { self is :all_open or self == :team(team) }
@@ -52,6 +53,15 @@ pub fn Orders.add(edit self, take order: Order) -> OrderNumber {
   number
 }
 
+// Returns the action of the first order that isn't in `before`.
+pub fn Orders.next_action(self, before: Orders) -> Action? {
+  @log.read(before.log.size() + 1, order => order.instruction.action)
+}
+
+pub fn Orders.any_given_under(self, deadline: Moment) -> Bool {
+  @log.all().any(row => row.read(order => order.deadline_was == deadline))
+}
+
 // Returns a line for each order, oldest first.
 pub fn Orders.lines(self) -> List<Text> {
   @log.all().map(row => row.read(order => order.line(row.key())))
@@ -78,12 +88,15 @@ pub fn Orders.extended_by_name(self) -> Set<TeamName> {
   teams
 }
 
-fn Order.concerns(self, team: TeamName) -> Bool { @extended.has(team) }
+fn Order.concerns(self, team: TeamName) -> Bool {
+  @instruction.action is :postpone(_) or @extended.has(team)
+}
 
 fn Order.line(self, number: OrderNumber) -> Text {
   command = match @instruction.action {
     :extend(:team(team), seconds) => "EXTEND {team} {seconds}"
     :extend(:all_open, seconds) => "EXTEND * {seconds}"
+    :postpone(deadline) => "POSTPONE {deadline}"
   }
 
   "order {number} {@given} {@organizer} {command} {@instruction.reason}"

@@ -1,4 +1,5 @@
 // Parses a line into a request. README.md lists the commands.
+import time
 import ./accounts { TeamName }
 import ./history { EntryNumber }
 import ./manifest { FileName, Manifest, Piece }
@@ -34,7 +35,9 @@ pub fn parse_team_request(line: [u8]) -> TeamRequest {
 
 pub fn parse_organizer_request(line: [u8]) -> OrganizerRequest {
   // A reason that was typed in another encoding is only a bad argument.
-  if not line.is_ascii() and line.words().first() is some("EXTEND") { fail Rejection.bad }
+  if not line.is_ascii() and line.words().first() is some("EXTEND" | "POSTPONE") {
+    fail Rejection.bad
+  }
 
   words = split(line)
   match words[..] {
@@ -46,8 +49,9 @@ pub fn parse_organizer_request(line: [u8]) -> OrganizerRequest {
       :fetch(parse_team(team), parse_entry_number(number), parse_file_name(name))
     ["EXTEND", team, seconds, ..] =>
       parse_order(:extend(parse_target(team), parse_seconds(seconds)), words[3..])
+    ["POSTPONE", deadline, ..] => parse_order(:postpone(parse_time(deadline)), words[2..])
     ["LOG"] => :log
-    ["TIME" | "REPORT" | "PENDING" | "EXPLAIN" | "FETCH" | "EXTEND" | "LOG", ..] =>
+    ["TIME" | "REPORT" | "PENDING" | "EXPLAIN" | "FETCH" | "EXTEND" | "POSTPONE" | "LOG", ..] =>
       fail Rejection.bad
     else => fail Rejection.unknown
   }
@@ -80,3 +84,5 @@ fn parse_seconds(word: Str) -> Seconds {
   number = word.parse_digits(10) else fail Rejection.bad
   Seconds.of(number) else fail Rejection.bad
 }
+
+fn parse_time(word: Str) -> Moment { time.parse(word) else fail Rejection.bad }

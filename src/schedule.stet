@@ -8,7 +8,7 @@ pub type TurnLength = Duration where it >= 1s, "has to be at least 1s"
 pub type Quota = Int where 1 <= it <= max_quota, "has to be from 1 to 20000"
 pub const max_quota = 20_000
 
-// This is fixed at the first start.
+// This is set at the first start, and only a POSTPONE changes it.
 pub data Schedule { deadline: Moment, grace: Grace }
 
 // How many teams may send at once, and for how long. A restart may change it.

@@ -22,6 +22,7 @@ import ./unsettled
 import ./verdict { Verdict }
 
 const time_to_reconnect = 1m
+const max_postponement = 24h
 
 pub type State {
   pub readonly schedule: Schedule? = none,  // It's set at the first start.
@@ -37,8 +38,8 @@ pub const database = saved_state.Database<State>.new()
 pub State is saved_state.Stored {
   // This runs after every change, and nothing is saved if a rule is broken.
   fn rules(before: State, after: State, edit tx: saved_state.Tx) {
-    schedule_is_fixed = before.schedule is none or after.schedule == before.schedule
-    tx.guard_rule("the deadline and the grace never change", schedule_is_fixed)
+    schedule_is_kept = after.keeps_schedule(before)
+    tx.guard_rule("only a timely order changes the schedule", schedule_is_kept)
 
     after.submissions.guard_rules(before.submissions, edit tx)
     after.turns.guard_rules(before.turns, edit tx)
@@ -50,12 +51,22 @@ pub State is saved_state.Stored {
 
     tx.guard_rule("a final verdict never changes", finals_are_kept)
 
-    // A change to the schedule isn't saved, so it needs no proof.
-    if not tx.skips_proof and schedule_is_fixed {
+    // Any other change to the schedule isn't saved, so it needs no proof.
+    if not tx.skips_proof and schedule_is_kept {
       proved require if before.is_valid() { after.is_valid() }
       proved require if before.is_valid() { after.may_follow(before) }
     }
   }
+}
+
+// The grace never changes. The deadline moves only later, before it has passed, and on the record.
+fn State.keeps_schedule(self, before: State) -> Bool {
+  was = before.schedule else return true
+  schedule = @schedule else return false
+  schedule == was
+    or (schedule.grace == was.grace
+      and @turns.now() < was.deadline < schedule.deadline
+      and @orders.next_action(before.orders) == :postpone(schedule.deadline))
 }
 
 // Brings a draft of the State up to the present, runs `apply` on it, and waits until the edits are
@@ -219,11 +230,24 @@ pub fn State.finish_turn(edit self, saved: Saved, ticket: Ticket) {
 // Carries out an instruction and records it, unless it's a repeat. Returns its order's number.
 pub fn State.give_order(edit self, organizer: Str, instruction: Instruction) -> OrderNumber {
   if @orders.find(instruction) is some(earlier) { return earlier }
-  extended = match instruction.action {
-    :extend(target, seconds) => @turns.extend(target, seconds * 1s)
+  var order = Order { instruction, given: @turns.now(), organizer, deadline_was: @deadline() }
+  match instruction.action {
+    :extend(target, seconds) => order.extended = @turns.extend(target, seconds * 1s)
+    :postpone(deadline) => @postpone(deadline)
   }
 
-  @orders.add(Order { instruction, given: @turns.now(), organizer, extended })
+  @orders.add(order)
+}
+
+fn State.postpone(edit self, deadline: Moment) {
+  schedule = @schedule else panic("the event is started before anyone can connect")
+  if @turns.now() >= schedule.deadline { fail Rejection.late }
+  delay = deadline - schedule.deadline
+  if not 0s < delay <= max_postponement { fail Rejection.bad }
+
+  @schedule = Schedule { ..schedule, deadline }
+  @submissions.postpone(deadline)
+  @turns.postpone(delay)
 }
 
 pub fn State.verdict(self, team: TeamName) -> Verdict {

@@ -74,6 +74,14 @@ pub fn Submissions.enroll(edit self, team: TeamName, deadline: Moment) {
   proof same_entries_keep_valid(old self, self)
 }
 
+pub fn Submissions.postpone(edit self, deadline: Moment) {
+  for team in @teams() {
+    var history = @history(team)
+    history.postpone(deadline)
+    @histories.put(team, history)
+  }
+}
+
 pub fn Submissions.teams(self) -> List<TeamName> { @histories.all().keys() }
 
 // Returns whether `rule` holds of each team whose history differs from what it was `before`.

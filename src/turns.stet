@@ -291,6 +291,12 @@ pub fn Turns.extend(edit self, target: Target, extra: Duration) -> Set<TeamName>
   reached
 }
 
+// Moves the deadline later, and every grace with it.
+pub fn Turns.postpone(edit self, delay: Duration) {
+  @deadline += delay
+  for team in @standings.all().keys() { @update(team, it => it.extend(delay)) }
+}
+
 // ## The queue
 
 // Puts a team in the queue, which it leaves at once if there's a free slot.
