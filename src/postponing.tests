@@ -1,5 +1,9 @@
 // Scenes in which organizers move the deadline.
-import server/scenarios { close, kill, run_command, send_sigterm, start }
+import tasks
+import server/scenarios {
+  close, kill, run_command, send_sigterm, set_disk_fault, start, wait, write_bytes,
+  write_bytes_until,
+}
 import ./evening { at, full, grace_of, say, teams, with_entries }
 import ./scenes { ask, piece, put, send, sign_in }
 
@@ -121,5 +125,86 @@ test "whatever fails, a confirmed postponement is kept, and one that's sent agai
     expect reply != "OK 1" or say("ann", "TIME").ends_with(" 17:30:00")
     expect say("org", postpone("17:30:00")) == "OK 1"
     expect grace_of("bob") == "grace open ends 17:40:00 waited 0s repaid 0s"
+  })
+}
+
+// ## On a slow disk
+
+// Signs these connections in, and returns at 16:59:55, from when each sync takes 3 seconds.
+fn slow_down(connections: [Str]) {
+  at("16:59:50")
+  sign_in(connections)
+  at("16:59:55")
+  set_disk_fault(:slow(3s))
+}
+
+// Sends each line on its connection at its time of day, and returns the replies.
+fn send_at(requests: [(Str, Str, Text)]) -> List<Text> {
+  tasks.map(requests, ((clock, connection, line)) => {
+    at(clock)
+    copy write_bytes(connection, "{line}\n", 1m).bytes().utf8_lossy().trim_end()
+  })
+}
+
+test "saving a postponement makes no list late, and no verdict final" {
+  with_entries(() => {
+    sign_in(["cat"])
+    expect put("cat", "one") == "OK"
+    slow_down(["org", "bob"])
+    (replies, _) = tasks.all(
+      () => send_at([("16:59:59", "org", postpone("17:30:00")), ("17:00:01", "bob", new_list())]),
+      () => for _ in 0..100 { expect_nothing_is_settled() },
+    )
+
+    expect replies == ["OK 1", "OK 2"]
+    at("17:29:59")
+    expect_nothing_is_settled()
+  })
+}
+
+fn expect_nothing_is_settled() {
+  report = say("org", "REPORT")
+  expect report.count("provisional") == 3 and not report.contains("too late")
+}
+
+test "a postponement that's refused leaves the list that waited for it late" {
+  with_entries(() => {
+    slow_down(["ann", "org", "bob"])
+    expect send_at([
+      ("16:59:58.5", "ann", new_list()),
+      ("16:59:59", "org", "POSTPONE 2027-03-03T17:00:00Z typo"),
+      ("17:00:01", "bob", new_list()),
+    ]) == ["OK 2", "ERR bad", "ERR late"]
+  })
+}
+
+test "what's read while a postponement is being saved is judged by its deadline, however near" {
+  with_entries(() => {
+    slow_down(["org", "org-2", "org-3", "ann", "bob", "cat"])
+    replies = simulate(only: [], () => send_at([
+      ("16:59:59.5", "org", postpone("17:00:00.6")),
+      ("17:00:00.2", "ann", new_list()),
+      ("17:00:00.3", "org-2", postpone("17:00:01.2")),
+      ("17:00:00.9", "bob", new_list()),
+      ("17:00:01.2", "cat", new_list()),
+      ("17:00:01.2", "org-3", postpone("17:30:00")),
+    ]))
+
+    expect replies == ["OK 1", "OK 2", "OK 2", "OK 2", "ERR late", "ERR late"]
+  })
+}
+
+test "a list that's behind a PUT isn't made late while a postponement is being saved" {
+  with_entries(() => {
+    at("16:59:45")
+    sign_in(["ann"])
+    expect ask("ann", "one") == "GO"
+    slow_down(["org", "bob"])
+    at("16:59:59")
+    _ = write_bytes("org", "{postpone("17:00:02")}\n", 1ms)
+    at("17:00:01")
+    lines = "PUT {piece("one")}\n{new_list()}\n"
+    reply = write_bytes_until("bob", lines, 20s, it => it.bytes().ends_with("OK 2\n"))
+    expect reply.bytes() == "ERR replaced\nOK 2\n"
   })
 }

@@ -72,7 +72,7 @@ fn State.keeps_schedule(self, before: State) -> Bool {
 // Brings a draft of the State up to the present, runs `apply` on it, and waits until the edits are
 // on disk. If it fails, they're discarded.
 pub fn change<T: Copy + Owned, E: Copy + Owned>(
-  adds_list: Bool = false,
+  errand: list_line.Errand = :other,
   apply: pure fn(edit State) -> T fails E uses nothing,
 ) -> T {
   // A change happens at the time that it was asked for, however long it waits for the store.
@@ -87,9 +87,7 @@ pub fn change<T: Copy + Owned, E: Copy + Owned>(
   is_down = listener.is_draining() or saves.has_failed_since(saved_time)
   saving = saves.tickets()
   withdrawals = unsettled.withdrawals()
-  is_timely = time < database.state().deadline()
-  if not is_timely { list_line.wait_until_empty() }
-  _place = if is_timely and adds_list { list_line.join() } else { none }
+  _place = list_line.enter(errand, () => time < database.state().deadline())
 
   outcome = database.change(rules.no_caller(), (state, tx) => {
     // Otherwise a tick, which adds no data, could use up grace while every request is refused.

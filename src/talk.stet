@@ -8,8 +8,9 @@ import tasks
 import server/listener
 import ./accounts { Accounts, Caller, TeamName }
 import ./clerk
+import ./list_line { Errand }
 import ./manifest { File }
-import ./orders { Orders }
+import ./orders { Instruction, OrderNumber, Orders }
 import ./piece_files { PieceFiles }
 import ./protocol { OrganizerRequest, TeamRequest }
 import ./rejection { Rejection }
@@ -127,7 +128,7 @@ fn serve_team(
   match request {
     :time => send_time(edit connection)
     :register(manifest) => {
-      number = state.change(adds_list: true, state => state.register(team, manifest, quota))
+      number = state.change(errand: :list, state => state.register(team, manifest, quota))
         else fail Rejection.late
       connection.send("OK {number}\n")
     }
@@ -159,9 +160,7 @@ fn serve_organizer(
       send_file(edit connection, files, team, file)
     }
     :order(instruction) => {
-      // A repeat of one that's saved is confirmed even while the store is failing.
-      earlier = database.state().orders.find(instruction)
-      number = earlier else state.change(state => state.give_order(organizer, instruction))
+      number = give_order(organizer, instruction)
       connection.send("OK {number}\n")
     }
     :log => {
@@ -169,6 +168,13 @@ fn serve_organizer(
       send_listing(edit connection, lines)
     }
   }
+}
+
+fn give_order(organizer: Str, instruction: Instruction) -> OrderNumber {
+  // A repeat of one that's saved is confirmed even while the store is failing.
+  if database.state().orders.find(instruction) is some(earlier) { return earlier }
+  errand = if instruction.action is :postpone(_) { Errand.postponement } else { :other }
+  state.change(errand, state => state.give_order(organizer, instruction))
 }
 
 fn send_file(edit connection: listener.Connection, files: PieceFiles, team: TeamName, file: File) {

@@ -4,6 +4,7 @@ import server/listener
 import server/saved_state
 import ./accounts { TeamName }
 import ./clerk { Admission }
+import ./list_line
 import ./manifest { Piece }
 import ./piece_files { PieceFiles, Saved }
 import ./rejection { Rejection }
@@ -89,7 +90,8 @@ fn ask_for_turn(edit connection: listener.Connection, team: TeamName) -> Admissi
   clerk.ask(team, key => {
     // A client that has only stopped sending still gets its answer.
     _ = connection.wait_for_input_or(key, forever, clerk.is_answered) catch :closed { return }
-    if clerk.is_answered() or Clock.now() >= database.state().deadline() { return }
+    may_be_timely = Clock.now() < database.state().deadline() or list_line.has_postponement()
+    if clerk.is_answered() or not may_be_timely { return }
     if not database.state().turns.has_slot_for(team, unsettled.askers()) { fail Rejection.replaced }
   })
 }
