@@ -24,6 +24,10 @@ type SlotCount = Int where 1 <= it <= 3
 // Which of a team's requests a step is for. Even its latest may have ended.
 type Request = latest | replaced
 
+type Excuse = wifi | laptop
+type NewDeadline = Int where 6 <= it <= 16  // in seconds
+type Gift = to_team(Team, Seconds) | to_all(Seconds) | new_deadline(NewDeadline)
+
 type Step =
   | pass(Seconds)
   | register(Team, Files)
@@ -37,6 +41,7 @@ type Step =
   | mend_storage
   | begin_shutdown  // It goes on until the next restart.
   | restart_after(Seconds, SlotCount)
+  | order(Gift, Excuse)
 
 // ## The model
 
@@ -52,6 +57,7 @@ data ModelTeam {
   is_closed: Bool = false,
   waited: Int = 0,
   repaid: Int = 0,
+  orders: List<Int> = [],  // The numbers of those that it sees.
 }
 
 data Model {
@@ -59,13 +65,15 @@ data Model {
   teams: List<ModelTeam> = List.filled(3, ModelTeam {}),
   queue: List<Int> = [],
   second: Int = 0,
+  deadline: Int = deadline_second,
+  orders: List<(Gift, Excuse)> = [],
   is_storage_down: Bool = false,
   is_stopping: Bool = false,
 }
 
 fn Model.pass_second(edit self, is_down: Bool) {
   is_outage = is_down or @is_stopping
-  is_repaid = (is_outage or @is_storage_down) and @second >= deadline_second
+  is_repaid = (is_outage or @is_storage_down) and @second >= @deadline
   for i in 0..3 {
     if @queue.has(i) {
       @teams[i].waited += 1
@@ -126,7 +134,7 @@ fn Model.apply(edit self, step: Step) -> Text {
     }
     :register(team, list) => {
       if @teams[team].lists.last() != list {
-        if @second >= deadline_second { return "late" }
+        if @second >= @deadline { return "late" }
         @teams[team].lists.push(list)
       }
 
@@ -151,7 +159,7 @@ fn Model.apply(edit self, step: Step) -> Text {
       if request is :latest { @disconnect(team) }
     }
     :stall_for(seconds) => {
-      after_deadline = List.filled_by(seconds, i => @second + i).count(it => it >= deadline_second)
+      after_deadline = List.filled_by(seconds, i => @second + i).count(it => it >= @deadline)
       if after_deadline > 5 { @begin_outage() }
       for _ in 0..seconds { @pass_second(is_down: after_deadline > 5) }
     }
@@ -183,9 +191,36 @@ fn Model.apply(edit self, step: Step) -> Text {
       @slots = slots
       @is_stopping = false
     }
+    :order(gift, excuse) => return @order(gift, excuse)
   }
 
   "ok"
+}
+
+fn Model.order(edit self, gift: Gift, excuse: Excuse) -> Text {
+  if @orders.find((gift, excuse)) is some(index) { return "{index + 1}" }
+  var reached: List<Int> = [0, 1, 2]
+  gain: Int = match gift {
+    :to_team(_, seconds) | :to_all(seconds) => {
+      if gift is :to_team(team, _) { reached = [team] }
+      reached.retain(team => not @teams[team].is_closed)
+      if reached.is_empty() { return "grace_over" }
+      seconds
+    }
+    :new_deadline(second) => {
+      if @second >= @deadline { return "late" }
+      if second <= @deadline { return "bad" }
+      second - replace(edit @deadline, second)
+    }
+  }
+
+  @orders.push((gift, excuse))
+  for team in reached {
+    @teams[team].seconds_left += gain
+    @teams[team].orders.push(@orders.size)
+  }
+
+  "{@orders.size}"
 }
 
 fn ModelTeam.has_listed(self, content: Content) -> Bool {
@@ -237,9 +272,9 @@ fn Server.new(slots: SlotCount) -> Server {
 }
 
 fn Server.restart_after(edit self, gap: Duration, slots: SlotCount) {
-  schedule = Schedule { deadline: Moment.from_seconds(deadline_second), grace: grace_seconds * 1s }
+  first = Schedule { deadline: Moment.from_seconds(deadline_second), grace: grace_seconds * 1s }
   @state.start(
-    schedule,
+    @state.schedule else first,
     Capacity { slots, turn: turn_seconds * 1s },
     roster,
     @state.turns.now() + gap,
@@ -277,9 +312,20 @@ fn Server.apply(edit self, step: Step) -> Text {
     :mend_storage => @state.turns.mark_storage_up()
     :begin_shutdown => @is_stopping = true
     :restart_after(seconds, slots) => @restart_after(seconds * 1s, slots)
+    :order(gift, excuse) => return "{@state.give_order("org", instruction_of(gift, excuse.name))}"
   }
 
   "ok"
+}
+
+fn instruction_of(gift: Gift, reason: Str) -> Instruction {
+  action: orders.Action = match gift {
+    :to_team(team, seconds) => :extend(:team(roster[team]), seconds)
+    :to_all(seconds) => :extend(:all_open, seconds)
+    :new_deadline(second) => :postpone(Moment.from_seconds(second))
+  }
+
+  Instruction { action, reason }
 }
 
 // ## Comparing them
@@ -287,9 +333,12 @@ fn Server.apply(edit self, step: Step) -> Text {
 fn expect_agreement(state: State, model: Model) {
   now = state.turns.now()
   expect now == Moment.from_seconds(model.second)
+  expect state.deadline() == Moment.from_seconds(model.deadline)
+  log = state.orders.lines()
+  expect log.size == model.orders.size
 
   // The timekeeper has to tick for as long as anyone's grace could run.
-  needs_ticks = model.second >= deadline_second and model.teams.any(team => not team.is_closed)
+  needs_ticks = model.second >= model.deadline and model.teams.any(team => not team.is_closed)
   is_overdue = model.teams.any(team => team.turn_left > 0 and team.is_overdue)
   expect state.turns.is_due(now) == (needs_ticks or is_overdue)
 
@@ -298,6 +347,7 @@ fn expect_agreement(state: State, model: Model) {
     expect standing.time_left(now) == team.seconds_left * 1s
     expect standing.time_queued + standing.current_wait(now) == team.waited * 1s
     expect standing.time_repaid == team.repaid * 1s
+    expect state.orders.lines_for(roster[i]) == team.orders.map(number => log[number - 1])
     match standing.place {
       :away => expect not team.is_closed and team.turn_left == 0 and not model.queue.has(i)
       :queued(_, first, _) => expect model.queue.find(i) == state.turns.position(first) - 1
@@ -309,7 +359,7 @@ fn expect_agreement(state: State, model: Model) {
     verdict = state.verdict(roster[i])
     expect (verdict.official else 0) == team.official()
     can_change =
-      model.second < deadline_second or (not team.is_closed and team.official() < team.lists.size)
+      model.second < model.deadline or (not team.is_closed and team.official() < team.lists.size)
     expect verdict.is_final != can_change
   }
 }
@@ -363,7 +413,7 @@ test "the State agrees with the model, and keeps its rules" (slots: SlotCount, s
 fn draw_busy_step(edit rng: random.Rng) -> Step {
   team = rng.below(3)
   request = if rng.chance(0.2) { Request.replaced } else { :latest }
-  match rng.below(100) {
+  match rng.below(106) {
     0..=29 => :ask(team)
     30..=33 => :begin_save(team)
     34..=49 => :deliver(team, request, u8(rng.below(4)))
@@ -375,7 +425,10 @@ fn draw_busy_step(edit rng: random.Rng) -> Step {
     91..=95 => :mend_storage
     96 => :set_clock_back(1 + rng.below(4))
     97 => :begin_shutdown
-    else => :restart_after(1 + rng.below(4), 1 + rng.below(3))
+    98..=99 => :restart_after(1 + rng.below(4), 1 + rng.below(3))
+    100..=102 => :order(:to_team(team, 1 + rng.below(4)), :laptop)
+    103 => :order(:to_all(1 + rng.below(4)), :wifi)
+    else => :order(:new_deadline(6 + rng.below(11)), :wifi)
   }
 }
 
@@ -429,4 +482,42 @@ test "a first start adds nothing, and a restart tops up only a grace that hasn't
   state.start(schedule, capacity, roster, now - each(0s, 5m))
   expect state.turns.standing("ann").time_left(now) == topped_up
   expect state.turns.standing("ann").time_repaid == topped_up - left
+}
+
+test "a team whose last turn has just ended can't be extended, though no tick has closed it yet" {
+  var server = Server(slots: 1)
+  for step in [Step.pass(4), :pass(4), :pass(4), :ask(0), :pass(2), :disconnect(0, :latest)] {
+    _ = server.apply(step)
+  }
+
+  expect server.state.turns.standing("ann").place is :away
+  gift = each(Gift.to_team(0, 4), :to_all(4))
+  expect server.apply(:order(gift, :wifi)) fails Rejection.grace_over
+}
+
+test "an event may have 1,000 orders, and then refuses only what it would have accepted" {
+  var server = Server(slots: 1)
+  edit state = server.state
+  for n in 1..=1_000 {
+    expect state.give_order("org", instruction_of(:to_all(1), "{n}")) == n
+  }
+
+  expect state.give_order("org", instruction_of(:to_all(1), "7")) == 7
+  expect state.give_order("org", instruction_of(:new_deadline(6), "x")) fails Rejection.bad
+  gift = each(Gift.to_all(1), :new_deadline(16))
+  expect state.give_order("org", instruction_of(gift, "x")) fails Rejection.quota
+}
+
+test "the rules refuse a schedule that no timely order has set" {
+  before = Server(slots: 1).state
+  var after = copy before, tx = saved_state.fake_tx("", before.turns.now())
+  _ = after.give_order("org", instruction_of(:new_deadline(16), "x"))
+  match each(0..3) {
+    0 => after.orders = Orders()
+    1 => after.turns.advance(before.deadline())
+    else => after.schedule = Schedule { deadline: after.deadline(), grace: 1h }
+  }
+
+  saved_state.run_rules(before, after, edit tx)
+  expect tx.broken_rule is some(rule) and "{rule.text()}".contains("schedule")
 }
