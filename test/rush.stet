@@ -1,5 +1,6 @@
 // Runs the built server with 300 teams that all upload after the deadline, then with a backlog of
-// lists at the deadline, and then with the largest list. The test runner sets PROGRAM and PORT.
+// lists at the deadline, with the largest list, and with the most orders. The test runner sets
+// PROGRAM and PORT.
 import codec
 import exec
 import net
@@ -18,6 +19,7 @@ fn main() {
   with_server(port, "rush", teams, Clock.now() + 10s, deadline => rush(port, teams, deadline))
   with_server(port, "backlog", teams, Clock.now() + 6s, deadline => backlog(port, teams, deadline))
   with_server(port, "large", ["ann"], Clock.now() + 1h, _ => send_largest_list(port))
+  with_server(port, "orders", teams, Clock.now() + 1h, deadline => fill_log(port, teams, deadline))
 }
 
 fn with_server<E>(
@@ -100,6 +102,36 @@ fn send_largest_list(port: net.Port) {
     check(ask(edit client, "FETCH ann 1 {files[63]}"), "OK {32 << 20}")
     for piece in pieces {
       if client.read_exact(piece.size) != piece { panic("a piece came back changed") }
+    }
+  })
+}
+
+// Each team lacks 2,048 pieces of the largest size, and each order reaches them all and has the
+// longest reason.
+fn fill_log(port: net.Port, teams: [Text], deadline: Moment) {
+  pieces = List.filled_by(2_048, i => "{1 << 20}:{i.hex(64)}").join(" ")
+  for team in teams {
+    check(register_at(port, team, Clock.now(), "demo {pieces}"), "OK 1")
+  }
+
+  as_client(port, "ORGANIZER", "org", client => {
+    for n in 1..=1_000 {
+      action = if n % 10 == 0 { "POSTPONE {deadline + n * 1s}" } else { "EXTEND * 86400" }
+      check(ask(edit client, "{action} {n.zero_pad(200)}"), "OK {n}")
+    }
+
+    check(ask(edit client, "EXTEND * 1 one more"), "ERR quota")
+    for (request, size) in [("LOG", 1_000), ("EXPLAIN {teams[0]}", 1_004)] {
+      check(ask(edit client, request), "OK {size}")
+      for _ in 1..size { _ = receive(edit client) }
+
+      check(receive(edit client).last_bytes(200), 1_000.zero_pad(200))
+    }
+
+    ends = deadline + 10m + 1_000s + 900 * 24h
+    check(ask(edit client, "PENDING"), "OK {teams.size}")
+    for team in teams.sorted() {
+      check(receive(edit client), "{team} open entry 1 pieces 2048 bytes {2 << 30} ends {ends}")
     }
   })
 }
