@@ -38,7 +38,34 @@ pub fn Orders.guard_rules(self, before: Orders, edit tx: saved_state.Tx) {
   tx.guard_rule("an order never changes", @log.all_old_rows(before.log, _ => false))
 }
 
+pub spec fn Orders.order_of(self, number: OrderNumber) -> Order? { @log.row(number) }
+
+pub spec fn Orders.has(self, instruction: Instruction) -> Bool {
+  any number: OrderNumber { @order_of(number)?.instruction == instruction }
+}
+
+// Whether every order is still there as it was `before`.
+pub spec fn Orders.keeps_all_of(self, before: Orders) -> Bool {
+  every number: OrderNumber {
+    before.order_of(number) is none or identical(@order_of(number), before.order_of(number))
+  }
+}
+
+// The total of the extensions that a team is shown.
+pub spec fn Orders.seconds_given(self, team: TeamName) -> Int {
+  @log.sum(order => order.seconds_given(team))
+}
+
+pub spec fn Order.seconds_given(self, team: TeamName) -> Int {
+  if @concerns(team) and @instruction.action is :extend(_, seconds) { seconds } else { 0 }
+}
+
 pub fn Orders.find(self, instruction: Instruction) -> OrderNumber? {
+  claim match result {
+    some(number) => @order_of(number)?.instruction == instruction
+    none => not @has(instruction)
+  }
+
   for row in @log.all() {
     if row.read(order => order.instruction == instruction) { return row.key() }
   }
@@ -47,14 +74,23 @@ pub fn Orders.find(self, instruction: Instruction) -> OrderNumber? {
 }
 
 pub fn Orders.add(edit self, take order: Order) -> OrderNumber {
+  claim @keeps_all_of(old self)
+  claim if succeeds { identical(@order_of(result), some(old order)) }
+  claim if succeeds {
+    every team: TeamName {
+      @seconds_given(team) == (old self).seconds_given(team) + (old order).seconds_given(team)
+    }
+  }
+
   number = @log.size() + 1
   if number > max_orders { fail Rejection.quota }
   @log.insert(number, order)
   number
 }
 
-// Returns the action of the first order that isn't in `before`.
+// Returns the action of the first order that has been added since `before`.
 pub fn Orders.next_action(self, before: Orders) -> Action? {
+  if @log.size() == before.log.size() { return none }
   @log.read(before.log.size() + 1, order => order.instruction.action)
 }
 

@@ -142,3 +142,29 @@ pub spec fn Standing.has_time_left(self, now: Moment) -> Bool {
 spec fn Standing.runs_out(self, now: Moment) -> Moment {
   if @place is :queued(since, _, _) { now + (@grace_ends - since) } else { @grace_ends }
 }
+
+// When the grace would end without the waits and repayments, in microseconds.
+pub spec fn Standing.base(self) -> Int {
+  @grace_ends.micros() - @time_queued.micros() - @time_repaid.micros()
+}
+
+// Whether the grace has reached the last Moment that there is, so that nothing can be added to it.
+pub spec fn Standing.is_endless(self) -> Bool { @grace_ends.micros() == 1 << 59 }
+
+pub spec fn Standing.is_sound(self, now: Moment) -> Bool {
+  @time_queued >= 0s
+    and @time_repaid >= 0s
+    and (@is_endless() or @base() >= -(1 << 59))
+    and (if @place is :queued(since, _, _) { since <= now })
+    and (if @place is :closed { @grace_ends <= now })
+}
+
+// Whether the grace has gained exactly the waits and repayments since it `was`.
+pub spec fn Standing.keeps_sum(self, was: Standing) -> Bool {
+  @is_endless() or (not was.is_endless() and @base() == was.base())
+}
+
+// Whether nothing has changed but the end of the grace.
+pub spec fn Standing.is_extended(self, was: Standing, extra: Duration) -> Bool {
+  self == Standing { ..was, grace_ends: was.grace_ends + extra }
+}

@@ -54,7 +54,8 @@ pub State is saved_state.Stored {
     // Any other change to the schedule isn't saved, so it needs no proof.
     if not tx.skips_proof and schedule_is_kept {
       proved require if before.is_valid() { after.is_valid() }
-      proved require if before.is_valid() { after.may_follow(before) }
+      proved require if before.graces_add_up() { after.graces_add_up() }
+      proved require if before.is_valid() and before.graces_add_up() { after.may_follow(before) }
     }
   }
 }
@@ -142,6 +143,11 @@ pub fn State.start(
       @is_valid()
     }
 
+    invariant if (old self).graces_add_up()
+        and (old @schedule is none or old @schedule == schedule) {
+      @graces_add_up()
+    }
+
     invariant @turns.now() == restarted.now()
     invariant every other: TeamName {
       restarted.standing_of(other) is none
@@ -213,6 +219,7 @@ pub fn State.finish_turn(edit self, saved: Saved, ticket: Ticket) {
   // The rest are for `State.rules`.
   claim @schedule == old @schedule and @turns.now() == (old @turns).now()
   claim @turns.keeps_grace(old @turns) and @submissions.keeps_all_of(old @submissions)
+  claim @turns.keeps_sums(old @turns)
   claim if (old self).is_valid() { @is_valid() and @stores_only_listed_pieces(old self) }
   claim every team: TeamName {
     every number: EntryNumber {
@@ -227,6 +234,34 @@ pub fn State.finish_turn(edit self, saved: Saved, ticket: Ticket) {
 
 // Carries out an instruction and records it, unless it's a repeat. Returns its order's number.
 pub fn State.give_order(edit self, organizer: Str, instruction: Instruction) -> OrderNumber {
+  // **A confirmed order** is on the record, and a repeat is confirmed without changing anything.
+  claim if succeeds { @orders.order_of(result)?.instruction == instruction }
+  claim if (old @orders).has(instruction) { succeeds and identical(self, old self) }
+
+  // **An extension** moves the end of grace for just those it names that aren't closed.
+  claim if succeeds
+      and not (old @orders).has(instruction)
+      and instruction.action is :extend(target, seconds) {
+    @schedule == old @schedule and every team: TeamName {
+      extra = if (old @turns).can_extend(team, target) { seconds * 1s } else { 0s }
+      @turns.has_extended(old @turns, team, extra)
+    }
+  }
+
+  // **A postponement** moves every grace as far as it moves the deadline.
+  claim if succeeds
+      and not (old @orders).has(instruction)
+      and instruction.action is :postpone(deadline) {
+    @deadline() == deadline and every team: TeamName {
+      @turns.has_extended(old @turns, team, deadline - (old self).deadline())
+    }
+  }
+
+  // The rest are for `State.rules`.
+  claim if succeeds { @keeps_schedule(old self) }
+  claim if succeeds and (old self).is_valid() { @is_valid() }
+  claim if succeeds and (old self).graces_add_up() { @graces_add_up() and @may_follow(old self) }
+
   if @orders.find(instruction) is some(earlier) { return earlier }
   var order = Order { instruction, given: @turns.now(), organizer, deadline_was: @deadline() }
   match instruction.action {

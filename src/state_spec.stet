@@ -8,7 +8,22 @@ pub spec fn State.is_valid(self) -> Bool {
   }
 }
 
-pub proof fn new_state_is_valid() { claim State {}.is_valid() }
+// Rule 12.
+pub spec fn State.graces_add_up(self) -> Bool {
+  every team: TeamName {
+    extra = @orders.seconds_given(team) * 1_000_000
+    match @turns.standing_of(team) {
+      some(standing) => extra >= 0
+        and @schedule is some(schedule)
+        and standing.is_sound(@turns.now())
+        and (standing.is_endless()
+          or standing.base() == schedule.deadline.micros() + schedule.grace.micros() + extra)
+      none => extra == 0
+    }
+  }
+}
+
+pub proof fn new_state_is_valid() { claim State {}.is_valid() and State {}.graces_add_up() }
 
 spec fn State.is_before_deadline(self) -> Bool {
   @schedule is some(schedule) and @turns.now() < schedule.deadline
@@ -27,6 +42,7 @@ pub spec fn State.may_follow(self, before: State) -> Bool {
     and @stores_only_listed_pieces(before)
     and @turns.keeps_grace(before.turns)               // Rule 3
     and @submissions.keeps_all_of(before.submissions)  // Rules 1 and 5
+    and @orders.keeps_all_of(before.orders)            // Rule 11
 }
 
 // Rule 1. The event's clock hasn't reached the deadline. `change` shows how that clock is set.
@@ -77,10 +93,18 @@ pub proof fn latest_finished_entry_is_official(state: State, team: TeamName, num
   }
 }
 
-// Rule 6.
+// Rule 13.
+pub proof fn registration_never_reopens(before: State, after: State) {
+  require after.may_follow(before), after.keeps_schedule(before)
+  claim if before.schedule is not none and after.is_before_deadline() {
+    before.is_before_deadline()
+  }
+}
+
+// Rules 6 and 13.
 pub proof fn final_verdicts_never_change(before: State, after: State, team: TeamName) {
   require before.is_valid(), after.is_valid(), after.may_follow(before)
-  require before.schedule is none or after.schedule == before.schedule
+  require after.keeps_schedule(before)
   claim if before.verdict(team) returns was and after.verdict(team) returns verdict {
     if was.is_final { verdict == was }
   }

@@ -75,11 +75,20 @@ pub fn Submissions.enroll(edit self, team: TeamName, deadline: Moment) {
 }
 
 pub fn Submissions.postpone(edit self, deadline: Moment) {
+  claim identical(@manifests, old @manifests) and identical(@pieces, old @pieces)
+  claim every team: TeamName {
+    if @history_of(team) is some(history) { history.deadline == deadline }
+  }
+
+  claim if (old self).is_valid() { @is_valid() }
+
   for team in @teams() {
     var history = @history(team)
     history.postpone(deadline)
     @histories.put(team, history)
   }
+
+  proof same_entries_keep_valid(old self, self)
 }
 
 pub fn Submissions.teams(self) -> List<TeamName> { @histories.all().keys() }

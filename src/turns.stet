@@ -64,6 +64,17 @@ pub spec fn Turns.keeps_grace(self, before: Turns) -> Bool {
   }
 }
 
+// Whether the teams are the same, and each grace has gained exactly its waits and repayments.
+pub spec fn Turns.keeps_sums(self, before: Turns) -> Bool {
+  every team: TeamName {
+    match before.standing_of(team) {
+      some(was) => @standing_of(team) is some(standing)
+        and if was.is_sound(before.now()) { standing.is_sound(@now()) and standing.keeps_sum(was) }
+      none => @standing_of(team) is none
+    }
+  }
+}
+
 pub spec fn Turns.standing_of(self, team: TeamName) -> Standing? { @standings.row(team) }
 
 spec fn Turns.ticket_of(self, team: TeamName) -> Ticket? { (try @standing_of(team)).ticket() }
@@ -99,7 +110,7 @@ pub fn Turns.enroll(edit self, team: TeamName, grace_ends: Moment) {
 
 // Empties the queue and ends every turn, since their connections ended with the last run.
 pub fn Turns.restart(edit self, deadline: Moment, capacity: Capacity, time: Moment) {
-  claim @now() == max(time, (old self).now()) and @keeps_grace(old self)
+  claim @now() == max(time, (old self).now()) and @keeps_grace(old self) and @keeps_sums(old self)
 
   // However long the server was stopped, a team that had grace left still has some.
   claim every team: TeamName {
@@ -146,7 +157,7 @@ pub fn Turns.advance(edit self, time: Moment, is_down: Bool = false, saving: [Ti
     }
   }
 
-  claim @now() == max(time, (old self).now()) and @keeps_grace(old self)
+  claim @now() == max(time, (old self).now()) and @keeps_grace(old self) and @keeps_sums(old self)
 
   gap = @grace_used_by(time)
   is_outage = gap > max_gap or is_down
@@ -172,7 +183,7 @@ fn Turns.dismiss(edit self, teams: [TeamName]) {
     }
   }
 
-  claim @now() == (old self).now() and @keeps_grace(old self)
+  claim @now() == (old self).now() and @keeps_grace(old self) and @keeps_sums(old self)
 
   now = @now()
   for team in teams { @update(team, it => it.leave(now)) }
@@ -180,7 +191,7 @@ fn Turns.dismiss(edit self, teams: [TeamName]) {
 
 fn Turns.end_graces(edit self) {
   claim every team: TeamName { @ticket_of(team) == (old self).ticket_of(team) }
-  claim @now() == (old self).now() and @keeps_grace(old self)
+  claim @now() == (old self).now() and @keeps_grace(old self) and @keeps_sums(old self)
 
   now = @now()
   for team in @standings.all_by(it => it.away).through(now).keys() {
@@ -208,7 +219,7 @@ fn Turns.holds_any(self, team: TeamName, tickets: [Ticket]) -> Bool {
 fn Turns.grace_used_by(self, time: Moment) -> Duration { max(time - max(@now(), @deadline), 0s) }
 
 fn Turns.repay_everyone(edit self, lost: Duration) {
-  claim @only_adds_grace(old self)
+  claim @only_adds_grace(old self) and @keeps_sums(old self)
   claim every team: TeamName {
     if (old self).standing_of(team) is some(was) and was.place is :away | :sending(_, _) {
       @standing_of(team) is some(standing) and standing.grace_ends >= was.grace_ends + lost
@@ -220,7 +231,7 @@ fn Turns.repay_everyone(edit self, lost: Duration) {
 
 // Leaves at least `least` to each team that has some time left, and isn't queued or closed.
 pub fn Turns.top_up_everyone(edit self, least: Duration) {
-  claim @only_adds_grace(old self)
+  claim @only_adds_grace(old self) and @keeps_sums(old self)
   claim every team: TeamName {
     if (old self).standing_of(team) is some(was)
         and was.place is :away
@@ -235,7 +246,7 @@ pub fn Turns.top_up_everyone(edit self, least: Duration) {
 
 // An outage may have cost each sender its piece.
 fn Turns.repay_turns(edit self, outage_end: Moment) {
-  claim @only_adds_grace(old self)
+  claim @only_adds_grace(old self) and @keeps_sums(old self)
 
   for team in @standings.all_by(it => it.sending).keys() { @repay_turn(team) }
 
@@ -265,7 +276,7 @@ pub fn Turns.is_storage_down(self) -> Bool { @current_counters().is_storage_down
 // Notes that a piece couldn't be saved. Its sender gets the turn's time back, and nobody's grace
 // runs until `mark_storage_up`.
 pub fn Turns.mark_storage_down(edit self, team: TeamName) {
-  claim @now() == (old self).now() and @keeps_grace(old self)
+  claim @now() == (old self).now() and @keeps_grace(old self) and @keeps_sums(old self)
 
   @repay_turn(team)
   @counters.put(0, Counters { ..@current_counters(), is_storage_down: true })
@@ -279,9 +290,29 @@ pub fn Turns.mark_storage_up(edit self) {
 
 // Returns the teams that it reached. Each keeps its place or its turn.
 pub fn Turns.extend(edit self, target: Target, extra: Duration) -> Set<TeamName> {
+  claim succeeds == any team: TeamName { (old self).can_extend(team, target) }
+  claim @now() == (old self).now()
+  claim if succeeds {
+    every team: TeamName {
+      result.has(team) == (old self).can_extend(team, target)
+        and @has_extended(old self, team, if result.has(team) { extra } else { 0s })
+    }
+  }
+
   if target is :team(team) and not @standings.has(team) { fail Rejection.missing }
   var reached = Set<TeamName>()
-  for team in @standings.all().keys() {
+  teams = @standings.all().keys()
+  for done, team in teams {
+    invariant @now() == (old self).now()
+    invariant every other: TeamName {
+      reached.has(other) == (teams[..done].has(other) and (old self).can_extend(other, target))
+    }
+
+    invariant every other: TeamName {
+      @has_extended(old self, other, if reached.has(other) { extra } else { 0s })
+    }
+
+    prove not teams[..done].has(team)
     if not target.covers(team) or @standing(team).is_out_of_time(@now()) { continue }
     @update(team, it => it.extend(extra))
     reached.add(team)
@@ -293,8 +324,32 @@ pub fn Turns.extend(edit self, target: Target, extra: Duration) -> Set<TeamName>
 
 // Moves the deadline later, and every grace with it.
 pub fn Turns.postpone(edit self, delay: Duration) {
+  claim @now() == (old self).now()
+  claim every team: TeamName { @has_extended(old self, team, delay) }
+
   @deadline += delay
-  for team in @standings.all().keys() { @update(team, it => it.extend(delay)) }
+  teams = @standings.all().keys()
+  for done, team in teams {
+    invariant every other: TeamName {
+      @has_extended(old self, other, if teams[..done].has(other) { delay } else { 0s })
+    }
+
+    prove not teams[..done].has(team)
+    @update(team, it => it.extend(delay))
+  }
+}
+
+pub spec fn Turns.can_extend(self, team: TeamName, target: Target) -> Bool {
+  (target is :all_open or target == :team(team))
+    and @standing_of(team) is some(standing)
+    and (standing.ticket() is not none or standing.has_time_left(@now()))
+}
+
+pub spec fn Turns.has_extended(self, before: Turns, team: TeamName, extra: Duration) -> Bool {
+  match before.standing_of(team) {
+    some(was) => @standing_of(team) is some(standing) and standing.is_extended(was, extra)
+    none => @standing_of(team) is none
+  }
 }
 
 // ## The queue
@@ -309,7 +364,7 @@ pub fn Turns.ask(edit self, team: TeamName) -> Ticket fails Rejection {
     other == team or @ticket_of(other) == (old self).ticket_of(other)
   }
 
-  claim @now() == (old self).now() and @keeps_grace(old self)
+  claim @now() == (old self).now() and @keeps_grace(old self) and @keeps_sums(old self)
 
   var counters = @current_counters()
   counters.tickets += 1
@@ -327,7 +382,7 @@ pub fn Turns.release(edit self, team: TeamName, ticket: Ticket) {
     @ticket_of(other) == if other == team and held == ticket { none } else { held }
   }
 
-  claim @now() == (old self).now() and @keeps_grace(old self)
+  claim @now() == (old self).now() and @keeps_grace(old self) and @keeps_sums(old self)
 
   if @standing(team).ticket() != ticket { return }
   now = @now()
@@ -336,7 +391,7 @@ pub fn Turns.release(edit self, team: TeamName, ticket: Ticket) {
 }
 
 pub fn Turns.release_all(edit self, requests: [(TeamName, Ticket)]) {
-  claim @now() == (old self).now() and @keeps_grace(old self)
+  claim @now() == (old self).now() and @keeps_grace(old self) and @keeps_sums(old self)
 
   for (team, ticket) in requests { @release(team, ticket) }
 }
@@ -363,7 +418,7 @@ fn Turns.grant_turns(edit self) {
     }
   }
 
-  claim @now() == (old self).now() and @keeps_grace(old self)
+  claim @now() == (old self).now() and @keeps_grace(old self) and @keeps_sums(old self)
 
   now = @now()
   chosen = @next_in_line(@capacity.slots - @sending_count())
