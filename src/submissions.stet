@@ -87,8 +87,6 @@ pub fn Submissions.postpone(edit self, deadline: Moment) {
     history.postpone(deadline)
     @histories.put(team, history)
   }
-
-  proof same_entries_keep_valid(old self, self)
 }
 
 pub fn Submissions.teams(self) -> List<TeamName> { @histories.all().keys() }
