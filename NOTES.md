@@ -30,7 +30,7 @@ None.
 - A team that asks before its grace ends gets that whole turn, so its last piece may arrive up to `--turn` later. Once a piece has arrived, its turn lasts until it's saved. If an outage ends a request, the team has to ask again.
 - A turn is for one piece, and is lost after 30 seconds of silence. Part of a piece isn't kept, so a team on a very slow link should list small pieces.
 - A team has one request for a turn at a time. A newer `PUT` on another connection takes over its place in the queue, or ends its turn and joins the back. Closing the connection gives up either.
-- Ending a queued `PUT` never waits for the disk. Before the deadline, a `PUT` that isn't saved yet counts as queued if other teams hold, or have asked for, every slot. One that was queued stays so until its `GO` is sent.
+- Ending a queued `PUT` never waits for the disk. Before the deadline, or while a timely `POSTPONE` is being saved, a `PUT` that isn't saved yet counts as queued if other teams hold, or have asked for, every slot. One that was queued stays so until its `GO` is sent.
 - After the deadline, every team that isn't closed is repaid the time that the server was stopped, stalled for over 5 seconds, or known to be unable to save pieces or changes. Only the part of a stall that's after the deadline counts toward those 5.
 - A restart first repays the outage. Then each team that isn't closed and has some time left, even an idle one, is repaid enough to have a minute, or `--grace` if that's less. Every restart does that, but a first start or an outage with no restart doesn't.
 - A turn whose piece couldn't be saved is repaid, unless a newer `PUT` had ended it. So is one that a stop, such a stall or a failure of the store interrupts, even if its piece then arrives. If pieces couldn't be saved during that turn, a team may get that time twice.

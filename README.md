@@ -36,6 +36,28 @@ The report has each team's name, its official entry, whether that can still chan
     ann 1 provisional Entry 1 is the latest timely one, and is complete.
     bob none provisional Nothing was registered before the deadline.
 
+## If the network fails
+The server repays its own outages, but it can't see the venue's. As an organizer, ask who is running out, and give them more time:
+
+    > PENDING
+    OK 2
+    ann open entry 1 pieces 2 bytes 2097152 ends 2030-03-01T17:10:00.000Z
+    bob queued entry 2 pieces 1 bytes 1048576 ends 2030-03-01T17:10:20.000Z
+    > EXTEND * 600 wifi down
+    OK 1
+    > EXTEND bob 300 laptop died
+    OK 2
+    > LOG
+    OK 2
+    order 1 2030-03-01T17:04:00.000Z org EXTEND * 600 wifi down
+    order 2 2030-03-01T17:05:00.000Z org EXTEND bob 300 laptop died
+
+`pieces` and `bytes` count the different pieces that the entry lacks. `EXTEND` only gives time to send them. If teams can't even register, move the deadline, with `POSTPONE 2030-03-01T17:30:00Z wifi down`.
+
+**Give time before it runs out.** A deadline that has passed can't be moved. A team whose grace has ended, and that has no turn, is *closed* for good. So keep a way to reach the server without the venue's network, such as a terminal on its machine.
+
+**Time can't be taken back.** Each accepted `EXTEND` or `POSTPONE` is an *order*, and stays on the record. A team sees every `POSTPONE`, and each `EXTEND` that reached it, with the reason. If it was extended by name, the report says so. Once there's an order, older versions of the server can't open the folder.
+
 ## The protocol
 A request is one line of words. The reply is `OK …` or `ERR word`, and a listing is `OK n` followed by n lines. A *piece* is 1 byte to 1 MiB of a file, and is written as `SIZE:SHA256`, with the digest in hex. A connection begins with `TEAM token` or `ORGANIZER token`, and gets `OK name`.
 
@@ -62,6 +84,8 @@ A list may have 64 files and 2,048 pieces. A team may register 100 lists, with 2
 
 A team's *use* is the total size of the different pieces on all of its lists, drafts included, whether or not they've been sent. A timely list that has a new piece, and would leave the use above `--quota`, gets `ERR quota` and changes nothing. A restart may change the quota. A team that's then over it keeps its lists, may send all their pieces, and may register lists with no new piece.
 
+An order's reason is the rest of its words, joined by single spaces: 1 to 200 printable ASCII characters. If a reply is lost, any organizer can send the same request at any time, and gets the earlier order's number. To give the same again, use another reason. An event may have 1,000 orders.
+
 A team keeps the 8 connections that it has used most lately. Any others get `ERR busy` once they're between requests, and so does a new one while the team has 16.
 
 ## How sure it is
@@ -72,27 +96,30 @@ The proofs take the store's word for how its tables work, and say nothing of a c
 - A piece is stored only if it's on one of its own team's lists, and that team hadn't been closed. It stays stored.
 - Time in the queue uses up none of a team's grace, going by the event's clock, and no change shortens anyone's. A team is closed only once it has none left, and then stays closed. That a team gets no *more* than it's owed, and is closed on time, is only tested.
 - An entry is marked complete exactly when all of its pieces are stored. The official entry is the latest such entry, and there's one whenever any is complete.
-- A final verdict never changes, given that the deadline doesn't. Putting a verdict into words is only tested.
+- A final verdict never changes, and registration never reopens, given the check on the deadline below. Putting a verdict into words is only tested.
+- An order is never changed or removed.
+- A team's grace ends at the deadline, plus `--grace`, plus its recorded waits and repayments, plus the extensions that reached it, unless that's some 18,000 years off. That `STATUS` shows those, and no other team's orders, is only tested.
 
 **Proved of one step**
-- The event's clock reaches the deadline with the first change that's asked for at or after it, however long each waits for the store, and `REGISTER` can't skip that step. That such a change waits for the timely lists, and that the clock keeps up afterward, are only tested.
+- The event's clock reaches the deadline with the first change that's asked for at or after it, however long each waits for the store, and `REGISTER` can't skip that step. That such a change waits for the timely lists and postponements, and that the clock keeps up afterward, are only tested.
 - A timely list within the quotas becomes the team's latest entry. A repeat of the latest is confirmed at any time. Any other timely list is refused. Adding up a team's use and comparing it with `--quota` is only tested.
 - A team that has time left is never refused a place in the queue. Neither the clock nor another team's asking or leaving takes it out, except for its turn. Turns go to the earliest tickets. Numbering the tickets, and filling every free slot, are only tested.
 - A restart leaves a minute, or the whole `--grace` if that's less, to each team that had grace left when the time was last saved. That nobody gains more than that is only tested.
+- An order that's accepted is put on the record, and a repeat changes nothing. An extension adds its seconds to just the teams that it names and that aren't closed. A postponement moves every grace as far as the deadline. Neither changes anyone's place, turn, waits or repayments. Which requests are refused is only tested.
 - Once a listed piece's bytes are saved, it's stored unless its team is closed, and counts for every entry that lacked it. The clock doesn't end a turn whose piece is marked as being saved. Marking it is only tested.
 - `PUT` succeeds only if the piece was already stored, or once its bytes and the change that records them have been saved.
 - A piece's bytes are saved, or read back for an organizer, only if they have its size and checksum. That's checked on every call, and the proof is that the check can't be skipped.
-- A team's commands run as the team that signed in, and only an organizer gets the report or a file. Checking a token is only tested.
+- A team's commands run as the team that signed in, and only an organizer gets the report, `PENDING`, `LOG` or a file. Checking a token, and that only organizers can give orders, are only tested.
 - What `MISSING` and `STATUS` say, and whether `PUT` wants a piece, don't depend on any other team's lists or pieces. That leaves out timing and the queue, which shows that others are sending. For `REGISTER`'s reply, it's only tested.
 
-**Checked at every change,** which isn't saved if it fails: the deadline and the grace never change, and no more teams send than there are slots. Several of the proved rules are checked there too.
+**Checked at every change,** which isn't saved if it fails: `--grace` never changes, the deadline is only moved later, by an order and before it has passed, and no more teams send than there are slots. Several of the proved rules are checked there too.
 
-**Only tested:** repaying outages and lost turns, timeouts, the limit on connections, parsing, that a connection joins and leaves the queue at the right moments, that a request behind a queued `PUT` is answered and isn't made late, and that confirmed lists and pieces survive crashes and disk faults. The rules are compared with a second-by-second model, in runs that mix queueing with stalls, failed saves, shutdowns, stale requests and restarts. The built server is run with 300 teams at once, with a backlog of lists at the deadline, with the largest list, and with more connections than it has room for.
+**Only tested:** repaying outages and lost turns, timeouts, the limit on connections, parsing, what `PENDING` lists, that a connection joins and leaves the queue at the right moments, that a request behind a queued `PUT` is answered and isn't made late, and that confirmed lists, pieces and orders survive crashes and disk faults. The rules are compared with a second-by-second model, in runs that mix queueing with stalls, failed saves, shutdowns, stale requests, orders and restarts. The built server is run with 300 teams at once, with a backlog of lists at the deadline, with the largest list, with 1,000 orders, and with more connections than it has room for.
 
 **Only tried by hand:** once the server's memory is nearly full, a new list gets `ERR down`, but listed pieces are still accepted. A team's lists can take about 8 MB.
 
 ## In src/
 - **talk** handles a connection, **protocol** and **manifest** parse its lines, **accounts** signs it in, **sessions** limits how many a team has, **upload** runs a `PUT`, and its **clerk** asks the store for the turn.
-- **state** is what's saved. Its **submissions** hold each team's **history** of entries, and its **turns** hold each team's **standing** in the queue. **piece_files** keeps the bytes, **saves** knows which are on their way to the disk and whether the store has just failed, **unsettled** knows who has joined or left the queue since it was saved, **timekeeper** keeps the clock moving, and **list_line** holds it at the deadline until the timely lists are in.
+- **state** is what's saved. Its **submissions** hold each team's **history** of entries, its **turns** hold each team's **standing** in the queue, and its **orders** record the time that organizers gave. **piece_files** keeps the bytes, **saves** knows which are on their way to the disk and whether the store has just failed, **unsettled** knows who has joined or left the queue since it was saved, **timekeeper** keeps the clock moving, and **list_line** holds it at the deadline until the timely lists and postponements are in.
 - **verdict** picks the official entry, and **report** explains it.
 - **state_spec** and **submissions_spec** state what's proved of the saved data, and **proofs/** has their lemmas. **privacy** proves that teams can't see each other's work.
