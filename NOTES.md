@@ -1,7 +1,7 @@
 # Notes
 
 ## Open questions about the spec
-None.
+- What should `SLOTS n` do while more than n teams are sending? Putting it in force at once would break rule 7, or cut short a turn that a team was promised. For now no new turn begins, and the reply waits until enough have ended, which can take a whole `--turn`. Would organizers rather be refused, or have turns cut short?
 
 ## Rules that must always hold
 1. A list counts only if it was registered before the deadline, and it never changes afterward.
@@ -17,9 +17,11 @@ None.
 11. A confirmed order takes effect exactly once, and stays on the record unchanged.
 12. My grace ends at the deadline, plus `--grace`, plus the waits, repayments and extensions that my `STATUS` shows.
 13. No order shortens anyone's time, reopens registration or a closed team, or changes a final verdict.
+14. Once `SLOTS n` is confirmed, and until the number next changes, I'm not left waiting while fewer than n teams are sending.
+15. A change of slots never costs me my place in the queue, or the credit for my wait.
 
 ## Other rules
-- A list or a `POSTPONE` is timely if the server has read its whole line before the deadline, even if it's saved later. The deadline's own moment is late. A connection's lines are read one at a time, so one that's behind a list or an order isn't read until that is saved.
+- A list or a `POSTPONE` is timely if the server has read its whole line before the deadline, even if it's saved later. The deadline's own moment is late. A connection's lines are read one at a time, so one that's behind a list, an order or a `SLOTS n` isn't read until that is answered.
 - A list or a `POSTPONE` that's read while a timely `POSTPONE` is being saved is judged by the deadline that results.
 - The deadline stands if the server is down then. Only grace is made up for.
 - A piece must be registered before it's sent, even before the deadline.
@@ -30,7 +32,7 @@ None.
 - A team that asks before its grace ends gets that whole turn, so its last piece may arrive up to `--turn` later. Once a piece has arrived, its turn lasts until it's saved. If an outage ends a request, the team has to ask again.
 - A turn is for one piece, and is lost after 30 seconds of silence. Part of a piece isn't kept, so a team on a very slow link should list small pieces.
 - A team has one request for a turn at a time. A newer `PUT` on another connection takes over its place in the queue, or ends its turn and joins the back. Closing the connection gives up either.
-- Ending a queued `PUT` never waits for the disk. Before the deadline, or while a timely `POSTPONE` is being saved, a `PUT` that isn't saved yet counts as queued if other teams hold, or have asked for, every slot. One that was queued stays so until its `GO` is sent.
+- Ending a queued `PUT` never waits for the disk. Before the deadline, or while a timely `POSTPONE` is being saved, a `PUT` that isn't saved yet counts as queued if other teams hold, or have asked for, every slot. That goes by a lower number of slots as soon as one is asked for. One that was queued stays so until its `GO` is sent.
 - After the deadline, every team that isn't closed is repaid the time that the server was stopped, stalled for over 5 seconds, or known to be unable to save pieces or changes. Only the part of a stall that's after the deadline counts toward those 5.
 - A restart first repays the outage. Then each team that isn't closed and has some time left, even an idle one, is repaid enough to have a minute, or `--grace` if that's less. Every restart does that, but a first start or an outage with no restart doesn't.
 - A turn whose piece couldn't be saved is repaid, unless a newer `PUT` had ended it. So is one that a stop, such a stall or a failure of the store interrupts, even if its piece then arrives. If pieces couldn't be saved during that turn, a team may get that time twice.
@@ -45,5 +47,7 @@ None.
 - A repeat is known by the value of its seconds or time, however that's written. Its reason has to match exactly, apart from the spacing.
 - `EXTEND` reaches a team that isn't closed even if it has nothing left to send. Its verdict stays as it is.
 - Like `EXPLAIN`, `PENDING` takes a team for closed only once that's saved, which is normally within a second of its grace's end.
+- While a `SLOTS n` waits for turns to end, the number in force is how many teams are still sending, so it falls as each turn ends. That goes on if the organizer hangs up. Asking for that number stops it there.
+- `--slots` may be over 1000, though `SLOTS n` may not.
 - A team's name is 1 to 40 of `a-z 0-9 - _`. A file's is 1 to 100 of `A-Z a-z 0-9 . - _`, and can't begin with a dot or a dash. A file can't be empty.
 - A connection is closed after 10 idle minutes, or if one line takes 5 minutes to arrive.
