@@ -7,13 +7,14 @@ import ./scenes { register, send, sign_in, with_server, without_fractions }
 pub const teams: List<Text> = ["ann", "bob", "cat"]
 
 // Starts the server, with a second organizer, at 16:49:00.
-pub fn with_event(scene: fn()) {
-  settings = [
+pub fn with_event(flags: [Str] = [], scene: fn()) {
+  var settings: List<Str> = [
     "TEAMS=ann:ann-0123456789abcdef,bob:bob-0123456789abcdef,cat:cat-0123456789abcdef",
     "ORGANIZERS=org:org-0123456789abcdef,pat:pat-0123456789abcdef",
     "--deadline=2027-03-01T17:00:00Z",
     "--grace=10m",
   ]
+  settings.extend(flags)
   with_server(settings, () => {
     move_clock(time_until("16:49:00"))
     scene()

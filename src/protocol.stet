@@ -19,6 +19,7 @@ pub type OrganizerRequest =
   | fetch(TeamName, EntryNumber, FileName)
   | order(Instruction)
   | log
+  | slots
 
 pub fn parse_team_request(line: [u8]) -> TeamRequest {
   words = split(line)
@@ -34,8 +35,8 @@ pub fn parse_team_request(line: [u8]) -> TeamRequest {
 }
 
 pub fn parse_organizer_request(line: [u8]) -> OrganizerRequest {
-  // A reason that was typed in another encoding is only a bad argument.
-  if not line.is_ascii() and line.words().first() is some("EXTEND" | "POSTPONE") {
+  // A reason or a number that was typed in another encoding is only a bad argument.
+  if not line.is_ascii() and line.words().first() is some("EXTEND" | "POSTPONE" | "SLOTS") {
     fail Rejection.bad
   }
 
@@ -51,8 +52,11 @@ pub fn parse_organizer_request(line: [u8]) -> OrganizerRequest {
       parse_order(:extend(parse_target(team), parse_seconds(seconds)), words[3..])
     ["POSTPONE", deadline, ..] => parse_order(:postpone(parse_time(deadline)), words[2..])
     ["LOG"] => :log
-    ["TIME" | "REPORT" | "PENDING" | "EXPLAIN" | "FETCH" | "EXTEND" | "POSTPONE" | "LOG", ..] =>
-      fail Rejection.bad
+    ["SLOTS"] => :slots
+    [
+      "TIME" | "REPORT" | "PENDING" | "EXPLAIN" | "FETCH" | "EXTEND" | "POSTPONE" | "LOG" | "SLOTS",
+      ..,
+    ] => fail Rejection.bad
     else => fail Rejection.unknown
   }
 }

@@ -167,6 +167,10 @@ fn serve_organizer(
       lines = database.state().orders.lines()
       send_listing(edit connection, lines)
     }
+    :slots => {
+      slots = database.state().turns.capacity.slots
+      connection.send("OK {slots}\n")
+    }
   }
 }
 
