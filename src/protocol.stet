@@ -5,9 +5,12 @@ import ./history { EntryNumber }
 import ./manifest { FileName, Manifest, Piece }
 import ./orders { Action, Instruction, Reason, Seconds, Target }
 import ./rejection { Rejection }
+import ./schedule { Slots }
 
 // This leaves room for the largest list.
 pub const max_line_size = 160 << 10
+
+const max_slots = 1_000
 
 pub type TeamRequest = time | register(Manifest) | missing(EntryNumber) | put(Piece) | status
 
@@ -20,6 +23,7 @@ pub type OrganizerRequest =
   | order(Instruction)
   | log
   | slots
+  | set_slots(Slots)
 
 pub fn parse_team_request(line: [u8]) -> TeamRequest {
   words = split(line)
@@ -53,6 +57,7 @@ pub fn parse_organizer_request(line: [u8]) -> OrganizerRequest {
     ["POSTPONE", deadline, ..] => parse_order(:postpone(parse_time(deadline)), words[2..])
     ["LOG"] => :log
     ["SLOTS"] => :slots
+    ["SLOTS", number] => :set_slots(parse_slots(number))
     [
       "TIME" | "REPORT" | "PENDING" | "EXPLAIN" | "FETCH" | "EXTEND" | "POSTPONE" | "LOG" | "SLOTS",
       ..,
@@ -90,3 +95,9 @@ fn parse_seconds(word: Str) -> Seconds {
 }
 
 fn parse_time(word: Str) -> Moment { time.parse(word) else fail Rejection.bad }
+
+fn parse_slots(word: Str) -> Slots {
+  number = word.parse_digits(10) else fail Rejection.bad
+  if not 1 <= number <= max_slots { fail Rejection.bad }
+  Int(number)
+}

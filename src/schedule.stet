@@ -11,5 +11,6 @@ pub const max_quota = 20_000
 // This is set at the first start, and only a POSTPONE changes it.
 pub data Schedule { deadline: Moment, grace: Grace }
 
-// How many teams may send at once, and for how long. A restart may change it.
+// How many teams may send at once, and for how long. A restart may change both, and SLOTS the
+// first.
 pub data Capacity { slots: Slots, turn: TurnLength }

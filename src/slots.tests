@@ -1,7 +1,7 @@
 // Scenes in which organizers change how many teams may send at once.
-import server/scenarios { close }
-import ./evening { say, with_event }
-import ./scenes { register, send_bytes, sign_in }
+import server/scenarios { close, kill, start, write_bytes }
+import ./evening { at, grace_of, say, with_event }
+import ./scenes { ask, receive, register, send, send_bytes, sign_in }
 
 with scenarios
 
@@ -37,5 +37,153 @@ test "a SLOTS that's malformed, out of range or from a team is refused" {
     expect say("ann", "SLOTS") == "ERR unknown"
     expect say("bob", "SLOTS 3") == "ERR unknown"
     expect say("org", "SLOTS") == "OK 2"
+    expect say("org", "SLOTS 1000") == "OK 1000"
+  })
+}
+
+test "a change of slots can be repeated, and isn't an order" {
+  with_slots(1, () => {
+    at("16:50:00")
+    status = say("ann", "STATUS")
+    expect say("org", "SLOTS") == "OK 1"
+    for line in ["SLOTS 3", "SLOTS 3", "SLOTS"] { expect say("org", line) == "OK 3" }
+
+    expect say("org", "LOG") == "OK 0"
+    expect say("ann", "STATUS") == status
+    expect say("org", "EXTEND ann 60 slow laptop") == "OK 1"
+  })
+}
+
+// Sends a line, and returns what arrives at once.
+fn send_briefly(connection: Str, line: Str) -> Text {
+  write_bytes(connection, "{line}\n", 100ms).bytes().utf8_lossy().trim_end()
+}
+
+// Returns what has arrived, without the reminders of a team's position.
+fn arrived(connection: Str) -> Text {
+  text = write_bytes(connection, "", 1ms).bytes().utf8_lossy()
+  text.lines().filter(line => not line.starts_with("WAIT")).join("\n")
+}
+
+// At 17:01:00 each team asks for a turn, and the first `slots` of them get one.
+fn with_rush(slots: Int, scene: fn()) {
+  with_slots(slots, () => {
+    at("17:00:50")
+    sign_in(["ann", "bob", "cat", "dan", "org", "org-2"])
+    at("17:01:00")
+    for i, team in teams {
+      expect ask(team, "one") == if i < slots { "GO" } else { "WAIT {i - slots + 1}" }
+    }
+
+    scene()
+  })
+}
+
+test "new slots go at once to the front of the queue, with the credit for the wait" {
+  with_rush(1, () => {
+    at("17:01:17.5")
+    _ = arrived("dan")
+    expect send("org", "SLOTS 3") == "OK 3"
+    for team in ["bob", "cat"] { expect arrived(team) == "GO" }
+
+    expect grace_of("bob") == "grace sending ends 17:10:17 waited 17s repaid 0s"
+    expect send_bytes("dan", "") == "WAIT 1"
+    at("17:01:25.5")
+    expect send_bytes("ann", "one") == "OK"
+    expect arrived("dan") == "GO"
+    expect grace_of("dan") == "grace sending ends 17:10:25 waited 25s repaid 0s"
+  })
+}
+
+test "slots that aren't in use are taken away at once" {
+  with_slots(4, () => {
+    at("17:01:00")
+    sign_in(["ann", "bob", "org"])
+    expect ask("ann", "one") == "GO"
+    at("17:01:05")
+    expect send_briefly("org", "SLOTS 1") == "OK 1"
+    at("17:01:10")
+    expect ask("bob", "one") == "WAIT 1"
+    at("17:01:20.1")
+    expect send_bytes("ann", "one") == "OK"
+    expect arrived("bob") == "GO"
+    expect grace_of("bob") == "grace sending ends 17:10:10 waited 10s repaid 0s"
+  })
+}
+
+test "new slots reach a team that asked in time, and reopen none that's closed" {
+  with_slots(1, () => {
+    at("17:09:50")
+    sign_in(["ann", "bob", "cat", "org"])
+    at("17:09:55")
+    expect ask("ann", "one") == "GO"
+    at("17:09:58")
+    expect ask("bob", "one") == "WAIT 1"
+    at("17:10:10.1")
+    expect send("org", "SLOTS 4") == "OK 4"
+    expect arrived("bob") == "GO"
+    expect grace_of("bob") == "grace sending ends 17:10:12 waited 12s repaid 0s"
+    expect ask("cat", "one") == "ERR grace_over"
+    at("17:10:15")
+    for team in ["ann", "bob"] { expect send_bytes(team, "one") == "OK" }
+
+    verdicts = say("org", "REPORT").lines()[1..].map(line => line.words().list()[..3].join(" "))
+    expect verdicts == ["ann 1 final", "bob 1 final", "cat none final", "dan none final"]
+  })
+}
+
+test "a restart goes by --slots" {
+  with_slots(2, () => {
+    at("16:50:00")
+    expect say("org", "SLOTS 3") == "OK 3"
+    kill()
+    at("16:51:00")
+    start([])
+    expect say("org", "SLOTS") == "OK 2"
+    sign_in(["ann", "bob", "cat"])
+    expect teams[..3].map(team => ask(team, "one")) == ["GO", "GO", "WAIT 1"]
+  })
+}
+
+// ## Fewer slots than there are senders
+
+test "a lower number cuts no turn short, and is confirmed once no more teams than that send" {
+  with_rush(3, () => {
+    expect send_briefly("org", "SLOTS\nSLOTS 1\nSLOTS") == "OK 3"
+    for (team, left) in [("bob", 3), ("ann", 2)] {
+      expect arrived("org") == "" and say("org", "SLOTS") == "OK {left}"
+      expect send_bytes(team, "one") == "OK"
+    }
+
+    expect arrived("org") == "OK 1\nOK 1"
+    expect arrived("dan") == ""
+    at("17:01:20.5")
+    expect send_bytes("cat", "one") == "OK"
+    expect arrived("dan") == "GO"
+    expect grace_of("dan") == "grace sending ends 17:10:20 waited 20s repaid 0s"
+  })
+}
+
+test "a SLOTS that's waiting gives way to another number, even the one in force" {
+  with_rush(3, () => {
+    expect send_briefly("org", "SLOTS 2") == ""
+    (slots, reply) = each((1, ""), (3, "OK 3"), (4, "OK 4"))
+    expect send_briefly("org-2", "SLOTS {slots}") == reply
+    expect arrived("org") == "ERR replaced"
+    expect send_bytes("ann", "one") == "OK"
+    expect arrived("dan") == if slots == 1 { "" } else { "GO" }
+    expect send("org", "SLOTS") == "OK {max(slots, 2)}"
+  })
+}
+
+test "a restart forgets a lower number that was still waiting" {
+  with_rush(3, () => {
+    expect send_briefly("org", "SLOTS 1") == ""
+    kill()
+    start([])
+    for team in teams { close(team) }
+
+    sign_in(["ann", "bob", "cat", "dan"])
+    expect teams.map(team => ask(team, "one")) == ["GO", "GO", "GO", "WAIT 1"]
   })
 }

@@ -17,6 +17,7 @@ import ./rejection { Rejection }
 import ./report
 import ./schedule { Quota }
 import ./sessions { Session }
+import ./slot_changes
 import ./state { State, database }
 import ./submissions { Submissions }
 import ./unsettled
@@ -169,6 +170,10 @@ fn serve_organizer(
     }
     :slots => {
       slots = database.state().turns.capacity.slots
+      connection.send("OK {slots}\n")
+    }
+    :set_slots(slots) => {
+      slot_changes.set(edit connection, slots)
       connection.send("OK {slots}\n")
     }
   }

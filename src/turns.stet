@@ -4,7 +4,7 @@ import server/store
 import ./accounts { TeamName }
 import ./orders { Target }
 import ./rejection { Rejection }
-import ./schedule { Capacity }
+import ./schedule { Capacity, Slots }
 import ./standing { Standing, Ticket }
 
 data ByPlace {
@@ -38,6 +38,8 @@ pub const max_gap = 5s
 pub type Turns {
   deadline: Moment = Moment.epoch(),
   pub readonly capacity: Capacity = Capacity { slots: 1, turn: 1m },
+  // A lower number of slots, which isn't in force yet because more teams than that are sending.
+  pub readonly lowering_to: Slots? = none,
   standings: store.Table<TeamName, Standing, store.InMemory, ByPlace> = store.Table(),
   // This has one row. As a plain field, it would wake every waiting connection at every change.
   counters: store.Table<Int, Counters> = store.Table(),
@@ -127,6 +129,7 @@ pub fn Turns.restart(edit self, deadline: Moment, capacity: Capacity, time: Mome
   @repay_everyone(@grace_used_by(time))
   _ = @set_clock(time)
   @capacity = capacity
+  @lowering_to = none
   @dismiss(@standings.all_by(it => it.queued).keys())
   prove every team: TeamName { @first_ticket(team) is none }
   @dismiss(@standings.all_by(it => it.sending).keys())
@@ -352,6 +355,21 @@ pub spec fn Turns.has_extended(self, before: Turns, team: TeamName, extra: Durat
   }
 }
 
+// ## Slots
+
+// Returns whether the number is in force yet. A slot that's in use isn't taken away until its turn
+// has ended.
+pub fn Turns.set_slots(edit self, slots: Slots) -> Bool {
+  @move_slots_toward(slots)
+  @grant_turns()
+  @lowering_to is none
+}
+
+fn Turns.move_slots_toward(edit self, slots: Slots) {
+  @capacity.slots = max(slots, @sending_count())
+  @lowering_to = if slots < @capacity.slots { slots } else { none }
+}
+
 // ## The queue
 
 // Puts a team in the queue, which it leaves at once if there's a free slot.
@@ -420,6 +438,7 @@ fn Turns.grant_turns(edit self) {
 
   claim @now() == (old self).now() and @keeps_grace(old self) and @keeps_sums(old self)
 
+  if @lowering_to is some(slots) { @move_slots_toward(slots) }
   now = @now()
   chosen = @next_in_line(@capacity.slots - @sending_count())
   for done, team in chosen {
