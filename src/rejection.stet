@@ -8,6 +8,7 @@ pub type Rejection =
   | unlisted    // The piece isn't on any list that the team registered in time.
   | mismatch    // The bytes don't have the piece's checksum.
   | grace_over  // The team's grace has run out.
-  | replaced    // A queued PUT was followed by another or any input, or a waiting SLOTS overruled.
+  | replaced    // While this PUT was queued, the team sent another, or anything behind it.
+                // Or while this SLOTS waited for turns to end, another number was set.
   | turn_over   // The piece took too long, or the team sent another PUT during it.
   | incomplete  // The entry lacks some pieces, so its files can't be fetched.

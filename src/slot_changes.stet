@@ -4,10 +4,11 @@ import server/listener
 import ./rejection { Rejection }
 import ./schedule { Slots }
 import ./state { database }
+import ./unsettled
 
 // Returns once the number is saved and in force, which may take until some turns have ended.
 pub fn set(edit connection: listener.Connection, slots: Slots) {
-  is_in_force = state.change(state => state.turns.set_slots(slots))
+  is_in_force = save(slots)
   if is_in_force { return }
 
   connection.flush()
@@ -19,4 +20,9 @@ pub fn set(edit connection: listener.Connection, slots: Slots) {
       fail error.other("it was canceled while it waited for turns to end")
     }
   }
+}
+
+fn save(slots: Slots) -> Bool {
+  _resizing = unsettled.begin_resize(slots)
+  state.change(state => state.turns.set_slots(slots))
 }

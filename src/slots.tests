@@ -1,7 +1,7 @@
 // Scenes in which organizers change how many teams may send at once.
-import server/scenarios { close, kill, start, write_bytes }
+import server/scenarios { close, kill, set_disk_fault, start, write_bytes, write_bytes_until }
 import ./evening { at, grace_of, say, with_event }
-import ./scenes { ask, receive, register, send, send_bytes, sign_in }
+import ./scenes { ask, piece, receive, register, send, send_bytes, sign_in }
 
 with scenarios
 
@@ -185,5 +185,58 @@ test "a restart forgets a lower number that was still waiting" {
 
     sign_in(["ann", "bob", "cat", "dan"])
     expect teams.map(team => ask(team, "one")) == ["GO", "GO", "GO", "WAIT 1"]
+  })
+}
+
+// ## A list behind a PUT
+
+// Just before the deadline, and on a slow disk, a PUT that's going to be queued has a list behind
+// it.
+fn expect_list_is_timely(connection: Str) {
+  at("16:59:59")
+  lines = "PUT {piece("one")}\nREGISTER demo {piece("two")}\n"
+  reply = write_bytes_until(connection, lines, 20s, it => it.bytes().count(c => c == '\n') >= 2)
+  expect reply.bytes() == "ERR replaced\nOK 2\n"
+}
+
+test "a list that's behind a PUT isn't made late while a lower number is being saved" {
+  with_slots(4, () => {
+    at("16:59:50")
+    sign_in(["ann", "bob", "org"])
+    expect ask("ann", "one") == "GO"
+    at("16:59:58")
+    set_disk_fault(:slow(3s))
+    expect send_briefly("org", "SLOTS 1") == ""
+    expect_list_is_timely("bob")
+  })
+}
+
+test "a list that's behind a sender's new PUT isn't made late while a lower number waits" {
+  with_slots(2, () => {
+    at("16:59:50")
+    sign_in(["ann", "bob", "bob-2", "org"])
+    for team in ["ann", "bob"] { expect ask(team, "one") == "GO" }
+
+    expect send_briefly("org", "SLOTS 1") == ""
+    set_disk_fault(:slow(3s))
+    expect_list_is_timely("bob-2")
+  })
+}
+
+test "once a lower number has been overruled or has failed, a PUT finds a free slot again" {
+  with_slots(2, () => {
+    sign_in(["ann", "bob"])
+    expect ask("ann", "one") == "GO"
+    if each(true, false) {
+      for slots in [1, 2] { expect say("org", "SLOTS {slots}") == "OK {slots}" }
+    } else {
+      set_disk_fault(:full)
+      expect say("org", "SLOTS 1") == "ERR down"
+      set_disk_fault(:ok)
+      scenarios.wait(5s)
+    }
+
+    expect say("org", "SLOTS") == "OK 2"
+    expect send_bytes("bob", "PUT {piece("one")}\none") == "GO\nOK"
   })
 }

@@ -414,12 +414,14 @@ pub fn Turns.release_all(edit self, requests: [(TeamName, Ticket)]) {
   for (team, ticket) in requests { @release(team, ticket) }
 }
 
-// Returns whether a team would get its turn at once, even if all of `askers` came before it.
-pub fn Turns.has_slot_for(self, team: TeamName, askers: [TeamName]) -> Bool {
+// Returns whether a team would get its turn at once, even if all of `askers` came before it, and
+// the slots were first set to any of `resizes`.
+pub fn Turns.has_slot_for(self, team: TeamName, askers: [TeamName], resizes: [Slots]) -> Bool {
   var rivals = Set.of(askers)
   rivals.extend(@standings.all_by(it => it.sending).keys())
   rivals.extend(@standings.all_by(it => it.queued).keys())
-  rivals.count(rival => rival != team) < @capacity.slots
+  taken = rivals.count(rival => rival != team)
+  taken < (@lowering_to else @capacity.slots) and resizes.all(slots => taken < slots)
 }
 
 fn Turns.grant_turns(edit self) {

@@ -92,7 +92,9 @@ fn ask_for_turn(edit connection: listener.Connection, team: TeamName) -> Admissi
     _ = connection.wait_for_input_or(key, forever, clerk.is_answered) catch :closed { return }
     may_be_timely = Clock.now() < database.state().deadline() or list_line.has_postponement()
     if clerk.is_answered() or not may_be_timely { return }
-    if not database.state().turns.has_slot_for(team, unsettled.askers()) { fail Rejection.replaced }
+    if not database.state().turns.has_slot_for(team, unsettled.askers(), unsettled.resizes()) {
+      fail Rejection.replaced
+    }
   })
 }
 
