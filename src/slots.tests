@@ -1,5 +1,8 @@
 // Scenes in which organizers change how many teams may send at once.
-import server/scenarios { close, kill, set_disk_fault, start, write_bytes, write_bytes_until }
+import tasks
+import server/scenarios {
+  close, kill, send_sigterm, set_disk_fault, start, wait, write_bytes, write_bytes_until,
+}
 import ./evening { at, grace_of, say, with_event }
 import ./scenes { ask, piece, receive, register, send, send_bytes, sign_in }
 
@@ -8,9 +11,9 @@ with scenarios
 const teams: List<Text> = ["ann", "bob", "cat", "dan"]
 
 // Each team has registered the piece "one" as entry 1, and hasn't sent it.
-fn with_slots(slots: Int, scene: fn()) {
+fn with_slots(slots: Int, turn: Duration = 2m, scene: fn()) {
   tokens = teams.map(team => "{team}:{team}-0123456789abcdef").join(",")
-  with_event(["TEAMS={tokens}", "--slots={slots}"], () => {
+  with_event(["TEAMS={tokens}", "--slots={slots}", "--turn={turn}"], () => {
     for team in teams {
       sign_in([team])
       expect register(team, ["one"]) == "OK 1"
@@ -188,6 +191,87 @@ test "a restart forgets a lower number that was still waiting" {
   })
 }
 
+test "a lower number comes into force even if its organizer hangs up, and a repeat waits too" {
+  with_rush(2, () => {
+    expect send_briefly("org", "SLOTS 1") == ""
+    close("org")
+    wait(5s)
+    is_repeated = each(false, true)
+    if is_repeated { expect send_briefly("org-2", "SLOTS 1") == "" }
+    expect send_bytes("ann", "one") == "OK"
+    expect arrived("org-2") == if is_repeated { "OK 1" } else { "" }
+    expect arrived("cat") == "" and say("org", "SLOTS") == "OK 1"
+  })
+}
+
+test "a lower number waits no longer than a turn, even one that outlasts the idle timeout" {
+  with_slots(2, turn: 12m, () => {
+    contents = "x".repeat(100)
+    sign_in(["ann", "bob", "org"])
+    for team in ["ann", "bob"] {
+      expect register(team, [contents]) == "OK 2"
+      expect ask(team, contents) == "GO"
+    }
+
+    expect send_briefly("org", "SLOTS 1") == ""
+    for _ in 0..35 {
+      for team in ["ann", "bob"] { expect send_bytes(team, "x") == "" }
+    }
+
+    expect arrived("org") == ""
+    wait(22s)
+    expect arrived("ann") == "ERR turn_over" and arrived("org") == "OK 1"
+  })
+}
+
+test "a SLOTS that's waiting doesn't hold up a shutdown" {
+  with_rush(2, () => {
+    expect send_briefly("org", "SLOTS 1") == ""
+    since = scenarios.checkpoint()
+    send_sigterm()
+    expect since.exit_codes() == [0]
+    expect scenarios.checkpoint().at - since.at <= 4_000
+  })
+}
+
+// ## Races and failures
+
+fn places() -> List<Text> { teams.map(team => copy grace_of(team).words().list()[1]) }
+
+test "when organizers and teams act at once, a confirmed number is in force and is filled" {
+  with_rush(3, () => {
+    requests: List<(Str, Str)> = [
+      ("org", "SLOTS 1\n"),
+      ("org-2", "SLOTS 2\n"),
+      ("ann", "one"),
+      ("bob", "one"),
+    ]
+    replies = simulate(only: [], () => tasks.map(requests, ((who, bytes)) => {
+      write_bytes(who, bytes, 1s).bytes().utf8_lossy()
+    }))
+
+    // Dan may have had a turn before either number arrived, so let cat's end too.
+    expect replies[2..] == ["OK\n", "OK\n"]
+    expect send_bytes("cat", "one") == "OK"
+    answers = List.filled_by(2, i => "{replies[i].trim_end()}{arrived(requests[i].0)}")
+    in_force = say("org", "SLOTS")
+    expect answers.has(in_force)
+    for i, answer in answers { expect answer == "OK {i + 1}" or answer == "ERR replaced" }
+
+    expect places() == ["open", "open", "open", "sending"]
+  })
+}
+
+test "whatever fails, a number that's sent again is in force once it's confirmed" {
+  with_slots(1, () => {
+    sign_in(["org"])
+    _ = simulate(() => send("org", "SLOTS 3"))
+    expect say("org", "SLOTS 3") == "OK 3"
+    sign_in(["ann", "bob", "cat", "dan"])
+    expect teams.map(team => ask(team, "one")) == ["GO", "GO", "GO", "WAIT 1"]
+  })
+}
+
 // ## A list behind a PUT
 
 // Just before the deadline, and on a slow disk, a PUT that's going to be queued has a list behind
@@ -233,7 +317,7 @@ test "once a lower number has been overruled or has failed, a PUT finds a free s
       set_disk_fault(:full)
       expect say("org", "SLOTS 1") == "ERR down"
       set_disk_fault(:ok)
-      scenarios.wait(5s)
+      wait(5s)
     }
 
     expect say("org", "SLOTS") == "OK 2"

@@ -42,6 +42,7 @@ type Step =
   | begin_shutdown  // It goes on until the next restart.
   | restart_after(Seconds, SlotCount)
   | order(Gift, Excuse)
+  | set_slots(SlotCount)
 
 // ## The model
 
@@ -61,7 +62,7 @@ data ModelTeam {
 }
 
 data Model {
-  slots: Int,
+  slots: Int,  // The latest number that was asked for.
   teams: List<ModelTeam> = List.filled(3, ModelTeam {}),
   queue: List<Int> = [],
   second: Int = 0,
@@ -104,8 +105,10 @@ fn Model.begin_outage(edit self) {
   }
 }
 
+fn Model.sender_count(self) -> Int { @teams.count(team => team.turn_left > 0) }
+
 fn Model.grant_turns(edit self) {
-  while not @queue.is_empty() and @teams.count(team => team.turn_left > 0) < @slots {
+  while not @queue.is_empty() and @sender_count() < @slots {
     edit team = @teams[@queue.remove(0)]
     team.turn_left = turn_seconds
     team.is_saving = false
@@ -192,6 +195,10 @@ fn Model.apply(edit self, step: Step) -> Text {
       @is_stopping = false
     }
     :order(gift, excuse) => return @order(gift, excuse)
+    :set_slots(slots) => {
+      @slots = slots
+      if @sender_count() > slots { return "not yet" }
+    }
   }
 
   "ok"
@@ -313,6 +320,7 @@ fn Server.apply(edit self, step: Step) -> Text {
     :begin_shutdown => @is_stopping = true
     :restart_after(seconds, slots) => @restart_after(seconds * 1s, slots)
     :order(gift, excuse) => return "{@state.give_order("org", instruction_of(gift, excuse.name))}"
+    :set_slots(slots) => if not @state.turns.set_slots(slots) { return "not yet" }
   }
 
   "ok"
@@ -336,6 +344,9 @@ fn expect_agreement(state: State, model: Model) {
   expect state.deadline() == Moment.from_seconds(model.deadline)
   log = state.orders.lines()
   expect log.size == model.orders.size
+  expect state.turns.capacity.slots == max(model.slots, model.sender_count())
+  expect state.turns.lowering_to
+    == if model.sender_count() > model.slots { some(model.slots) } else { none }
 
   // The timekeeper has to tick for as long as anyone's grace could run.
   needs_ticks = model.second >= model.deadline and model.teams.any(team => not team.is_closed)
@@ -413,7 +424,7 @@ test "the State agrees with the model, and keeps its rules" (slots: SlotCount, s
 fn draw_busy_step(edit rng: random.Rng) -> Step {
   team = rng.below(3)
   request = if rng.chance(0.2) { Request.replaced } else { :latest }
-  match rng.below(106) {
+  match rng.below(114) {
     0..=29 => :ask(team)
     30..=33 => :begin_save(team)
     34..=49 => :deliver(team, request, u8(rng.below(4)))
@@ -428,7 +439,8 @@ fn draw_busy_step(edit rng: random.Rng) -> Step {
     98..=99 => :restart_after(1 + rng.below(4), 1 + rng.below(3))
     100..=102 => :order(:to_team(team, 1 + rng.below(4)), :laptop)
     103 => :order(:to_all(1 + rng.below(4)), :wifi)
-    else => :order(:new_deadline(6 + rng.below(11)), :wifi)
+    104..=105 => :order(:new_deadline(6 + rng.below(11)), :wifi)
+    else => :set_slots(1 + rng.below(3))
   }
 }
 

@@ -53,6 +53,9 @@ pub fn Turns.guard_rules(self, before: Turns, edit tx: saved_state.Tx) {
   tx.guard_rule("the clock never goes back", @now() >= before.now())
   tx.guard_rule("no more teams send than there are slots", @sending_count() <= @capacity.slots)
 
+  is_filled = @sending_count() >= @capacity.slots or @next_in_line(1).is_empty()
+  tx.guard_rule("nobody waits while a slot is free", is_filled)
+
   stays_closed = @standings.all_old_rows(before.standings, it => it.place is not :closed)
   tx.guard_rule("a grace that's over stays over", stays_closed)
 }

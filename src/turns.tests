@@ -94,9 +94,11 @@ test "the rules refuse changes that no command makes" {
   before.update("cy", it => it.close_if_out_of_time(start + 1h))
 
   var after = copy before, tx = saved_state.fake_tx("", start)
-  match each(0..3) {
+  match each(0..5) {
     0 => after.counters.put(0, Counters { now: start - 1ms })
     1 => after.update("bob", it => it.begin_turn(start))
+    2 => after.capacity.slots = 2
+    3 => after.dismiss(["ann"])
     else => after.standings.put("cy", Standing(start + 2h))
   }
 
