@@ -1,6 +1,6 @@
 // Runs the built server with 300 teams that all upload after the deadline, then with a backlog of
-// lists at the deadline, with the largest list, and with the most orders. The test runner sets
-// PROGRAM and PORT.
+// lists at the deadline, with the largest list, with the most orders, and with its slots raised to
+// the most and lowered again. The test runner sets PROGRAM and PORT.
 import codec
 import exec
 import net
@@ -20,6 +20,7 @@ fn main() {
   with_server(port, "backlog", teams, Clock.now() + 6s, deadline => backlog(port, teams, deadline))
   with_server(port, "large", ["ann"], Clock.now() + 1h, _ => send_largest_list(port))
   with_server(port, "orders", teams, Clock.now() + 1h, deadline => fill_log(port, teams, deadline))
+  with_server(port, "slots", teams, Clock.now() + 1h, _ => resize(port, teams))
 }
 
 fn with_server<E>(
@@ -136,12 +137,44 @@ fn fill_log(port: net.Port, teams: [Text], deadline: Moment) {
   })
 }
 
-fn as_client(
-  port: net.Port,
-  role: Str,
-  name: Str,
-  talk: fn(edit listener.Connection) fails listener.EndReason,
-) {
+// Every team gets a turn for a piece of the largest size, and sends it once the slots are being
+// lowered.
+fn resize(port: net.Port, teams: [Text]) {
+  piece = "x".repeat(1 << 20)
+  name = name_of(piece)
+  sockets = teams.map(_ => net.connect("127.0.0.1", port))
+  var clients = sockets.map(socket => listener.wrap_outgoing(socket.id(), 60s))
+  var replies = List<Text>()
+  for i, team in teams {
+    check(ask(edit clients[i], "TEAM {token(team)}"), "OK {team}")
+    check(ask(edit clients[i], "REGISTER demo {name}"), "OK 1")
+  }
+
+  for edit client in clients { replies.push(ask(edit client, "PUT {name}")) }
+
+  check(replies[teams.size - 1], "WAIT {teams.size - 4}")
+  as_client(port, "ORGANIZER", "org", organizer => {
+    check(ask(edit organizer, "SLOTS 1000"), "OK 1000")
+    for i, reply in replies { wait_for_turn(edit clients[i], reply) }
+
+    organizer.send("SLOTS 1\n")
+    organizer.flush()
+    as_client(port, "ORGANIZER", "org", watcher => {
+      while ask(edit watcher, "SLOTS") == "OK 1000" { _ = tasks.sleep(10ms) }
+
+      check(ask(edit watcher, "SLOTS"), "OK {teams.size}")
+    })
+
+    tasks.each(edit clients, (_, client) => {
+      client.send(piece)
+      check(receive(edit client), "OK")
+    })
+
+    check(receive(edit organizer), "OK 1")
+  })
+}
+
+fn as_client<E>(port: net.Port, role: Str, name: Str, talk: fn(edit listener.Connection) fails E) {
   socket = net.connect("127.0.0.1", port)
   var client = listener.wrap_outgoing(socket.id(), 60s)
   check(ask(edit client, "{role} {token(name)}"), "OK {name}")
@@ -151,12 +184,17 @@ fn as_client(
 fn name_of(piece: Str) -> Text { "{piece.size}:{codec.hex(sha256.sha256(piece))}" }
 
 fn put(edit client: listener.Connection, piece: Str) {
-  var reply = ask(edit client, "PUT {name_of(piece)}")
+  reply = ask(edit client, "PUT {name_of(piece)}")
+  wait_for_turn(edit client, reply)
+  client.send(piece)
+  check(receive(edit client), "OK")
+}
+
+fn wait_for_turn(edit client: listener.Connection, first_reply: Str) {
+  var reply = copy first_reply
   while reply.starts_with("WAIT ") { reply = receive(edit client) }
 
   check(reply, "GO")
-  client.send(piece)
-  check(receive(edit client), "OK")
 }
 
 fn ask(edit client: listener.Connection, line: Str) -> Text {
