@@ -51,6 +51,9 @@ pub fn handle_connection(
   claim never uses Orders.lines except [serve_organizer]
   claim never uses PieceFiles.load except [serve_organizer]
 
+  // Only an organizer changes the slots.
+  claim never uses slot_changes.set except [serve_organizer]
+
   connection.mark_idle()
   caller = accounts.sign_in(connection.socket, connection.read_line(max_sign_in_line))
     else return connection.send("ERR denied\n")

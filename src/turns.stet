@@ -363,6 +363,18 @@ pub spec fn Turns.has_extended(self, before: Turns, team: TeamName, extra: Durat
 // Returns whether the number is in force yet. A slot that's in use isn't taken away until its turn
 // has ended.
 pub fn Turns.set_slots(edit self, slots: Slots) -> Bool {
+  // It's in force at once, unless more teams than that are sending.
+  claim result == ((old self).sending_count() <= slots)
+  claim if result {
+    @capacity.slots == slots and @lowering_to is none
+  } else {
+    @lowering_to == slots
+  }
+
+  // **A change of slots** cuts no turn short, and costs nobody their place or their credit.
+  claim @only_begins_turns(old self) and @serves_in_order(old self)
+  claim @now() == (old self).now() and @keeps_grace(old self) and @keeps_sums(old self)
+
   @move_slots_toward(slots)
   @grant_turns()
   @lowering_to is none
@@ -429,18 +441,7 @@ pub fn Turns.has_slot_for(self, team: TeamName, askers: [TeamName], resizes: [Sl
 
 fn Turns.grant_turns(edit self) {
   claim every team: TeamName { @ticket_of(team) == (old self).ticket_of(team) }
-
-  // Nobody gets a turn while a team with an earlier ticket is left waiting.
-  claim every team: TeamName {
-    every other: TeamName {
-      if (old self).first_ticket(team) is some(first)
-          and @first_ticket(team) is none
-          and @first_ticket(other) is some(waiting) {
-        first <= waiting
-      }
-    }
-  }
-
+  claim @only_begins_turns(old self) and @serves_in_order(old self)
   claim @now() == (old self).now() and @keeps_grace(old self) and @keeps_sums(old self)
 
   if @lowering_to is some(slots) { @move_slots_toward(slots) }
@@ -453,6 +454,33 @@ fn Turns.grant_turns(edit self) {
     }
 
     @update(team, it => it.begin_turn(now))
+  }
+}
+
+// Whether nobody has got a turn while a team with an earlier ticket is left waiting.
+spec fn Turns.serves_in_order(self, before: Turns) -> Bool {
+  every team: TeamName {
+    every other: TeamName {
+      if before.first_ticket(team) is some(first)
+          and @first_ticket(team) is none
+          and @first_ticket(other) is some(waiting) {
+        first <= waiting
+      }
+    }
+  }
+}
+
+// Whether each team stands just as it did `before`, unless it has gone from the queue to its turn
+// and been credited with its wait.
+spec fn Turns.only_begins_turns(self, before: Turns) -> Bool {
+  every team: TeamName {
+    @standing_of(team) == before.standing_of(team)
+      or (before.standing_of(team) is some(was)
+        and was.place is :queued(since, _, ticket)
+        and @standing_of(team) is some(standing)
+        and standing.place == :sending(@now(), ticket)
+        and standing.grace_ends == was.grace_ends + (@now() - since)
+        and standing.time_queued == was.time_queued + (@now() - since))
   }
 }
 
