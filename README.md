@@ -16,7 +16,7 @@ Keep the data on a fast local disk, since time lost to a slow one isn't repaid. 
 | Option | Default | |
 |-|-|-|
 | `--grace` | 10m | How long a team may go on after the deadline, not counting its waits |
-| `--slots` | 4 | How many teams may send at once |
+| `--slots` | 4 | How many teams may send at once. `SLOTS n` changes it until the next restart |
 | `--turn` | 2m | How long a team may take to send one piece |
 | `--quota` | 20000 | How many MiB of different pieces each team may list, from 1 to 20000. Drafts count. The disk needs room for every team's quota |
 | `--data` | data | The folder for the submissions. Its grace is fixed at its first start, and only `POSTPONE` moves its deadline |
@@ -35,6 +35,22 @@ The report has each team's name, its official entry, whether that can still chan
     OK 2
     ann 1 provisional Entry 1 is the latest timely one, and is complete.
     bob none provisional Nothing was registered before the deadline.
+
+## Changing the slots
+The right number of slots depends on the venue's network, so as an organizer you can change it during the rush:
+
+    > SLOTS
+    OK 4
+    > SLOTS 8
+    OK 8
+
+**Raise it** if teams are queued while pieces arrive quickly and the link has room to spare. The new slots go at once to the front of the queue. Each team that's sending takes about 1 MiB of the server's memory.
+
+**Lower it** if pieces are slow, or turns end in `ERR turn_over`. Grace runs while a team sends, but not while it waits, so too many slots cost teams more than too few. In a trial with 40 teams on one shared link, all of them finished with 4 slots, and none with 16.
+
+**Lowering cuts no turn short.** If more teams are sending than the new number, no turn begins, and the reply waits until enough have ended. That can take a whole `--turn`, so give orders on a second connection meanwhile. There, `SLOTS` shows the number falling, and another number overrules the waiting one, which gets `ERR replaced`. Older versions of the server may refuse a folder in which a `SLOTS n` has had to wait.
+
+**A restart forgets the change,** and goes by `--slots`. A change of slots isn't an order, and isn't on the record.
 
 ## If the network fails
 The server repays its own outages, but it can't see the venue's. As an organizer, ask who is running out, and give them more time:
@@ -74,6 +90,8 @@ A request is one line of words. The reply is `OK …` or `ERR word`, and a listi
 | | `EXTEND team seconds reason` | `OK order`. It adds 1 to 86400 seconds to the grace of a team that isn't closed, or with `*`, of all such teams |
 | | `POSTPONE time reason` | `OK order`. Before the deadline, it moves that and every grace later, by up to 24 hours. The time is written as for `--deadline` |
 | | `LOG` | A listing of the orders, oldest first, with when each was given and by whom |
+| | `SLOTS` | `OK n`, with how many teams may send at once |
+| | `SLOTS n` | `OK n`, once that number, from 1 to 1000, is saved and in force. It works after the deadline too, and is safe to repeat |
 | either | `TIME` | `OK now deadline` |
 
 Anything that arrives on a connection whose `PUT` is still queued ends that `PUT` at once with `ERR replaced`, and begins the next request. The team keeps the credit for its wait, but gives up its place, even if that request is another `PUT`. Whatever arrives once the turn is granted is the piece's bytes, so a request that crosses with `GO` is lost, as is one behind a `PUT` that finds a free slot. **Send lists on a second connection.**
@@ -103,23 +121,24 @@ The proofs take the store's word for how its tables work, and say nothing of a c
 **Proved of one step**
 - The event's clock reaches the deadline with the first change that's asked for at or after it, however long each waits for the store, and `REGISTER` can't skip that step. That such a change waits for the timely lists and postponements, and that the clock keeps up afterward, are only tested.
 - A timely list within the quotas becomes the team's latest entry. A repeat of the latest is confirmed at any time. Any other timely list is refused. Adding up a team's use and comparing it with `--quota` is only tested.
-- A team that has time left is never refused a place in the queue. Neither the clock nor another team's asking or leaving takes it out, except for its turn. Turns go to the earliest tickets. Numbering the tickets, and filling every free slot, are only tested.
+- A team that has time left is never refused a place in the queue. Neither the clock nor another team's asking or leaving takes it out, except for its turn. Turns go to the earliest tickets. Numbering the tickets is only tested.
+- A change of slots leaves every team just as it was, except for those that go from the front of the queue to their turn, with the credit for their wait. The number is in force at once unless more teams than that are sending. That it then comes into force as their turns end, and that the reply waits for it, are only tested.
 - A restart leaves a minute, or the whole `--grace` if that's less, to each team that had grace left when the time was last saved. That nobody gains more than that is only tested.
 - An order that's accepted is put on the record, and a repeat changes nothing. An extension adds its seconds to just the teams that it names and that aren't closed. A postponement moves every grace as far as the deadline. Neither changes anyone's place, turn, waits or repayments. Which requests are refused is only tested.
 - Once a listed piece's bytes are saved, it's stored unless its team is closed, and counts for every entry that lacked it. The clock doesn't end a turn whose piece is marked as being saved. Marking it is only tested.
 - `PUT` succeeds only if the piece was already stored, or once its bytes and the change that records them have been saved.
 - A piece's bytes are saved, or read back for an organizer, only if they have its size and checksum. That's checked on every call, and the proof is that the check can't be skipped.
-- A team's commands run as the team that signed in, and only an organizer gets the report, `PENDING`, `LOG` or a file. Checking a token, and that only organizers can give orders, are only tested.
+- A team's commands run as the team that signed in, and only an organizer gets the report, `PENDING`, `LOG` or a file, or can change the slots. Checking a token, and that only organizers can give orders, are only tested.
 - What `MISSING` and `STATUS` say, and whether `PUT` wants a piece, don't depend on any other team's lists or pieces. That leaves out timing and the queue, which shows that others are sending. For `REGISTER`'s reply, it's only tested.
 
-**Checked at every change,** which isn't saved if it fails: `--grace` never changes, the deadline is only moved later, by an order and before it has passed, and no more teams send than there are slots. Several of the proved rules are checked there too.
+**Checked at every change,** which isn't saved if it fails: `--grace` never changes, the deadline is only moved later, by an order and before it has passed, no more teams send than there are slots in force, and nobody waits while one is free. Several of the proved rules are checked there too.
 
-**Only tested:** repaying outages and lost turns, timeouts, the limit on connections, parsing, what `PENDING` lists, that a connection joins and leaves the queue at the right moments, that a request behind a queued `PUT` is answered and isn't made late, and that confirmed lists, pieces and orders survive crashes and disk faults. The rules are compared with a second-by-second model, in runs that mix queueing with stalls, failed saves, shutdowns, stale requests, orders and restarts. The built server is run with 300 teams at once, with a backlog of lists at the deadline, with the largest list, with 1,000 orders, and with more connections than it has room for.
+**Only tested:** repaying outages and lost turns, timeouts, the limit on connections, parsing, what `PENDING` lists, that a connection joins and leaves the queue at the right moments, that a request behind a queued `PUT` is answered and isn't made late, and that confirmed lists, pieces and orders survive crashes and disk faults. The rules are compared with a second-by-second model, in runs that mix queueing with stalls, failed saves, shutdowns, stale requests, orders, changes of slots and restarts. The built server is run with 300 teams at once, with a backlog of lists at the deadline, with the largest list, with 1,000 orders, with its slots raised to 1,000 and lowered while 300 teams send, and with more connections than it has room for.
 
-**Only tried by hand:** once the server's memory is nearly full, a new list gets `ERR down`, but listed pieces are still accepted. A team's lists can take about 8 MB.
+**Only tried by hand:** once the server's memory is nearly full, a new list gets `ERR down`, but listed pieces are still accepted. A team's lists can take about 8 MB. With 1,000 teams each sending a piece of 1 MiB at once, the server took 1.1 GB.
 
 ## In src/
-- **talk** handles a connection, **protocol** and **manifest** parse its lines, **accounts** signs it in, **sessions** limits how many a team has, **upload** runs a `PUT`, and its **clerk** asks the store for the turn.
-- **state** is what's saved. Its **submissions** hold each team's **history** of entries, its **turns** hold each team's **standing** in the queue, and its **orders** record the time that organizers gave. **piece_files** keeps the bytes, **saves** knows which are on their way to the disk and whether the store has just failed, **unsettled** knows who has joined or left the queue since it was saved, **timekeeper** keeps the clock moving, and **list_line** holds it at the deadline until the timely lists and postponements are in.
+- **talk** handles a connection, **protocol** and **manifest** parse its lines, **accounts** signs it in, **sessions** limits how many a team has, **upload** runs a `PUT`, and its **clerk** asks the store for the turn. **slot_changes** runs a `SLOTS n`.
+- **state** is what's saved. Its **submissions** hold each team's **history** of entries, its **turns** hold each team's **standing** in the queue, and its **orders** record the time that organizers gave. **piece_files** keeps the bytes, **saves** knows which are on their way to the disk and whether the store has just failed, **unsettled** knows who has joined or left the queue since it was saved and which numbers of slots are on their way, **timekeeper** keeps the clock moving, and **list_line** holds it at the deadline until the timely lists and postponements are in.
 - **verdict** picks the official entry, and **report** explains it.
 - **state_spec** and **submissions_spec** state what's proved of the saved data, and **proofs/** has their lemmas. **privacy** proves that teams can't see each other's work.
