@@ -109,24 +109,26 @@ A team keeps the 8 connections that it has used most lately. Any others get `ERR
 ## How sure it is
 The proofs take the store's word for how its tables work, and say nothing of a call that panics, whose change isn't saved.
 
+Times below go by the *event's clock*, which is the machine's time as it was last saved, and never goes back. A piece is *stored* once the server has recorded that it arrived. No proof covers its file after that: if the file is damaged or removed, the entry still counts as complete, and only `FETCH` notices.
+
 **Proved of every change to the saved data,** starting from an empty folder (src/state_spec.stet). That includes restarts, ticks of the clock, and any command that's added later.
 - A list is added only while the event's clock is before the deadline. It's never changed or removed.
 - A piece is stored only if it's on one of its own team's lists, and that team hadn't been closed. It stays stored.
-- Time in the queue uses up none of a team's grace, going by the event's clock, and no change shortens anyone's. A team is closed only once it has none left, and then stays closed. That a team gets no *more* than it's owed, and is closed on time, is only tested.
+- Time in the queue uses up none of a team's grace, and no change shortens anyone's. A team is closed only once it has no grace left, and then stays closed. That a team gets no *more* than it's owed, and is closed on time, is only tested.
 - An entry is marked complete exactly when all of its pieces are stored. The official entry is the latest such entry, and there's one whenever any is complete.
-- A final verdict never changes, and registration never reopens, given the check on the deadline below. Putting a verdict into words is only tested.
+- A final verdict never changes, and registration never reopens. Both rely on the deadline's check under "Checked at every change". That a verdict becomes final on time, and its wording, are only tested.
 - An order is never changed or removed.
 - A team's grace ends at the deadline, plus `--grace`, plus its recorded waits and repayments, plus the extensions that reached it, unless that's some 18,000 years off. That `STATUS` shows those, and no other team's orders, is only tested.
 
-**Proved of one step**
-- The event's clock reaches the deadline with the first change that's asked for at or after it, however long each waits for the store, and `REGISTER` can't skip that step. That such a change waits for the timely lists and postponements, and that the clock keeps up afterward, are only tested.
+**Proved of one step.** That each request runs the right step, with the values that it gave, and gets that step's answer, is only tested.
+- Registration closes with the first change that's asked for at or after the deadline, even if that's a `REGISTER`. It goes by when each was asked for, and not by when it's saved. That such a change waits for the timely lists and postponements, and that the event's clock keeps up afterward, are only tested.
 - A timely list within the quotas becomes the team's latest entry. A repeat of the latest is confirmed at any time. Any other timely list is refused. Adding up a team's use and comparing it with `--quota` is only tested.
-- A team that has time left is never refused a place in the queue. Neither the clock nor another team's asking or leaving takes it out, except for its turn. Turns go to the earliest tickets. Numbering the tickets is only tested.
-- A change of slots leaves every team just as it was, except for those that go from the front of the queue to their turn, with the credit for their wait. The number is in force at once unless more teams than that are sending. That it then comes into force as their turns end, and that the reply waits for it, are only tested.
+- A team that has time left is never refused a place in the queue. Neither the clock nor another team's asking or leaving takes it out, except for its turn. Turns go to the front of the queue. That the queue is in the order that teams asked is only tested.
+- A change of slots leaves every team just as it was, except for those that go from the front of the queue to their turn, with the credit for their wait. The number is in force at once unless more teams than that are sending. The rest is only tested: that a lower number comes into force as turns end, that none begins meanwhile, that the reply waits for it, and that a number stays in force until it's changed.
 - A restart leaves a minute, or the whole `--grace` if that's less, to each team that had grace left when the time was last saved. That nobody gains more than that is only tested.
-- An order that's accepted is put on the record, and a repeat changes nothing. An extension adds its seconds to just the teams that it names and that aren't closed. A postponement moves every grace as far as the deadline. Neither changes anyone's place, turn, waits or repayments. Which requests are refused is only tested.
-- Once a listed piece's bytes are saved, it's stored unless its team is closed, and counts for every entry that lacked it. The clock doesn't end a turn whose piece is marked as being saved. Marking it is only tested.
-- `PUT` succeeds only if the piece was already stored, or once its bytes and the change that records them have been saved.
+- An order that's accepted is put on the record, and a repeat changes nothing. An extension adds its seconds to just the teams that it names and that aren't closed. A postponement moves every grace as far as the deadline. Neither changes anyone's place, turn, waits or repayments. Which requests are refused, and the name and time on the record, are only tested.
+- Once a listed piece's bytes are saved, it's stored unless its team is closed, and counts for every entry that lacked it. A turn doesn't run out while its piece is known to be on its way to the disk. Keeping track of those pieces is only tested.
+- `PUT` succeeds only if the piece was already stored, or once its bytes have been saved. That the piece has been recorded as stored by then is only tested.
 - A piece's bytes are saved, or read back for an organizer, only if they have its size and checksum. That's checked on every call, and the proof is that the check can't be skipped.
 - A team's commands run as the team that signed in, and only an organizer gets the report, `PENDING`, `LOG` or a file, or can change the slots. Checking a token, and that only organizers can give orders, are only tested.
 - What `MISSING` and `STATUS` say, and whether `PUT` wants a piece, don't depend on any other team's lists or pieces. That leaves out timing and the queue, which shows that others are sending. For `REGISTER`'s reply, it's only tested.
