@@ -6,8 +6,8 @@ import ./scenes { register, send, sign_in, with_server, without_fractions }
 
 pub const teams: List<Text> = ["ann", "bob", "cat"]
 
-// Starts the server, with a second organizer, at 16:49:00.
-pub fn with_event(flags: [Str] = [], scene: fn()) {
+// Starts the server, with a second organizer, at the time of day in `begins`.
+pub fn with_event(flags: [Str] = [], begins: Str = "16:49:00", scene: fn()) {
   var settings: List<Str> = [
     "TEAMS=ann:ann-0123456789abcdef,bob:bob-0123456789abcdef,cat:cat-0123456789abcdef",
     "ORGANIZERS=org:org-0123456789abcdef,pat:pat-0123456789abcdef",
@@ -16,14 +16,14 @@ pub fn with_event(flags: [Str] = [], scene: fn()) {
   ]
   settings.extend(flags)
   with_server(settings, () => {
-    move_clock(time_until("16:49:00"))
+    move_clock(time_until(begins))
     scene()
   })
 }
 
 // Each team has registered the piece "one" as entry 1, and hasn't sent it.
-pub fn with_entries(scene: fn()) {
-  with_event(() => {
+pub fn with_entries(flags: [Str] = [], begins: Str = "16:49:00", scene: fn()) {
+  with_event(flags, begins, () => {
     for team in teams {
       sign_in([team])
       expect register(team, ["one"]) == "OK 1"
