@@ -134,6 +134,19 @@ pub spec fn Standing.keeps_grace(self, was: Standing, now: Moment) -> Bool {
     }
 }
 
+// Whether a team has gained just what it's owed for a stop at `stopped`: its wait until then, any
+// time that the stop took after the deadline, and at most the turn that was interrupted.
+pub spec fn Standing.is_made_up(self, was: Standing, stopped: Moment, taken: Duration) -> Bool {
+  late = max(taken, 0s)
+  match was.place {
+    :away => @grace_ends == was.grace_ends + late
+    :queued(since, _, _) => @grace_ends == was.grace_ends + (stopped + late - since)
+    :sending(since, _) =>
+      was.grace_ends + late <= @grace_ends <= was.grace_ends + max(stopped - since, 0s) + late
+    :closed => self == was
+  }
+}
+
 pub spec fn Standing.has_time_left(self, now: Moment) -> Bool {
   @place is not :closed and @time_left(now) > 0s
 }

@@ -96,6 +96,14 @@ fn Model.pass_second(edit self, is_down: Bool) {
   @second += 1
 }
 
+// Before the deadline, a server that's stopped gives nobody anything, even if they were queued.
+fn Model.pass_stopped_second(edit self) {
+  if @second >= @deadline { return @pass_second(is_down: true) }
+  for edit team in @teams { team.seconds_left -= 1 }
+
+  @second += 1
+}
+
 fn Model.begin_outage(edit self) {
   for edit team in @teams {
     if team.turn_left == 0 { continue }
@@ -182,7 +190,7 @@ fn Model.apply(edit self, step: Step) -> Text {
     }
     :restart_after(seconds, slots) => {
       @begin_outage()
-      for _ in 0..seconds { @pass_second(is_down: true) }
+      for _ in 0..seconds { @pass_stopped_second() }
       for team in 0..3 { @disconnect(team) }
       for edit team in @teams {
         while not team.is_closed and 0 < team.seconds_left < min(60, grace_seconds) {
@@ -348,8 +356,9 @@ fn expect_agreement(state: State, model: Model) {
   expect state.turns.lowering_to
     == if model.sender_count() > model.slots { some(model.slots) } else { none }
 
-  // The timekeeper has to tick for as long as anyone's grace could run.
-  needs_ticks = model.second >= model.deadline and model.teams.any(team => not team.is_closed)
+  // The timekeeper has to tick for as long as anyone's grace could run, or anyone waits.
+  needs_ticks = not model.queue.is_empty()
+    or (model.second >= model.deadline and model.teams.any(team => not team.is_closed))
   is_overdue = model.teams.any(team => team.turn_left > 0 and team.is_overdue)
   expect state.turns.is_due(now) == (needs_ticks or is_overdue)
 

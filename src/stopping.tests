@@ -1,7 +1,8 @@
 // Scenes in which the server stops while a team is queued.
-import server/scenarios { kill, start }
-import ./evening { at, grace_of, say, teams, with_entries }
-import ./scenes { ask, piece, sign_in }
+import time
+import server/scenarios { kill, power_loss, send_sigterm, start, wait }
+import ./evening { at, full, grace_of, say, teams, with_entries }
+import ./scenes { ask, piece, send, sign_in }
 
 with scenarios
 
@@ -54,5 +55,54 @@ test "a stop that's all after the deadline counts as a wait for a team that was 
       "grace open ends 17:21:00 waited 602s repaid 58s",
       "grace open ends 17:21:00 waited 0s repaid 660s",
     ]
+  })
+}
+
+type Stop = crash | power_cut | shutdown
+type AskSecond = Int where -40 <= it <= 5  // from the deadline
+type WaitTenths = Int where 0 <= it <= 250
+type StopSeconds = Int where 0 <= it <= 100
+
+fn moment(text: Str) -> Moment { time.parse(text) else panic("the time is valid") }
+
+fn now() -> Moment { Moment.from_ms(scenarios.checkpoint().at) }
+
+fn extra_grace(team: Str) -> Duration {
+  connection = "{team}-2"
+  sign_in([connection])
+  status = send(connection, "STATUS")
+  ["grace", _, "ends", end, ..] = status.lines()[3].words().list() else panic("it has a grace")
+  moment(end) - moment(full("17:10:00"))
+}
+
+test "however and whenever it stops, a team gains its real wait and what's after the deadline" (
+  stop: Stop,
+  asks: AskSecond,
+  waits: WaitTenths,
+  outage: StopSeconds,
+) {
+  with_entries(begins: "16:59:15", () => {
+    deadline = moment(full("17:00:00"))
+    sign_in(["ann", "bob"])
+    wait(deadline + asks * 1s - now())
+    expect ask("ann", "one") == "GO"
+    asked = now()
+    expect ask("bob", "one") == "WAIT 1"
+    wait(waits * 100ms)
+    stopped = now()
+    match stop {
+      :crash => kill()
+      :power_cut => power_loss()
+      :shutdown => send_sigterm()
+    }
+
+    // A queued team is still waiting during the seconds that a shutdown takes.
+    exited = now()
+    wait(outage * 1s)
+    start([])
+    late = max(now() - max(stopped, deadline), 0s)
+    closing = max(min(exited, deadline) - stopped, 0s)
+    expect -2s <= extra_grace("bob") - (stopped - asked) - late <= closing + 100ms
+    expect -100ms <= extra_grace("cat") - late <= if stopped > deadline { 2s } else { 0s }
   })
 }

@@ -127,6 +127,14 @@ pub fn Turns.restart(edit self, deadline: Moment, capacity: Capacity, time: Mome
     }
   }
 
+  // **A stop** gives nobody the part of it that's before the deadline.
+  claim every team: TeamName {
+    if (old self).standing_of(team) is some(was) {
+      @standing_of(team) is some(standing)
+        and standing.is_made_up(was, (old self).now(), time - max((old self).now(), deadline))
+    }
+  }
+
   @deadline = deadline
   @repay_turns(time)
   @repay_everyone(@grace_used_by(time))
