@@ -19,6 +19,7 @@
 13. No order shortens anyone's time, reopens registration or a closed team, or changes a final verdict.
 14. Once `SLOTS n` is confirmed, and until the number next changes, I'm not left waiting while fewer than n teams are sending.
 15. A change of slots never costs me my place in the queue, or the credit for my wait.
+16. Time that the server spends stopped before the deadline adds to nobody's grace, and my real wait still counts.
 
 ## Other rules
 - A list or a `POSTPONE` is timely if the server has read its whole line before the deadline, even if it's saved later. The deadline's own moment is late. A connection's lines are read one at a time, so one that's behind a list, an order or a `SLOTS n` isn't read until that is answered.
@@ -29,6 +30,8 @@
 - A piece that a team has sent counts for all of that team's entries, and for no other team's.
 - Grace runs while a team is sending, idle or disconnected.
 - Waiting before the deadline extends grace too.
+- A team that's queued when the server stops is credited with its wait until then, and with any part of the stop that's after the deadline. A stall of a server that's still running counts as a wait, even before the deadline.
+- A crash is taken to have happened when the time was last saved. While anyone is queued or any grace is running, that's within 2 seconds, unless the disk was slow or failing.
 - A team that asks before its grace ends gets that whole turn, so its last piece may arrive up to `--turn` later. Once a piece has arrived, its turn lasts until it's saved. If an outage ends a request, the team has to ask again.
 - A turn is for one piece, and is lost after 30 seconds of silence. Part of a piece isn't kept, so a team on a very slow link should list small pieces.
 - A team has one request for a turn at a time. A newer `PUT` on another connection takes over its place in the queue, or ends its turn and joins the back. Closing the connection gives up either.

@@ -21,7 +21,7 @@ Keep the data on a fast local disk, since time lost to a slow one isn't repaid. 
 | `--quota` | 20000 | How many MiB of different pieces each team may list, from 1 to 20000. Drafts count. The disk needs room for every team's quota |
 | `--data` | data | The folder for the submissions. Its grace is fixed at its first start, and only `POSTPONE` moves its deadline |
 
-After a crash or a shutdown, start it again on the same folder. The outage is repaid, and each team that had grace left has at least a minute to come back, or the whole `--grace` if that's less. `--deadline` may be any that the event has had, and the latest is kept.
+After a crash or a shutdown, start it again on the same folder. The part of the outage that's after the deadline is repaid, and each team that had grace left has at least a minute to come back, or the whole `--grace` if that's less. `--deadline` may be any that the event has had, and the latest is kept.
 
 In another terminal, submit some files with the example client, and read the report:
 
@@ -114,7 +114,7 @@ Times below go by the *event's clock*, which is the machine's time as it was las
 **Proved of every change to the saved data,** starting from an empty folder (src/state_spec.stet). That includes restarts, ticks of the clock, and any command that's added later.
 - A list is added only while the event's clock is before the deadline. It's never changed or removed.
 - A piece is stored only if it's on one of its own team's lists, and that team hadn't been closed. It stays stored.
-- Time in the queue uses up none of a team's grace, and no change shortens anyone's. A team is closed only once it has no grace left, and then stays closed. That a team gets no *more* than it's owed, and is closed on time, is only tested.
+- Time in the queue uses up none of a team's grace, and no change shortens anyone's. The one exception is that a change which ends every request, as a restart does, needn't credit a queued team with the time since the last change, up to the deadline. A team is closed only once it has no grace left, and then stays closed. That a running server gives a team no *more* than it's owed, and closes it on time, is only tested.
 - An entry is marked complete exactly when all of its pieces are stored. The official entry is the latest such entry, and there's one whenever any is complete.
 - A final verdict never changes, and registration never reopens. Both rely on the deadline's check under "Checked at every change". That a verdict becomes final on time, and its wording, are only tested.
 - An order is never changed or removed.
@@ -125,7 +125,8 @@ Times below go by the *event's clock*, which is the machine's time as it was las
 - A timely list within the quotas becomes the team's latest entry. A repeat of the latest is confirmed at any time. Any other timely list is refused. Adding up a team's use and comparing it with `--quota` is only tested.
 - A team that has time left is never refused a place in the queue. Neither the clock nor another team's asking or leaving takes it out, except for its turn. Turns go to the front of the queue. That the queue is in the order that teams asked is only tested.
 - A change of slots leaves every team just as it was, except for those that go from the front of the queue to their turn, with the credit for their wait. The number is in force at once unless more teams than that are sending. The rest is only tested: that a lower number comes into force as turns end, that none begins meanwhile, that the reply waits for it, and that a number stays in force until it's changed.
-- A restart leaves a minute, or the whole `--grace` if that's less, to each team that had grace left when the time was last saved. That nobody gains more than that is only tested.
+- A restart gives each team its wait until the time was last saved, the part of the stop that's after the deadline, at most the turn that was interrupted, and nothing for the stop before the deadline. That the time is saved every second while a team waits is only tested.
+- It then leaves a minute, or the whole `--grace` if that's less, to each team that had grace left when the time was last saved. That this step gives nobody more is only tested.
 - An order that's accepted is put on the record, and a repeat changes nothing. An extension adds its seconds to just the teams that it names and that aren't closed. A postponement moves every grace as far as the deadline. Neither changes anyone's place, turn, waits or repayments. Which requests are refused, and the name and time on the record, are only tested.
 - Once a listed piece's bytes are saved, it's stored unless its team is closed, and counts for every entry that lacked it. A turn doesn't run out while its piece is known to be on its way to the disk. Keeping track of those pieces is only tested.
 - `PUT` succeeds only if the piece was already stored, or once its bytes have been saved. That the piece has been recorded as stored by then is only tested.

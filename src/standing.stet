@@ -141,14 +141,28 @@ pub spec fn Standing.is_made_up(self, was: Standing, stopped: Moment, taken: Dur
   match was.place {
     :away => @grace_ends == was.grace_ends + late
     :queued(since, _, _) => @grace_ends == was.grace_ends + (stopped + late - since)
-    :sending(since, _) =>
-      was.grace_ends + late <= @grace_ends <= was.grace_ends + max(stopped - since, 0s) + late
+    :sending(_, _) =>
+      was.grace_ends + late <= @grace_ends <= was.grace_ends + was.current_turn(stopped) + late
     :closed => self == was
   }
 }
 
+pub spec fn Standing.current_turn(self, now: Moment) -> Duration {
+  if @place is :sending(since, _) { max(now - since, 0s) } else { 0s }
+}
+
+pub spec fn Standing.is_repaid(self, was: Standing, lost: Duration) -> Bool {
+  @grace_ends
+    == if was.place is :away | :sending(_, _) { was.grace_ends + lost } else { was.grace_ends }
+}
+
 pub spec fn Standing.has_time_left(self, now: Moment) -> Bool {
   @place is not :closed and @time_left(now) > 0s
+}
+
+// Whether a team's grace goes on past both `now` and the deadline, even if it waits no longer.
+pub spec fn Standing.has_grace_left(self, now: Moment, deadline: Moment) -> Bool {
+  @place is not :closed and @runs_out(now) > max(now, deadline)
 }
 
 // When a team's grace ends, if it isn't queued after `now`.

@@ -34,13 +34,13 @@ spec fn State.is_closed(self, team: TeamName) -> Bool {
 }
 
 spec fn State.has_grace_left(self, team: TeamName, deadline: Moment) -> Bool {
-  @turns.standing_of(team) is some(standing) and standing.has_time_left(max(@turns.now(), deadline))
+  @turns.standing_of(team) is some(standing) and standing.has_grace_left(@turns.now(), deadline)
 }
 
 pub spec fn State.may_follow(self, before: State) -> Bool {
   @adds_only_timely_lists(before)
     and @stores_only_listed_pieces(before)
-    and @turns.keeps_grace(before.turns)               // Rule 3
+    and @keeps_grace(before)
     and @submissions.keeps_all_of(before.submissions)  // Rules 1 and 5
     and @orders.keeps_all_of(before.orders)            // Rule 11
 }
@@ -55,6 +55,13 @@ spec fn State.adds_only_timely_lists(self, before: State) -> Bool {
       }
     }
   }
+}
+
+// Rule 3.
+spec fn State.keeps_grace(self, before: State) -> Bool {
+  @turns.keeps_grace(before.turns)
+    or (@schedule is some(schedule)
+      and @turns.keeps_grace_over_stop(before.turns, schedule.deadline))
 }
 
 // Rule 2. The team has to have listed the piece itself, and its grace can't be over.

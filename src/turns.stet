@@ -31,8 +31,8 @@ data Counters {
   last_outage_end: Moment = Moment.epoch(),  // Turns have been repaid up to here.
 }
 
-// While anyone's grace is running, the time is saved every second. A gap longer than this means
-// that the server wasn't working.
+// While anyone's grace is running, or anyone is queued, the time is saved every second. After the
+// deadline, a gap longer than this means that the server wasn't working.
 pub const max_gap = 5s
 
 pub type Turns {
@@ -65,6 +65,19 @@ pub spec fn Turns.keeps_grace(self, before: Turns) -> Bool {
   @now() >= before.now() and every team: TeamName {
     if before.standing_of(team) is some(was) {
       @standing_of(team) is some(standing) and standing.keeps_grace(was, @now())
+    }
+  }
+}
+
+// The same for a restart, which ends every request. A wait counts until the stop, and for the part
+// of it that's after the deadline.
+pub spec fn Turns.keeps_grace_over_stop(self, before: Turns, deadline: Moment) -> Bool {
+  counted = before.now() + max(@now() - max(before.now(), deadline), 0s)
+  @now() >= before.now() and every team: TeamName {
+    if before.standing_of(team) is some(was) {
+      @standing_of(team) is some(standing)
+        and standing.ticket() is none
+        and standing.keeps_grace(was, counted)
     }
   }
 }
@@ -115,12 +128,13 @@ pub fn Turns.enroll(edit self, team: TeamName, grace_ends: Moment) {
 
 // Empties the queue and ends every turn, since their connections ended with the last run.
 pub fn Turns.restart(edit self, deadline: Moment, capacity: Capacity, time: Moment) {
-  claim @now() == max(time, (old self).now()) and @keeps_grace(old self) and @keeps_sums(old self)
+  claim @now() == max(time, (old self).now()) and @keeps_sums(old self)
+  claim @keeps_grace_over_stop(old self, deadline)
 
   // However long the server was stopped, a team that had grace left still has some.
   claim every team: TeamName {
     if (old self).standing_of(team) is some(was)
-        and was.has_time_left(max((old self).now(), deadline)) {
+        and was.has_grace_left((old self).now(), deadline) {
       @standing_of(team) is some(standing)
         and standing.place is :away
         and standing.grace_ends >= @now() + 1us
@@ -136,15 +150,20 @@ pub fn Turns.restart(edit self, deadline: Moment, capacity: Capacity, time: Mome
   }
 
   @deadline = deadline
+  lost = @grace_used_by(time)
   @repay_turns(time)
-  @repay_everyone(@grace_used_by(time))
-  _ = @set_clock(time)
-  @capacity = capacity
-  @lowering_to = none
+  @repay_everyone(lost)
+
+  // A wait goes on only for the part of the stop that's after the deadline.
+  _ = @set_clock(@now() + lost)
   @dismiss(@standings.all_by(it => it.queued).keys())
   prove every team: TeamName { @first_ticket(team) is none }
   @dismiss(@standings.all_by(it => it.sending).keys())
   prove every team: TeamName { @ticket_of(team) is none }
+
+  _ = @set_clock(time)
+  @capacity = capacity
+  @lowering_to = none
 }
 
 // ## Time
@@ -193,7 +212,8 @@ fn Turns.dismiss(edit self, teams: [TeamName]) {
   claim every team: TeamName {
     if teams.has(team) and (old self).standing_of(team) is some(was) {
       @standing_of(team) is some(standing)
-        and standing.place == if was.place is :closed { :closed } else { :away }
+        and standing.place == (if was.place is :closed { :closed } else { :away })
+        and standing.grace_ends == was.grace_ends + was.current_wait(@now())
     }
   }
 
@@ -213,8 +233,9 @@ fn Turns.end_graces(edit self) {
   }
 }
 
-// Returns whether a turn has run out, or anyone's grace may be running.
+// Returns whether a turn has run out, anyone's grace may be running, or a stop would lose a wait.
 pub fn Turns.is_due(self, now: Moment) -> Bool {
+  if not @next_in_line(1).is_empty() { return true }
   if now < @deadline { return not @overdue_senders(now).is_empty() }
   @sending_count() > 0 or @standings.all_by(it => it.away).count() > 0
 }
@@ -235,12 +256,23 @@ fn Turns.grace_used_by(self, time: Moment) -> Duration { max(time - max(@now(), 
 fn Turns.repay_everyone(edit self, lost: Duration) {
   claim @only_adds_grace(old self) and @keeps_sums(old self)
   claim every team: TeamName {
-    if (old self).standing_of(team) is some(was) and was.place is :away | :sending(_, _) {
-      @standing_of(team) is some(standing) and standing.grace_ends >= was.grace_ends + lost
+    if (old self).standing_of(team) is some(was) {
+      @standing_of(team) is some(standing) and standing.is_repaid(was, lost)
     }
   }
 
-  for team in @standings.all().keys() { @update(team, it => it.repay(lost)) }
+  teams = @standings.all().keys()
+  for done, team in teams {
+    invariant every other: TeamName {
+      if (old self).standing_of(other) is some(was) {
+        @standing_of(other) is some(standing)
+          and if teams[..done].has(other) { standing.is_repaid(was, lost) } else { standing == was }
+      }
+    }
+
+    prove not teams[..done].has(team)
+    @update(team, it => it.repay(lost))
+  }
 }
 
 // Leaves at least `least` to each team that has some time left, and isn't queued or closed.
@@ -260,9 +292,18 @@ pub fn Turns.top_up_everyone(edit self, least: Duration) {
 
 // An outage may have cost each sender its piece.
 fn Turns.repay_turns(edit self, outage_end: Moment) {
-  claim @only_adds_grace(old self) and @keeps_sums(old self)
+  claim @only_adds_grace(old self) and @keeps_sums(old self) and @repays_only_turns(old self)
 
-  for team in @standings.all_by(it => it.sending).keys() { @repay_turn(team) }
+  teams = @standings.all().keys()
+  for done, team in teams {
+    invariant @repays_only_turns(old self)
+    invariant every other: TeamName {
+      teams[..done].has(other) or @standing_of(other) == (old self).standing_of(other)
+    }
+
+    prove not teams[..done].has(team)
+    @repay_turn(team)
+  }
 
   @counters.put(0, Counters { ..@current_counters(), last_outage_end: max(outage_end, @now()) })
 }
@@ -281,6 +322,16 @@ spec fn Turns.only_adds_grace(self, before: Turns) -> Bool {
         and standing.place == was.place
         and standing.grace_ends >= was.grace_ends
         and (was.place is not :closed or standing == was)
+    }
+  }
+}
+
+// Whether nobody has gained more than the time that its turn has taken.
+spec fn Turns.repays_only_turns(self, before: Turns) -> Bool {
+  every team: TeamName {
+    if before.standing_of(team) is some(was) {
+      @standing_of(team) is some(standing)
+        and standing.grace_ends <= was.grace_ends + was.current_turn(before.now())
     }
   }
 }

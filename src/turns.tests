@@ -33,10 +33,11 @@ test "turns go in the order that teams asked, as slots come free" {
 
 test "a turn that goes on too long passes to the next team, which is repaid its wait" {
   var turns = turns_with(slots: 2)
-  for team in ["ann", "bob", "cy"] { _ = turns.ask(team) }
+  for team in ["ann", "bob"] { _ = turns.ask(team) }
 
-  expect turns.senders() == ["ann", "bob"] and not turns.is_due(start + 20s - 1ms)
-  expect turns.is_due(start + 20s)
+  expect not turns.is_due(start + 20s - 1ms) and turns.is_due(start + 20s)
+  _ = turns.ask("cy")
+  expect turns.senders() == ["ann", "bob"]
   turns.advance(start + 20s)
   expect turns.senders() == ["cy"]
 
@@ -52,14 +53,11 @@ test "an outage is repaid from the deadline on, and only once to a team that was
   for team in ["ann", "bob"] { _ = turns.ask(team) }
 
   later = start + 1h
-  if each(true, false) {
-    turns.advance(later)
-  } else {
-    turns.restart(start + 30s, turns.capacity, later)
-  }
+  is_running = each(true, false)
+  if is_running { turns.advance(later) } else { turns.restart(start + 30s, turns.capacity, later) }
 
   expect turns.standing("ann").time_left(later) == 30s
-  expect turns.standing("bob").time_left(later) == 35s
+  expect turns.standing("bob").time_left(later) == if is_running { 35s } else { 30s }
   expect turns.standing("cy").time_left(later) == 30s
 }
 
