@@ -34,6 +34,12 @@ pub fn receive(connection: Str) -> Text {
   send_bytes(connection, "").lines().filter(line => not line.starts_with("WAIT")).join("\n")
 }
 
+// The same, but it doesn't wait.
+pub fn arrived(connection: Str) -> Text {
+  text = write_bytes(connection, "", 1ms).bytes().utf8_lossy()
+  text.lines().filter(line => not line.starts_with("WAIT")).join("\n")
+}
+
 // Opens a connection for each name. The part before any dash says who signs in, so "ann-2" is a
 // second connection of ann's.
 pub fn sign_in(connections: [Str]) {

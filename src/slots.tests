@@ -4,7 +4,7 @@ import server/scenarios {
   close, kill, send_sigterm, set_disk_fault, start, wait, write_bytes, write_bytes_until,
 }
 import ./evening { at, grace_of, say, with_event }
-import ./scenes { ask, piece, receive, register, send, send_bytes, sign_in }
+import ./scenes { arrived, ask, piece, receive, register, send, send_bytes, sign_in }
 
 with scenarios
 
@@ -60,12 +60,6 @@ test "a change of slots can be repeated, and isn't an order" {
 // Sends a line, and returns what arrives at once.
 fn send_briefly(connection: Str, line: Str) -> Text {
   write_bytes(connection, "{line}\n", 100ms).bytes().utf8_lossy().trim_end()
-}
-
-// Returns what has arrived, without the reminders of a team's position.
-fn arrived(connection: Str) -> Text {
-  text = write_bytes(connection, "", 1ms).bytes().utf8_lossy()
-  text.lines().filter(line => not line.starts_with("WAIT")).join("\n")
 }
 
 // At 17:01:00 each team asks for a turn, and the first `slots` of them get one.
