@@ -20,6 +20,7 @@
 14. Once `SLOTS n` is confirmed, and until the number next changes, I'm not left waiting while fewer than n teams are sending.
 15. A change of slots never costs me my place in the queue, or the credit for my wait.
 16. Time that the server spends stopped before the deadline adds to nobody's grace, and my real wait still counts.
+17. No request that has ended keeps me waiting.
 
 ## Other rules
 - A list or a `POSTPONE` is timely if the server has read its whole line before the deadline, even if it's saved later. The deadline's own moment is late. A connection's lines are read one at a time, so one that's behind a list, an order or a `SLOTS n` isn't read until that is answered.
@@ -35,6 +36,7 @@
 - A team that asks before its grace ends gets that whole turn, so its last piece may arrive up to `--turn` later. Once a piece has arrived, its turn lasts until it's saved. If an outage ends a request, the team has to ask again.
 - A turn is for one piece, and is lost after 30 seconds of silence. Part of a piece isn't kept, so a team on a very slow link should list small pieces.
 - A team has one request for a turn at a time. A newer `PUT` on another connection takes over its place in the queue, or ends its turn and joins the back. Closing the connection gives up either.
+- However a `PUT` ends, its place or slot is free within 2 seconds, or if writes are failing, within 5 seconds of their working again. On a slow disk, it takes as long as a save does. The team keeps its credit and repayments, and a wait counts until its end is saved.
 - Ending a queued `PUT` never waits for the disk. Before the deadline, or while a timely `POSTPONE` is being saved, a `PUT` that isn't saved yet counts as queued if other teams hold, or have asked for, every slot. That goes by a lower number of slots as soon as one is asked for. One that was queued stays so until its `GO` is sent.
 - After the deadline, every team that isn't closed is repaid the time that the server was stopped, stalled for over 5 seconds, or known to be unable to save pieces or changes. Only the part of a stall that's after the deadline counts toward those 5.
 - A restart first repays the outage. Then each team that isn't closed and has some time left, even an idle one, is repaid enough to have a minute, or `--grace` if that's less. Every restart does that, but a first start or an outage with no restart doesn't.

@@ -23,9 +23,9 @@ const retry_interval = 100ms
 unique type Request { team: TeamName, ticket: Ticket } cleanup release(team, ticket)
 
 fn release(team: TeamName, ticket: Ticket) {
-  // If this isn't saved, the turn still ends when its time is up.
   state.change(state => state.turns.release(team, ticket)) catch e {
-    Log.line("can't end {team}'s turn: {e}")
+    Log.line("can't end {team}'s turn yet: {e}")
+    unsettled.withdraw(team, ticket)
   }
 }
 
