@@ -188,3 +188,26 @@ test "while the disk is full, only a repeat is confirmed" {
     expect grace_of("bob") == "grace open ends 17:15:00 waited 0s repaid 0s"
   })
 }
+
+// ## Units
+
+test "an extension whose reason begins with a unit of time is refused" {
+  with_entries(() => {
+    at("16:50:00")
+    for rest in ["bob 10 minutes for wifi", "* 1 Hour, wifi down", "bob 5 min.", "* 1 day storm"] {
+      expect say("org", "EXTEND {rest}") == "ERR bad"
+    }
+
+    expect say("org", "LOG") == "OK 0"
+    for i, line in [
+      "EXTEND bob 600 seconds for wifi",
+      "EXTEND bob 60 wifi down 10 minutes",
+      "EXTEND bob 60 h264 export failed",
+      "POSTPONE 2027-03-01T17:01:00Z hour lost",
+    ] {
+      expect say("org", line) == "OK {i + 1}"
+    }
+
+    expect grace_of("bob") == "grace open ends 17:23:00 waited 0s repaid 0s"
+  })
+}
