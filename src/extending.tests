@@ -1,8 +1,15 @@
 // Scenes in which organizers extend a team's grace.
 import tasks
+import time
+import server/rules
+import server/saved_state
 import server/scenarios { kill, set_disk_fault, start, wait }
 import ./evening { at, grace_of, say, with_entries }
+import ./main
+import ./orders { Instruction }
 import ./scenes { ask, put, receive, register, send, send_bytes, sign_in }
+import ./schedule { Capacity, Schedule }
+import ./state { database }
 
 with scenarios
 
@@ -209,5 +216,81 @@ test "an extension whose reason begins with a unit of time is refused" {
     }
 
     expect grace_of("bob") == "grace open ends 17:23:00 waited 0s repaid 0s"
+  })
+}
+
+// Returns the word with capitals where `capitals` has its bits.
+fn recase(word: Str, capitals: u8) -> Text {
+  List
+    .filled_by(word.size, i => {
+      if (capitals >> i) & 1 == 1 { word[i..i + 1].upper_ascii() } else { copy word[i..i + 1] }
+    })
+    .join("")
+}
+
+table Mark  | text: Str {
+  dot       | "."
+  comma     | ","
+  colon     | ":"
+  semicolon | ";"
+}
+
+type Marks = List<Mark> where it.size <= 3
+type Unit = Int where 0 <= it < 13
+
+test "a unit is refused however it's written, and no other reason is" (
+  unit: Unit,
+  capitals: u8,
+  marks: Marks,
+  has_more: Bool,
+) {
+  units = "m min mins minute minutes h hr hrs hour hours d day days".words().list()
+  word = recase(units[unit], capitals)
+  tail = marks.map(mark => mark.text).join("") + (if has_more { " of wifi" } else { "" })
+  with_entries(() => {
+    // It's the form that's wrong, so the team doesn't matter.
+    for target in ["bob", "*", "nobody"] {
+      expect say("org", "EXTEND {target} 10 \t{word}{tail}") == "ERR bad"
+    }
+
+    others = ["{word}x", "x{word}", ".{word}", "{word}!", "{word}.x", "for {word}", "s", "weeks"]
+    for i, other in others {
+      expect say("org", "EXTEND bob 1 {other}{tail}") == "OK {i + 1}"
+    }
+
+    expect say("org", "POSTPONE 2027-03-01T17:01:00Z {word}{tail}") == "OK 9"
+    expect grace_of("bob") == "grace open ends 17:11:08 waited 0s repaid 0s"
+  })
+}
+
+// Records an order as a version that allowed units would have.
+fn record_older_order() {
+  with saved_state.Store = database.open_in("data", saved_state.Options {}) {
+    database.upkeep().run(() => {
+      deadline = time.parse(scenes.deadline) else panic("the deadline is valid")
+      state.start(Schedule { deadline, grace: 10m }, Capacity { slots: 1, turn: 2m }, ["bob"])
+      order = Instruction { action: :extend(:team("bob"), 10), reason: "minutes for wifi" }
+      _ = database.change(rules.no_caller(), (state, _) => state.give_order("org", order))
+    })
+  }
+}
+
+fn run_after_older_version() -> u8 {
+  record_older_order() catch _ { panic("the order is valid") }
+  main.main()
+}
+
+test "an order with a unit that's already on the record stays, and its repeat is confirmed" {
+  settings: List<Str> = [
+    "TEAMS=bob:bob-0123456789abcdef",
+    "ORGANIZERS=org:org-0123456789abcdef",
+    "--listen=127.0.0.1:8090",
+    "--deadline=2027-03-01T09:01:00Z",
+  ]
+  scenarios.run(run_after_older_version, settings: settings, () => {
+    expect say("org", "EXTEND bob 10 minutes for wifi") == "OK 1"
+    expect say("org", "EXTEND bob 20 minutes for wifi") == "ERR bad"
+    expect say("org", "LOG") == "OK 1\norder 1 09:00:00 org EXTEND bob 10 minutes for wifi"
+    expect grace_of("bob") == "grace open ends 09:11:10 waited 0s repaid 0s"
   })
 }
