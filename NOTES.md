@@ -50,6 +50,7 @@
 - A team that's removed from TEAMS can't sign in, but stays in the report and in `PENDING`, and orders still reach it.
 - An order that isn't a repeat gets the first refusal that applies: `bad` for its form, then `late`, `missing` or `grace_over`, then `bad` for a time that's out of range, and then `quota`.
 - A repeat is known by the value of its seconds or time, however that's written. Its reason has to match exactly, apart from the spacing.
+- An `EXTEND` with a unit that an older version recorded stays in force, as seconds, and its repeat gets its number.
 - `EXTEND` reaches a team that isn't closed even if it has nothing left to send. Its verdict stays as it is.
 - Like `EXPLAIN`, `PENDING` takes a team for closed only once that's saved, which is normally within a second of its grace's end.
 - While a `SLOTS n` waits for turns to end, the number in force is how many teams are still sending, so it falls as each turn ends. That goes on if the organizer hangs up. Asking for that number stops it there.

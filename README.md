@@ -104,6 +104,8 @@ A team's *use* is the total size of the different pieces on all of its lists, dr
 
 An order's reason is the rest of its words, joined by single spaces: 1 to 200 printable ASCII characters. If a reply is lost, any organizer can send the same request at any time, and gets the earlier order's number. To give the same again, use another reason. An event may have 1,000 orders.
 
+`EXTEND` always counts in seconds. So it gets `ERR bad` if its reason's first word is `m`, `min`, `mins`, `minute`, `minutes`, `h`, `hr`, `hrs`, `hour`, `hours`, `d`, `day` or `days`, ignoring the word's case and any of `. , : ;` at its end. No other unit is noticed: `EXTEND bob 2 weeks` gives 2 seconds.
+
 A team keeps the 8 connections that it has used most lately. Any others get `ERR busy` once they're between requests, and so does a new one while the team has 16.
 
 ## How sure it is

@@ -6,6 +6,12 @@ import ./rejection { Rejection }
 
 const max_orders = 1_000
 
+const units: List<Text> = [
+  "m", "min", "mins", "minute", "minutes", "h", "hr", "hrs", "hour", "hours", "d", "day", "days",
+]
+
+const punctuation = ascii_set(".,:;")
+
 // Orders count from 1, oldest first.
 pub type OrderNumber = Int where it >= 1
 
@@ -17,6 +23,12 @@ pub type Action = extend(target: Target, seconds: Seconds) | postpone(deadline: 
 
 // What an organizer asks for. One that equals an earlier order's is a repeat.
 pub data Instruction { action: Action, reason: Reason }
+
+// Returns whether it's an extension that reads as if its seconds were minutes, hours or days.
+pub fn Instruction.has_unit(self) -> Bool {
+  (first_word, _) = @reason.cut(' ')
+  @action is :extend(_, _) and units.has(first_word.trim_end_chars(punctuation).lower_ascii())
+}
 
 pub data Order {
   instruction: Instruction,

@@ -185,6 +185,9 @@ fn serve_organizer(
 fn give_order(organizer: Str, instruction: Instruction) -> OrderNumber {
   // A repeat of one that's saved is confirmed even while the store is failing.
   if database.state().orders.find(instruction) is some(earlier) { return earlier }
+
+  // The parser can't refuse this, since an older version may have put it on the record.
+  if instruction.has_unit() { fail Rejection.bad }
   errand = if instruction.action is :postpone(_) { Errand.postponement } else { :other }
   state.change(errand, state => state.give_order(organizer, instruction))
 }
