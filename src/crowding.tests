@@ -85,3 +85,38 @@ test "an organizer may have any number of connections" {
     for connection in connections { expect send(connection, "REPORT").starts_with("OK 3") }
   })
 }
+
+// ## Which connection goes
+
+fn is_dropped(connection: Str) -> Bool {
+  reply = write_bytes(connection, "", 1ms)
+  reply.bytes().ends_with("ERR busy\n") and reply.is_closed()
+}
+
+test "a list that's arriving outlasts its team's idle connections" {
+  with_server(() => {
+    sign_in(["ann"])
+    line = "REGISTER demo {List.filled_by(20, i => piece("{i}")).join(" ")}\n"
+    idle = names("ann", 8)
+    var reply = List<u8>()
+    for i, part in line.bytes.chunks(100).list() {
+      reply.extend(write_bytes("ann", part, if i < 8 { 1ms } else { 100ms }).bytes())
+      if i < 8 { sign_in([idle[i]]) }  // This takes 100 ms.
+    }
+
+    expect reply == "OK 1\n"
+    expect is_dropped(idle[0]) and idle[1..].all(connection => is_open(connection))
+  })
+}
+
+test "half-sent lines that have gone silent make room" {
+  with_server(() => {
+    for connection in names("bob", 20) {
+      sign_in([connection])
+      _ = write_bytes(connection, "REGISTER de", 1ms)
+    }
+
+    sign_in(["bob"])
+    expect register("bob", ["one"]) == "OK 1"
+  })
+}
