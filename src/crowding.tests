@@ -120,3 +120,53 @@ test "half-sent lines that have gone silent make room" {
     expect register("bob", ["one"]) == "OK 1"
   })
 }
+
+type Rank = Int where 0 <= it <= 9  // among ann's connections, with the latest heard from first
+type Move = connect | trickle(Rank) | finish_line(Rank) | begin_put(Rank)
+
+data Link { name: Text, is_in_put: Bool = false }
+
+test "just the connections that have been silent longest are dropped, whatever the bytes were" (
+  moves: List<Move>,
+  is_queued: Bool,
+) {
+  contents = "x".repeat(100)
+  with_server(() => {
+    sign_in(["bob"] + names("ann", 8).map(name => name[..]))
+    for team in ["bob", "ann-7"] { expect register(team, [contents]) == "OK 1" }
+
+    if is_queued { expect ask("bob", contents) == "GO" }
+    var links = names("ann", 8).reversed().map(name => Link { name })
+    round = moves.first_items(12)
+    for step, move in round + round + round {
+      var link = match move {
+        :connect => Link { name: "ann-new{step}" }
+        :trickle(rank) | :finish_line(rank) | :begin_put(rank) =>
+          links.remove(min(rank, links.size - 1))
+      }
+
+      if move is :connect {
+        sign_in([link.name])
+      } else if move is :trickle(_) or link.is_in_put {
+        // This is part of a line or of a piece, and it ends a PUT that's queued.
+        _ = write_bytes(link.name, " ", 10ms)
+        if is_queued { link.is_in_put = false }
+      } else if move is :finish_line(_) {
+        expect send(link.name, "TIME").starts_with("OK ")
+      } else {
+        // An earlier PUT ends with no bytes of its own, and a sender's connection is closed.
+        expect ask(link.name, contents) == if is_queued { "WAIT 1" } else { "GO" }
+        links.retain(other => is_queued or not other.is_in_put)
+        for edit other in links { other.is_in_put = false }
+
+        link.is_in_put = true
+      }
+
+      links.insert(0, link)
+      for rank in reverse 0..links.size {
+        goes = rank >= 8 and not links[rank].is_in_put
+        expect if goes { is_dropped(links.remove(rank).name) } else { is_open(links[rank].name) }
+      }
+    }
+  })
+}
