@@ -21,6 +21,7 @@
 15. A change of slots never costs me my place in the queue, or the credit for my wait.
 16. Time that the server spends stopped before the deadline adds to nobody's grace, and my real wait still counts.
 17. No request that has ended keeps me waiting.
+18. My arriving list is never dropped while an idle connection of mine has been silent longer.
 
 ## Other rules
 - A list or a `POSTPONE` is timely if the server has read its whole line before the deadline, even if it's saved later. The deadline's own moment is late. A connection's lines are read one at a time, so one that's behind a list, an order or a `SLOTS n` isn't read until that is answered.
@@ -56,4 +57,5 @@
 - While a `SLOTS n` waits for turns to end, the number in force is how many teams are still sending, so it falls as each turn ends. That goes on if the organizer hangs up. Asking for that number stops it there.
 - `--slots` may be over 1000, though `SLOTS n` may not.
 - A team's name is 1 to 40 of `a-z 0-9 - _`. A file's is 1 to 100 of `A-Z a-z 0-9 . - _`, and can't begin with a dot or a dash. A file can't be empty.
+- A reply doesn't count as using a connection. Bytes that arrive while it's waiting for the disk count from when they're read.
 - A connection is closed after 10 idle minutes, or if one line takes 5 minutes to arrive.

@@ -106,7 +106,7 @@ An order's reason is the rest of its words, joined by single spaces: 1 to 200 pr
 
 `EXTEND` always counts in seconds. So it gets `ERR bad` if its reason's first word is `m`, `min`, `mins`, `minute`, `minutes`, `h`, `hr`, `hrs`, `hour`, `hours`, `d`, `day` or `days`, ignoring the word's case and any of `. , : ;` at its end. No other unit is noticed: `EXTEND bob 2 weeks` gives 2 seconds.
 
-A team keeps the 8 connections that it has used most lately. Any others get `ERR busy` once they're between requests, and so does a new one while the team has 16.
+A team keeps the 8 connections on which bytes have arrived most lately, even if those were only part of a line or of a piece. So the one that has been silent longest goes first. It gets `ERR busy`, even with half a line sent, but not until a request that it has made is answered. A new connection gets `ERR busy` while the team has 16.
 
 ## How sure it is
 The proofs take the store's word for how its tables work, and say nothing of a call that panics, whose change isn't saved.
@@ -138,7 +138,7 @@ Times below go by the *event's clock*, which is the machine's time as it was las
 
 **Checked at every change,** which isn't saved if it fails: `--grace` never changes, the deadline is only moved later, by an order and before it has passed, no more teams send than there are slots in force, and nobody waits while one is free. Several of the proved rules are checked there too.
 
-**Only tested:** repaying outages and lost turns, timeouts, the limit on connections, parsing, what `PENDING` lists, that a connection joins and leaves the queue at the right moments, even while writes fail, that a request behind a queued `PUT` is answered and isn't made late, and that confirmed lists, pieces and orders survive crashes and disk faults. The rules are compared with a second-by-second model, in runs that mix queueing with stalls, failed saves, shutdowns, stale requests, orders, changes of slots and restarts. The built server is run with 300 teams at once, with a backlog of lists at the deadline, with the largest list, with 1,000 orders, with its slots raised to 1,000 and lowered while 300 teams send, and with more connections than it has room for.
+**Only tested:** repaying outages and lost turns, timeouts, the limit on connections and which one goes, parsing, what `PENDING` lists, that a connection joins and leaves the queue at the right moments, even while writes fail, that a request behind a queued `PUT` is answered and isn't made late, and that confirmed lists, pieces and orders survive crashes and disk faults. The rules are compared with a second-by-second model, in runs that mix queueing with stalls, failed saves, shutdowns, stale requests, orders, changes of slots and restarts. The built server is run with 300 teams at once, with a backlog of lists at the deadline, with the largest list, with 1,000 orders, with its slots raised to 1,000 and lowered while 300 teams send, and with more connections than it has room for.
 
 **Only tried by hand:** once the server's memory is nearly full, a new list gets `ERR down`, but listed pieces are still accepted. A team's lists can take about 8 MB. With 1,000 teams each sending a piece of 1 MiB at once, the server took 1.1 GB.
 

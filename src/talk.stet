@@ -57,7 +57,7 @@ pub fn handle_connection(
   connection.mark_idle()
   caller = accounts.sign_in(connection.socket, connection.read_line(max_sign_in_line))
     else return connection.send("ERR denied\n")
-  session = Session.open(caller) else fail listener.EndReason.full
+  session = Session.open(caller, connection) else fail listener.EndReason.full
   match caller {
     :team(name) => connection.send("OK {name}\n")
     :organizer(name) => connection.send("OK {name}\n")

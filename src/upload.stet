@@ -9,6 +9,7 @@ import ./manifest { Piece }
 import ./piece_files { PieceFiles, Saved }
 import ./rejection { Rejection }
 import ./saves
+import ./sessions
 import ./standing { Place, Ticket }
 import ./state { database }
 import ./submissions { Submissions }
@@ -54,6 +55,9 @@ pub fn put(edit connection: listener.Connection, files: PieceFiles, team: TeamNa
       or any record(saved, _) returned _ { saved.team == team and saved.piece == piece }
   }
 
+  // Whatever arrives meanwhile counts as a use of the connection.
+  claim never uses listener.Connection.wait_for_input_or except [sessions.wait_for_input_or]
+
   if not database.state().submissions.needs(team, piece) { return }
   Admission { ticket, was_queued } = ask_for_turn(edit connection, team)
   request = Request { team, ticket }
@@ -89,7 +93,16 @@ fn record(saved: Saved, ticket: Ticket) {
 fn ask_for_turn(edit connection: listener.Connection, team: TeamName) -> Admission {
   clerk.ask(team, key => {
     // A client that has only stopped sending still gets its answer.
-    _ = connection.wait_for_input_or(key, forever, clerk.is_answered) catch :closed { return }
+    _ = sessions.wait_for_input_or(
+      edit connection,
+      team,
+      key,
+      forever,
+      clerk.is_answered,
+    ) catch :closed {
+      return
+    }
+
     may_be_timely = Clock.now() < database.state().deadline() or list_line.has_postponement()
     if clerk.is_answered() or not may_be_timely { return }
     if not database.state().turns.has_slot_for(team, unsettled.askers(), unsettled.resizes()) {
@@ -108,18 +121,16 @@ fn wait_for_turn(edit connection: listener.Connection, request: Request, was_que
         connection.send("WAIT {database.state().turns.position(first)}\n")
         connection.flush()
       }
-      else => return not (was_queued and has_input(edit connection, news.key))
+      else => return not (was_queued and has_input(edit connection, request.team, news.key))
     }
 
-    if connection.wait_for_input_or(news.key, reminder_interval, () => news.is_due()) is :input {
-      return false
-    }
+    if request.wait(edit connection, news, reminder_interval) is :input { return false }
   }
 }
 
 // This includes what has reached the machine, but hasn't been read yet.
-fn has_input(edit connection: listener.Connection, key: tasks.Notify) -> Bool {
-  connection.wait_for_input_or(key, 0s, () => false) is :input
+fn has_input(edit connection: listener.Connection, team: TeamName, key: tasks.Notify) -> Bool {
+  sessions.wait_for_input_or(edit connection, team, key, 0s, () => false) is :input
 }
 
 fn read_piece(edit connection: listener.Connection, request: Request, size: Int) -> List<u8> {
@@ -127,7 +138,7 @@ fn read_piece(edit connection: listener.Connection, request: Request, size: Int)
   while bytes.size < size {
     news = request.watch()
     if request.place() is none { fail Rejection.turn_over }
-    match connection.wait_for_input_or(news.key, max_silence, () => news.is_due()) {
+    match request.wait(edit connection, news, max_silence) {
       :input => bytes.append(connection.read_some(size - bytes.size))
       :condition_met => {}
       :timed_out => fail Rejection.turn_over
@@ -147,4 +158,14 @@ fn Request.place(self) -> Place? {
 fn Request.watch(self) -> saved_state.Watch {
   place = database.state().turns.standing(@team).place
   database.watch(state => state.turns.standing(@team).place != place)
+}
+
+// Waits for input, or until `news` is due.
+fn Request.wait(
+  self,
+  edit connection: listener.Connection,
+  news: saved_state.Watch,
+  timeout: Duration,
+) -> listener.InputWaitResult {
+  sessions.wait_for_input_or(edit connection, @team, news.key, timeout, () => news.is_due())
 }
