@@ -20,7 +20,7 @@
 14. Once `SLOTS n` is confirmed, and until the number next changes, I'm not left waiting while fewer than n teams are sending.
 15. A change of slots never costs me my place in the queue, or the credit for my wait.
 16. Time that the server spends stopped before the deadline adds to nobody's grace, and my real wait still counts.
-17. No request that has ended keeps me waiting.
+17. If I stay queued, I'm never skipped, and no request that has ended keeps me waiting.
 18. My arriving list is never dropped while an idle connection of mine has been silent longer.
 
 ## Other rules
@@ -35,6 +35,8 @@
 - A team that's queued when the server stops is credited with its wait until then, and with any part of the stop that's after the deadline. A stall of a server that's still running counts as a wait, even before the deadline.
 - A crash is taken to have happened when the time was last saved. While anyone is queued or any grace is running, that's within 2 seconds, unless the disk was slow or failing.
 - A team that asks before its grace ends gets that whole turn, so its last piece may arrive up to `--turn` later. Once a piece has arrived, its turn lasts until it's saved. If an outage ends a request, the team has to ask again.
+- `--turn` counts from when the turn has been saved, which is when `GO` is sent, so a slow or stalled disk takes none of it before then.
+- A queued `PUT` gets `ERR replaced` only if its team sent another `PUT`, or something behind it. If its client has stopped reading, so that `GO` can't be sent, its turn still runs out. It then gets `ERR turn_over`, as it does if a newer `PUT` came and went meanwhile.
 - A turn is for one piece, and is lost after 30 seconds of silence. Part of a piece isn't kept, so a team on a very slow link should list small pieces.
 - A team has one request for a turn at a time. A newer `PUT` on another connection takes over its place in the queue, or ends its turn and joins the back. Closing the connection gives up either.
 - However a `PUT` ends, its place or slot is free within 2 seconds, or if writes are failing, within 5 seconds of their working again. On a slow disk, it takes as long as a save does. The team keeps its credit and repayments, and a wait counts until its end is saved.

@@ -17,7 +17,7 @@ Keep the data on a fast local disk, since time lost to a slow one isn't repaid. 
 |-|-|-|
 | `--grace` | 10m | How long a team may go on after the deadline, not counting its waits |
 | `--slots` | 4 | How many teams may send at once. `SLOTS n` changes it until the next restart |
-| `--turn` | 2m | How long a team may take to send one piece |
+| `--turn` | 2m | How long a team may take to send one piece, from its `GO` |
 | `--quota` | 20000 | How many MiB of different pieces each team may list, from 1 to 20000. Drafts count. The disk needs room for every team's quota |
 | `--data` | data | The folder for the submissions. Its grace is fixed at its first start, and only `POSTPONE` moves its deadline |
 
@@ -130,7 +130,7 @@ Times below go by the *event's clock*, which is the machine's time as it was las
 - A restart gives each team its wait until the time was last saved, the part of the stop that's after the deadline, at most the turn that was interrupted, and nothing for the stop before the deadline. That the time is saved every second while a team waits is only tested.
 - It then leaves a minute, or the whole `--grace` if that's less, to each team that had grace left when the time was last saved. That this step gives nobody more is only tested.
 - An order that's accepted is put on the record, and a repeat changes nothing. An extension adds its seconds to just the teams that it names and that aren't closed. A postponement moves every grace as far as the deadline. Neither changes anyone's place, turn, waits or repayments. Which requests are refused, and the name and time on the record, are only tested.
-- Once a listed piece's bytes are saved, it's stored unless its team is closed, and counts for every entry that lacked it. A turn doesn't run out while its piece is known to be on its way to the disk. Keeping track of those pieces is only tested.
+- Once a listed piece's bytes are saved, it's stored unless its team is closed, and counts for every entry that lacked it. The clock ends only a turn that's listed as spent, and none is listed before it has been seen on disk, or while its piece is known to be on its way there. Keeping track of those turns and pieces, and that each turn gets a whole `--turn` from its `GO`, are only tested.
 - `PUT` succeeds only if the piece was already stored, or once its bytes have been saved. That the piece has been recorded as stored by then is only tested.
 - A piece's bytes are saved, or read back for an organizer, only if they have its size and checksum. That's checked on every call, and the proof is that the check can't be skipped.
 - A team's commands run as the team that signed in, and only an organizer gets the report, `PENDING`, `LOG` or a file, or can change the slots. Checking a token, and that only organizers can give orders, are only tested.
@@ -144,6 +144,6 @@ Times below go by the *event's clock*, which is the machine's time as it was las
 
 ## In src/
 - **talk** handles a connection, **protocol** and **manifest** parse its lines, **accounts** signs it in, **sessions** limits how many a team has, **upload** runs a `PUT`, and its **clerk** asks the store for the turn. **slot_changes** runs a `SLOTS n`.
-- **state** is what's saved. Its **submissions** hold each team's **history** of entries, its **turns** hold each team's **standing** in the queue, and its **orders** record the time that organizers gave. **piece_files** keeps the bytes, **saves** knows which are on their way to the disk and whether the store has just failed, **unsettled** knows who has joined or left the queue since it was saved and which numbers of slots are on their way, **timekeeper** keeps the clock moving, and **list_line** holds it at the deadline until the timely lists and postponements are in.
+- **state** is what's saved. Its **submissions** hold each team's **history** of entries, its **turns** hold each team's **standing** in the queue, and its **orders** record the time that organizers gave. **piece_files** keeps the bytes, **saves** knows which are on their way to the disk, how long each turn has been saved and whether the store has just failed, **unsettled** knows who has joined or left the queue since it was saved and which numbers of slots are on their way, **timekeeper** keeps the clock moving, and **list_line** holds it at the deadline until the timely lists and postponements are in.
 - **verdict** picks the official entry, and **report** explains it.
 - **state_spec** and **submissions_spec** state what's proved of the saved data, and **proofs/** has their lemmas. **privacy** proves that teams can't see each other's work.

@@ -86,14 +86,14 @@ pub fn change<T: Copy + Owned, E: Copy + Owned>(
 
   // Nobody can connect during a shutdown, or get a turn while the store fails.
   is_down = listener.is_draining() or saves.has_failed_since(saved_time)
-  saving = saves.tickets()
+  spent = saves.spent_turns(time - database.state().turns.capacity.turn)
   withdrawals = unsettled.withdrawals()
   _place = list_line.enter(errand, () => time < database.state().deadline())
 
   outcome = database.change(rules.no_caller(), (state, tx) => {
     // Otherwise a tick, which adds no data, could use up grace while every request is refused.
     tx.allow_when_full()
-    state.catch_up(time, saved_time, is_down, saving)
+    state.catch_up(time, saved_time, is_down, spent)
     state.turns.release_all(withdrawals)
     apply(edit state)
   }) catch error.Error(failure) {
@@ -167,12 +167,12 @@ pub fn State.start(
 //
 // While its last move isn't on disk, it goes no further than the deadline. So if the disk stalls,
 // no grace runs, and the first change afterward sees the whole stall.
-fn State.catch_up(edit self, time: Moment, saved_time: Moment, is_down: Bool, saving: [Ticket]) {
+fn State.catch_up(edit self, time: Moment, saved_time: Moment, is_down: Bool, spent: [Ticket]) {
   // The event's clock reaches the deadline with the first request that isn't before it.
   claim @is_before_deadline() == ((old self).is_before_deadline() and time < @deadline())
 
   reached = if @turns.now() == saved_time { time } else { min(time, @deadline()) }
-  @turns.advance(reached, is_down, saving)
+  @turns.advance(reached, is_down, spent)
 }
 
 // Returns the entry's number, or none if it's too late.

@@ -298,7 +298,9 @@ fn Server.restart_after(edit self, gap: Duration, slots: SlotCount) {
 }
 
 fn Server.tick_after(edit self, gap: Duration) {
-  @state.turns.advance(@state.turns.now() + gap, @is_stopping, @saving)
+  // Here a turn is on disk as soon as it's granted.
+  spent = @state.turns.turn_tickets().keys().filter(ticket => not @saving.has(ticket))
+  @state.turns.advance(@state.turns.now() + gap, @is_stopping, spent)
 }
 
 fn Server.apply(edit self, step: Step) -> Text {

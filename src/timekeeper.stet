@@ -2,6 +2,7 @@
 // show when the server was last working.
 import tasks
 import ./piece_files { PieceFiles }
+import ./saves
 import ./state { database }
 import ./unsettled
 
@@ -25,6 +26,9 @@ fn keep_time(files: PieceFiles) {
 }
 
 fn tick(files: PieceFiles) {
+  // A connection that can't be written to never gets as far as timing its own turn.
+  saves.note_turns(database.state().turns.turn_tickets())
+
   if database.state().turns.is_storage_down() and files.has_room() {
     state.change(state => state.turns.mark_storage_up())
   } else if database.state().turns.is_due(Clock.now()) {

@@ -176,16 +176,16 @@ fn Turns.set_clock(edit self, time: Moment) -> Moment {
 }
 
 // Moves the clock on, and ends the turns and the graces that have run out. `is_down` says that the
-// server hasn't been working, however briefly. `saving` has the tickets whose pieces have arrived.
-pub fn Turns.advance(edit self, time: Moment, is_down: Bool = false, saving: [Ticket] = []) {
+// server hasn't been working, however briefly. Only a turn whose ticket is in `spent` can run out.
+pub fn Turns.advance(edit self, time: Moment, is_down: Bool = false, spent: [Ticket] = []) {
   // However long a team waits, it leaves the queue only for its turn.
   claim every team: TeamName {
     if (old self).first_ticket(team) is not none { @ticket_of(team) == (old self).ticket_of(team) }
   }
 
-  // A team isn't closed while its piece is being saved.
+  // No other request ends, so a team isn't skipped, or closed while its piece is being saved.
   claim every team: TeamName {
-    if (old self).ticket_of(team) is some(ticket) and saving.has(ticket) {
+    if (old self).ticket_of(team) is some(ticket) and not spent.has(ticket) {
       @ticket_of(team) == ticket
     }
   }
@@ -198,7 +198,7 @@ pub fn Turns.advance(edit self, time: Moment, is_down: Bool = false, saving: [Ti
   if is_outage or @is_storage_down() { @repay_everyone(gap) }
 
   now = @set_clock(time)
-  @dismiss(@overdue_senders(now).filter(team => not @holds_any(team, saving)))
+  @dismiss(@overdue_senders(now).filter(team => @holds_any(team, spent)))
   @end_graces()
   @grant_turns()
 }
@@ -242,6 +242,11 @@ pub fn Turns.is_due(self, now: Moment) -> Bool {
 
 fn Turns.overdue_senders(self, now: Moment) -> List<TeamName> {
   @standings.all_by(it => it.sending).through(now - @capacity.turn).keys()
+}
+
+// Returns the tickets of the teams that are sending.
+pub fn Turns.turn_tickets(self) -> Set<Ticket> {
+  Set.of(@standings.all_by(it => it.sending).keys().filter_map(team => @standing(team).ticket()))
 }
 
 fn Turns.holds_any(self, team: TeamName, tickets: [Ticket]) -> Bool {

@@ -13,7 +13,9 @@ fn Turns.senders(self) -> List<TeamName> { @standings.all_by(it => it.sending).k
 
 // Lets time pass as it does in a server that's working.
 fn Turns.run_until(edit self, time: Moment) {
-  while @now() < time { @advance(min(@now() + 1s, time)) }
+  while @now() < time {
+    @advance(min(@now() + 1s, time), spent: @turn_tickets().keys())
+  }
 }
 
 test "turns go in the order that teams asked, as slots come free" {
@@ -38,7 +40,7 @@ test "a turn that goes on too long passes to the next team, which is repaid its 
   expect not turns.is_due(start + 20s - 1ms) and turns.is_due(start + 20s)
   _ = turns.ask("cy")
   expect turns.senders() == ["ann", "bob"]
-  turns.advance(start + 20s)
+  turns.advance(start + 20s, spent: turns.turn_tickets().keys())
   expect turns.senders() == ["cy"]
 
   turns.run_until(start + 80s - 1ms)
@@ -54,7 +56,11 @@ test "an outage is repaid from the deadline on, and only once to a team that was
 
   later = start + 1h
   is_running = each(true, false)
-  if is_running { turns.advance(later) } else { turns.restart(start + 30s, turns.capacity, later) }
+  if is_running {
+    turns.advance(later, spent: turns.turn_tickets().keys())
+  } else {
+    turns.restart(start + 30s, turns.capacity, later)
+  }
 
   expect turns.standing("ann").time_left(later) == 30s
   expect turns.standing("bob").time_left(later) == if is_running { 35s } else { 30s }

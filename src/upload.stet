@@ -68,6 +68,7 @@ pub fn put(edit connection: listener.Connection, files: PieceFiles, team: TeamNa
     fail Rejection.replaced
   }
 
+  saves.note_turn(ticket)
   connection.send("GO\n")
   bytes = read_piece(edit connection, request, piece.size)
 
@@ -112,16 +113,21 @@ fn ask_for_turn(edit connection: listener.Connection, team: TeamName) -> Admissi
 }
 
 // Returns false if a newer PUT takes the request's place first, or if it was queued and anything
-// has arrived behind it.
+// has arrived behind it. It fails if the client stops reading until its whole turn has gone by.
 fn wait_for_turn(edit connection: listener.Connection, request: Request, was_queued: Bool) -> Bool {
   loop {
     news = request.watch()
-    match request.place() else return false {
-      :queued(_, first, _) => {
+    match request.place() {
+      some(:queued(_, first, _)) => {
         connection.send("WAIT {database.state().turns.position(first)}\n")
         connection.flush()
       }
-      else => return not (was_queued and has_input(edit connection, request.team, news.key))
+      some(_) => return not (was_queued and has_input(edit connection, request.team, news.key))
+      none => {
+        has_newer = database.state().turns.standing(request.team).ticket() is not none
+        if has_newer or has_input(edit connection, request.team, news.key) { return false }
+        fail Rejection.turn_over
+      }
     }
 
     if request.wait(edit connection, news, reminder_interval) is :input { return false }
