@@ -1,7 +1,7 @@
 # Notes
 
 ## Open questions about the spec
-- What should `SLOTS n` do while more than n teams are sending? Putting it in force at once would break rule 7, or cut short a turn that a team was promised. For now no new turn begins, and the reply waits until enough have ended, which can take a whole `--turn`. Would organizers rather be refused, or have turns cut short?
+None.
 
 ## Rules that must always hold
 1. A list counts only if it was registered before the deadline, and it never changes afterward.
@@ -56,6 +56,7 @@
 - An `EXTEND` with a unit that an older version recorded stays in force, as seconds, and its repeat gets its number.
 - `EXTEND` reaches a team that isn't closed even if it has nothing left to send. Its verdict stays as it is.
 - Like `EXPLAIN`, `PENDING` takes a team for closed only once that's saved, which is normally within a second of its grace's end.
+- If more than n teams are sending, `SLOTS n` cuts no turn short and lets none begin. Its reply waits until enough have ended, which can take a whole `--turn`, and another number overrules it.
 - While a `SLOTS n` waits for turns to end, the number in force is how many teams are still sending, so it falls as each turn ends. That goes on if the organizer hangs up. Asking for that number stops it there.
 - `--slots` may be over 1000, though `SLOTS n` may not.
 - A team's name is 1 to 40 of `a-z 0-9 - _`. A file's is 1 to 100 of `A-Z a-z 0-9 . - _`, and can't begin with a dot or a dash. A file can't be empty.
