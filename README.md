@@ -138,7 +138,7 @@ Times below go by the *event's clock*, which is the machine's time as it was las
 
 **Checked at every change,** which isn't saved if it fails: `--grace` never changes, the deadline is only moved later, by an order and before it has passed, no more teams send than there are slots in force, and nobody waits while one is free. Several of the proved rules are checked there too.
 
-**Only tested:** repaying outages and lost turns, timeouts, the limit on connections and which one goes, parsing, what `PENDING` lists, that a connection joins and leaves the queue at the right moments, even while writes fail, that a request behind a queued `PUT` is answered and isn't made late, and that confirmed lists, pieces and orders survive crashes and disk faults. The rules are compared with a second-by-second model, in runs that mix queueing with stalls, failed saves, shutdowns, stale requests, orders, changes of slots and restarts. The built server is run with 300 teams at once, with a backlog of lists at the deadline, with the largest list, with 1,000 orders, with its slots raised to 1,000 and lowered while 300 teams send, and with more connections than it has room for.
+**Only tested:** repaying outages and lost turns while the server runs, timeouts, the limit on connections and which one goes, parsing, what `PENDING` lists, that a connection joins and leaves the queue at the right moments, even while writes fail, that a request behind a queued `PUT` is answered and isn't made late, and that confirmed lists, pieces and orders survive crashes and disk faults. The rules are compared with a second-by-second model, in runs that mix queueing with stalls, failed saves, shutdowns, stale requests, orders, changes of slots and restarts. The built server is run with 300 teams at once, with a backlog of lists at the deadline, with the largest list, with 1,000 orders, with its slots raised to 1,000 and lowered while 300 teams send, and with more connections than it has room for.
 
 **Only tried by hand:** once the server's memory is nearly full, a new list gets `ERR down`, but listed pieces are still accepted. A team's lists can take about 8 MB. With 1,000 teams each sending a piece of 1 MiB at once, the server took 1.1 GB.
 

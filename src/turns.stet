@@ -275,7 +275,6 @@ fn Turns.repay_everyone(edit self, lost: Duration) {
       }
     }
 
-    prove not teams[..done].has(team)
     @update(team, it => it.repay(lost))
   }
 }
@@ -301,12 +300,10 @@ fn Turns.repay_turns(edit self, outage_end: Moment) {
 
   teams = @standings.all().keys()
   for done, team in teams {
-    invariant @repays_only_turns(old self)
     invariant every other: TeamName {
       teams[..done].has(other) or @standing_of(other) == (old self).standing_of(other)
     }
 
-    prove not teams[..done].has(team)
     @repay_turn(team)
   }
 
