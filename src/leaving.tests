@@ -113,3 +113,21 @@ test "a sender whose turn ends while writes fail is still repaid it" {
     expect grace_of("ann") == "grace open ends 17:10:30 waited 0s repaid 30s"
   })
 }
+
+test "a request whose end can't be saved doesn't hold up a shutdown" {
+  with_entries(() => {
+    sign_in(["ann", "bob"])
+    expect ["ann", "bob"].map(team => ask(team, "one")) == ["GO", "WAIT 1"]
+    set_disk_fault(:full)
+    match each(0..3) {
+      0 => close("bob")
+      1 => expect send_bytes("bob", "TI") == "ERR replaced"
+      else => {}
+    }
+
+    since = scenarios.checkpoint()
+    scenarios.send_sigterm()
+    expect since.exit_codes() == [0]
+    expect scenarios.checkpoint().at - since.at <= 4_000
+  })
+}
