@@ -14,7 +14,7 @@ fn save_withdrawals() {
   while unsettled.wait_for_withdrawal() {
     state.change(_ => {}) catch e {
       Log.line("can't save that a team has left the queue: {e}")
-      _ = tasks.sleep(interval)
+      if tasks.sleep(interval) is not :woke { return }
     }
   }
 }
