@@ -42,7 +42,7 @@ pub spec fn State.may_follow(self, before: State) -> Bool {
     and @stores_only_listed_pieces(before)
     and @keeps_grace(before)
     and @submissions.keeps_all_of(before.submissions)  // Rules 1 and 5
-    and @orders.keeps_all_of(before.orders)            // Rule 11
+    and @orders.keeps_all_of(before.orders)            // Rule 13
 }
 
 // Rule 1. The event's clock hasn't reached the deadline. `change` shows how that clock is set.
@@ -108,7 +108,7 @@ pub proof fn registration_never_reopens(before: State, after: State) {
   }
 }
 
-// Rules 6 and 13.
+// Rule 6.
 pub proof fn final_verdicts_never_change(before: State, after: State, team: TeamName) {
   require before.is_valid(), after.is_valid(), after.may_follow(before)
   require after.keeps_schedule(before)
