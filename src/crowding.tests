@@ -1,6 +1,8 @@
 // Scenes in which a team opens many connections.
 import server/scenarios { close, set_disk_fault, wait, write_bytes }
-import ./scenes { ask, piece, put, receive, register, send, send_bytes, sign_in, with_server }
+import ./scenes {
+  ask, piece, put, receive, register, send, send_bytes, sign_in, with_entries, with_event,
+}
 
 with scenarios
 
@@ -14,7 +16,7 @@ test "whatever a team's connections do, it holds at most 16, and a rival is serv
   conducts: [Conduct; 4],
   is_disk_stuck: Bool,
 ) {
-  with_server(() => {
+  with_event(() => {
     sign_in(["ann", "bob"])
     expect register("bob", ["one"]) == "OK 1"
     if is_disk_stuck { set_disk_fault(:slow(20s)) }
@@ -32,13 +34,13 @@ test "whatever a team's connections do, it holds at most 16, and a rival is serv
     }
 
     expect admitted.count(connection => is_open(connection)) <= 16
-    sign_in(["cy"])
+    sign_in(["cat"])
     expect send("ann", "TIME").starts_with("OK ")
   })
 }
 
 test "a team that keeps losing its connection can always make another" {
-  with_server(() => {
+  with_event(() => {
     connections = names("ann", 40)
     for connection in connections { sign_in([connection]) }
 
@@ -47,12 +49,7 @@ test "a team that keeps losing its connection can always make another" {
 }
 
 test "a team's other connections don't cost it an upload or its place in the queue" {
-  with_server(() => {
-    for team in ["ann", "bob"] {
-      sign_in([team])
-      expect register(team, ["one", "two"]) == "OK 1"
-    }
-
+  with_entries(pieces: ["one", "two"], () => {
     expect ask("ann", "one") == "GO"
     expect ask("bob", "one") == "WAIT 1"
     for connection in names("ann", 20) + names("bob", 20) { sign_in([connection]) }
@@ -65,7 +62,7 @@ test "a team's other connections don't cost it an upload or its place in the que
 }
 
 test "a connection that has closed takes none of its team's room" {
-  with_server(() => {
+  with_event(() => {
     sign_in(["ann"])
     for connection in names("ann", 20) {
       sign_in([connection])
@@ -78,7 +75,7 @@ test "a connection that has closed takes none of its team's room" {
 }
 
 test "an organizer may have any number of connections" {
-  with_server(() => {
+  with_event(() => {
     connections = names("org", 40)
     for connection in connections { sign_in([connection]) }
 
@@ -94,7 +91,7 @@ fn is_dropped(connection: Str) -> Bool {
 }
 
 test "a list that's arriving outlasts its team's idle connections" {
-  with_server(() => {
+  with_event(() => {
     sign_in(["ann"])
     line = "REGISTER demo {List.filled_by(20, i => piece("{i}")).join(" ")}\n"
     idle = names("ann", 8)
@@ -110,7 +107,7 @@ test "a list that's arriving outlasts its team's idle connections" {
 }
 
 test "half-sent lines that have gone silent make room" {
-  with_server(() => {
+  with_event(() => {
     for connection in names("bob", 20) {
       sign_in([connection])
       _ = write_bytes(connection, "REGISTER de", 1ms)
@@ -131,7 +128,7 @@ test "just the connections that have been silent longest are dropped, whatever t
   is_queued: Bool,
 ) {
   contents = "x".repeat(100)
-  with_server(() => {
+  with_event(() => {
     sign_in(["bob"] + names("ann", 8).map(name => name[..]))
     for team in ["bob", "ann-7"] { expect register(team, [contents]) == "OK 1" }
 

@@ -1,13 +1,14 @@
 // Scenes in which organizers extend a team's grace.
 import tasks
-import time
 import server/rules
 import server/saved_state
 import server/scenarios { kill, set_disk_fault, start, wait }
-import ./evening { at, grace_of, say, with_entries }
 import ./main
 import ./orders { Instruction }
-import ./scenes { ask, put, receive, register, send, send_bytes, sign_in }
+import ./scenes {
+  ask, at, deadline, grace_of, put, receive, reconnect, register, say, send, send_bytes, sign_in,
+  tokens, with_entries,
+}
 import ./schedule { Capacity, Schedule }
 import ./state { database }
 
@@ -27,7 +28,7 @@ test "an extension is given once, to its own team, and only while that has time 
     expect say("org", "EXTEND ann 300 asked late") == "ERR grace_over"
     expect say("org", "LOG") == "OK 1\norder 1 17:05:00 org EXTEND bob 300 laptop died"
 
-    sign_in(["bob"])
+    reconnect(["bob"])
     at("17:14:59")
     expect put("bob", "one") == "OK"
     report = say("org", "REPORT")
@@ -40,7 +41,7 @@ test "an extension is given once, to its own team, and only while that has time 
 test "EXTEND * reaches a team that's queued or in its last turn, but not one that's closed" {
   with_entries(() => {
     at("17:09:50")
-    sign_in(["ann", "bob"])
+    reconnect(["ann", "bob"])
     at("17:09:55")
     expect ask("ann", "one") == "GO"
     at("17:09:58")
@@ -64,9 +65,9 @@ test "EXTEND * reaches a team that's queued or in its last turn, but not one tha
 }
 
 test "an explanation ends with the team's own orders, and its first line with the extra time" {
-  with_entries(() => {
+  with_entries(begins: "16:49:00", () => {
     at("17:01:00")
-    sign_in(["bob"])
+    reconnect(["bob"])
     expect put("bob", "one") == "OK"
     expect register("bob", ["two"]) == "ERR late"
     for i, target in ["bob", "ann", "*"] {
@@ -93,7 +94,7 @@ test "a team that's added later neither gets nor sees an earlier extension" {
   with_entries(() => {
     expect say("org", "EXTEND * 60 wifi down") == "OK 1"
     kill()
-    start(["TEAMS=dan:dan-0123456789abcdef"])
+    start(["TEAMS={tokens(["dan"])}"])
     expect say("org", "EXTEND * 60 wifi down") == "OK 1"
     expect say("dan", "STATUS").ends_with("grace open ends 17:10:00 waited 0s repaid 0s")
   })
@@ -107,8 +108,7 @@ test "an extension outlasts a restart, after which any organizer's repeat change
     kill()
     at("17:20:00")
     start([])
-    expect send("pat", "ORGANIZER pat-0123456789abcdef") == "OK pat"
-    expect send("pat", "EXTEND bob 300 laptop died") == "OK 1"
+    expect say("pat", "EXTEND bob 300 laptop died") == "OK 1"
     expect grace_of("bob") == "grace open ends 17:21:00 waited 0s repaid 360s"
     for team in ["ann", "cat"] { expect grace_of(team).starts_with("grace closed") }
 
@@ -127,7 +127,7 @@ test "an extension outlasts a restart, after which any organizer's repeat change
 }
 
 test "an extension that's malformed, out of range or from a team is refused" {
-  with_entries(() => {
+  with_entries(begins: "16:49:00", () => {
     at("16:50:00")
     for rest in [
       "",
@@ -176,7 +176,7 @@ test "extensions that are sent at once add up, unless they're the same" {
 }
 
 test "whatever fails, a confirmed extension is kept, and one that's sent again counts once" {
-  with_entries(() => {
+  with_entries(begins: "16:49:00", () => {
     sign_in(["org"])
     reply = simulate(() => send("org", "EXTEND bob 300 laptop died"))
     expect reply != "OK 1" or say("org", "LOG").starts_with("OK 1")
@@ -199,7 +199,7 @@ test "while the disk is full, only a repeat is confirmed" {
 // ## Units
 
 test "an extension whose reason begins with a unit of time is refused" {
-  with_entries(() => {
+  with_entries(begins: "16:49:00", () => {
     at("16:50:00")
     for rest in ["bob 10 minutes for wifi", "* 1 Hour, wifi down", "bob 5 min.", "* 1 day storm"] {
       expect say("org", "EXTEND {rest}") == "ERR bad"
@@ -267,7 +267,6 @@ test "a unit is refused however it's written, and no other reason is" (
 fn record_older_order() {
   with saved_state.Store = database.open_in("data", saved_state.Options {}) {
     database.upkeep().run(() => {
-      deadline = time.parse(scenes.deadline) else panic("the deadline is valid")
       state.start(Schedule { deadline, grace: 10m }, Capacity { slots: 1, turn: 2m }, ["bob"])
       order = Instruction { action: :extend(:team("bob"), 10), reason: "minutes for wifi" }
       _ = database.change(rules.no_caller(), (state, _) => state.give_order("org", order))
@@ -285,12 +284,12 @@ test "an order with a unit that's already on the record stays, and its repeat is
     "TEAMS=bob:bob-0123456789abcdef",
     "ORGANIZERS=org:org-0123456789abcdef",
     "--listen=127.0.0.1:8090",
-    "--deadline=2027-03-01T09:01:00Z",
+    "--deadline=2027-03-01T17:00:00Z",
   ]
   scenarios.run(run_after_older_version, settings: settings, () => {
     expect say("org", "EXTEND bob 10 minutes for wifi") == "OK 1"
     expect say("org", "EXTEND bob 20 minutes for wifi") == "ERR bad"
     expect say("org", "LOG") == "OK 1\norder 1 09:00:00 org EXTEND bob 10 minutes for wifi"
-    expect grace_of("bob") == "grace open ends 09:11:10 waited 0s repaid 0s"
+    expect grace_of("bob") == "grace open ends 17:10:10 waited 0s repaid 0s"
   })
 }

@@ -1,23 +1,9 @@
-// Scenes in which something arrives behind a PUT. There's one slot, and grace is 60 seconds.
+// Scenes in which something arrives behind a PUT.
 import tasks
-import server/scenarios { close, move_clock, set_disk_fault, wait, write_bytes, write_bytes_until }
-import ./scenes {
-  ask, piece, receive, register, send, send_bytes, sign_in, wait_until, with_server,
-  without_fractions,
-}
+import server/scenarios { close, set_disk_fault, wait, write_bytes, write_bytes_until }
+import ./scenes { ask, at, piece, receive, send, send_bytes, shorten, sign_in, with_entries }
 
 with scenarios
-
-fn with_teams(flags: [Str] = [], scene: fn()) {
-  with_server(flags, () => {
-    for team in ["ann", "bob", "cy"] {
-      sign_in([team])
-      expect register(team, ["one"]) == "OK 1"
-    }
-
-    scene()
-  })
-}
 
 fn new_list() -> Text { "REGISTER demo {piece("final")}\n" }
 
@@ -32,15 +18,15 @@ fn send_until(connection: Str, bytes: [u8], last: Str) -> List<Text> {
 }
 
 test "a list that's sent behind a queued PUT ends it, and counts" {
-  with_teams(["--grace=10m"], () => {
-    wait_until(-10.2s)
+  with_entries(() => {
+    at("16:59:49.8")
     expect ask("ann", "one") == "GO"
-    wait_until(-10s)
+    at("16:59:50")
     expect ask("bob", "one") == "WAIT 1"
-    wait_until(-6.9s)
+    at("16:59:53.1")
     expect send_bytes("bob", new_list()) == "ERR replaced\nOK 2"
-    expect without_fractions(send("bob", "STATUS").lines()[3])
-      == "grace open ends 2027-03-01T09:11:03Z waited 3s repaid 0s"
+    expect shorten(send("bob", "STATUS").lines()[3])
+      == "grace open ends 17:10:03 waited 3s repaid 0s"
 
     expect send_bytes("ann", "one") == "OK"
     expect send_bytes("bob", "") == ""
@@ -48,26 +34,26 @@ test "a list that's sent behind a queued PUT ends it, and counts" {
 }
 
 test "ending a PUT on a slow disk doesn't make the list behind it late" {
-  with_teams(() => {
-    wait_until(-20s)
+  with_entries(() => {
+    at("16:59:40")
     expect ask("ann", "one") == "GO"
     expect ask("bob", "one") == "WAIT 1"
-    wait_until(-5s)
+    at("16:59:55")
     set_disk_fault(:slow(3s))
-    wait_until(-1s)
+    at("16:59:59")
     expect send_until("bob", new_list(), "OK 2") == ["ERR replaced", "OK 2"]
-    expect send("bob", "STATUS").contains("entry 2 registered 2027-03-01T09:00:59")
+    expect send("bob", "STATUS").contains("entry 2 registered 2027-03-01T16:59:59")
   })
 }
 
 test "half a line ends a queued PUT, and begins the next request" {
-  with_teams(() => {
+  with_entries(() => {
     expect ask("ann", "one") == "GO"
     expect ask("bob", "one") == "WAIT 1"
-    expect ask("cy", "one") == "WAIT 2"
+    expect ask("cat", "one") == "WAIT 2"
     expect send_bytes("bob", new_list()[..40]) == "ERR replaced"
     expect send_bytes("ann", "one") == "OK"
-    expect receive("cy") == "GO"
+    expect receive("cat") == "GO"
     expect send_bytes("bob", new_list()[40..]) == "OK 2"
   })
 }
@@ -117,7 +103,7 @@ test "whatever is sent behind a queued PUT is answered, and is timely if it arri
   var expected: List<Text> = ["ERR replaced"]
   for (chatter, pause) in chatters {
     (request, reply) = match chatter {
-      :time => ("TIME\n", "OK 2027-03-01T09:00:5")
+      :time => ("TIME\n", "OK 2027-03-01T16:59:5")
       :status => ("STATUS\n", "OK 4\nbob none\ndeadline\ngrace open\nentry 1")
       :missing => ("MISSING 1\n", "OK 1\n3:")
       :put => (put[..], "ERR replaced")
@@ -131,12 +117,10 @@ test "whatever is sent behind a queued PUT is answered, and is timely if it arri
   parts.push((new_list()[cut..], :no_pause))
   expected.push("OK 2")
 
-  with_teams(() => {
-    // A minute after it starts, the store has work of its own, which a slow disk drags out.
-    move_clock(45s)
-    wait_until(-10s)
+  with_entries(begins: "16:59:45", () => {
+    at("16:59:50")
     if is_rivals_turn_saved { expect ask("ann", "one") == "GO" }
-    wait_until(-2.8s)
+    at("16:59:57.2")
     set_disk_fault(:slow(sync.length))
     if not is_rivals_turn_saved { _ = write_bytes("ann", put, 10ms) }
     replies = send_parts("bob", parts)
@@ -145,25 +129,25 @@ test "whatever is sent behind a queued PUT is answered, and is timely if it arri
 
     // Bob has left the queue, whether or not the disk had him in it when he spoke.
     set_disk_fault(:ok)
-    expect ask("cy", "one") == "WAIT 1"
+    expect ask("cat", "one") == "WAIT 1"
     expect send_until("ann", "one", "OK").last() == "OK"
-    expect receive("cy") == "GO"
+    expect receive("cat") == "GO"
   })
 }
 
 test "a PUT behind a queued PUT goes to the back, and the team keeps the credit for its wait" {
-  with_teams(() => {
-    wait_until(each(-30s, 59s))
+  with_entries(["--grace=60s"], () => {
+    at(each("16:59:30", "17:00:59"))
     expect ask("ann", "one") == "GO"
     expect ask("bob", "one") == "WAIT 1"
-    expect ask("cy", "one") == "WAIT 2"
+    expect ask("cat", "one") == "WAIT 2"
     wait(3s)
     set_disk_fault(:slow(each(Sync.all).length))
     expect ask("bob", "one").starts_with("ERR replaced")
     wait(10s)
     set_disk_fault(:ok)
     wait(4s)
-    for team in ["ann", "cy", "bob"] {
+    for team in ["ann", "cat", "bob"] {
       if team != "ann" { expect receive(team) == "GO" }
       expect send_bytes(team, "one") == "OK"
     }
@@ -171,25 +155,25 @@ test "a PUT behind a queued PUT goes to the back, and the team keeps the credit 
 }
 
 test "a list that arrives while its PUT's turn is still being saved isn't taken for the piece" {
-  with_teams(() => {
+  with_entries(() => {
     expect ask("ann", "one") == "GO"
     expect ask("bob", "one") == "WAIT 1"
-    expect ask("cy", "one") == "WAIT 2"
+    expect ask("cat", "one") == "WAIT 2"
     set_disk_fault(:slow(1s))
     close("ann")
     wait(each(0ms, 500ms, 999ms))
     expect send_until("bob", new_list(), "OK 2") == ["ERR replaced", "OK 2"]
-    expect receive("cy") == "GO"
+    expect receive("cat") == "GO"
   })
 }
 
 test "a PUT that another connection replaced doesn't hold up a list" {
-  with_teams(() => {
+  with_entries(() => {
     sign_in(["bob-2"])
-    wait_until(-10s)
+    at("16:59:50")
     expect ask("ann", "one") == "GO"
     expect ask("bob", "one") == "WAIT 1"
-    wait_until(-4s)
+    at("16:59:56")
     set_disk_fault(:slow(3s))
     expect ask("bob-2", "one") == "WAIT 1"
     expect send_until("bob", new_list(), "OK 2") == ["ERR replaced", "OK 2"]
@@ -201,40 +185,40 @@ test "a PUT that another connection replaced doesn't hold up a list" {
 }
 
 test "what follows a PUT that was never queued is the piece" {
-  with_teams(() => {
-    wait_until(each(-30s, 30s))
+  with_entries(() => {
+    at(each("16:59:30", "17:00:30"))
     set_disk_fault(:slow(each(1ms, 400ms)))
     expect send_until("bob", "PUT {piece("one")}\none", "OK") == ["GO", "OK"]
   })
 }
 
 test "after the deadline, a PUT with a request behind it is replaced, unless it's refused" {
-  with_teams(() => {
-    wait_until(55s)
+  with_entries(["--grace=60s"], () => {
+    at("17:00:55")
     expect ask("ann", "one") == "GO"
     requests = "PUT {piece("one")}\n{new_list()}"
     expect send_until("bob", requests, "ERR late") == ["ERR replaced", "ERR late"]
-    wait_until(61s)
+    at("17:01:01")
     expect send_until("bob", requests, "ERR late") == ["ERR grace_over", "ERR late"]
   })
 }
 
 test "a team that hangs up before its PUT is saved leaves no place behind, and nobody is repaid" {
-  with_teams(() => {
+  with_entries(() => {
     expect ask("ann", "one") == "GO"
     set_disk_fault(:slow(8s))
     _ = write_bytes("bob", "PUT {piece("one")}\n{each("", "TIME\n")}", 100ms)
     close("bob")
     set_disk_fault(:ok)
     wait(10s)
-    expect ask("cy", "one") == "WAIT 1"
+    expect ask("cat", "one") == "WAIT 1"
     sign_in(["org"])
     expect send("org", "EXPLAIN ann").contains("repaid 0s")
   })
 }
 
 test "a PUT that ends while the store is failing still gives up its place" {
-  with_teams(() => {
+  with_entries(() => {
     expect ask("ann", "one") == "GO"
     expect ask("bob", "one") == "WAIT 1"
     set_disk_fault(:full)
@@ -242,12 +226,12 @@ test "a PUT that ends while the store is failing still gives up its place" {
     wait(3s)
     set_disk_fault(:ok)
     wait(5s)
-    expect ask("cy", "one") == "WAIT 1"
+    expect ask("cat", "one") == "WAIT 1"
   })
 }
 
 test "a PUT that another connection replaces before its turn is saved gets no GO" {
-  with_teams(() => {
+  with_entries(() => {
     sign_in(["bob-2"])
     set_disk_fault(:slow(1s))
     expect tasks.map(["bob", "bob-2"], it => ask(it, "one")).sorted() == ["ERR replaced", "GO"]

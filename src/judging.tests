@@ -1,8 +1,8 @@
-// Scenes about what organizers are told. Grace is 60 seconds.
+// Scenes about what organizers are told.
 import server/scenarios { checkpoint, move_clock, power_loss, start, wait, write_file }
 import ./scenes {
-  ask, piece, put, receive, register, send, send_bytes, sign_in, wait_until, with_server,
-  without_fractions,
+  ask, at, deadline, piece, put, receive, register, send, send_bytes, shorten, sign_in, tokens,
+  wait_until, with_event,
 }
 
 with scenarios
@@ -10,8 +10,8 @@ with scenarios
 fn report() -> List<Text> { send("org", "REPORT").lines().map(line => copy line) }
 
 test "the report falls back to the latest complete entry, and says why" {
-  with_server(() => {
-    sign_in(["ann", "bob", "cy", "org"])
+  with_event(["--grace=60s"], () => {
+    sign_in(["ann", "bob", "cat", "org"])
     expect register("ann", ["one"]) == "OK 1"
     expect register("ann", ["two"]) == "OK 2"
     expect register("ann", ["two", "three"]) == "OK 3"
@@ -22,27 +22,27 @@ test "the report falls back to the latest complete entry, and says why" {
       "OK 3",
       "ann 2 provisional Entry 3 still lacks 1 of 2 pieces, so entry 2 stands as the latest complete one.",
       "bob none provisional Entry 1 still lacks 1 of 1 piece, and there's no complete entry to fall back on.",
-      "cy none provisional Nothing was registered before the deadline.",
+      "cat none provisional Nothing was registered before the deadline.",
     ]
 
-    wait_until(30s)
+    at("17:00:30")
     expect put("bob", "one") == "OK"
-    expect register("cy", ["one"]) == "ERR late"
+    expect register("cat", ["one"]) == "ERR late"
     expect report()[1].starts_with("ann 2 provisional")
     expect report()[2] == "bob 1 final Entry 1 is the latest timely one, and is complete."
 
-    wait_until(62s)
+    at("17:01:02")
     expect report() == [
       "OK 3",
       "ann 2 final Entry 3 lacked 1 of 2 pieces when grace ended, so entry 2 stands as the latest complete one.",
       "bob 1 final Entry 1 is the latest timely one, and is complete.",
-      "cy none final Nothing was registered before the deadline. A list came too late to count.",
+      "cat none final Nothing was registered before the deadline. A list came too late to count.",
     ]
   })
 }
 
 test "a team and the organizers get the same explanation" {
-  with_server(() => {
+  with_event(() => {
     sign_in(["ann", "bob", "org"])
     for team in ["ann", "bob"] { expect register(team, ["one", "two"]) == "OK 1" }
 
@@ -54,19 +54,19 @@ test "a team and the organizers get the same explanation" {
     expect receive("ann") == "GO"
     expect send_bytes("ann", "one") == "OK"
     expect put("ann", "two") == "OK"
-    wait_until(5s)
+    at("17:00:05")
     expect register("ann", ["four"]) == "ERR late"
 
     explanation = send("org", "EXPLAIN ann")
     expect send("ann", "STATUS") == explanation
-    expect without_fractions(explanation) == """
+    expect shorten(explanation) == """
       OK 7
       ann 1 provisional Entry 2 still lacks 1 of 1 piece, so entry 1 stands as the latest complete one. A list came too late to count.
-      deadline 2027-03-01T09:01:00Z
-      grace open ends 2027-03-01T09:02:20Z waited 20s repaid 0s
-      entry 1 registered 2027-03-01T09:00:00Z completed 2027-03-01T09:00:21Z
-      entry 2 registered 2027-03-01T09:00:00Z missing 1 of 1
-      late 2027-03-01T09:01:05Z
+      deadline 17:00:00
+      grace open ends 17:10:20 waited 20s repaid 0s
+      entry 1 registered 16:59:00 completed 16:59:21
+      entry 2 registered 16:59:00 missing 1 of 1
+      late 17:00:05
       file demo 6
       """
 
@@ -77,24 +77,24 @@ test "a team and the organizers get the same explanation" {
 
 test "a verdict is final within a second of the grace's end, with no request to prompt it" {
   grace = each(60..64) * 1s
-  with_server(["--grace={grace}"], () => {
+  with_event(["--grace={grace}"], () => {
     sign_in(["ann", "org"])
     expect register("ann", ["one"]) == "OK 1"
-    wait_until(grace - 200ms)
+    wait_until(deadline + grace - 200ms)
     expect report()[1].starts_with("ann none provisional")
-    wait_until(grace + 1.2s)
+    wait_until(deadline + grace + 1.2s)
     expect report()[1].starts_with("ann none final")
   })
 }
 
 test "a team that's removed can't sign in but keeps its entry, and one that's added is late" {
-  with_server(() => {
+  with_event(() => {
     sign_in(["ann"])
     expect register("ann", ["one"]) == "OK 1"
     expect put("ann", "one") == "OK"
-    wait_until(1s)
+    at("17:00:01")
     power_loss()
-    start(["TEAMS=dee:dee-0123456789abcdef"])
+    start(["TEAMS={tokens(["dee"])}"])
 
     expect send("ann-2", "TEAM ann-0123456789abcdef") == "ERR denied"
     sign_in(["dee", "org"])
@@ -106,10 +106,10 @@ test "a team that's removed can't sign in but keeps its entry, and one that's ad
 }
 
 test "setting the clock back reopens nothing, even after a restart" {
-  with_server(() => {
+  with_event(["--grace=60s"], () => {
     sign_in(["ann"])
     expect register("ann", ["one"]) == "OK 1"
-    wait_until(62s)
+    at("17:01:02")
     move_clock(-1h)
     power_loss()
     start([])
@@ -121,7 +121,7 @@ test "setting the clock back reopens nothing, even after a restart" {
 }
 
 test "organizers can fetch the files of a complete entry, and teams can't" {
-  with_server(() => {
+  with_event(() => {
     sign_in(["ann", "org"])
     list = "demo.txt {piece("ha")} {piece("ha")} {piece("!")} notes {piece("read me")}"
     expect send("ann", "REGISTER {list}") == "OK 1"
@@ -140,7 +140,7 @@ test "organizers can fetch the files of a complete entry, and teams can't" {
 }
 
 test "a piece that was damaged on disk isn't sent" {
-  with_server(() => {
+  with_event(() => {
     sign_in(["ann", "org"])
     expect register("ann", ["good"]) == "OK 1"
     expect put("ann", "good") == "OK"
@@ -153,16 +153,16 @@ test "a piece that was damaged on disk isn't sent" {
 }
 
 test "TIME doesn't go back before the deadline when the machine's clock does" {
-  with_server(() => {
+  with_event(() => {
     sign_in(["ann"])
-    wait_until(5s)
+    at("17:00:05")
     move_clock(-1h)
-    expect send("ann", "TIME").starts_with("OK 2027-03-01T09:01:0")
+    expect send("ann", "TIME").starts_with("OK 2027-03-01T17:00:0")
   })
 }
 
 test "however the clock is set, TIME is before the deadline exactly when a list is accepted" {
-  with_server(() => {
+  with_event(() => {
     sign_in(["ann"])
     for step in 0..3 {
       move_clock(each(-2m, 0s, 2m))

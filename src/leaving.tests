@@ -1,14 +1,12 @@
 // Scenes in which a PUT ends while the store is failing.
 import server/scenarios { close, set_disk_fault, wait, write_bytes }
-import ./evening { at, grace_of, say, with_entries }
-import ./scenes { arrived, ask, put, send_bytes, sign_in }
+import ./scenes { arrived, ask, at, grace_of, put, say, send_bytes, sign_in, with_entries }
 
 with scenarios
 
 test "a team that hangs up while writes fail gives up its place" {
   with_entries(begins: "16:59:50", () => {
     at("17:01:00")
-    sign_in(["ann", "bob", "cat"])
     expect ["ann", "bob", "cat"].map(team => ask(team, "one")) == ["GO", "WAIT 1", "WAIT 2"]
     at("17:01:02")
     set_disk_fault(:full)
@@ -26,7 +24,6 @@ test "a team that hangs up while writes fail gives up its place" {
 test "a sender whose piece gets ERR down gives up its turn" {
   with_entries(begins: "16:59:50", () => {
     at("17:01:00")
-    sign_in(["ann", "bob"])
     expect ["ann", "bob"].map(team => ask(team, "one")) == ["GO", "WAIT 1"]
     at("17:01:02")
     set_disk_fault(:full)
@@ -57,7 +54,6 @@ test "however a PUT ends, and whatever fails then, it keeps nobody waiting" (
 ) {
   with_entries(begins: if is_late { "16:59:55" } else { "16:58:00" }, () => {
     wait(5s)
-    sign_in(["ann", "bob", "cat"])
     order = if is_queued { ["ann", "bob", "cat"] } else { ["bob", "cat", "ann"] }
     expect order.map(team => ask(team, "one")) == ["GO", "WAIT 1", "WAIT 2"]
     wait(if ending is :silence and not is_queued { 29.6s } else { 3s })
@@ -102,7 +98,6 @@ test "however a PUT ends, and whatever fails then, it keeps nobody waiting" (
 test "a sender whose turn ends while writes fail is still repaid it" {
   with_entries(begins: "16:59:50", () => {
     at("17:01:00")
-    sign_in(["ann"])
     expect ask("ann", "one") == "GO"
     at("17:01:20.5")
     set_disk_fault(:full)
@@ -116,7 +111,6 @@ test "a sender whose turn ends while writes fail is still repaid it" {
 
 test "a request whose end can't be saved doesn't hold up a shutdown" {
   with_entries(() => {
-    sign_in(["ann", "bob"])
     expect ["ann", "bob"].map(team => ask(team, "one")) == ["GO", "WAIT 1"]
     set_disk_fault(:full)
     match each(0..3) {

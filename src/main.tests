@@ -1,20 +1,20 @@
 // Scenes about starting, stopping and signing in.
 import server/scenarios { checkpoint, run_command, send_sigterm, wait, write_bytes }
-import ./scenes { deadline, send, send_bytes, sign_in, with_server }
+import ./scenes { full, required_flags, send, sign_in, with_event }
 
 with scenarios
 
 test "teams and organizers can ask for the time and the deadline" {
-  with_server(() => {
+  with_event(() => {
     who = each("ann", "org")
     sign_in([who])
     reply = send(who, "TIME")
-    expect reply.starts_with("OK 2027-03-01T09:00:") and reply.ends_with(" {deadline}")
+    expect reply.starts_with("OK 2027-03-01T16:59:") and reply.ends_with(" {full("17:00:00.000")}")
   })
 }
 
 test "a connection that doesn't begin with the right token is closed" {
-  with_server(() => {
+  with_event(() => {
     line = each("TIME", "TEAM guess", "TEAM org-0123456789abcdef", "ORGANIZER ann-0123456789abcdef")
     reply = write_bytes("stranger", "{line}\nTIME\n", 1s)
     expect reply.bytes() == "ERR denied\n" and reply.is_closed()
@@ -22,7 +22,7 @@ test "a connection that doesn't begin with the right token is closed" {
 }
 
 test "a line that isn't a command closes the connection" {
-  with_server(() => {
+  with_event(() => {
     sign_in(["ann"])
     line = each(copy "HELLO".bytes, [0xff])
     reply = write_bytes("ann", concat([line, "\nTIME\n"]), 1s)
@@ -31,7 +31,7 @@ test "a line that isn't a command closes the connection" {
 }
 
 test "an overlong line closes the connection" {
-  with_server(() => {
+  with_event(() => {
     sign_in(["ann"])
     (connection, size) = each(("stranger", 600), ("ann", 161 << 10))
     reply = write_bytes(connection, "TIME{" ".repeat(size)}\n", 1s)
@@ -40,7 +40,7 @@ test "an overlong line closes the connection" {
 }
 
 test "a connection may be idle for ten minutes, and a line may take five" {
-  with_server(() => {
+  with_event(() => {
     sign_in(["ann", "bob"])
     (begun, rest, limit) = each(("", "TIME", 10m), ("TI", "ME", 5m))
     for team in ["ann", "bob"] { _ = write_bytes(team, begun, 1s) }
@@ -52,12 +52,12 @@ test "a connection may be idle for ten minutes, and a line may take five" {
 }
 
 test "the server won't start with another schedule, or with bad accounts" {
-  with_server(() => {
+  with_event(() => {
     send_sigterm()
-    flags = "--listen 127.0.0.1:8090 --deadline {deadline} --grace 60s"
+    flags = required_flags().join(" ")
     for (command, message) in [
-      (flags.replace("09:01", "09:02"), "can't change"),
-      (flags.replace("60s", "61s"), "can't change"),
+      (flags.replace("17:00", "17:01"), "can't change"),
+      ("{flags} --grace=601s", "can't change"),
       ("TEAMS=Ann:0123456789abcdef {flags}", "team name"),
       ("TEAMS=ann:org-0123456789abcdef {flags}", "in both"),
     ] {
@@ -68,7 +68,7 @@ test "the server won't start with another schedule, or with bad accounts" {
 }
 
 test "a shutdown doesn't wait for an idle client" {
-  with_server(() => {
+  with_event(() => {
     sign_in(["ann"])
     since = checkpoint()
     send_sigterm()

@@ -1,28 +1,19 @@
-// Scenes in which the server fails after the deadline. Grace is 60 seconds.
+// Scenes in which the server fails after the deadline.
 import tasks
-import time
 import server/scenarios {
   close, kill, move_clock, power_loss, send_sigterm, set_disk_fault, start, wait,
 }
-import ./scenes { ask, put, receive, register, send, send_bytes, sign_in, wait_until, with_server }
+import ./scenes {
+  ask, at, deadline, now, parse_time, piece, put, receive, send, send_bytes, sign_in, wait_until,
+  with_entries,
+}
 
 with scenarios
 
-fn with_teams(flags: [Str] = [], scene: fn()) {
-  with_server(flags, () => {
-    for team in ["ann", "bob"] {
-      sign_in([team])
-      expect register(team, ["one", "two"]) == "OK 1"
-    }
-
-    scene()
-  })
-}
-
 test "time that the server is down uses up nobody's grace, and frees its slots" {
   // They have 70 seconds left, which is more than a restart leaves anyway.
-  with_teams(["--grace=2m"], () => {
-    wait_until(50s)
+  with_entries(["--grace=2m"], pieces: ["one", "two"], () => {
+    at("17:00:50")
     expect ask("ann", "one") == "GO"
     expect ask("bob", "one") == "WAIT 1"
     match each(0..3) {
@@ -43,8 +34,8 @@ test "time that the server is down uses up nobody's grace, and frees its slots" 
 }
 
 test "a stall uses up nobody's grace" {
-  with_teams(() => {
-    wait_until(50s)
+  with_entries(["--grace=60s"], pieces: ["one", "two"], () => {
+    at("17:00:50")
     expect ask("ann", "one") == "GO"
     expect ask("bob", "one") == "WAIT 1"
     move_clock(1h)
@@ -61,8 +52,8 @@ test "a stall uses up nobody's grace" {
 }
 
 test "a restart doesn't reopen a grace that had ended" {
-  with_teams(() => {
-    wait_until(62s)
+  with_entries(["--grace=60s"], () => {
+    at("17:01:02")
     power_loss()
     wait(5m)
     start([])
@@ -72,8 +63,8 @@ test "a restart doesn't reopen a grace that had ended" {
 }
 
 test "time that the disk is full uses up nobody's grace" {
-  with_teams(() => {
-    wait_until(50s)
+  with_entries(["--grace=60s"], pieces: ["one", "two"], () => {
+    at("17:00:50")
     expect ask("ann", "one") == "GO"
     set_disk_fault(:full)
     expect send_bytes("ann", "one") == "ERR down"
@@ -88,7 +79,7 @@ test "time that the disk is full uses up nobody's grace" {
 
 // Ann asks with 10 seconds left, so this turn is her last unless she gets its time back.
 fn begin_last_turn() {
-  wait_until(50s)
+  at("17:00:50")
   expect ask("ann", "one") == "GO"
   wait(20s)
 }
@@ -101,7 +92,7 @@ fn expect_turn_was_repaid(left: Duration = 10s) {
 }
 
 test "a turn whose piece can't be saved is repaid, even if the store can't be written either" {
-  with_teams(() => {
+  with_entries(["--grace=60s"], pieces: ["one", "two"], () => {
     begin_last_turn()
     outage = each(2s, 4.5s, 5.5s, 10s, 5m)
     set_disk_fault(:full)
@@ -120,7 +111,7 @@ test "a turn whose piece can't be saved is repaid, even if the store can't be wr
 }
 
 test "a turn that's cut short by a crash, a shutdown or a stall is repaid" {
-  with_teams(() => {
+  with_entries(["--grace=60s"], pieces: ["one", "two"], () => {
     begin_last_turn()
     if each(true, false) {
       move_clock(1h)
@@ -135,7 +126,7 @@ test "a turn that's cut short by a crash, a shutdown or a stall is repaid" {
 }
 
 test "whatever fails, a team's last piece is stored or its turn is repaid" {
-  with_teams(() => {
+  with_entries(["--grace=60s"], pieces: ["one", "two"], () => {
     begin_last_turn()
 
     // A network outage resets the connection, which looks just like a team that gave up its turn.
@@ -145,12 +136,12 @@ test "whatever fails, a team's last piece is stored or its turn is repaid" {
     sign_in(["ann-2"])
     status = send("ann-2", "STATUS")
     ["grace", _, "ends", end, ..] = status.lines()[3].words().list() else panic("it has a grace")
-    expect status.contains("missing 1 of 2") or end >= "2027-03-01T09:02:19"
+    expect status.contains("missing 1 of 2") or end >= "2027-03-01T17:01:19"
   })
 }
 
 test "a turn that a team wastes isn't repaid" {
-  with_teams(() => {
+  with_entries(["--grace=60s"], () => {
     begin_last_turn()
     match each(0..3) {
       0 => expect send_bytes("ann", "bad") == "ERR mismatch"
@@ -164,7 +155,7 @@ test "a turn that a team wastes isn't repaid" {
 }
 
 test "a team can't get its turn back by hanging up while its piece is being saved" {
-  with_teams(() => {
+  with_entries(["--grace=60s"], pieces: ["one", "two"], () => {
     begin_last_turn()
     set_disk_fault(:slow(300ms))
     _ = scenarios.write_bytes("ann", "one", 100ms)
@@ -181,28 +172,28 @@ test "a team can't get its turn back by hanging up while its piece is being save
 fn block(name: Str) { scenarios.write_file("data/pieces/{name}/file", "") }
 
 fn block_anns_piece(contents: Str) {
-  (_, digest) = scenes.piece(contents).cut(':')
+  (_, digest) = piece(contents).cut(':')
   block("ann/{digest else panic("a piece has a digest")}")
 }
 
 test "a turn whose piece can't be saved is repaid" {
-  with_teams(() => {
-    wait_until(50s)
+  with_entries(["--grace=60s"], pieces: ["one", "two"], () => {
+    at("17:00:50")
     block_anns_piece("one")
     expect ask("ann", "one") == "GO"
     wait(8s)
     expect send_bytes("ann", "one") == "ERR down"
 
     sign_in(["ann-2"])
-    wait_until(66s)
+    at("17:01:06")
     expect put("bob", "two") == "ERR grace_over"
     expect put("ann-2", "two") == "OK"
   })
 }
 
 test "grace is paused for as long as pieces can't be saved, even if the store can" {
-  with_teams(() => {
-    wait_until(50s)
+  with_entries(["--grace=60s"], () => {
+    at("17:00:50")
     block_anns_piece("one")
     block("probe.tmp")
     expect put("ann", "one") == "ERR down"
@@ -211,15 +202,15 @@ test "grace is paused for as long as pieces can't be saved, even if the store ca
   })
 }
 
-// Stalls the disk for at least `length`, during which cy makes a request at each interval. It
+// Stalls the disk for at least `length`, during which cat makes a request at each interval. It
 // returns once the disk is working again.
 fn stall_disk(length: Duration, interval: Duration, request: Str) {
-  needs_disk = "REGISTER demo {scenes.piece("another")}\n"
+  needs_disk = "REGISTER demo {piece("another")}\n"
   set_disk_fault(:slow(length))
   _ = scenarios.write_bytes("bob", needs_disk, 10ms)
   for i in 0..length.ms().ceil_div(interval.ms()) {
     _ = tasks.all(
-      () => scenarios.write_bytes("cy-{i}", "TEAM cy-0123456789abcdef\n{request}\n", 100ms),
+      () => scenarios.write_bytes("cat-{i}", "TEAM cat-0123456789abcdef\n{request}\n", 100ms),
       () => wait(interval),
     )
   }
@@ -230,9 +221,9 @@ fn stall_disk(length: Duration, interval: Duration, request: Str) {
 }
 
 test "a stalled disk uses up nobody's grace, even if requests keep coming" {
-  with_teams(() => {
-    wait_until(40s)
-    stall_disk(30s, 3s, each("TIME", "REGISTER demo {scenes.piece("late")}"))
+  with_entries(["--grace=60s"], () => {
+    at("17:00:40")
+    stall_disk(30s, 3s, each("TIME", "REGISTER demo {piece("late")}"))
     expect put("ann", "one") == "OK"
   })
 }
@@ -241,10 +232,6 @@ type StallSeconds = Int where 7 <= it <= 30
 type IntervalSeconds = Int where 2 <= it <= 6
 type StartSecond = Int where -3 <= it <= 57
 type Meanwhile = nothing | register | put
-
-fn parse_time(text: Str) -> Moment { time.parse(text) else panic("the time is valid") }
-
-fn after_deadline(offset: Duration) -> Moment { parse_time(scenes.deadline) + offset }
 
 fn grace_end(connection: Str) -> Moment {
   status = send(connection, "STATUS")
@@ -258,31 +245,29 @@ test "a stalled disk is repaid in full, whenever it begins and whatever is asked
   interval: IntervalSeconds,
   meanwhile: Meanwhile,
 ) {
-  with_teams(() => {
-    sign_in(["cy"])
-    expect register("cy", ["one"]) == "OK 1"
+  with_entries(["--grace=60s"], pieces: ["one", "two"], () => {
     request = match meanwhile {
       :nothing => "TIME"
-      :register => "REGISTER demo {scenes.piece("two")}"
-      :put => "PUT {scenes.piece("one")}"
+      :register => "REGISTER demo {piece("two")}"
+      :put => "PUT {piece("one")}"
     }
 
     // Only the part of a stall that's after the deadline counts.
     stall = (length + max(-begins, 0)) * 1s
-    wait_until(begins * 1s)
+    wait_until(deadline + begins * 1s)
     stall_disk(stall, interval * 1s, request)
-    recovered = Moment.from_ms(scenarios.checkpoint().at)
+    recovered = now()
 
     // A tick that began to sync just as the disk recovered is still held up for a whole stall.
     wait(stall + 2s)
-    repaid = grace_end("ann") - after_deadline(60s)
-    expect length * 1s <= repaid <= recovered - after_deadline(max(begins, 0) * 1s) + stall + 2s
+    repaid = grace_end("ann") - (deadline + 60s)
+    expect length * 1s <= repaid <= recovered - (deadline + max(begins, 0) * 1s) + stall + 2s
   })
 }
 
 test "a piece that arrives during its turn counts, even if the turn ends while it's being saved" {
-  with_teams(["--turn=20s"], () => {
-    wait_until(50s)
+  with_entries(["--grace=60s", "--turn=20s"], () => {
+    at("17:00:50")
     expect ask("ann", "one") == "GO"
     wait(18s)
     set_disk_fault(:slow(1.5s))
@@ -294,12 +279,12 @@ test "however late in its turn a piece arrives, it's stored or the whole turn is
   left = each(300ms, 1s, 3s, 10s)
   sync = each(10ms, 500ms, 1.5s)
   can_save = each(false, true)
-  with_teams(["--turn=20s"], () => {
+  with_entries(["--grace=60s", "--turn=20s"], () => {
     if not can_save { block_anns_piece("one") }
-    wait_until(50s)
+    at("17:00:50")
     expect ask("ann", "one") == "GO"
     expect ask("bob", "one") == "WAIT 1"
-    wait_until(70s - left)
+    wait_until(deadline + 70s - left)
     set_disk_fault(:slow(sync))
     reply = scenarios.write_bytes("ann", "one", 1m).bytes().utf8_lossy()
     set_disk_fault(:ok)
@@ -309,7 +294,7 @@ test "however late in its turn a piece arrives, it's stored or the whole turn is
       expect reply == "OK\n"
     } else {
       expect reply == "ERR down\n"
-      expect grace_end("ann-2") >= after_deadline(80s - left - 100ms)
+      expect grace_end("ann-2") >= deadline + 80s - left - 100ms
     }
 
     expect receive("bob") == "GO"
@@ -317,8 +302,8 @@ test "however late in its turn a piece arrives, it's stored or the whole turn is
 }
 
 test "a team that's told that the server is down can ask again, however brief the failure" {
-  with_teams(() => {
-    wait_until(57s)
+  with_entries(["--grace=60s"], () => {
+    at("17:00:57")
     set_disk_fault(:full)
     expect ask("ann", "one") == "ERR down"
     wait(3.5s)
@@ -332,8 +317,8 @@ test "a team that's told that the server is down can ask again, however brief th
 test "all the time that the store fails is repaid, however it's split up" {
   length = each(1.5s, 3s, 4.5s, 8s)
   count = each(1, 4)
-  with_teams(() => {
-    wait_until(10s)
+  with_entries(["--grace=60s"], () => {
+    at("17:00:10")
     for _ in 0..count {
       set_disk_fault(:full)
       wait(length)
@@ -343,7 +328,7 @@ test "all the time that the store fails is repaid, however it's split up" {
 
     // The server only knows of its last tick before a failure, and its first one after.
     wait(10s)
-    repaid = grace_end("ann") - after_deadline(60s)
+    repaid = grace_end("ann") - (deadline + 60s)
     expect length * count <= repaid <= (length + 2.1s) * count
   })
 }

@@ -1,7 +1,8 @@
 // Scenes about the list of teams that are running out of time.
 import server/scenarios { close, set_disk_fault }
-import ./evening { at, grace_of, say, teams, with_entries, with_event }
-import ./scenes { ask, put, register, send, sign_in }
+import ./scenes {
+  ask, at, grace_of, put, register, say, send, sign_in, teams, with_entries, with_event,
+}
 
 with scenarios
 
@@ -38,7 +39,6 @@ test "PENDING shows what each unfinished entry lacks, with the soonest end first
 
 test "PENDING breaks ties by name, and leaves out a team whose only unfinished entry is a draft" {
   with_entries(() => {
-    sign_in(["bob"])
     expect register("bob", ["two"]) == "OK 2"
     expect put("bob", "two") == "OK"
     expect say("org", "PENDING") == """
@@ -53,8 +53,7 @@ test "PENDING breaks ties by name, and leaves out a team whose only unfinished e
 }
 
 test "PENDING agrees with STATUS about a team that has left the queue, before that's saved" {
-  with_entries(() => {
-    sign_in(["ann", "bob"])
+  with_entries(begins: "16:49:00", () => {
     expect ask("bob", "one") == "GO"
     at("16:49:10")
     expect ask("ann", "one") == "WAIT 1"

@@ -1,11 +1,12 @@
 // Scenes in which organizers move the deadline.
 import tasks
 import server/scenarios {
-  close, kill, run_command, send_sigterm, set_disk_fault, start, wait, write_bytes,
-  write_bytes_until,
+  close, kill, run_command, send_sigterm, set_disk_fault, start, write_bytes, write_bytes_until,
 }
-import ./evening { at, full, grace_of, say, teams, with_entries }
-import ./scenes { ask, piece, put, send, sign_in }
+import ./scenes {
+  ask, at, full, grace_of, piece, put, reconnect, required_flags, say, send, sign_in, teams, tokens,
+  with_entries,
+}
 
 with scenarios
 
@@ -15,7 +16,6 @@ fn new_list(contents: Str = "two") -> Text { "REGISTER demo {piece(contents)}" }
 
 // Bob waits 20 seconds, ann gets a minute, and the deadline moves to 17:30.
 fn give_two_orders() {
-  sign_in(["ann", "bob"])
   at("16:50:00")
   expect ask("ann", "one") == "GO"
   at("16:50:01")
@@ -46,11 +46,11 @@ fn expect_both_orders_hold() {
 }
 
 test "a postponement moves every grace, and all rules go by the new deadline" {
-  with_entries(() => {
+  with_entries(begins: "16:49:00", () => {
     give_two_orders()
     expect_both_orders_hold()
     at("17:15:00")
-    sign_in(["cat"])
+    reconnect(["cat"])
     expect put("cat", "one") == "OK"
     expect say("org", "REPORT").lines()[3]
       == "cat 1 provisional Entry 1 is the latest timely one, and is complete."
@@ -70,13 +70,12 @@ test "a postponement moves every grace, and all rules go by the new deadline" {
 }
 
 test "a restart accepts any deadline that the event has had, and keeps the latest" {
-  with_entries(() => {
+  with_entries(begins: "16:49:00", () => {
     give_two_orders()
     at("16:59:30")
     kill()
     at("17:20:00")
-    tokens = (teams + ["dan"]).map(team => "{team}:{team}-0123456789abcdef").join(",")
-    start(["TEAMS={tokens}"] + flags_for(each("17:00:00", "17:30:00")))
+    start(["TEAMS={tokens(teams + ["dan"])}"] + required_flags(each("17:00:00", "17:30:00")))
     expect_both_orders_hold()
     expect say("dan", "STATUS").lines()[2..] == [
       "deadline 17:30:00",
@@ -86,18 +85,14 @@ test "a restart accepts any deadline that the event has had, and keeps the lates
 
     expect say("org", postpone("18:00:00")) == "OK 3"
     send_sigterm()
-    expect run_command(flags_for("17:45:00").join(" ")).exit_code == 2
-    start(flags_for("17:30:00"))
+    expect run_command(required_flags("17:45:00").join(" ")).exit_code == 2
+    start(required_flags("17:30:00"))
     expect grace_of("dan") == "grace open ends 18:10:00 waited 0s repaid 0s"
   })
 }
 
-fn flags_for(deadline: Str) -> List<Text> {
-  ["--listen=127.0.0.1:8090", "--deadline={full(deadline)}"]
-}
-
 test "a postponement that's malformed, out of range or from a team is refused" {
-  with_entries(() => {
+  with_entries(begins: "16:49:00", () => {
     at("16:50:00")
     for line in [
       "POSTPONE",
@@ -119,7 +114,7 @@ test "a postponement that's malformed, out of range or from a team is refused" {
 }
 
 test "whatever fails, a confirmed postponement is kept, and one that's sent again counts once" {
-  with_entries(() => {
+  with_entries(begins: "16:49:00", () => {
     sign_in(["org"])
     reply = simulate(() => send("org", postpone("17:30:00")))
     expect reply != "OK 1" or say("ann", "TIME").ends_with(" 17:30:00")
@@ -147,10 +142,9 @@ fn send_at(requests: [(Str, Str, Text)]) -> List<Text> {
 }
 
 test "saving a postponement makes no list late, and no verdict final" {
-  with_entries(() => {
-    sign_in(["cat"])
+  with_entries(begins: "16:58:00", () => {
     expect put("cat", "one") == "OK"
-    slow_down(["org", "bob"])
+    slow_down(["org"])
     (replies, _) = tasks.all(
       () => send_at([("16:59:59", "org", postpone("17:30:00")), ("17:00:01", "bob", new_list())]),
       () => for _ in 0..100 { expect_nothing_is_settled() },
@@ -168,8 +162,8 @@ fn expect_nothing_is_settled() {
 }
 
 test "a postponement that's refused leaves the list that waited for it late" {
-  with_entries(() => {
-    slow_down(["ann", "org", "bob"])
+  with_entries(begins: "16:58:00", () => {
+    slow_down(["org"])
     expect send_at([
       ("16:59:58.5", "ann", new_list()),
       ("16:59:59", "org", "POSTPONE 2027-03-03T17:00:00Z typo"),
@@ -179,8 +173,8 @@ test "a postponement that's refused leaves the list that waited for it late" {
 }
 
 test "what's read while a postponement is being saved is judged by its deadline, however near" {
-  with_entries(() => {
-    slow_down(["org", "org-2", "org-3", "ann", "bob", "cat"])
+  with_entries(begins: "16:58:00", () => {
+    slow_down(["org", "org-2", "org-3"])
     replies = simulate(only: [], () => send_at([
       ("16:59:59.5", "org", postpone("17:00:00.6")),
       ("17:00:00.2", "ann", new_list()),
@@ -195,11 +189,10 @@ test "what's read while a postponement is being saved is judged by its deadline,
 }
 
 test "a list that's behind a PUT isn't made late while a postponement is being saved" {
-  with_entries(() => {
+  with_entries(begins: "16:58:00", () => {
     at("16:59:45")
-    sign_in(["ann"])
     expect ask("ann", "one") == "GO"
-    slow_down(["org", "bob"])
+    slow_down(["org"])
     at("16:59:59")
     _ = write_bytes("org", "{postpone("17:00:02")}\n", 1ms)
     at("17:00:01")

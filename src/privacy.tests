@@ -1,11 +1,11 @@
 // A scene about what one team can learn of another's work.
 import server/scenarios
-import ./scenes { ask, piece, put, register, send, send_bytes, sign_in, wait_until, with_server }
+import ./scenes { ask, at, piece, put, register, send, send_bytes, sign_in, with_event }
 
 with scenarios
 
 test "a team gets the same replies whatever a rival has listed or sent" {
-  with_server(() => {
+  with_event(["--grace=60s"], () => {
     sign_in(["ann", "bob"])
     progress = each(0..3)
     if progress >= 1 { expect register("ann", ["secret"]) == "OK 1" }
@@ -19,7 +19,7 @@ test "a team gets the same replies whatever a rival has listed or sent" {
     expect ask("bob", "secret") == "GO"
     expect send_bytes("bob", "forged") == "ERR mismatch"
 
-    wait_until(62s)
+    at("17:01:02")
     status = send("bob", "STATUS")
     expect status.lines()[..2] == [
       "OK 4",

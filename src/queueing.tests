@@ -1,25 +1,14 @@
-// Scenes about turns and grace. There's one slot, and grace is 60 seconds.
+// Scenes about turns and grace.
 import tasks
 import server/scenarios { close, move_clock, wait, write_bytes }
 import ./scenes {
-  ask, put, receive, register, send, send_bytes, sign_in, wait_until, with_server,
-  without_fractions,
+  ask, at, put, receive, register, send, send_bytes, shorten, sign_in, with_entries,
 }
 
 with scenarios
 
 const long_piece = "a piece that arrives slowly"
-
-fn with_teams(flags: [Str] = [], scene: fn()) {
-  with_server(flags, () => {
-    for team in ["ann", "bob", "cy"] {
-      sign_in([team])
-      expect register(team, ["one", "two", "three", long_piece]) == "OK 1"
-    }
-
-    scene()
-  })
-}
+const pieces: List<Str> = ["one", "two", "three", long_piece]
 
 // Sends the first bytes of the long piece, one every ten seconds.
 fn trickle(connection: Str, count: Int) {
@@ -27,13 +16,13 @@ fn trickle(connection: Str, count: Int) {
 }
 
 test "teams take turns in the order that they asked" {
-  with_teams(() => {
+  with_entries(pieces: pieces, () => {
     expect ask("ann", "one") == "GO"
-    expect ask("cy", "one") == "WAIT 1"
+    expect ask("cat", "one") == "WAIT 1"
     expect ask("bob", "one") == "WAIT 2"
     expect send_bytes("ann", "one") == "OK"
     expect ask("ann", "two") == "WAIT 2"
-    for (team, contents) in [("cy", "one"), ("bob", "one"), ("ann", "two")] {
+    for (team, contents) in [("cat", "one"), ("bob", "one"), ("ann", "two")] {
       expect receive(team) == "GO"
       expect send_bytes(team, contents) == "OK"
     }
@@ -41,34 +30,34 @@ test "teams take turns in the order that they asked" {
 }
 
 test "of teams that ask at once, only as many as there are slots may go" {
-  with_teams(["--slots=2"], () => {
-    answers = simulate(only: [], () => tasks.map(["ann", "bob", "cy"], team => ask(team, "one")))
+  with_entries(["--slots=2"], () => {
+    answers = simulate(only: [], () => tasks.map(["ann", "bob", "cat"], team => ask(team, "one")))
     expect answers.sorted() == ["GO", "GO", "WAIT 1"]
   })
 }
 
 test "grace is extended by just the time spent queued" {
-  with_teams(() => {
-    wait_until(50s)
+  with_entries(["--grace=60s"], pieces: pieces, () => {
+    at("17:00:50")
     expect ask("ann", long_piece) == "GO"
     expect ask("bob", "one") == "WAIT 1"
     trickle("ann", 4)
-    expect put("cy", "one") == "ERR grace_over"
+    expect put("cat", "one") == "ERR grace_over"
 
     // Ann asked in time, so her piece counts. Bob has waited 40 seconds, and still has his 10.
     expect send_bytes("ann", long_piece[4..]) == "OK"
     expect put("ann", "one") == "ERR grace_over"
     expect receive("bob") == "GO"
     expect send_bytes("bob", "one") == "OK"
-    wait_until(99s)
+    at("17:01:39")
     expect put("bob", "two") == "OK"
-    wait_until(101s)
+    at("17:01:41")
     expect put("bob", "three") == "ERR grace_over"
   })
 }
 
 test "a sender that's silent or too slow loses its turn" {
-  with_teams(["--turn=45s"], () => {
+  with_entries(["--turn=45s"], pieces: pieces, () => {
     expect ask("ann", long_piece) == "GO"
     expect ask("bob", "one") == "WAIT 1"
     trickle("ann", each(2, 4))
@@ -79,23 +68,23 @@ test "a sender that's silent or too slow loses its turn" {
 }
 
 test "a team that disconnects gives up its place or its turn" {
-  with_teams(() => {
+  with_entries(() => {
     expect ask("ann", "one") == "GO"
     expect ask("bob", "one") == "WAIT 1"
-    expect ask("cy", "one") == "WAIT 2"
+    expect ask("cat", "one") == "WAIT 2"
     close("bob")
     close("ann")
     wait(100ms)
-    expect receive("cy") == "GO"
+    expect receive("cat") == "GO"
   })
 }
 
 test "a team that reconnects keeps its place, and never holds two" {
-  with_teams(() => {
+  with_entries(pieces: pieces, () => {
     sign_in(["ann-2", "bob-2"])
     expect ask("ann", "one") == "GO"
     expect ask("bob", "one") == "WAIT 1"
-    expect ask("cy", "one") == "WAIT 2"
+    expect ask("cat", "one") == "WAIT 2"
     expect ask("bob-2", "two") == "WAIT 1"
     expect receive("bob") == "ERR replaced"
 
@@ -106,8 +95,8 @@ test "a team that reconnects keeps its place, and never holds two" {
 }
 
 test "a wait or a turn that's longer than the connection's timeouts costs a team nothing" {
-  with_teams(["--turn=20m"], () => {
-    wait_until(58s)
+  with_entries(["--grace=60s", "--turn=20m"], pieces: pieces, () => {
+    at("17:00:58")
     expect ask("ann", long_piece) == "GO"
     expect ask("bob", "one") == "WAIT 1"
     for i in 0..long_piece.size - 1 {
@@ -122,33 +111,33 @@ test "a wait or a turn that's longer than the connection's timeouts costs a team
 }
 
 test "a queued team is told its position every five seconds" {
-  with_teams(() => {
+  with_entries(() => {
     expect ask("ann", "one") == "GO"
     expect ask("bob", "one") == "WAIT 1"
-    expect ask("cy", "one") == "WAIT 2"
+    expect ask("cat", "one") == "WAIT 2"
     wait(7s)
     close("bob")
     wait(9s)
-    expect send_bytes("cy", "") == "WAIT 2\nWAIT 1\nWAIT 1"
+    expect send_bytes("cat", "") == "WAIT 2\nWAIT 1\nWAIT 1"
   })
 }
 
-fn grace_of(team: Str) -> Text { without_fractions(send("org", "EXPLAIN {team}").lines()[3]) }
+fn grace_of(team: Str) -> Text { shorten(send("org", "EXPLAIN {team}").lines()[3]) }
 
 test "the explanation counts a wait that's still going on, even if the clock is set back" {
-  with_teams(() => {
+  with_entries(["--grace=60s"], () => {
     sign_in(["org"])
-    wait_until(50s)
+    at("17:00:50")
     expect ask("ann", "one") == "GO"
     expect ask("bob", "one") == "WAIT 1"
     wait(20.3s)
     if each(true, false) {
-      expect register("cy", ["this saves the time"]) == "ERR late"
+      expect register("cat", ["this saves the time"]) == "ERR late"
       move_clock(-1h)
     }
 
-    expect grace_of("bob") == "grace queued ends 2027-03-01T09:02:20Z waited 20s repaid 0s"
-    expect grace_of("ann") == "grace sending ends 2027-03-01T09:02:00Z waited 0s repaid 0s"
-    expect grace_of("cy") == "grace closed ends 2027-03-01T09:02:00Z waited 0s repaid 0s"
+    expect grace_of("bob") == "grace queued ends 17:01:20 waited 20s repaid 0s"
+    expect grace_of("ann") == "grace sending ends 17:01:00 waited 0s repaid 0s"
+    expect grace_of("cat") == "grace closed ends 17:01:00 waited 0s repaid 0s"
   })
 }

@@ -1,19 +1,17 @@
 // Scenes about how much of the disk a team may fill.
 import tasks
 import server/scenarios { run_command, send_sigterm, start }
-import ./scenes { deadline, put, register, send, sign_in, wait_until, with_server }
+import ./scenes { at, put, register, required_flags, send, sign_in, with_event }
 
 with scenarios
 
 fn mebibyte(letter: Str) -> Text { letter.repeat(1 << 20) }
 
-fn flags(quota: Str) -> List<Text> {
-  ["--listen=127.0.0.1:8090", "--deadline={deadline}", "--grace=60s", "--quota={quota}"]
-}
+fn flags(quota: Str) -> List<Text> { required_flags() + ["--quota={quota}"] }
 
 test "a team's different pieces may add up to its quota, and no more" {
   (a, b) = (mebibyte("a"), mebibyte("b"))
-  with_server(["--quota=2"], () => {
+  with_event(["--quota=2"], () => {
     sign_in(["ann", "bob"])
     expect register("ann", [a, a]) == "OK 1"
     expect register("ann", [a, b]) == "OK 2"
@@ -21,21 +19,21 @@ test "a team's different pieces may add up to its quota, and no more" {
     expect register("ann", [b]) == "OK 3"
     expect put("ann", "c") == "ERR unlisted"
     expect register("bob", [a, "c"]) == "OK 1"
-    wait_until(0s)
+    at("17:00:00")
     expect register("ann", ["c"]) == "ERR late"
   })
 }
 
 test "a team that's over a lowered quota may still list and send the pieces that it has listed" {
   (a, b) = (mebibyte("a"), mebibyte("b"))
-  with_server(["--quota=2"], () => {
+  with_event(["--quota=2"], () => {
     sign_in(["ann"])
     expect register("ann", [a, b]) == "OK 1"
     start(flags("1"))
     sign_in(["ann-2", "org"])
     expect register("ann-2", [b, a]) == "OK 2"
     expect register("ann-2", [a, "c"]) == "ERR quota"
-    wait_until(1s)
+    at("17:00:01")
     for contents in [a, b] { expect put("ann-2", contents) == "OK" }
 
     expect send("org", "REPORT").lines()[1].starts_with("ann 2 final")
@@ -43,7 +41,7 @@ test "a team that's over a lowered quota may still list and send the pieces that
 }
 
 test "the quota has to be a whole number from 1 to 20000" {
-  with_server(["--quota=20000"], () => {
+  with_event(["--quota=20000"], () => {
     send_sigterm()
     for quota in ["0", "20001", "-1", "1.5", "2MiB", ""] {
       result = run_command(flags(quota).join(" "))
@@ -71,7 +69,7 @@ test "a list is refused exactly when it has a new piece and would leave its team
   first_quota: SmallQuota,
   steps: Steps,
 ) {
-  with_server(["--quota={first_quota}"], () => {
+  with_event(["--quota={first_quota}"], () => {
     var quota = first_quota, run = 0, listed = List.filled(2, Set<Pick>())
     sign_in(["ann-0", "bob-0"])
     for step in steps {
@@ -95,7 +93,7 @@ test "a list is refused exactly when it has a new piece and would leave its team
 }
 
 test "lists that a team registers at once can't share the last of its quota" {
-  with_server(["--quota=1"], () => {
+  with_event(["--quota=1"], () => {
     sign_in(["ann-0", "ann-1"])
     replies = simulate(only: [], () => tasks.map_index(2, i => register_picks("ann-{i}", [5 + i])))
     expect replies.sorted() == ["ERR quota", "OK 1"]

@@ -1,12 +1,12 @@
 // Scenes about registering lists.
 import tasks
 import server/scenarios { close, power_loss, set_disk_fault, start, wait }
-import ./scenes { piece, register, send, send_bytes, sign_in, wait_until, with_server }
+import ./scenes { at, piece, register, send, send_bytes, sign_in, teams, with_event }
 
 with scenarios
 
 test "each team's entries are numbered, and outlast a power failure" {
-  with_server(() => {
+  with_event(() => {
     sign_in(["ann", "bob"])
     expect register("ann", ["one", "two"]) == "OK 1"
     expect register("ann", ["three"]) == "OK 2"
@@ -21,11 +21,11 @@ test "each team's entries are numbered, and outlast a power failure" {
 }
 
 test "after the deadline, only a repeat of the latest list is confirmed" {
-  with_server(() => {
+  with_event(() => {
     sign_in(["ann"])
     expect register("ann", ["old"]) == "OK 1"
     expect register("ann", ["new"]) == "OK 2"
-    wait_until(0s)
+    at("17:00:00")
     expect register("ann", ["newer"]) == "ERR late"
     expect register("ann", ["old"]) == "ERR late"
     expect register("ann", ["new"]) == "OK 2"
@@ -33,10 +33,9 @@ test "after the deadline, only a repeat of the latest list is confirmed" {
 }
 
 test "a slow disk doesn't make a list late" {
-  with_server(() => {
-    teams = ["ann", "bob", "cy"]
+  with_event(() => {
     sign_in(teams)
-    wait_until(-1s)
+    at("16:59:59")
     set_disk_fault(:slow(2s))
     replies = tasks.map_index(3, i => {
       wait(300ms * i)
@@ -48,7 +47,7 @@ test "a slow disk doesn't make a list late" {
 }
 
 test "a list that's cut off by a dropped connection isn't registered" {
-  with_server(() => {
+  with_event(() => {
     sign_in(["ann", "ann-2"])
     expect send_bytes("ann", "REGISTER demo {piece("one")}") == ""
     close("ann")
@@ -58,7 +57,7 @@ test "a list that's cut off by a dropped connection isn't registered" {
 }
 
 test "a bad request is refused, and the connection stays open" {
-  with_server(() => {
+  with_event(() => {
     sign_in(["ann", "org"])
     for line in [
       "REGISTER", "REGISTER demo", "MISSING", "MISSING 0", "MISSING x", "PUT 3:aa", "TIME now",
@@ -75,7 +74,7 @@ test "a bad request is refused, and the connection stays open" {
 }
 
 test "lists that a team registers at once get different numbers, unless they're the same" {
-  with_server(() => {
+  with_event(() => {
     connections = ["ann-1", "ann-2"]
     sign_in(connections)
     same = simulate(only: [], () => tasks.map(connections, it => register(it, ["same"])))
@@ -86,7 +85,7 @@ test "lists that a team registers at once get different numbers, unless they're 
 }
 
 test "whatever fails, a list is registered whole or not at all, and a confirmed one is kept" {
-  with_server(() => {
+  with_event(() => {
     sign_in(["ann"])
     reply = simulate(() => register("ann", ["one", "two"]))
 

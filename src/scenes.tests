@@ -1,25 +1,118 @@
 // Helpers for scenes, which run the real main on a simulated network, disk and clock.
+//
+// Every scene is at the same event, unless its flags say otherwise. The deadline is at 17:00:00,
+// grace is 10 minutes, and there's one slot. The teams are ann, bob and cat, and the organizers are
+// org and pat.
 import codec
 import sha256
 import time
-import server/scenarios { checkpoint, wait, write_bytes }
+import server/scenarios { checkpoint, close, move_clock, wait, write_bytes }
 import ./main
 
-// A scene starts just after 09:00.
-pub const deadline = "2027-03-01T09:01:00.000Z"
+// ## The event
 
-// Starts the server with the teams ann, bob and cy, the organizer org, and one slot.
-pub fn with_server(flags: [Str] = [], scene: fn()) {
-  var settings: List<Str> = [
-    "TEAMS=ann:ann-0123456789abcdef,bob:bob-0123456789abcdef,cy:cy-0123456789abcdef",
-    "ORGANIZERS=org:org-0123456789abcdef",
-    "--listen=127.0.0.1:8090",
-    "--deadline=2027-03-01T09:01:00Z",
-    "--grace=60s",
-    "--slots=1",
-  ]
-  settings.extend(flags)
-  scenarios.run(main.main, settings: settings, scene)
+pub const teams: List<Text> = ["ann", "bob", "cat"]
+pub const deadline: Moment = parse_time(full("17:00:00"))
+
+// Returns the flags that a server can't start without.
+pub fn required_flags(deadline_at: Str = "17:00:00") -> List<Text> {
+  ["--listen=127.0.0.1:8090", "--deadline={full(deadline_at)}"]
+}
+
+// Returns the value of TEAMS or ORGANIZERS that lets these names sign in.
+pub fn tokens(names: [Text]) -> Text { names.map(name => "{name}:{token(name)}").join(",") }
+
+fn token(name: Str) -> Text { "{name}-0123456789abcdef" }
+
+// Starts the server, at the time of day in `begins`. A minute later the store has work of its own,
+// which stalls the server if the disk is slow. So a scene that slows the disk at the deadline may
+// have to begin at another time.
+pub fn with_event(flags: [Str] = [], begins: Str = "16:59:00", scene: fn()) {
+  var settings: List<Text> = ["TEAMS={tokens(teams)}", "ORGANIZERS={tokens(["org", "pat"])}"]
+  settings.extend(required_flags())
+  settings.push("--slots=1")
+  for flag in flags { settings.push(flag) }
+
+  scenarios.run(main.main, settings: settings.map(it => it[..]), () => {
+    move_clock(parse_time(full(begins)) - now())
+    scene()
+  })
+}
+
+// The same, but each team is signed in, and has registered `pieces` as entry 1 and sent none.
+pub fn with_entries(
+  flags: [Str] = [],
+  begins: Str = "16:59:00",
+  roster: [Text] = teams,
+  pieces: [Str] = ["one"],
+  scene: fn(),
+) {
+  setting = "TEAMS={tokens(roster)}"
+  with_event([setting[..]] + flags, begins, () => {
+    for team in roster {
+      sign_in([team])
+      expect register(team, pieces) == "OK 1"
+    }
+
+    scene()
+  })
+}
+
+// ## Time
+
+// Returns the full form of a time of day.
+pub fn full(clock: Str) -> Text { "2027-03-01T{clock}Z" }
+
+pub fn parse_time(text: Str) -> Moment { time.parse(text) else panic("the time is valid") }
+
+pub fn now() -> Moment { Moment.from_ms(checkpoint().at) }
+
+// Waits until this time of day.
+pub fn at(clock: Str) { wait_until(parse_time(full(clock))) }
+
+pub fn wait_until(target: Moment) {
+  expect target >= now()
+
+  // A wait of over ten minutes moves the clock in jumps, which the server takes for stalls.
+  while now() < target { wait(min(target - now(), 10m)) }
+}
+
+// Cuts a reply's times to whole seconds of the day, and its durations to whole seconds.
+pub fn shorten(reply: Str) -> Text {
+  without_fractions(reply).replace("2027-03-01T", "").replace("Z", "")
+}
+
+fn without_fractions(text: Str) -> Text {
+  var kept = "", at = 0
+  while at < text.size {
+    if text[at] == '.' and text.get(at + 1) is some('0'..='9') {
+      at = text.skip(at + 1, ascii_set("0123456789"))
+    } else {
+      kept.push_char(Char(text[at]))
+      at += 1
+    }
+  }
+
+  kept
+}
+
+// ## Connections
+
+// Opens a connection for each name. The part before any dash says who signs in, so "ann-2" is a
+// second connection of ann's.
+pub fn sign_in(connections: [Str]) {
+  for connection in connections {
+    (name, _) = connection.cut('-')
+    role = if name is "org" | "pat" { "ORGANIZER" } else { "TEAM" }
+    expect send(connection, "{role} {token(name)}") == "OK {name}"
+  }
+}
+
+// Replaces these connections, as after a restart or ten idle minutes.
+pub fn reconnect(connections: [Str]) {
+  for connection in connections { close(connection) }
+
+  sign_in(connections)
 }
 
 // Sends a line on the named connection, which stays open, and returns what arrives.
@@ -40,15 +133,16 @@ pub fn arrived(connection: Str) -> Text {
   text.lines().filter(line => not line.starts_with("WAIT")).join("\n")
 }
 
-// Opens a connection for each name. The part before any dash says who signs in, so "ann-2" is a
-// second connection of ann's.
-pub fn sign_in(connections: [Str]) {
-  for connection in connections {
-    (name, _) = connection.cut('-')
-    role = if name == "org" { "ORGANIZER" } else { "TEAM" }
-    expect send(connection, "{role} {name}-0123456789abcdef") == "OK {name}"
-  }
+// Sends a line as a team or an organizer, on a new connection, and returns the shortened reply.
+pub fn say(who: Str, line: Str) -> Text {
+  connection = "{who}-once"
+  sign_in([connection])
+  reply = send(connection, line)
+  close(connection)
+  shorten(reply)
 }
+
+// ## Requests
 
 // Returns how the protocol names a piece that has these contents.
 pub fn piece(contents: Str) -> Text { "{contents.size}:{codec.hex(sha256.sha256(contents))}" }
@@ -56,14 +150,6 @@ pub fn piece(contents: Str) -> Text { "{contents.size}:{codec.hex(sha256.sha256(
 // Registers one file, called demo, that has a piece for each of these texts.
 pub fn register(connection: Str, pieces: [Str]) -> Text {
   send(connection, "REGISTER demo {pieces.map(contents => piece(contents)).join(" ")}")
-}
-
-// Waits until this long after the deadline.
-pub fn wait_until(offset: Duration) {
-  target = time.parse(deadline) else panic("the deadline is valid")
-  remaining = target + offset - Moment.from_ms(checkpoint().at)
-  expect remaining >= 0s
-  wait(remaining)
 }
 
 // Asks to send a piece, and returns the first answer.
@@ -75,17 +161,4 @@ pub fn put(connection: Str, contents: Str) -> Text {
   if answer.starts_with("GO") { send_bytes(connection, contents) } else { answer }
 }
 
-// Drops the fractions of a second from a reply's times.
-pub fn without_fractions(text: Str) -> Text {
-  var kept = "", at = 0
-  while at < text.size {
-    if text[at] == '.' and text.get(at + 1) is some('0'..='9') {
-      at = text.skip(at + 1, ascii_set("0123456789"))
-    } else {
-      kept.push_char(Char(text[at]))
-      at += 1
-    }
-  }
-
-  kept
-}
+pub fn grace_of(team: Str) -> Text { say(team, "STATUS").lines()[3] }

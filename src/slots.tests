@@ -3,34 +3,22 @@ import tasks
 import server/scenarios {
   close, kill, send_sigterm, set_disk_fault, start, wait, write_bytes, write_bytes_until,
 }
-import ./evening { at, grace_of, say, with_event }
-import ./scenes { arrived, ask, piece, receive, register, send, send_bytes, sign_in }
+import ./scenes {
+  arrived, ask, at, grace_of, piece, reconnect, register, say, send, send_bytes, sign_in, teams,
+  with_entries,
+}
 
 with scenarios
 
-const teams: List<Text> = ["ann", "bob", "cat", "dan"]
-
-// Each team has registered the piece "one" as entry 1, and hasn't sent it.
-fn with_slots(slots: Int, turn: Duration = 2m, scene: fn()) {
-  tokens = teams.map(team => "{team}:{team}-0123456789abcdef").join(",")
-  with_event(["TEAMS={tokens}", "--slots={slots}", "--turn={turn}"], () => {
-    for team in teams {
-      sign_in([team])
-      expect register(team, ["one"]) == "OK 1"
-      close(team)
-    }
-
-    scene()
-  })
-}
+const roster: List<Text> = ["ann", "bob", "cat", "dan"]
 
 test "the number of slots starts at --slots, however large that is" {
   slots = each(1, 5_000)
-  with_slots(slots, () => { expect say("org", "SLOTS") == "OK {slots}" })
+  with_entries(["--slots={slots}"], () => { expect say("org", "SLOTS") == "OK {slots}" })
 }
 
 test "a SLOTS that's malformed, out of range or from a team is refused" {
-  with_slots(2, () => {
+  with_entries(["--slots=2"], () => {
     for rest in ["0", "-1", "1001", "1.5", "many", "3 wifi is back", "+3", "9".repeat(30)] {
       expect say("org", "SLOTS {rest}") == "ERR bad"
     }
@@ -45,7 +33,7 @@ test "a SLOTS that's malformed, out of range or from a team is refused" {
 }
 
 test "a change of slots can be repeated, and isn't an order" {
-  with_slots(1, () => {
+  with_entries(begins: "16:49:00", () => {
     at("16:50:00")
     status = say("ann", "STATUS")
     expect say("org", "SLOTS") == "OK 1"
@@ -64,11 +52,11 @@ fn send_briefly(connection: Str, line: Str) -> Text {
 
 // At 17:01:00 each team asks for a turn, and the first `slots` of them get one.
 fn with_rush(slots: Int, scene: fn()) {
-  with_slots(slots, () => {
+  with_entries(["--slots={slots}"], roster: roster, () => {
     at("17:00:50")
-    sign_in(["ann", "bob", "cat", "dan", "org", "org-2"])
+    sign_in(["org", "org-2"])
     at("17:01:00")
-    for i, team in teams {
+    for i, team in roster {
       expect ask(team, "one") == if i < slots { "GO" } else { "WAIT {i - slots + 1}" }
     }
 
@@ -93,9 +81,9 @@ test "new slots go at once to the front of the queue, with the credit for the wa
 }
 
 test "slots that aren't in use are taken away at once" {
-  with_slots(4, () => {
+  with_entries(["--slots=4"], () => {
     at("17:01:00")
-    sign_in(["ann", "bob", "org"])
+    sign_in(["org"])
     expect ask("ann", "one") == "GO"
     at("17:01:05")
     expect send_briefly("org", "SLOTS 1") == "OK 1"
@@ -109,9 +97,10 @@ test "slots that aren't in use are taken away at once" {
 }
 
 test "new slots reach a team that asked in time, and reopen none that's closed" {
-  with_slots(1, () => {
+  with_entries(roster: roster, () => {
     at("17:09:50")
-    sign_in(["ann", "bob", "cat", "org"])
+    reconnect(["ann", "bob", "cat"])
+    sign_in(["org"])
     at("17:09:55")
     expect ask("ann", "one") == "GO"
     at("17:09:58")
@@ -130,15 +119,15 @@ test "new slots reach a team that asked in time, and reopen none that's closed" 
 }
 
 test "a restart goes by --slots" {
-  with_slots(2, () => {
+  with_entries(["--slots=2"], begins: "16:49:00", () => {
     at("16:50:00")
     expect say("org", "SLOTS 3") == "OK 3"
     kill()
     at("16:51:00")
     start([])
     expect say("org", "SLOTS") == "OK 2"
-    sign_in(["ann", "bob", "cat"])
-    expect teams[..3].map(team => ask(team, "one")) == ["GO", "GO", "WAIT 1"]
+    reconnect(["ann", "bob", "cat"])
+    expect teams.map(team => ask(team, "one")) == ["GO", "GO", "WAIT 1"]
   })
 }
 
@@ -178,10 +167,8 @@ test "a restart forgets a lower number that was still waiting" {
     expect send_briefly("org", "SLOTS 1") == ""
     kill()
     start([])
-    for team in teams { close(team) }
-
-    sign_in(["ann", "bob", "cat", "dan"])
-    expect teams.map(team => ask(team, "one")) == ["GO", "GO", "GO", "WAIT 1"]
+    reconnect(["ann", "bob", "cat", "dan"])
+    expect roster.map(team => ask(team, "one")) == ["GO", "GO", "GO", "WAIT 1"]
   })
 }
 
@@ -199,9 +186,9 @@ test "a lower number comes into force even if its organizer hangs up, and a repe
 }
 
 test "a lower number waits no longer than a turn, even one that outlasts the idle timeout" {
-  with_slots(2, turn: 12m, () => {
+  with_entries(["--slots=2", "--turn=12m"], begins: "16:49:00", () => {
     contents = "x".repeat(100)
-    sign_in(["ann", "bob", "org"])
+    sign_in(["org"])
     for team in ["ann", "bob"] {
       expect register(team, [contents]) == "OK 2"
       expect ask(team, contents) == "GO"
@@ -230,7 +217,7 @@ test "a SLOTS that's waiting doesn't hold up a shutdown" {
 
 // ## Races and failures
 
-fn places() -> List<Text> { teams.map(team => copy grace_of(team).words().list()[1]) }
+fn places() -> List<Text> { roster.map(team => copy grace_of(team).words().list()[1]) }
 
 test "when organizers and teams act at once, a confirmed number is in force and is filled" {
   with_rush(3, () => {
@@ -257,12 +244,12 @@ test "when organizers and teams act at once, a confirmed number is in force and 
 }
 
 test "whatever fails, a number that's sent again is in force once it's confirmed" {
-  with_slots(1, () => {
+  with_entries(begins: "16:49:00", roster: roster, () => {
     sign_in(["org"])
     _ = simulate(() => send("org", "SLOTS 3"))
     expect say("org", "SLOTS 3") == "OK 3"
-    sign_in(["ann", "bob", "cat", "dan"])
-    expect teams.map(team => ask(team, "one")) == ["GO", "GO", "GO", "WAIT 1"]
+    reconnect(["ann", "bob", "cat", "dan"])
+    expect roster.map(team => ask(team, "one")) == ["GO", "GO", "GO", "WAIT 1"]
   })
 }
 
@@ -278,9 +265,9 @@ fn expect_list_is_timely(connection: Str) {
 }
 
 test "a list that's behind a PUT isn't made late while a lower number is being saved" {
-  with_slots(4, () => {
+  with_entries(["--slots=4"], begins: "16:58:00", () => {
     at("16:59:50")
-    sign_in(["ann", "bob", "org"])
+    sign_in(["org"])
     expect ask("ann", "one") == "GO"
     at("16:59:58")
     set_disk_fault(:slow(3s))
@@ -290,9 +277,9 @@ test "a list that's behind a PUT isn't made late while a lower number is being s
 }
 
 test "a list that's behind a sender's new PUT isn't made late while a lower number waits" {
-  with_slots(2, () => {
+  with_entries(["--slots=2"], begins: "16:58:00", () => {
     at("16:59:50")
-    sign_in(["ann", "bob", "bob-2", "org"])
+    sign_in(["bob-2", "org"])
     for team in ["ann", "bob"] { expect ask(team, "one") == "GO" }
 
     expect send_briefly("org", "SLOTS 1") == ""
@@ -302,8 +289,7 @@ test "a list that's behind a sender's new PUT isn't made late while a lower numb
 }
 
 test "once a lower number has been overruled or has failed, a PUT finds a free slot again" {
-  with_slots(2, () => {
-    sign_in(["ann", "bob"])
+  with_entries(["--slots=2"], () => {
     expect ask("ann", "one") == "GO"
     if each(true, false) {
       for slots in [1, 2] { expect say("org", "SLOTS {slots}") == "OK {slots}" }

@@ -1,12 +1,11 @@
 // Scenes in which the disk stalls for longer than a turn.
 import tasks
 import server/scenarios { set_disk_fault, wait, write_bytes, write_bytes_until }
-import ./evening { at, with_entries }
-import ./scenes { arrived, ask, piece, register, send_bytes, sign_in }
+import ./scenes { arrived, ask, at, now, piece, register, send_bytes, teams, tokens, with_entries }
 
 with scenarios
 
-const with_dan = "TEAMS=ann:ann-0123456789abcdef,bob:bob-0123456789abcdef,cat:cat-0123456789abcdef,dan:dan-0123456789abcdef"
+const with_dan = "TEAMS={tokens(teams + ["dan"])}"
 
 // Dan registers a list on a new connection, and doesn't wait for the reply.
 fn begin_list(number: Int) {
@@ -25,7 +24,6 @@ fn next_line(connection: Str) -> Text {
 
 test "a queued team isn't skipped when one sync takes longer than two turns" {
   with_entries([with_dan, "--turn=3s"], begins: "16:49:55", () => {
-    sign_in(["ann", "bob", "cat"])
     at("16:50:00")
     expect ["ann", "bob", "cat"].map(team => ask(team, "one")) == ["GO", "WAIT 1", "WAIT 2"]
     set_disk_fault(:slow(8s))
@@ -43,8 +41,6 @@ type TurnSeconds = Int where 1 <= it <= 3
 type StallSeconds = Int where 1 <= it <= 12
 type Tenths = Int where 0 <= it <= 8
 type Traffic = no_lists | some_lists | many_lists
-
-fn now() -> Moment { Moment.from_ms(scenarios.checkpoint().at) }
 
 // Waits for GO, and sends the piece that long after it. Returns when it did each.
 fn take_turn(team: Str, delay: Duration) -> (Moment, Moment) {
@@ -67,7 +63,6 @@ test "however the disk stalls, each team that stays queued gets a whole turn, in
   is_late: Bool,
 ) {
   with_entries([with_dan, "--turn={turn}s"], if is_late { "16:59:59" } else { "16:50:00" }, () => {
-    sign_in(["ann", "bob", "cat"])
     wait(2s)
     expect ask("ann", "one") == "GO"
     if not is_asked_during {
@@ -102,7 +97,6 @@ test "however the disk stalls, each team that stays queued gets a whole turn, in
 
 test "a team that doesn't read its GO holds the slot for one turn, and isn't told it was replaced" {
   with_entries(["--turn=3s"], () => {
-    sign_in(["ann", "bob", "cat"])
     expect register("bob", List.filled_by(100, i => "{i}").map(it => it[..])) == "OK 2"
     expect ask("ann", "one") == "GO"
 

@@ -1,15 +1,15 @@
 // Scenes in which the server stops while a team is queued.
-import time
 import server/scenarios { kill, power_loss, send_sigterm, start, wait }
-import ./evening { at, full, grace_of, say, teams, with_entries }
-import ./scenes { ask, piece, send, sign_in }
+import ./scenes {
+  ask, at, deadline, grace_of, now, parse_time, piece, reconnect, say, send, sign_in, teams,
+  wait_until, with_entries,
+}
 
 with scenarios
 
 // Ann is sending, and bob has been queued for just over 20 seconds when the server is killed.
 fn with_early_crash(scene: fn()) {
   with_entries(begins: "15:59:50", () => {
-    sign_in(["ann", "bob"])
     at("15:59:59")
     expect ask("ann", "one") == "GO"
     expect ask("bob", "one") == "WAIT 1"
@@ -42,7 +42,7 @@ test "only the part of a stop that's after the deadline counts" {
 test "a stop that's all after the deadline counts as a wait for a team that was queued" {
   with_entries(begins: "16:59:50", () => {
     at("17:09:50")
-    sign_in(["ann", "bob"])
+    reconnect(["ann", "bob"])
     at("17:09:57")
     expect ask("ann", "one") == "GO"
     at("17:09:58")
@@ -63,16 +63,12 @@ type AskSecond = Int where -40 <= it <= 5  // from the deadline
 type WaitTenths = Int where 0 <= it <= 250
 type StopSeconds = Int where 0 <= it <= 100
 
-fn moment(text: Str) -> Moment { time.parse(text) else panic("the time is valid") }
-
-fn now() -> Moment { Moment.from_ms(scenarios.checkpoint().at) }
-
 fn extra_grace(team: Str) -> Duration {
   connection = "{team}-2"
   sign_in([connection])
   status = send(connection, "STATUS")
   ["grace", _, "ends", end, ..] = status.lines()[3].words().list() else panic("it has a grace")
-  moment(end) - moment(full("17:10:00"))
+  parse_time(end) - (deadline + 10m)
 }
 
 test "however and whenever it stops, a team gains its real wait and what's after the deadline" (
@@ -82,9 +78,7 @@ test "however and whenever it stops, a team gains its real wait and what's after
   outage: StopSeconds,
 ) {
   with_entries(begins: "16:59:15", () => {
-    deadline = moment(full("17:00:00"))
-    sign_in(["ann", "bob"])
-    wait(deadline + asks * 1s - now())
+    wait_until(deadline + asks * 1s)
     expect ask("ann", "one") == "GO"
     asked = now()
     expect ask("bob", "one") == "WAIT 1"

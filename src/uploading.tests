@@ -1,15 +1,15 @@
 // Scenes about which pieces are accepted.
 import tasks
 import server/scenarios { power_loss, set_disk_fault, start, wait }
-import ./scenes { ask, piece, put, register, send, send_bytes, sign_in, wait_until, with_server }
+import ./scenes { ask, at, piece, put, register, send, send_bytes, sign_in, with_event }
 
 with scenarios
 
 test "after the deadline, only a piece on one of the team's timely lists is accepted" {
-  with_server(() => {
+  with_event(() => {
     sign_in(["ann", "bob"])
     expect register("ann", ["timely"]) == "OK 1"
-    wait_until(1s)
+    at("17:00:01")
     expect register("ann", ["tardy"]) == "ERR late"
     expect put("ann", "tardy") == "ERR unlisted"
     expect put("bob", "timely") == "ERR unlisted"
@@ -24,7 +24,7 @@ test "after the deadline, only a piece on one of the team's timely lists is acce
 }
 
 test "a piece is sent once for all of a team's entries, but is no use to another team" {
-  with_server(() => {
+  with_event(() => {
     sign_in(["ann", "bob"])
     expect register("ann", ["same", "first"]) == "OK 1"
     expect register("ann", ["same", "second", "same"]) == "OK 2"
@@ -44,7 +44,7 @@ test "a piece is sent once for all of a team's entries, but is no use to another
 }
 
 test "whatever fails, a confirmed piece is kept, and any other can be sent again" {
-  with_server(() => {
+  with_event(() => {
     sign_in(["ann"])
     expect register("ann", ["demo"]) == "OK 1"
     reply = simulate(() => put("ann", "demo"))
@@ -59,7 +59,7 @@ test "whatever fails, a confirmed piece is kept, and any other can be sent again
 }
 
 test "a piece that's sent again while it's being saved counts once" {
-  with_server(() => {
+  with_event(() => {
     sign_in(["ann", "ann-2"])
     expect register("ann", ["one", "two"]) == "OK 1"
     expect ask("ann", "one") == "GO"
