@@ -1,7 +1,7 @@
 // Scenes in which a team opens many connections.
 import server/scenarios { close, set_disk_fault, wait, write_bytes }
 import ./scenes {
-  ask, piece, put, receive, register, send, send_bytes, sign_in, with_entries, with_event,
+  ask, list_of, piece, put, receive, register, send, send_bytes, sign_in, with_entries, with_event,
 }
 
 with scenarios
@@ -26,7 +26,7 @@ test "whatever a team's connections do, it holds at most 16, and a rival is serv
         :idle => ""
         :half_line => "REGIS"
         :put => "PUT {piece("one")}\n"
-        :register => "REGISTER demo {piece(connection)}\n"
+        :register => "{list_of([connection])}\n"
       }
 
       reply = write_bytes(connection, "TEAM bob-0123456789abcdef\n{request}", 10ms)

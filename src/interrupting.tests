@@ -1,15 +1,14 @@
 // Scenes in which something arrives behind a PUT.
 import tasks
 import server/scenarios { close, set_disk_fault, wait, write_bytes, write_bytes_until }
-import ./scenes { ask, at, piece, receive, send, send_bytes, shorten, sign_in, with_entries }
+import ./scenes {
+  ask, at, grace_of, list_of, piece, receive, send, send_bytes, sign_in, with_entries,
+  without_reminders,
+}
 
 with scenarios
 
-fn new_list() -> Text { "REGISTER demo {piece("final")}\n" }
-
-fn without_reminders(replies: [u8]) -> List<Text> {
-  replies.utf8_lossy().lines().filter(line => not line.starts_with("WAIT")).map(line => copy line)
-}
+const final_list = "{list_of(["final"])}\n"
 
 // Sends the bytes, and returns the lines that arrive up to `last`.
 fn send_until(connection: Str, bytes: [u8], last: Str) -> List<Text> {
@@ -24,9 +23,8 @@ test "a list that's sent behind a queued PUT ends it, and counts" {
     at("16:59:50")
     expect ask("bob", "one") == "WAIT 1"
     at("16:59:53.1")
-    expect send_bytes("bob", new_list()) == "ERR replaced\nOK 2"
-    expect shorten(send("bob", "STATUS").lines()[3])
-      == "grace open ends 17:10:03 waited 3s repaid 0s"
+    expect send_bytes("bob", final_list) == "ERR replaced\nOK 2"
+    expect grace_of("bob") == "grace open ends 17:10:03 waited 3s repaid 0s"
 
     expect send_bytes("ann", "one") == "OK"
     expect send_bytes("bob", "") == ""
@@ -41,7 +39,7 @@ test "ending a PUT on a slow disk doesn't make the list behind it late" {
     at("16:59:55")
     set_disk_fault(:slow(3s))
     at("16:59:59")
-    expect send_until("bob", new_list(), "OK 2") == ["ERR replaced", "OK 2"]
+    expect send_until("bob", final_list, "OK 2") == ["ERR replaced", "OK 2"]
     expect send("bob", "STATUS").contains("entry 2 registered 2027-03-01T16:59:59")
   })
 }
@@ -51,10 +49,10 @@ test "half a line ends a queued PUT, and begins the next request" {
     expect ask("ann", "one") == "GO"
     expect ask("bob", "one") == "WAIT 1"
     expect ask("cat", "one") == "WAIT 2"
-    expect send_bytes("bob", new_list()[..40]) == "ERR replaced"
+    expect send_bytes("bob", final_list[..40]) == "ERR replaced"
     expect send_bytes("ann", "one") == "OK"
     expect receive("cat") == "GO"
-    expect send_bytes("bob", new_list()[40..]) == "OK 2"
+    expect send_bytes("bob", final_list[40..]) == "OK 2"
   })
 }
 
@@ -113,8 +111,8 @@ test "whatever is sent behind a queued PUT is answered, and is timely if it arri
     for line in reply.lines() { expected.push(line) }
   }
 
-  parts.push((new_list()[..cut], pauses[1]))
-  parts.push((new_list()[cut..], :no_pause))
+  parts.push((final_list[..cut], pauses[1]))
+  parts.push((final_list[cut..], :no_pause))
   expected.push("OK 2")
 
   with_entries(begins: "16:59:45", () => {
@@ -162,7 +160,7 @@ test "a list that arrives while its PUT's turn is still being saved isn't taken 
     set_disk_fault(:slow(1s))
     close("ann")
     wait(each(0ms, 500ms, 999ms))
-    expect send_until("bob", new_list(), "OK 2") == ["ERR replaced", "OK 2"]
+    expect send_until("bob", final_list, "OK 2") == ["ERR replaced", "OK 2"]
     expect receive("cat") == "GO"
   })
 }
@@ -176,7 +174,7 @@ test "a PUT that another connection replaced doesn't hold up a list" {
     at("16:59:56")
     set_disk_fault(:slow(3s))
     expect ask("bob-2", "one") == "WAIT 1"
-    expect send_until("bob", new_list(), "OK 2") == ["ERR replaced", "OK 2"]
+    expect send_until("bob", final_list, "OK 2") == ["ERR replaced", "OK 2"]
 
     set_disk_fault(:ok)
     expect send_bytes("ann", "one") == "OK"
@@ -196,7 +194,7 @@ test "after the deadline, a PUT with a request behind it is replaced, unless it'
   with_entries(["--grace=60s"], () => {
     at("17:00:55")
     expect ask("ann", "one") == "GO"
-    requests = "PUT {piece("one")}\n{new_list()}"
+    requests = "PUT {piece("one")}\n{final_list}"
     expect send_until("bob", requests, "ERR late") == ["ERR replaced", "ERR late"]
     at("17:01:01")
     expect send_until("bob", requests, "ERR late") == ["ERR grace_over", "ERR late"]

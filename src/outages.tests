@@ -4,8 +4,8 @@ import server/scenarios {
   close, kill, move_clock, power_loss, send_sigterm, set_disk_fault, start, wait,
 }
 import ./scenes {
-  ask, at, deadline, now, parse_time, piece, put, receive, send, send_bytes, sign_in, wait_until,
-  with_entries,
+  ask, at, deadline, grace_end, list_of, now, piece, put, receive, say, send_bytes, sign_in,
+  wait_until, with_entries,
 }
 
 with scenarios
@@ -133,10 +133,7 @@ test "whatever fails, a team's last piece is stored or its turn is repaid" {
     _ = simulate(except: [:outage], () => send_bytes("ann", "one"))
 
     // A simulation ends with a long wait, so it's too late to send the piece again.
-    sign_in(["ann-2"])
-    status = send("ann-2", "STATUS")
-    ["grace", _, "ends", end, ..] = status.lines()[3].words().list() else panic("it has a grace")
-    expect status.contains("missing 1 of 2") or end >= "2027-03-01T17:01:19"
+    expect say("ann", "STATUS").contains("missing 1 of 2") or grace_end("ann") >= deadline + 79s
   })
 }
 
@@ -205,7 +202,7 @@ test "grace is paused for as long as pieces can't be saved, even if the store ca
 // Stalls the disk for at least `length`, during which cat makes a request at each interval. It
 // returns once the disk is working again.
 fn stall_disk(length: Duration, interval: Duration, request: Str) {
-  needs_disk = "REGISTER demo {piece("another")}\n"
+  needs_disk = "{list_of(["another"])}\n"
   set_disk_fault(:slow(length))
   _ = scenarios.write_bytes("bob", needs_disk, 10ms)
   for i in 0..length.ms().ceil_div(interval.ms()) {
@@ -223,7 +220,7 @@ fn stall_disk(length: Duration, interval: Duration, request: Str) {
 test "a stalled disk uses up nobody's grace, even if requests keep coming" {
   with_entries(["--grace=60s"], () => {
     at("17:00:40")
-    stall_disk(30s, 3s, each("TIME", "REGISTER demo {piece("late")}"))
+    stall_disk(30s, 3s, each("TIME", list_of(["late"])))
     expect put("ann", "one") == "OK"
   })
 }
@@ -232,12 +229,6 @@ type StallSeconds = Int where 7 <= it <= 30
 type IntervalSeconds = Int where 2 <= it <= 6
 type StartSecond = Int where -3 <= it <= 57
 type Meanwhile = nothing | register | put
-
-fn grace_end(connection: Str) -> Moment {
-  status = send(connection, "STATUS")
-  ["grace", _, "ends", end, ..] = status.lines()[3].words().list() else panic("it has a grace")
-  parse_time(end)
-}
 
 test "a stalled disk is repaid in full, whenever it begins and whatever is asked during it" (
   begins: StartSecond,
@@ -248,7 +239,7 @@ test "a stalled disk is repaid in full, whenever it begins and whatever is asked
   with_entries(["--grace=60s"], pieces: ["one", "two"], () => {
     request = match meanwhile {
       :nothing => "TIME"
-      :register => "REGISTER demo {piece("two")}"
+      :register => list_of(["two"])
       :put => "PUT {piece("one")}"
     }
 
@@ -289,12 +280,11 @@ test "however late in its turn a piece arrives, it's stored or the whole turn is
     reply = scenarios.write_bytes("ann", "one", 1m).bytes().utf8_lossy()
     set_disk_fault(:ok)
 
-    sign_in(["ann-2"])
     if can_save {
       expect reply == "OK\n"
     } else {
       expect reply == "ERR down\n"
-      expect grace_end("ann-2") >= deadline + 80s - left - 100ms
+      expect grace_end("ann") >= deadline + 80s - left - 100ms
     }
 
     expect receive("bob") == "GO"

@@ -4,15 +4,13 @@ import server/scenarios {
   close, kill, run_command, send_sigterm, set_disk_fault, start, write_bytes, write_bytes_until,
 }
 import ./scenes {
-  ask, at, full, grace_of, piece, put, reconnect, required_flags, say, send, sign_in, teams, tokens,
-  with_entries,
+  ask, at, full, grace_of, list_of, piece, put, reconnect, required_flags, say, send, sign_in,
+  teams, tokens, with_entries,
 }
 
 with scenarios
 
 fn postpone(clock: Str, reason: Str = "wifi down") -> Text { "POSTPONE {full(clock)} {reason}" }
-
-fn new_list(contents: Str = "two") -> Text { "REGISTER demo {piece(contents)}" }
 
 // Bob waits 20 seconds, ann gets a minute, and the deadline moves to 17:30.
 fn give_two_orders() {
@@ -56,7 +54,7 @@ test "a postponement moves every grace, and all rules go by the new deadline" {
       == "cat 1 provisional Entry 1 is the latest timely one, and is complete."
 
     at("17:29:59")
-    expect say("cat", new_list()) == "OK 2"
+    expect say("cat", list_of(["two"])) == "OK 2"
     at("17:30:00")
     for clock in ["18:00:00", "16:00:00"] {
       expect say("org", postpone(clock, "again")) == "ERR late"
@@ -64,7 +62,7 @@ test "a postponement moves every grace, and all rules go by the new deadline" {
 
     expect say("org", postpone("17:30:00")) == "OK 2"
     expect say("org", "POSTPONE 2027-03-01T18:30:00.000+01:00 wifi down") == "OK 2"
-    expect say("bob", new_list()) == "ERR late"
+    expect say("bob", list_of(["two"])) == "ERR late"
     expect_both_orders_hold()
   })
 }
@@ -146,7 +144,10 @@ test "saving a postponement makes no list late, and no verdict final" {
     expect put("cat", "one") == "OK"
     slow_down(["org"])
     (replies, _) = tasks.all(
-      () => send_at([("16:59:59", "org", postpone("17:30:00")), ("17:00:01", "bob", new_list())]),
+      () => send_at([
+        ("16:59:59", "org", postpone("17:30:00")),
+        ("17:00:01", "bob", list_of(["two"])),
+      ]),
       () => for _ in 0..100 { expect_nothing_is_settled() },
     )
 
@@ -165,9 +166,9 @@ test "a postponement that's refused leaves the list that waited for it late" {
   with_entries(begins: "16:58:00", () => {
     slow_down(["org"])
     expect send_at([
-      ("16:59:58.5", "ann", new_list()),
+      ("16:59:58.5", "ann", list_of(["two"])),
       ("16:59:59", "org", "POSTPONE 2027-03-03T17:00:00Z typo"),
-      ("17:00:01", "bob", new_list()),
+      ("17:00:01", "bob", list_of(["two"])),
     ]) == ["OK 2", "ERR bad", "ERR late"]
   })
 }
@@ -177,10 +178,10 @@ test "what's read while a postponement is being saved is judged by its deadline,
     slow_down(["org", "org-2", "org-3"])
     replies = simulate(only: [], () => send_at([
       ("16:59:59.5", "org", postpone("17:00:00.6")),
-      ("17:00:00.2", "ann", new_list()),
+      ("17:00:00.2", "ann", list_of(["two"])),
       ("17:00:00.3", "org-2", postpone("17:00:01.2")),
-      ("17:00:00.9", "bob", new_list()),
-      ("17:00:01.2", "cat", new_list()),
+      ("17:00:00.9", "bob", list_of(["two"])),
+      ("17:00:01.2", "cat", list_of(["two"])),
       ("17:00:01.2", "org-3", postpone("17:30:00")),
     ]))
 
@@ -196,7 +197,7 @@ test "a list that's behind a PUT isn't made late while a postponement is being s
     at("16:59:59")
     _ = write_bytes("org", "{postpone("17:00:02")}\n", 1ms)
     at("17:00:01")
-    lines = "PUT {piece("one")}\n{new_list()}\n"
+    lines = "PUT {piece("one")}\n{list_of(["two"])}\n"
     reply = write_bytes_until("bob", lines, 20s, it => it.bytes().ends_with("OK 2\n"))
     expect reply.bytes() == "ERR replaced\nOK 2\n"
   })

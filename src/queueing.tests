@@ -1,9 +1,7 @@
 // Scenes about turns and grace.
 import tasks
 import server/scenarios { close, move_clock, wait, write_bytes }
-import ./scenes {
-  ask, at, put, receive, register, send, send_bytes, shorten, sign_in, with_entries,
-}
+import ./scenes { ask, at, grace_of, put, receive, register, send_bytes, sign_in, with_entries }
 
 with scenarios
 
@@ -122,11 +120,8 @@ test "a queued team is told its position every five seconds" {
   })
 }
 
-fn grace_of(team: Str) -> Text { shorten(send("org", "EXPLAIN {team}").lines()[3]) }
-
 test "the explanation counts a wait that's still going on, even if the clock is set back" {
   with_entries(["--grace=60s"], () => {
-    sign_in(["org"])
     at("17:00:50")
     expect ask("ann", "one") == "GO"
     expect ask("bob", "one") == "WAIT 1"

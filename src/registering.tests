@@ -1,7 +1,7 @@
 // Scenes about registering lists.
 import tasks
 import server/scenarios { close, power_loss, set_disk_fault, start, wait }
-import ./scenes { at, piece, register, send, send_bytes, sign_in, teams, with_event }
+import ./scenes { at, list_of, piece, register, send, send_bytes, sign_in, teams, with_event }
 
 with scenarios
 
@@ -49,7 +49,7 @@ test "a slow disk doesn't make a list late" {
 test "a list that's cut off by a dropped connection isn't registered" {
   with_event(() => {
     sign_in(["ann", "ann-2"])
-    expect send_bytes("ann", "REGISTER demo {piece("one")}") == ""
+    expect send_bytes("ann", list_of(["one"])) == ""
     close("ann")
     wait(1s)
     expect send("ann-2", "MISSING 1") == "ERR missing"

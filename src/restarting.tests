@@ -1,14 +1,8 @@
 // Scenes about the time that a restart leaves teams to come back.
 import server/scenarios { kill, send_sigterm, start }
-import ./scenes { ask, at, put, send, shorten, sign_in, teams, with_entries }
+import ./scenes { ask, at, grace_of, put, say, sign_in, teams, with_entries }
 
 with scenarios
-
-// Signs an organizer in on this connection, and returns what it's told of each team's grace.
-fn graces(connection: Str) -> List<Text> {
-  sign_in([connection])
-  teams.map(team => shorten(send(connection, "EXPLAIN {team}").lines()[3]))
-}
 
 test "a restart leaves a minute to a team that was sending, queued or idle" {
   with_entries(() => {
@@ -21,7 +15,7 @@ test "a restart leaves a minute to a team that was sending, queued or idle" {
     kill()
     at("17:20:00")
     start([])
-    expect graces("org") == [
+    expect teams.map(team => grace_of(team)) == [
       "grace open ends 17:21:00 waited 0s repaid 660s",
       "grace open ends 17:21:00 waited 602s repaid 58s",
       "grace open ends 17:21:00 waited 0s repaid 660s",
@@ -41,20 +35,22 @@ test "a team with over a minute left is only repaid the outage" {
     kill()
     at("17:20:00.5")
     start([])
-    for grace in graces("org") { expect grace.starts_with("grace open ends 17:25:00") }
+    for team in teams {
+      expect grace_of(team).starts_with("grace open ends 17:25:00")
+    }
   })
 }
 
 test "a restart gives a closed team nothing" {
   with_entries(() => {
     at("17:10:04")
-    before = (graces("org"), send("org", "REPORT"))
+    before = (teams.map(team => grace_of(team)), say("org", "REPORT"))
     expect before.0.all(grace => grace.starts_with("grace closed"))
     at("17:10:05")
     kill()
     at("17:20:00")
     start([])
-    expect (graces("org-2"), send("org-2", "REPORT")) == before
+    expect (teams.map(team => grace_of(team)), say("org", "REPORT")) == before
   })
 }
 
@@ -64,14 +60,16 @@ test "a restart leaves the whole grace if that's under a minute, and no more" {
     send_sigterm()
     at("16:59:50")
     start([])
-    for grace in graces("org") {
-      expect grace == "grace open ends 17:00:20 waited 0s repaid 0s"
+    for team in teams {
+      expect grace_of(team) == "grace open ends 17:00:20 waited 0s repaid 0s"
     }
 
     at("17:00:15")
     if each(true, false) { kill() } else { send_sigterm() }
     at("17:20:00")
     start([])
-    for grace in graces("org-2") { expect grace.starts_with("grace open ends 17:20:20") }
+    for team in teams {
+      expect grace_of(team).starts_with("grace open ends 17:20:20")
+    }
   })
 }

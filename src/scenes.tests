@@ -63,7 +63,7 @@ pub fn with_entries(
 // Returns the full form of a time of day.
 pub fn full(clock: Str) -> Text { "2027-03-01T{clock}Z" }
 
-pub fn parse_time(text: Str) -> Moment { time.parse(text) else panic("the time is valid") }
+fn parse_time(text: Str) -> Moment { time.parse(text) else panic("the time is valid") }
 
 pub fn now() -> Moment { Moment.from_ms(checkpoint().at) }
 
@@ -122,35 +122,41 @@ pub fn send_bytes(connection: Str, bytes: [u8]) -> Text {
   write_bytes(connection, bytes, 10s).bytes().utf8_lossy().trim_end()
 }
 
-// Returns what has arrived, or what comes next, without the reminders of a team's position.
-pub fn receive(connection: Str) -> Text {
-  send_bytes(connection, "").lines().filter(line => not line.starts_with("WAIT")).join("\n")
-}
-
-// The same, but it doesn't wait.
-pub fn arrived(connection: Str) -> Text {
-  text = write_bytes(connection, "", 1ms).bytes().utf8_lossy()
-  text.lines().filter(line => not line.starts_with("WAIT")).join("\n")
-}
-
 // Sends a line as a team or an organizer, on a new connection, and returns the shortened reply.
-pub fn say(who: Str, line: Str) -> Text {
+pub fn say(who: Str, line: Str) -> Text { shorten(send_once(who, line)) }
+
+fn send_once(who: Str, line: Str) -> Text {
   connection = "{who}-once"
   sign_in([connection])
   reply = send(connection, line)
   close(connection)
-  shorten(reply)
+  reply
 }
+
+// Returns the lines that aren't reminders of a team's position in the queue.
+pub fn without_reminders(replies: [u8]) -> List<Text> {
+  replies.utf8_lossy().lines().filter(line => not line.starts_with("WAIT")).map(line => copy line)
+}
+
+// Returns what has arrived, or else what comes next, without the reminders.
+pub fn receive(connection: Str, patience: Duration = 10s) -> Text {
+  without_reminders(write_bytes(connection, "", patience).bytes()).join("\n")
+}
+
+// The same, but it doesn't wait.
+pub fn arrived(connection: Str) -> Text { receive(connection, patience: 1ms) }
 
 // ## Requests
 
 // Returns how the protocol names a piece that has these contents.
 pub fn piece(contents: Str) -> Text { "{contents.size}:{codec.hex(sha256.sha256(contents))}" }
 
-// Registers one file, called demo, that has a piece for each of these texts.
-pub fn register(connection: Str, pieces: [Str]) -> Text {
-  send(connection, "REGISTER demo {pieces.map(contents => piece(contents)).join(" ")}")
+// Returns the request that lists one file, called demo, with a piece for each of these texts.
+pub fn list_of(pieces: [Str]) -> Text {
+  "REGISTER demo {pieces.map(contents => piece(contents)).join(" ")}"
 }
+
+pub fn register(connection: Str, pieces: [Str]) -> Text { send(connection, list_of(pieces)) }
 
 // Asks to send a piece, and returns the first answer.
 pub fn ask(connection: Str, contents: Str) -> Text { send(connection, "PUT {piece(contents)}") }
@@ -161,4 +167,15 @@ pub fn put(connection: Str, contents: Str) -> Text {
   if answer.starts_with("GO") { send_bytes(connection, contents) } else { answer }
 }
 
-pub fn grace_of(team: Str) -> Text { say(team, "STATUS").lines()[3] }
+// ## Grace
+
+fn grace_line(team: Str) -> Text { send_once(team, "STATUS").lines()[3] }
+
+// Returns the line of a team's STATUS that's about its grace, shortened.
+pub fn grace_of(team: Str) -> Text { shorten(grace_line(team)) }
+
+// Returns exactly when that line says that the grace ends.
+pub fn grace_end(team: Str) -> Moment {
+  ["grace", _, "ends", end, ..] = grace_line(team).words().list() else panic("it has a grace")
+  parse_time(end)
+}

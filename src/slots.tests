@@ -4,8 +4,8 @@ import server/scenarios {
   close, kill, send_sigterm, set_disk_fault, start, wait, write_bytes, write_bytes_until,
 }
 import ./scenes {
-  arrived, ask, at, grace_of, piece, reconnect, register, say, send, send_bytes, sign_in, teams,
-  with_entries,
+  arrived, ask, at, grace_of, list_of, piece, reconnect, register, say, send, send_bytes, sign_in,
+  teams, with_entries,
 }
 
 with scenarios
@@ -259,7 +259,7 @@ test "whatever fails, a number that's sent again is in force once it's confirmed
 // it.
 fn expect_list_is_timely(connection: Str) {
   at("16:59:59")
-  lines = "PUT {piece("one")}\nREGISTER demo {piece("two")}\n"
+  lines = "PUT {piece("one")}\n{list_of(["two"])}\n"
   reply = write_bytes_until(connection, lines, 20s, it => it.bytes().count(c => c == '\n') >= 2)
   expect reply.bytes() == "ERR replaced\nOK 2\n"
 }

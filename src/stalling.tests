@@ -1,7 +1,10 @@
 // Scenes in which the disk stalls for longer than a turn.
 import tasks
 import server/scenarios { set_disk_fault, wait, write_bytes, write_bytes_until }
-import ./scenes { arrived, ask, at, now, piece, register, send_bytes, teams, tokens, with_entries }
+import ./scenes {
+  arrived, ask, at, list_of, now, piece, register, send_bytes, teams, tokens, with_entries,
+  without_reminders,
+}
 
 with scenarios
 
@@ -9,17 +12,14 @@ const with_dan = "TEAMS={tokens(teams + ["dan"])}"
 
 // Dan registers a list on a new connection, and doesn't wait for the reply.
 fn begin_list(number: Int) {
-  lines = "TEAM dan-0123456789abcdef\nREGISTER demo {piece("{number}")}\n"
+  lines = "TEAM dan-0123456789abcdef\n{list_of(["{number}"])}\n"
   _ = write_bytes("dan-{number}", lines, 1ms)
 }
 
-// Returns the next line that isn't a reminder of the team's position.
-fn next_line(connection: Str) -> Text {
-  reply = write_bytes_until(connection, "", 5m, it => {
-    it.bytes().utf8_lossy().lines().any(line => not line.starts_with("WAIT"))
-  })
-
-  reply.bytes().utf8_lossy().lines().filter(line => not line.starts_with("WAIT")).join("\n")
+// Waits through any number of reminders for what follows them.
+fn next_reply(connection: Str) -> List<Text> {
+  reply = write_bytes_until(connection, "", 5m, it => not without_reminders(it.bytes()).is_empty())
+  without_reminders(reply.bytes())
 }
 
 test "a queued team isn't skipped when one sync takes longer than two turns" {
@@ -30,7 +30,7 @@ test "a queued team isn't skipped when one sync takes longer than two turns" {
     for second in 0..8 { _ = tasks.all(() => begin_list(second), () => wait(1s)) }
 
     set_disk_fault(:ok)
-    expect next_line("bob") == "GO"
+    expect next_reply("bob") == ["GO"]
     expect arrived("cat") == ""
     expect send_bytes("bob", "one") == "OK"
     expect arrived("cat") == "GO"
@@ -44,7 +44,7 @@ type Traffic = no_lists | some_lists | many_lists
 
 // Waits for GO, and sends the piece that long after it. Returns when it did each.
 fn take_turn(team: Str, delay: Duration) -> (Moment, Moment) {
-  expect next_line(team) == "GO"
+  expect next_reply(team) == ["GO"]
   told = now()
   wait(delay)
   sent = now()

@@ -1,8 +1,8 @@
 // Scenes in which the server stops while a team is queued.
 import server/scenarios { kill, power_loss, send_sigterm, start, wait }
 import ./scenes {
-  ask, at, deadline, grace_of, now, parse_time, piece, reconnect, say, send, sign_in, teams,
-  wait_until, with_entries,
+  ask, at, deadline, grace_end, grace_of, now, piece, reconnect, say, teams, wait_until,
+  with_entries,
 }
 
 with scenarios
@@ -63,14 +63,6 @@ type AskSecond = Int where -40 <= it <= 5  // from the deadline
 type WaitTenths = Int where 0 <= it <= 250
 type StopSeconds = Int where 0 <= it <= 100
 
-fn extra_grace(team: Str) -> Duration {
-  connection = "{team}-2"
-  sign_in([connection])
-  status = send(connection, "STATUS")
-  ["grace", _, "ends", end, ..] = status.lines()[3].words().list() else panic("it has a grace")
-  parse_time(end) - (deadline + 10m)
-}
-
 test "however and whenever it stops, a team gains its real wait and what's after the deadline" (
   stop: Stop,
   asks: AskSecond,
@@ -96,7 +88,9 @@ test "however and whenever it stops, a team gains its real wait and what's after
     start([])
     late = max(now() - max(stopped, deadline), 0s)
     closing = max(min(exited, deadline) - stopped, 0s)
-    expect -2s <= extra_grace("bob") - (stopped - asked) - late <= closing + 100ms
-    expect -100ms <= extra_grace("cat") - late <= if stopped > deadline { 2s } else { 0s }
+    usual_end = deadline + 10m
+    (bob_gained, cat_gained) = (grace_end("bob") - usual_end, grace_end("cat") - usual_end)
+    expect -2s <= bob_gained - (stopped - asked) - late <= closing + 100ms
+    expect -100ms <= cat_gained - late <= if stopped > deadline { 2s } else { 0s }
   })
 }
