@@ -1,7 +1,9 @@
 // Scenes about turns and grace.
 import tasks
-import server/scenarios { close, move_clock, wait, write_bytes }
-import ./scenes { ask, at, grace_of, put, receive, register, send_bytes, sign_in, with_entries }
+import server/scenarios { close, move_clock, set_disk_fault, wait, write_bytes }
+import ./scenes {
+  ask, at, begin_last_turn, grace_of, put, receive, register, send_bytes, sign_in, with_entries,
+}
 
 with scenarios
 
@@ -134,5 +136,33 @@ test "the explanation counts a wait that's still going on, even if the clock is 
     expect grace_of("bob") == "grace queued ends 17:01:20 waited 20s repaid 0s"
     expect grace_of("ann") == "grace sending ends 17:01:00 waited 0s repaid 0s"
     expect grace_of("cat") == "grace closed ends 17:01:00 waited 0s repaid 0s"
+  })
+}
+
+test "a turn that a team wastes isn't repaid" {
+  with_entries(["--grace=60s"], () => {
+    begin_last_turn()
+    match each(0..3) {
+      0 => expect send_bytes("ann", "bad") == "ERR mismatch"
+      1 => close("ann")
+      else => wait(11s)
+    }
+
+    sign_in(["ann-2"])
+    expect put("ann-2", "one") == "ERR grace_over"
+  })
+}
+
+test "a team can't get its turn back by hanging up while its piece is being saved" {
+  with_entries(["--grace=60s"], pieces: ["one", "two"], () => {
+    begin_last_turn()
+    set_disk_fault(:slow(300ms))
+    _ = scenarios.write_bytes("ann", "one", 100ms)
+    close("ann")
+    wait(5s)
+
+    sign_in(["ann-2"])
+    expect ask("ann-2", "one") == "OK"
+    expect ask("ann-2", "two") == "ERR grace_over"
   })
 }

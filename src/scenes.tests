@@ -179,3 +179,19 @@ pub fn grace_end(team: Str) -> Moment {
   ["grace", _, "ends", end, ..] = grace_line(team).words().list() else panic("it has a grace")
   parse_time(end)
 }
+
+// With a grace of 60 seconds, ann asks with 10 left. So this turn is her last, unless she gets its
+// time back.
+pub fn begin_last_turn() {
+  at("17:00:50")
+  expect ask("ann", "one") == "GO"
+  wait(20s)
+}
+
+// She has to have listed the pieces "one" and "two".
+pub fn expect_turn_was_repaid(left: Duration = 10s) {
+  sign_in(["ann-2"])
+  expect put("ann-2", "one") == "OK"
+  wait(left + 1s)
+  expect put("ann-2", "two") == "ERR grace_over"
+}

@@ -1,12 +1,111 @@
-// Scenes in which the disk stalls for longer than a turn.
+// Scenes in which the server or its disk stalls.
 import tasks
-import server/scenarios { set_disk_fault, wait, write_bytes, write_bytes_until }
+import server/scenarios { move_clock, set_disk_fault, wait, write_bytes, write_bytes_until }
 import ./scenes {
-  arrived, ask, at, list_of, now, piece, register, send_bytes, teams, tokens, with_entries,
+  arrived, ask, at, begin_last_turn, deadline, expect_turn_was_repaid, grace_end, list_of, now,
+  piece, put, receive, register, send_bytes, sign_in, teams, tokens, wait_until, with_entries,
   without_reminders,
 }
 
 with scenarios
+
+// ## What a stall repays
+
+test "a stall uses up nobody's grace" {
+  with_entries(["--grace=60s"], pieces: ["one", "two"], () => {
+    at("17:00:50")
+    expect ask("ann", "one") == "GO"
+    expect ask("bob", "one") == "WAIT 1"
+    move_clock(1h)
+    expect receive("ann") == "ERR turn_over"
+    expect receive("bob") == "GO"
+    expect send_bytes("bob", "one") == "OK"
+
+    sign_in(["ann-2"])
+    wait(6s)
+    expect put("ann-2", "one") == "OK"
+    wait(6s)
+    for connection in ["bob", "ann-2"] { expect put(connection, "two") == "ERR grace_over" }
+  })
+}
+
+test "a turn that's cut short by a stall is repaid" {
+  with_entries(["--grace=60s"], pieces: ["one", "two"], () => {
+    begin_last_turn()
+    move_clock(1h)
+    wait(2s)
+    expect_turn_was_repaid()
+  })
+}
+
+// Stalls the disk for at least `length`, during which cat makes a request at each interval. It
+// returns once the disk is working again.
+fn stall_disk(length: Duration, interval: Duration, request: Str) {
+  needs_disk = "{list_of(["another"])}\n"
+  set_disk_fault(:slow(length))
+  _ = write_bytes("bob", needs_disk, 10ms)
+  for i in 0..length.ms().ceil_div(interval.ms()) {
+    _ = tasks.all(
+      () => write_bytes("cat-{i}", "TEAM cat-0123456789abcdef\n{request}\n", 100ms),
+      () => wait(interval),
+    )
+  }
+
+  set_disk_fault(:ok)
+  sign_in(["bob-2"])
+  expect not write_bytes("bob-2", needs_disk, 5m).bytes().is_empty()
+}
+
+test "a stalled disk uses up nobody's grace, even if requests keep coming" {
+  with_entries(["--grace=60s"], () => {
+    at("17:00:40")
+    stall_disk(30s, 3s, each("TIME", list_of(["late"])))
+    expect put("ann", "one") == "OK"
+  })
+}
+
+type StallSeconds = Int where 7 <= it <= 30
+type IntervalSeconds = Int where 2 <= it <= 6
+type StartSecond = Int where -3 <= it <= 57
+type Meanwhile = nothing | register | put
+
+test "a stalled disk is repaid in full, whenever it begins and whatever is asked during it" (
+  begins: StartSecond,
+  length: StallSeconds,
+  interval: IntervalSeconds,
+  meanwhile: Meanwhile,
+) {
+  with_entries(["--grace=60s"], pieces: ["one", "two"], () => {
+    request = match meanwhile {
+      :nothing => "TIME"
+      :register => list_of(["two"])
+      :put => "PUT {piece("one")}"
+    }
+
+    // Only the part of a stall that's after the deadline counts.
+    stall = (length + max(-begins, 0)) * 1s
+    wait_until(deadline + begins * 1s)
+    stall_disk(stall, interval * 1s, request)
+    recovered = now()
+
+    // A tick that began to sync just as the disk recovered is still held up for a whole stall.
+    wait(stall + 2s)
+    repaid = grace_end("ann") - (deadline + 60s)
+    expect length * 1s <= repaid <= recovered - (deadline + max(begins, 0) * 1s) + stall + 2s
+  })
+}
+
+// ## Turns that a stall outlasts
+
+test "a piece that arrives during its turn counts, even if the turn ends while it's being saved" {
+  with_entries(["--grace=60s", "--turn=20s"], () => {
+    at("17:00:50")
+    expect ask("ann", "one") == "GO"
+    wait(18s)
+    set_disk_fault(:slow(1.5s))
+    expect send_bytes("ann", "one") == "OK"
+  })
+}
 
 const with_dan = "TEAMS={tokens(teams + ["dan"])}"
 
@@ -38,7 +137,7 @@ test "a queued team isn't skipped when one sync takes longer than two turns" {
 }
 
 type TurnSeconds = Int where 1 <= it <= 3
-type StallSeconds = Int where 1 <= it <= 12
+type SyncSeconds = Int where 1 <= it <= 12
 type Tenths = Int where 0 <= it <= 8
 type Traffic = no_lists | some_lists | many_lists
 
@@ -54,7 +153,7 @@ fn take_turn(team: Str, delay: Duration) -> (Moment, Moment) {
 
 test "however the disk stalls, each team that stays queued gets a whole turn, in order" (
   turn: TurnSeconds,
-  stall: StallSeconds,
+  stall: SyncSeconds,
   begins: Tenths,  // of ann's turn
   sends: Tenths,   // of each other turn
   traffic: Traffic,
