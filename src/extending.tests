@@ -6,8 +6,8 @@ import server/scenarios { kill, set_disk_fault, start, wait }
 import ./main
 import ./orders { Instruction }
 import ./scenes {
-  ask, at, deadline, grace_of, put, receive, reconnect, register, say, send, send_bytes, sign_in,
-  tokens, with_entries,
+  ask, at, deadline, grace_of, list_of, put, receive, reconnect, register, say, send, send_bytes,
+  sign_in, tokens, with_entries, with_event,
 }
 import ./schedule { Capacity, Schedule }
 import ./state { database }
@@ -97,6 +97,19 @@ test "a team that's added later neither gets nor sees an earlier extension" {
     start(["TEAMS={tokens(["dan"])}"])
     expect say("org", "EXTEND * 60 wifi down") == "OK 1"
     expect say("dan", "STATUS").ends_with("grace open ends 17:10:00 waited 0s repaid 0s")
+  })
+}
+
+test "a team that's removed is still extended, and still pending" {
+  with_event(begins: "16:49:00", () => {
+    expect say("bob", list_of(["one"])) == "OK 1"
+    at("16:50:00")
+    kill()
+    start(["TEAMS={tokens(["ann", "cat"])}"])
+    expect send("bob", "TEAM bob-0123456789abcdef") == "ERR denied"
+    expect say("org", "EXTEND bob 60 laptop died") == "OK 1"
+    expect say("org", "EXTEND * 60 wifi down") == "OK 2"
+    expect say("org", "PENDING") == "OK 1\nbob open entry 1 pieces 1 bytes 3 ends 17:12:00"
   })
 }
 

@@ -2,7 +2,7 @@
 import server/scenarios { checkpoint, move_clock, power_loss, start, wait, write_file }
 import ./scenes {
   ask, at, deadline, piece, put, receive, register, send, send_bytes, shorten, sign_in, tokens,
-  wait_until, with_event,
+  wait_until, with_entries, with_event,
 }
 
 with scenarios
@@ -38,6 +38,35 @@ test "the report falls back to the latest complete entry, and says why" {
       "bob 1 final Entry 1 is the latest timely one, and is complete.",
       "cat none final Nothing was registered before the deadline. A list came too late to count.",
     ]
+  })
+}
+
+test "a team goes back to an older list by registering it again" {
+  with_event(() => {
+    sign_in(["ann", "org"])
+    for i, contents in ["one", "two"] {
+      expect register("ann", [contents]) == "OK {i + 1}"
+      expect put("ann", contents) == "OK"
+    }
+
+    expect register("ann", ["one"]) == "OK 3"
+    at("17:00:05")
+    expect report()[1] == "ann 3 final Entry 3 is the latest timely one, and is complete."
+    expect send("org", "FETCH ann 3 demo") == "OK 3\none"
+    expect send("org", "FETCH ann 2 demo") == "OK 3\ntwo"
+  })
+}
+
+test "after the deadline, a team may finish an earlier entry and then its latest" {
+  with_entries(() => {
+    sign_in(["org"])
+    expect register("ann", ["two"]) == "OK 2"
+    at("17:01:00")
+    expect put("ann", "one") == "OK"
+    expect report()[1]
+      == "ann 1 provisional Entry 2 still lacks 1 of 1 piece, so entry 1 stands as the latest complete one."
+    expect put("ann", "two") == "OK"
+    expect report()[1] == "ann 2 final Entry 2 is the latest timely one, and is complete."
   })
 }
 

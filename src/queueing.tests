@@ -2,7 +2,8 @@
 import tasks
 import server/scenarios { close, move_clock, set_disk_fault, wait, write_bytes }
 import ./scenes {
-  ask, at, begin_last_turn, grace_of, put, receive, register, send_bytes, sign_in, with_entries,
+  ask, at, begin_last_turn, grace_of, put, receive, register, say, send_bytes, sign_in,
+  with_entries,
 }
 
 with scenarios
@@ -53,6 +54,21 @@ test "grace is extended by just the time spent queued" {
     expect put("bob", "two") == "OK"
     at("17:01:41")
     expect put("bob", "three") == "ERR grace_over"
+  })
+}
+
+test "with no grace, only the teams that asked before the deadline may finish" {
+  with_entries(["--grace=0s"], () => {
+    at("16:59:58")
+    expect ["ann", "bob"].map(team => ask(team, "one")) == ["GO", "WAIT 1"]
+    at("17:00:01")
+    expect ask("cat", "one") == "ERR grace_over"
+    at("17:00:03")
+    expect send_bytes("ann", "one") == "OK"
+    expect receive("bob") == "GO"
+    expect send_bytes("bob", "one") == "OK"
+    verdicts = say("org", "REPORT").lines()[1..].map(line => line.words().list()[..3].join(" "))
+    expect verdicts == ["ann 1 final", "bob 1 final", "cat none final"]
   })
 }
 

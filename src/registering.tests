@@ -1,7 +1,7 @@
 // Scenes about registering lists.
 import tasks
-import server/scenarios { close, power_loss, set_disk_fault, start, wait }
-import ./scenes { at, list_of, piece, register, send, send_bytes, sign_in, teams, with_event }
+import server/scenarios { close, power_loss, set_disk_fault, start, wait, write_bytes }
+import ./scenes { at, list_of, piece, register, say, send, send_bytes, sign_in, teams, with_event }
 
 with scenarios
 
@@ -93,5 +93,40 @@ test "whatever fails, a list is registered whole or not at all, and a confirmed 
     missing = send("ann-2", "MISSING 1")
     was_saved = missing == "OK 2\n{piece("one")}\n{piece("two")}"
     expect was_saved or (missing == "ERR missing" and reply != "OK 1")
+  })
+}
+
+test "a list is the same however its digests and spaces are written, but a command isn't" {
+  with_event(begins: "16:50:00", () => {
+    sign_in(["ann", "ann-2"])
+    expect send("ann", "REGISTER\tdemo {piece("one").upper_ascii()}\r") == "OK 1"
+    expect send("ann", "MISSING 1") == "OK 1\n{piece("one")}"
+    expect register("ann", ["one"]) == "OK 1"
+    for (connection, line) in [("ann", "\n"), ("ann-2", "status\n")] {
+      reply = write_bytes(connection, line, 1s)
+      expect reply.bytes() == "ERR unknown\n" and reply.is_closed()
+    }
+  })
+}
+
+test "a file name that isn't UTF-8 is taken for an unknown command" {
+  with_event(() => {
+    sign_in(["ann"])
+    expect send("ann", "REGISTER démo {piece("one")}") == "ERR bad"
+    reply = write_bytes("ann", concat(["REGISTER d", [0xe9], "mo {piece("one")}\n"]), 1s)
+    expect reply.bytes() == "ERR unknown\n" and reply.is_closed()
+  })
+}
+
+test "the same files in another order aren't a repeat, and only the first late try is noted" {
+  (a, b) = ("a {piece("one")}", "b {piece("two")}")
+  with_event(begins: "16:50:00", () => {
+    expect say("ann", "REGISTER {a} {b}") == "OK 1"
+    at("17:01:00")
+    expect say("ann", "REGISTER {b} {a}") == "ERR late"
+    at("17:03:00")
+    expect say("ann", list_of(["three"])) == "ERR late"
+    expect say("ann", "REGISTER {a} {b}") == "OK 1"
+    expect say("ann", "STATUS").lines().filter(it => it.starts_with("late")) == ["late 17:01:00"]
   })
 }
