@@ -11,11 +11,11 @@ spec fn keeps_time(before: Standing, after: Standing, now: Moment) -> Bool {
 // Whether a team has all the grace at `now` that it would have had if it had been left as it `was`.
 // For a team that was queued, that's all that it had when it joined.
 pub spec fn Standing.keeps_grace(self, was: Standing, now: Moment) -> Bool {
-  @runs_out(now) >= was.runs_out(now)
+  @grace_end_with_wait(now) >= was.grace_end_with_wait(now)
     and if was.place is :closed {
       self == was
     } else if @place is :closed {
-      was.runs_out(now) <= now
+      was.grace_end_with_wait(now) <= now
     }
 }
 
@@ -41,17 +41,19 @@ pub spec fn Standing.is_repaid(self, was: Standing, lost: Duration) -> Bool {
     == if was.place is :away | :sending(_, _) { was.grace_ends + lost } else { was.grace_ends }
 }
 
-pub spec fn Standing.has_time_left(self, now: Moment) -> Bool {
+// Whether a team could ask for a turn at `now`, on either side of the deadline.
+pub spec fn Standing.may_still_ask(self, now: Moment) -> Bool {
   @place is not :closed and @time_left(now) > 0s
 }
 
-// Whether a team's grace goes on past both `now` and the deadline, even if it waits no longer.
-pub spec fn Standing.has_grace_left(self, now: Moment, deadline: Moment) -> Bool {
-  @place is not :closed and @runs_out(now) > max(now, deadline)
+// Whether a team's grace goes on past the deadline as well as `now`, even if it waits no longer.
+// With no `--grace`, a team may still ask before the deadline, and yet have none.
+pub spec fn Standing.has_grace_past_deadline(self, now: Moment, deadline: Moment) -> Bool {
+  @place is not :closed and @grace_end_with_wait(now) > max(now, deadline)
 }
 
-// When a team's grace ends, if it isn't queued after `now`.
-spec fn Standing.runs_out(self, now: Moment) -> Moment {
+// `grace_ends`, with the credit for a wait that's still going on at `now`.
+spec fn Standing.grace_end_with_wait(self, now: Moment) -> Moment {
   if @place is :queued(since, _, _) { now + (@grace_ends - since) } else { @grace_ends }
 }
 

@@ -127,7 +127,7 @@ pub fn State.start(
   // **A restart** leaves a minute, or the whole grace if that's less, to each team that had any
   // grace left when the server was last working.
   claim every team: TeamName {
-    if old @schedule is not none and (old self).has_grace_left(team, schedule.deadline) {
+    if old @schedule is not none and (old self).has_grace_past_deadline(team, schedule.deadline) {
       @turns.standing_of(team) is some(standing)
         and standing.place is :away
         and standing.grace_ends >= time + min(1m, schedule.grace)
@@ -217,9 +217,8 @@ pub fn State.finish_turn(edit self, saved: Saved, ticket: Ticket) {
   }
 
   // The rest are for `State.rules`.
-  claim @schedule == old @schedule and @turns.now() == (old @turns).now()
-  claim @turns.keeps_grace(old @turns) and @submissions.keeps_all_of(old @submissions)
-  claim @turns.keeps_sums(old @turns)
+  claim @schedule == old @schedule and @turns.keeps_clock_and_grace(old @turns)
+  claim @submissions.keeps_all_of(old @submissions)
   claim if (old self).is_valid() { @is_valid() and @stores_only_listed_pieces(old self) }
   claim every team: TeamName {
     every number: EntryNumber {

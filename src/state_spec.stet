@@ -33,8 +33,9 @@ spec fn State.is_closed(self, team: TeamName) -> Bool {
   @turns.standing_of(team)?.place is some(:closed)
 }
 
-spec fn State.has_grace_left(self, team: TeamName, deadline: Moment) -> Bool {
-  @turns.standing_of(team) is some(standing) and standing.has_grace_left(@turns.now(), deadline)
+spec fn State.has_grace_past_deadline(self, team: TeamName, deadline: Moment) -> Bool {
+  @turns.standing_of(team) is some(standing)
+    and standing.has_grace_past_deadline(@turns.now(), deadline)
 }
 
 pub spec fn State.may_follow(self, before: State) -> Bool {

@@ -33,7 +33,7 @@ pub spec fn Turns.keeps_grace_over_stop(self, before: Turns, deadline: Moment) -
 }
 
 // Whether the teams are the same, and each grace has gained exactly its waits and repayments.
-pub spec fn Turns.keeps_sums(self, before: Turns) -> Bool {
+spec fn Turns.keeps_sums(self, before: Turns) -> Bool {
   every team: TeamName {
     match before.standing_of(team) {
       some(was) => @standing_of(team) is some(standing)
@@ -41,6 +41,12 @@ pub spec fn Turns.keeps_sums(self, before: Turns) -> Bool {
       none => @standing_of(team) is none
     }
   }
+}
+
+// What an ordinary edit promises: the clock stays where it was, nobody loses any grace, and nobody
+// gains any but its waits and repayments.
+pub spec fn Turns.keeps_clock_and_grace(self, before: Turns) -> Bool {
+  @now() == before.now() and @keeps_grace(before) and @keeps_sums(before)
 }
 
 spec fn Turns.only_adds_grace(self, before: Turns) -> Bool {
@@ -67,7 +73,7 @@ spec fn Turns.repays_only_turns(self, before: Turns) -> Bool {
 pub spec fn Turns.can_extend(self, team: TeamName, target: Target) -> Bool {
   (target is :all_open or target == :team(team))
     and @standing_of(team) is some(standing)
-    and (standing.ticket() is not none or standing.has_time_left(@now()))
+    and (standing.ticket() is not none or standing.may_still_ask(@now()))
 }
 
 pub spec fn Turns.has_extended(self, before: Turns, team: TeamName, extra: Duration) -> Bool {

@@ -54,7 +54,7 @@ pub fn Turns.restart(edit self, deadline: Moment, capacity: Capacity, time: Mome
   // However long the server was stopped, a team that had grace left still has some.
   claim every team: TeamName {
     if (old self).standing_of(team) is some(was)
-        and was.has_grace_left((old self).now(), deadline) {
+        and was.has_grace_past_deadline((old self).now(), deadline) {
       @standing_of(team) is some(standing)
         and standing.place is :away
         and standing.grace_ends >= @now() + 1us
@@ -88,7 +88,7 @@ pub fn Turns.restart(edit self, deadline: Moment, capacity: Capacity, time: Mome
 
 fn Turns.end_graces(edit self) {
   claim every team: TeamName { @ticket_of(team) == (old self).ticket_of(team) }
-  claim @now() == (old self).now() and @keeps_grace(old self) and @keeps_sums(old self)
+  claim @keeps_clock_and_grace(old self)
 
   now = @now()
   for team in @standings.all_by(it => it.away).through(now).keys() {

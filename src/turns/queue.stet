@@ -11,7 +11,7 @@ pub fn Turns.ask(edit self, team: TeamName) -> Ticket fails Rejection {
     other == team or @ticket_of(other) == (old self).ticket_of(other)
   }
 
-  claim @now() == (old self).now() and @keeps_grace(old self) and @keeps_sums(old self)
+  claim @keeps_clock_and_grace(old self)
 
   var counters = @current_counters()
   counters.tickets += 1
@@ -29,7 +29,7 @@ pub fn Turns.release(edit self, team: TeamName, ticket: Ticket) {
     @ticket_of(other) == if other == team and held == ticket { none } else { held }
   }
 
-  claim @now() == (old self).now() and @keeps_grace(old self) and @keeps_sums(old self)
+  claim @keeps_clock_and_grace(old self)
 
   if @standing(team).ticket() != ticket { return }
   now = @now()
@@ -38,7 +38,7 @@ pub fn Turns.release(edit self, team: TeamName, ticket: Ticket) {
 }
 
 pub fn Turns.release_all(edit self, requests: [(TeamName, Ticket)]) {
-  claim @now() == (old self).now() and @keeps_grace(old self) and @keeps_sums(old self)
+  claim @keeps_clock_and_grace(old self)
 
   for (team, ticket) in requests { @release(team, ticket) }
 }
@@ -57,7 +57,7 @@ fn Turns.dismiss(edit self, teams: [TeamName]) {
     }
   }
 
-  claim @now() == (old self).now() and @keeps_grace(old self) and @keeps_sums(old self)
+  claim @keeps_clock_and_grace(old self)
 
   now = @now()
   for team in teams { @update(team, it => it.leave(now)) }
@@ -76,7 +76,7 @@ pub fn Turns.has_slot_for(self, team: TeamName, askers: [TeamName], resizes: [Sl
 fn Turns.grant_turns(edit self) {
   claim every team: TeamName { @ticket_of(team) == (old self).ticket_of(team) }
   claim @only_begins_turns(old self) and @serves_in_order(old self)
-  claim @now() == (old self).now() and @keeps_grace(old self) and @keeps_sums(old self)
+  claim @keeps_clock_and_grace(old self)
 
   if @lowering_to is some(slots) { @move_slots_toward(slots) }
   now = @now()

@@ -68,7 +68,7 @@ pub fn Turns.is_storage_down(self) -> Bool { @current_counters().is_storage_down
 // Notes that a piece couldn't be saved. Its sender gets the turn's time back, and nobody's grace
 // runs until `mark_storage_up`.
 pub fn Turns.mark_storage_down(edit self, team: TeamName) {
-  claim @now() == (old self).now() and @keeps_grace(old self) and @keeps_sums(old self)
+  claim @keeps_clock_and_grace(old self)
 
   @repay_turn(team)
   @counters.put(0, Counters { ..@current_counters(), is_storage_down: true })

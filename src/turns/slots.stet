@@ -14,7 +14,7 @@ pub fn Turns.set_slots(edit self, slots: Slots) -> Bool {
 
   // **A change of slots** cuts no turn short, and costs nobody their place or their credit.
   claim @only_begins_turns(old self) and @serves_in_order(old self)
-  claim @now() == (old self).now() and @keeps_grace(old self) and @keeps_sums(old self)
+  claim @keeps_clock_and_grace(old self)
 
   @move_slots_toward(slots)
   @grant_turns()
