@@ -27,10 +27,11 @@ ByPlace is store.Indexes<TeamName, Standing> {
   }
 }
 
-data Counters {
-  now: Moment = Moment.epoch(),
-  tickets: Int = 0,
-  is_storage_down: Bool = false,
+// What's kept of the event as a whole, and not of one team. Data folders have it all in one row.
+data EventState {
+  now: Moment = Moment.epoch(),  // The event's clock.
+  tickets: Int = 0,  // How many have been given out.
+  is_storage_down: Bool = false,  // Whether pieces can't be saved, so that no grace runs.
   last_outage_end: Moment = Moment.epoch(),  // Turns have been repaid up to here.
 }
 
@@ -41,10 +42,10 @@ pub type Turns {
   pub readonly lowering_to: Slots? = none,
   standings: store.Table<TeamName, Standing, store.InMemory, ByPlace> = store.Table(),
   // This has one row. As a plain field, it would wake every waiting connection at every change.
-  counters: store.Table<Int, Counters> = store.Table(),
+  event_row: store.Table<Int, EventState> = store.Table(),
 }
 
-pub Turns is store.Tables
+pub Turns is store.Tables { event_row as "counters" }
 
 pub fn Turns.new() -> Turns { Turns {} }
 
@@ -59,7 +60,9 @@ pub fn Turns.guard_rules(self, before: Turns, edit tx: saved_state.Tx) {
   tx.guard_rule("a grace that's over stays over", stays_closed)
 }
 
-fn Turns.current_counters(self) -> Counters { @counters.get(0) else Counters {} }
+fn Turns.event_state(self) -> EventState { @event_row.get(0) else EventState {} }
+
+fn Turns.set_event_state(edit self, event: EventState) { @event_row.put(0, event) }
 
 pub fn Turns.standing(self, team: TeamName) -> Standing {
   @standings.get(team) else panic("every team is enrolled at startup")

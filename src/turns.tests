@@ -99,7 +99,7 @@ test "the rules refuse changes that no command makes" {
 
   var after = copy before, tx = saved_state.fake_tx("", start)
   match each(0..5) {
-    0 => after.counters.put(0, Counters { now: start - 1ms })
+    0 => after.set_event_state(EventState { now: start - 1ms })
     1 => after.update("bob", it => it.begin_turn(start))
     2 => after.capacity.slots = 2
     3 => after.dismiss(["ann"])

@@ -6,7 +6,7 @@ part of turns
 pub const max_gap = 5s
 
 // The time of the latest change. Every edit happens at this time, so call `advance` first.
-pub fn Turns.now(self) -> Moment { @current_counters().now }
+pub fn Turns.now(self) -> Moment { @event_state().now }
 
 // What to tell a client that the time is, when the machine's clock says `time`.
 pub fn Turns.shown_time(self, time: Moment) -> Moment { max(time, @now()) }
@@ -14,7 +14,7 @@ pub fn Turns.shown_time(self, time: Moment) -> Moment { max(time, @now()) }
 // If the machine's clock is set back, this one stands still, so what has ended stays ended.
 fn Turns.set_clock(edit self, time: Moment) -> Moment {
   now = max(time, @now())
-  @counters.put(0, Counters { ..@current_counters(), now })
+  @set_event_state(EventState { ..@event_state(), now })
   now
 }
 

@@ -13,11 +13,11 @@ pub fn Turns.ask(edit self, team: TeamName) -> Ticket fails Rejection {
 
   claim @keeps_clock_and_grace(old self)
 
-  var counters = @current_counters()
-  counters.tickets += 1
-  ticket = Ticket(counters.tickets)
-  @update(team, it => it.ask(ticket, counters.now))
-  @counters.put(0, counters)
+  var event = @event_state()
+  event.tickets += 1
+  ticket = Ticket(event.tickets)
+  @update(team, it => it.ask(ticket, event.now))
+  @set_event_state(event)
   @grant_turns()
   ticket
 }

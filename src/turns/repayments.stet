@@ -53,17 +53,17 @@ fn Turns.repay_turns(edit self, outage_end: Moment) {
     @repay_turn(team)
   }
 
-  @counters.put(0, Counters { ..@current_counters(), last_outage_end: max(outage_end, @now()) })
+  @set_event_state(EventState { ..@event_state(), last_outage_end: max(outage_end, @now()) })
 }
 
 // Gives back the time that a team's turn has taken so far, if it has one.
 fn Turns.repay_turn(edit self, team: TeamName) {
   :sending(since, _) = @standing(team).place else return
-  lost = @now() - max(since, @current_counters().last_outage_end)
+  lost = @now() - max(since, @event_state().last_outage_end)
   @update(team, it => it.repay(lost))
 }
 
-pub fn Turns.is_storage_down(self) -> Bool { @current_counters().is_storage_down }
+pub fn Turns.is_storage_down(self) -> Bool { @event_state().is_storage_down }
 
 // Notes that a piece couldn't be saved. Its sender gets the turn's time back, and nobody's grace
 // runs until `mark_storage_up`.
@@ -71,9 +71,9 @@ pub fn Turns.mark_storage_down(edit self, team: TeamName) {
   claim @keeps_clock_and_grace(old self)
 
   @repay_turn(team)
-  @counters.put(0, Counters { ..@current_counters(), is_storage_down: true })
+  @set_event_state(EventState { ..@event_state(), is_storage_down: true })
 }
 
 pub fn Turns.mark_storage_up(edit self) {
-  @counters.put(0, Counters { ..@current_counters(), is_storage_down: false })
+  @set_event_state(EventState { ..@event_state(), is_storage_down: false })
 }
