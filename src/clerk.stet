@@ -4,12 +4,12 @@ import error
 import tasks
 import ./accounts { TeamName }
 import ./rejection { Rejection }
-import ./standing { Ticket }
+import ./standing { Request }
 import ./state
 import ./unsettled
 
 // A request that was queued at first may have its turn by the time that it's saved.
-pub data Admission { ticket: Ticket, was_queued: Bool }
+pub data Admission { request: Request, was_queued: Bool }
 
 pub type Answer = admitted(Admission) | refused(Rejection) | failed(error.Error)
 
@@ -49,7 +49,7 @@ pub fn is_answered() -> Bool { Clerk.answer() is not none }
 
 fn discard(team: TeamName, answer: Answer) {
   match answer {
-    :admitted(admission) => unsettled.withdraw(team, admission.ticket)
+    :admitted(admission) => unsettled.withdraw(admission.request)
     :refused(_) => {}
     :failed(failure) => Log.line("can't queue {team}: {failure}")
   }
@@ -67,8 +67,8 @@ pub fn run() {
 fn ask_store(team: TeamName) -> Answer {
   _asking = unsettled.begin_ask(team)
   admission = state.change(state => {
-    ticket = state.turns.ask(team)
-    Admission { ticket, was_queued: state.turns.standing(team).place is :queued(_, _, _) }
+    request = Request { team, ticket: state.turns.ask(team) }
+    Admission { request, was_queued: state.turns.standing(team).place is :queued(_, _, _) }
   }) catch e {
     return match e {
       Rejection(reason) => :refused(reason)

@@ -5,7 +5,7 @@ import ./history { EntryNumber }
 import ./manifest { Piece }
 import ./rejection { Rejection }
 import ./report
-import ./standing { Ticket }
+import ./standing { Request }
 import ./state { State }
 import ./submissions
 
@@ -45,7 +45,7 @@ pub fn status_hides_rivals(
   other: State,
   team: TeamName,
   now: Moment,
-  withdrawals: [(TeamName, Ticket)],
+  withdrawals: [Request],
 ) -> Bool fails nothing {
   proved require differ_only_in_rivals(one, other, team)
   claim result

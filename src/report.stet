@@ -3,7 +3,7 @@ import ./accounts { TeamName }
 import ./history { Entry, EntryNumber, History }
 import ./manifest { Manifest }
 import ./rejection { Rejection }
-import ./standing { Place, Standing, Ticket }
+import ./standing { Place, Request, Standing }
 import ./state { State }
 import ./turns { Turns }
 import ./verdict { Verdict }
@@ -18,12 +18,7 @@ pub fn summaries(state: State) -> List<Text> {
 
 // Returns a team's line of the report, and then the facts behind it. `withdrawals` are the requests
 // that have ended, though the State may still have them.
-pub fn explain(
-  state: State,
-  team: TeamName,
-  now: Moment,
-  withdrawals: [(TeamName, Ticket)],
-) -> List<Text> {
+pub fn explain(state: State, team: TeamName, now: Moment, withdrawals: [Request]) -> List<Text> {
   if not state.submissions.has_team(team) { fail Rejection.missing }
   history = state.submissions.history(team)
   verdict = state.verdict(team)
@@ -35,7 +30,7 @@ pub fn explain(
 }
 
 // Returns a line for each team that can still finish its latest entry, with the most urgent first.
-pub fn pending(state: State, now: Moment, withdrawals: [(TeamName, Ticket)]) -> List<Text> {
+pub fn pending(state: State, now: Moment, withdrawals: [Request]) -> List<Text> {
   time = state.turns.shown_time(now)
   var rows = List<(Moment, Text)>()
   for team in state.submissions.teams() {
@@ -54,14 +49,12 @@ pub fn pending(state: State, now: Moment, withdrawals: [(TeamName, Ticket)]) -> 
   rows.map(row => row.1)
 }
 
-fn shown_standing(
-  turns: Turns,
-  team: TeamName,
-  time: Moment,
-  withdrawals: [(TeamName, Ticket)],
-) -> Standing {
+fn shown_standing(turns: Turns, team: TeamName, time: Moment, withdrawals: [Request]) -> Standing {
   var standing = turns.standing(team)
-  if standing.ticket() is some(ticket) and withdrawals.has((team, ticket)) { standing.leave(time) }
+  if standing.ticket() is some(ticket) and withdrawals.has(Request { team, ticket }) {
+    standing.leave(time)
+  }
+
   standing
 }
 

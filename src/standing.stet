@@ -3,10 +3,14 @@
 part standing_spec
 
 import server/store
+import ./accounts { TeamName }
 import ./rejection { Rejection }
 
 // Each request for a turn has its own ticket, so a stale connection can't act for a newer one.
 pub type Ticket = distinct Int
+
+// A request for a turn, from when it's queued until its turn ends.
+pub data Request { team: TeamName, ticket: Ticket }
 
 pub type Place =
   | away  // It has asked for nothing, and its grace is running.

@@ -15,7 +15,7 @@ import ./piece_files { Saved }
 import ./rejection { Rejection }
 import ./saves
 import ./schedule { Capacity, Quota, Schedule }
-import ./standing { Ticket }
+import ./standing { Request, Ticket }
 import ./submissions { Submissions }
 import ./turns { Turns }
 import ./unsettled
@@ -228,7 +228,7 @@ pub fn State.finish_turn(edit self, saved: Saved, ticket: Ticket) {
 
   if @turns.standing(saved.team).place is :closed { fail Rejection.grace_over }
   @submissions.accept(saved, @turns.now())
-  @turns.release(saved.team, ticket)
+  @turns.release(Request { team: saved.team, ticket })
 }
 
 // Carries out an instruction and records it, unless it's a repeat. Returns its order's number.

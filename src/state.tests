@@ -22,7 +22,7 @@ type StallSeconds = Int where 1 <= it <= 9
 type SlotCount = Int where 1 <= it <= 3
 
 // Which of a team's requests a step is for. Even its latest may have ended.
-type Request = latest | replaced
+type Which = latest | replaced
 
 type Excuse = wifi | laptop
 type NewDeadline = Int where 6 <= it <= 16  // in seconds
@@ -33,8 +33,8 @@ type Step =
   | register(Team, Files)
   | ask(Team)
   | begin_save(Team)
-  | deliver(Team, Request, Content)
-  | disconnect(Team, Request)
+  | deliver(Team, Which, Content)
+  | disconnect(Team, Which)
   | stall_for(StallSeconds)
   | set_clock_back(Seconds)
   | fail_to_save(Team)
@@ -158,16 +158,16 @@ fn Model.apply(edit self, step: Step) -> Text {
       if not @queue.has(team) { @queue.push(team) }
     }
     :begin_save(team) => @teams[team].is_saving = true
-    :deliver(team, request, content) => {
-      if @teams[team].requests <= Int(request) { return "no request" }
+    :deliver(team, which, content) => {
+      if @teams[team].requests <= Int(which) { return "no request" }
       if @teams[team].is_closed { return "grace_over" }
       if not @teams[team].has_listed(content) { return "unlisted" }
       @teams[team].delivered.push(content)
-      if request is :latest { @disconnect(team) }
+      if which is :latest { @disconnect(team) }
     }
-    :disconnect(team, request) => {
-      if @teams[team].requests <= Int(request) { return "no request" }
-      if request is :latest { @disconnect(team) }
+    :disconnect(team, which) => {
+      if @teams[team].requests <= Int(which) { return "no request" }
+      if which is :latest { @disconnect(team) }
     }
     :stall_for(seconds) => {
       after_deadline = List.filled_by(seconds, i => @second + i).count(it => it >= @deadline)
@@ -315,13 +315,13 @@ fn Server.apply(edit self, step: Step) -> Text {
       place = @state.turns.standing(roster[team]).place
       if place is :sending(_, ticket) { @saving.push(ticket) }
     }
-    :deliver(team, request, content) => {
-      ticket = @tickets[team].get(Int(request)) else return "no request"
+    :deliver(team, which, content) => {
+      ticket = @tickets[team].get(Int(which)) else return "no request"
       @state.finish_turn(@files.save(roster[team], piece_of(content), [content]), ticket)
     }
-    :disconnect(team, request) => {
-      ticket = @tickets[team].get(Int(request)) else return "no request"
-      @state.turns.release(roster[team], ticket)
+    :disconnect(team, which) => {
+      ticket = @tickets[team].get(Int(which)) else return "no request"
+      @state.turns.release(Request { team: roster[team], ticket })
     }
     :stall_for(seconds) => @tick_after(seconds * 1s)
     :set_clock_back(seconds) => @tick_after(seconds * -1s)
@@ -434,14 +434,14 @@ test "the State agrees with the model, and keeps its rules" (slots: SlotCount, s
 // Generated steps are mostly failures, which seldom leave anyone queued. These are mostly requests.
 fn draw_busy_step(edit rng: random.Rng) -> Step {
   team = rng.below(3)
-  request = if rng.chance(0.2) { Request.replaced } else { :latest }
+  which = if rng.chance(0.2) { Which.replaced } else { :latest }
   match rng.below(114) {
     0..=29 => :ask(team)
     30..=33 => :begin_save(team)
-    34..=49 => :deliver(team, request, u8(rng.below(4)))
+    34..=49 => :deliver(team, which, u8(rng.below(4)))
     50..=64 => :register(team, draw_files(edit rng))
     65..=79 => :pass(1)
-    80..=83 => :disconnect(team, request)
+    80..=83 => :disconnect(team, which)
     84..=87 => :stall_for(1 + rng.below(9))
     88..=90 => :fail_to_save(team)
     91..=95 => :mend_storage

@@ -8,7 +8,7 @@ import ./accounts { TeamName }
 import ./orders { Target }
 import ./rejection { Rejection }
 import ./schedule { Capacity, Slots }
-import ./standing { Standing, Ticket }
+import ./standing { Request, Standing, Ticket }
 
 data ByPlace {
   queued: store.Index<Ticket>,   // in the order that they asked

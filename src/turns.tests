@@ -26,10 +26,10 @@ test "turns go in the order that teams asked, as slots come free" {
   expect turns.senders() == ["cy"]
   expect turns.position(second) == 1 and turns.position(third) == 2
 
-  turns.release("cy", first)
+  turns.release(Request { team: "cy", ticket: first })
   _ = turns.ask("cy")
   expect turns.senders() == ["bob"]
-  turns.release("bob", second)
+  turns.release(Request { team: "bob", ticket: second })
   expect turns.senders() == ["ann"]
 }
 
@@ -72,7 +72,7 @@ test "a team that asks again stays ahead of one that joined in the same millisec
   first = turns.ask("ann")
   for team in ["bob", "cy", "bob"] { _ = turns.ask(team) }
 
-  turns.release("ann", first)
+  turns.release(Request { team: "ann", ticket: first })
   expect turns.senders() == ["bob"]
 }
 
@@ -80,7 +80,7 @@ test "a request that was replaced can't end the newer one" {
   var turns = turns_with(slots: 1)
   stale = turns.ask("ann")
   _ = turns.ask("ann")
-  turns.release("ann", stale)
+  turns.release(Request { team: "ann", ticket: stale })
   expect turns.senders() == ["ann"]
 }
 

@@ -2,7 +2,7 @@
 import tasks
 import ./accounts { TeamName }
 import ./schedule { Slots }
-import ./standing { Ticket }
+import ./standing { Request }
 
 const withdrew = tasks.Notify.new()
 
@@ -23,7 +23,7 @@ default Unsettled = Moves {}
 type Moves {
   asking: List<TeamName> = [],
   resizing: List<Slots> = [],
-  withdrawn: List<(TeamName, Ticket)> = [],
+  withdrawn: List<Request> = [],
 }
 
 // A request for a turn that's on its way to the disk.
@@ -42,12 +42,12 @@ pub fn resizes() -> List<Slots> { Unsettled.resizes() }
 
 // Ends a request without waiting for the disk. Every later change begins by releasing it, until one
 // has been saved.
-pub fn withdraw(team: TeamName, ticket: Ticket) { Unsettled.withdraw(team, ticket) }
+pub fn withdraw(request: Request) { Unsettled.withdraw(request) }
 
-pub fn withdrawals() -> List<(TeamName, Ticket)> { Unsettled.withdrawals() }
+pub fn withdrawals() -> List<Request> { Unsettled.withdrawals() }
 
 // Forgets these withdrawals, which have been saved.
-pub fn settle(saved: [(TeamName, Ticket)]) { Unsettled.settle(saved) }
+pub fn settle(saved: [Request]) { Unsettled.settle(saved) }
 
 // Returns false if the task is canceled first.
 pub fn wait_for_withdrawal() -> Bool { withdrew.wait_until(() => not withdrawals().is_empty()) }
@@ -74,13 +74,13 @@ fn Moves.end_resize(edit self, slots: Slots) {
 
 fn Moves.resizes(self) -> List<Slots> { @resizing }
 
-fn Moves.withdraw(edit self, team: TeamName, ticket: Ticket) {
-  @withdrawn.push((team, ticket))
+fn Moves.withdraw(edit self, request: Request) {
+  @withdrawn.push(request)
   withdrew.wake_all()
 }
 
-fn Moves.withdrawals(self) -> List<(TeamName, Ticket)> { @withdrawn }
+fn Moves.withdrawals(self) -> List<Request> { @withdrawn }
 
-fn Moves.settle(edit self, saved: [(TeamName, Ticket)]) {
+fn Moves.settle(edit self, saved: [Request]) {
   @withdrawn.retain(request => not saved.has(request))
 }

@@ -10,7 +10,7 @@ import ./piece_files { PieceFiles, Saved }
 import ./rejection { Rejection }
 import ./saves
 import ./sessions
-import ./standing { Place, Ticket }
+import ./standing { Place, Request, Ticket }
 import ./state { database }
 import ./submissions { Submissions }
 import ./turns
@@ -21,12 +21,12 @@ const max_silence = 30s       // A sender that's silent for this long loses its 
 const retry_interval = 100ms
 
 // However the command ends, even in a panic, this gives up the team's place or its turn.
-unique type Request { team: TeamName, ticket: Ticket } cleanup release(team, ticket)
+unique type Hold { request: Request } cleanup release(request)
 
-fn release(team: TeamName, ticket: Ticket) {
-  state.change(state => state.turns.release(team, ticket)) catch e {
-    Log.line("can't end {team}'s turn yet: {e}")
-    unsettled.withdraw(team, ticket)
+fn release(request: Request) {
+  state.change(state => state.turns.release(request)) catch e {
+    Log.line("can't end {request.team}'s turn yet: {e}")
+    unsettled.withdraw(request)
   }
 }
 
@@ -59,28 +59,28 @@ pub fn put(edit connection: listener.Connection, files: PieceFiles, team: TeamNa
   claim never uses listener.Connection.wait_for_input_or except [sessions.wait_for_input_or]
 
   if not database.state().submissions.needs(team, piece) { return }
-  Admission { ticket, was_queued } = ask_for_turn(edit connection, team)
-  request = Request { team, ticket }
+  Admission { request, was_queued } = ask_for_turn(edit connection, team)
+  hold = Hold { request }
   if not wait_for_turn(edit connection, request, was_queued) {
     // A list may be next, so this can't wait for the disk as the cleanup would.
-    unsettled.withdraw(team, ticket)
-    request.cancel_cleanup()
+    unsettled.withdraw(request)
+    hold.cancel_cleanup()
     fail Rejection.replaced
   }
 
-  saves.note_turn(ticket)
+  saves.note_turn(request.ticket)
   connection.send("GO\n")
   bytes = read_piece(edit connection, request, piece.size)
 
-  _saving = saves.begin(ticket)
+  _saving = saves.begin(request.ticket)
   unsaved = Unsaved { team }
-  record(files.save(team, piece, bytes), ticket) catch Rejection(reason) {
+  record(files.save(team, piece, bytes), request.ticket) catch Rejection(reason) {
     unsaved.cancel_cleanup()  // A refusal isn't a failure of the server's.
     fail reason
   }
 
   unsaved.cancel_cleanup()
-  request.cancel_cleanup()
+  hold.cancel_cleanup()
 }
 
 fn record(saved: Saved, ticket: Ticket) {
@@ -116,8 +116,8 @@ fn ask_for_turn(edit connection: listener.Connection, team: TeamName) -> Admissi
 // has arrived behind it. It fails if the client stops reading until its whole turn has gone by.
 fn wait_for_turn(edit connection: listener.Connection, request: Request, was_queued: Bool) -> Bool {
   loop {
-    news = request.watch()
-    match request.place() {
+    news = watch_place(request)
+    match place_of(request) {
       some(:queued(_, first, _)) => {
         connection.send("WAIT {database.state().turns.position(first)}\n")
         connection.flush()
@@ -130,7 +130,9 @@ fn wait_for_turn(edit connection: listener.Connection, request: Request, was_que
       }
     }
 
-    if request.wait(edit connection, news, reminder_interval) is :input { return false }
+    if wait_for_input(edit connection, request.team, news, reminder_interval) is :input {
+      return false
+    }
   }
 }
 
@@ -142,9 +144,9 @@ fn has_input(edit connection: listener.Connection, team: TeamName, key: tasks.No
 fn read_piece(edit connection: listener.Connection, request: Request, size: Int) -> List<u8> {
   var bytes = List<u8>()
   while bytes.size < size {
-    news = request.watch()
-    if request.place() is none { fail Rejection.turn_over }
-    match request.wait(edit connection, news, max_silence) {
+    news = watch_place(request)
+    if place_of(request) is none { fail Rejection.turn_over }
+    match wait_for_input(edit connection, request.team, news, max_silence) {
       :input => bytes.append(connection.read_some(size - bytes.size))
       :condition_met => {}
       :timed_out => fail Rejection.turn_over
@@ -155,23 +157,24 @@ fn read_piece(edit connection: listener.Connection, request: Request, size: Int)
 }
 
 // Returns none once the request has ended or been replaced.
-fn Request.place(self) -> Place? {
-  standing = database.state().turns.standing(@team)
-  if standing.ticket() == @ticket { standing.place } else { none }
+fn place_of(request: Request) -> Place? {
+  standing = database.state().turns.standing(request.team)
+  if standing.ticket() == request.ticket { standing.place } else { none }
 }
 
-// Becomes due when the team's place changes. Call it before `place`, so that no change is missed.
-fn Request.watch(self) -> saved_state.Watch {
-  place = database.state().turns.standing(@team).place
-  database.watch(state => state.turns.standing(@team).place != place)
+// Becomes due when the team's place changes. Call it before `place_of`, so that no change is
+// missed.
+fn watch_place(request: Request) -> saved_state.Watch {
+  place = database.state().turns.standing(request.team).place
+  database.watch(state => state.turns.standing(request.team).place != place)
 }
 
 // Waits for input, or until `news` is due.
-fn Request.wait(
-  self,
+fn wait_for_input(
   edit connection: listener.Connection,
+  team: TeamName,
   news: saved_state.Watch,
   timeout: Duration,
 ) -> listener.InputWaitResult {
-  sessions.wait_for_input_or(edit connection, @team, news.key, timeout, () => news.is_due())
+  sessions.wait_for_input_or(edit connection, team, news.key, timeout, () => news.is_due())
 }

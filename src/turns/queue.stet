@@ -23,24 +23,24 @@ pub fn Turns.ask(edit self, team: TeamName) -> Ticket fails Rejection {
 }
 
 // Ends a request, unless it has been replaced or has already ended.
-pub fn Turns.release(edit self, team: TeamName, ticket: Ticket) {
-  claim every other: TeamName {
-    held = (old self).ticket_of(other)
-    @ticket_of(other) == if other == team and held == ticket { none } else { held }
+pub fn Turns.release(edit self, request: Request) {
+  claim every team: TeamName {
+    held = (old self).ticket_of(team)
+    @ticket_of(team) == if team == request.team and held == request.ticket { none } else { held }
   }
 
   claim @keeps_clock_and_grace(old self)
 
-  if @standing(team).ticket() != ticket { return }
+  if @standing(request.team).ticket() != request.ticket { return }
   now = @now()
-  @update(team, it => it.leave(now))
+  @update(request.team, it => it.leave(now))
   @grant_turns()
 }
 
-pub fn Turns.release_all(edit self, requests: [(TeamName, Ticket)]) {
+pub fn Turns.release_all(edit self, requests: [Request]) {
   claim @keeps_clock_and_grace(old self)
 
-  for (team, ticket) in requests { @release(team, ticket) }
+  for request in requests { @release(request) }
 }
 
 // Ends these teams' requests.
