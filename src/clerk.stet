@@ -65,7 +65,7 @@ pub fn run() {
 }
 
 fn ask_store(team: TeamName) -> Answer {
-  _asking = unsettled.begin_ask(team)
+  _asking = unsettled.begin(:ask(team))
   admission = state.change(state => {
     request = Request { team, ticket: state.turns.ask(team) }
     Admission { request, was_queued: state.turns.standing(team).place is :queued(_, _, _) }

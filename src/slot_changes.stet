@@ -23,6 +23,6 @@ pub fn set(edit connection: listener.Connection, slots: Slots) {
 }
 
 fn save(slots: Slots) -> Bool {
-  _resizing = unsettled.begin_resize(slots)
+  _resizing = unsettled.begin(:resize(slots))
   state.change(state => state.turns.set_slots(slots))
 }

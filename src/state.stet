@@ -13,10 +13,11 @@ import ./manifest { Manifest, Piece }
 import ./orders { Instruction, Order, OrderNumber, Orders }
 import ./piece_files { Saved }
 import ./rejection { Rejection }
-import ./saves
 import ./schedule { Capacity, Quota, Schedule }
 import ./standing { Request, Ticket }
+import ./store_health
 import ./submissions { Submissions }
+import ./turn_timer
 import ./turns { Turns }
 import ./unsettled
 import ./verdict { Verdict }
@@ -85,8 +86,8 @@ pub fn change<T: Copy + Owned, E: Copy + Owned>(
   saved_time = database.state().turns.now()
 
   // Nobody can connect during a shutdown, or get a turn while the store fails.
-  is_down = listener.is_draining() or saves.has_failed_since(saved_time)
-  spent = saves.spent_turns(time - database.state().turns.capacity.turn)
+  is_down = listener.is_draining() or store_health.has_failed_since(saved_time)
+  spent = turn_timer.spent_turns(time - database.state().turns.capacity.turn)
   withdrawals = unsettled.withdrawals()
   _place = list_line.enter(errand, () => time < database.state().deadline())
 
@@ -97,7 +98,7 @@ pub fn change<T: Copy + Owned, E: Copy + Owned>(
     state.turns.release_all(withdrawals)
     apply(edit state)
   }) catch error.Error(failure) {
-    saves.note_failure(database.state().turns.now())
+    store_health.note_failure(database.state().turns.now())
     fail failure
   }
 

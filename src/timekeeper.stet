@@ -2,8 +2,8 @@
 // show when the server was last working.
 import tasks
 import ./piece_files { PieceFiles }
-import ./saves
 import ./state { database }
+import ./turn_timer
 import ./unsettled
 
 const interval = 1s
@@ -26,8 +26,11 @@ fn keep_time(files: PieceFiles) {
 }
 
 fn tick(files: PieceFiles) {
+  tickets = database.state().turns.turn_tickets()
+  turn_timer.forget_all_but(tickets)
+
   // A connection that can't be written to never gets as far as timing its own turn.
-  saves.note_turns(database.state().turns.turn_tickets())
+  for ticket in tickets { turn_timer.start(ticket) }
 
   if database.state().turns.is_storage_down() and files.has_room() {
     state.change(state => state.turns.mark_storage_up())

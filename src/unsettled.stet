@@ -1,18 +1,18 @@
-// The comings and goings, and the changes of slots, that the saved queue doesn't show yet.
+// What the saved queue doesn't show yet: the work that's on its way to the disk, and the requests
+// that have been withdrawn.
 import tasks
 import ./accounts { TeamName }
 import ./schedule { Slots }
-import ./standing { Request }
+import ./standing { Request, Ticket }
 
 const withdrew = tasks.Notify.new()
 
 shared port Unsettled = Moves {
-  begin_ask,
-  end_ask,
+  begin,
+  end,
   askers,
-  begin_resize,
-  end_resize,
   resizes,
+  turns_with_pieces,
   withdraw,
   withdrawals,
   settle,
@@ -20,25 +20,23 @@ shared port Unsettled = Moves {
 
 default Unsettled = Moves {}
 
-type Moves {
-  asking: List<TeamName> = [],
-  resizing: List<Slots> = [],
-  withdrawn: List<Request> = [],
-}
+type Moves { underway: List<Work> = [], withdrawn: List<Request> = [] }
 
-// A request for a turn that's on its way to the disk.
-pub unique type Asking { team: TeamName } cleanup Unsettled.end_ask(team)
+pub type Work =
+  | ask(TeamName)  // A request for a turn.
+  | resize(Slots)  // A number of slots.
+  | piece(Ticket)  // The piece that has arrived in this turn.
 
-pub fn begin_ask(team: TeamName) -> Asking { Unsettled.begin_ask(team) }
+// Work counts as on its way to the disk until this is dropped.
+pub unique type Underway { work: Work } cleanup Unsettled.end(work)
+
+pub fn begin(work: Work) -> Underway { Unsettled.begin(work) }
 
 pub fn askers() -> List<TeamName> { Unsettled.askers() }
 
-// A number of slots that's on its way to the disk.
-pub unique type Resizing { slots: Slots } cleanup Unsettled.end_resize(slots)
-
-pub fn begin_resize(slots: Slots) -> Resizing { Unsettled.begin_resize(slots) }
-
 pub fn resizes() -> List<Slots> { Unsettled.resizes() }
+
+pub fn turns_with_pieces() -> Set<Ticket> { Unsettled.turns_with_pieces() }
 
 // Ends a request without waiting for the disk. Every later change begins by releasing it, until one
 // has been saved.
@@ -52,27 +50,26 @@ pub fn settle(saved: [Request]) { Unsettled.settle(saved) }
 // Returns false if the task is canceled first.
 pub fn wait_for_withdrawal() -> Bool { withdrew.wait_until(() => not withdrawals().is_empty()) }
 
-fn Moves.begin_ask(edit self, team: TeamName) -> Asking {
-  @asking.push(team)
-  Asking { team }
+fn Moves.begin(edit self, work: Work) -> Underway {
+  @underway.push(work)
+  Underway { work }
 }
 
-fn Moves.end_ask(edit self, team: TeamName) {
-  if @asking.find(team) is some(at) { _ = @asking.swap_remove(at) }
+fn Moves.end(edit self, work: Work) {
+  if @underway.find(work) is some(at) { _ = @underway.swap_remove(at) }
 }
 
-fn Moves.askers(self) -> List<TeamName> { @asking }
-
-fn Moves.begin_resize(edit self, slots: Slots) -> Resizing {
-  @resizing.push(slots)
-  Resizing { slots }
+fn Moves.askers(self) -> List<TeamName> {
+  @underway.filter_map(work => if work is :ask(team) { some(copy team) } else { none })
 }
 
-fn Moves.end_resize(edit self, slots: Slots) {
-  if @resizing.find(slots) is some(at) { _ = @resizing.swap_remove(at) }
+fn Moves.resizes(self) -> List<Slots> {
+  @underway.filter_map(work => if work is :resize(slots) { some(slots) } else { none })
 }
 
-fn Moves.resizes(self) -> List<Slots> { @resizing }
+fn Moves.turns_with_pieces(self) -> Set<Ticket> {
+  Set.of(@underway.filter_map(work => if work is :piece(ticket) { some(ticket) } else { none }))
+}
 
 fn Moves.withdraw(edit self, request: Request) {
   @withdrawn.push(request)

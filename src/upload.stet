@@ -8,11 +8,11 @@ import ./list_line
 import ./manifest { Piece }
 import ./piece_files { PieceFiles, Saved }
 import ./rejection { Rejection }
-import ./saves
 import ./sessions
 import ./standing { Place, Request, Ticket }
 import ./state { database }
 import ./submissions { Submissions }
+import ./turn_timer
 import ./turns
 import ./unsettled
 
@@ -68,11 +68,11 @@ pub fn put(edit connection: listener.Connection, files: PieceFiles, team: TeamNa
     fail Rejection.replaced
   }
 
-  saves.note_turn(request.ticket)
+  turn_timer.start(request.ticket)
   connection.send("GO\n")
   bytes = read_piece(edit connection, request, piece.size)
 
-  _saving = saves.begin(request.ticket)
+  _saving = unsettled.begin(:piece(request.ticket))
   unsaved = Unsaved { team }
   record(files.save(team, piece, bytes), request.ticket) catch Rejection(reason) {
     unsaved.cancel_cleanup()  // A refusal isn't a failure of the server's.
