@@ -537,7 +537,7 @@ test "the rules refuse a schedule that no timely order has set" {
   _ = after.give_order("org", instruction_of(:new_deadline(16), "x"))
   match each(0..3) {
     0 => after.orders = Orders()
-    1 => after.turns.advance(before.deadline())
+    1 => after.turns.advance(before.deadline(), is_down: false, spent: [])
     else => after.schedule = Schedule { deadline: after.deadline(), grace: 1h }
   }
 

@@ -13,9 +13,12 @@ fn Turns.senders(self) -> List<TeamName> { @standings.all_by(it => it.sending).k
 
 // Lets time pass as it does in a server that's working.
 fn Turns.run_until(edit self, time: Moment) {
-  while @now() < time {
-    @advance(min(@now() + 1s, time), spent: @turn_tickets().keys())
-  }
+  while @now() < time { @jump_to(min(@now() + 1s, time)) }
+}
+
+// Here a turn is on disk as soon as it's granted.
+fn Turns.jump_to(edit self, time: Moment) {
+  @advance(time, is_down: false, spent: @turn_tickets().keys())
 }
 
 test "turns go in the order that teams asked, as slots come free" {
@@ -40,27 +43,32 @@ test "a turn that goes on too long passes to the next team, which is repaid its 
   expect not turns.is_due(start + 20s - 1ms) and turns.is_due(start + 20s)
   _ = turns.ask("cy")
   expect turns.senders() == ["ann", "bob"]
-  turns.advance(start + 20s, spent: turns.turn_tickets().keys())
+  turns.jump_to(start + 20s)
   expect turns.senders() == ["cy"]
 
   turns.run_until(start + 80s - 1ms)
   expect turns.standing("ann").place is :closed and turns.standing("cy").place is :away
-  turns.advance(start + 80s)
+  turns.jump_to(start + 80s)
   expect turns.ask("cy") fails Rejection.grace_over
+}
+
+test "a turn ends only once it's both overdue by the event's clock and spent" {
+  var turns = turns_with(slots: 1)
+  ticket = turns.ask("ann")
+  (is_overdue, is_spent) = (each(false, true), each(false, true))
+  spent: List<Ticket> = if is_spent { [ticket] } else { [] }
+  turns.advance(start + (if is_overdue { 20s } else { 20s - 1ms }), is_down: false, spent)
+  expect turns.senders().is_empty() == (is_overdue and is_spent)
 }
 
 test "an outage is repaid from the deadline on, and only once to a team that was queued" {
   var turns = turns_with(slots: 1)
-  turns.advance(start + 25s)
+  turns.jump_to(start + 25s)
   for team in ["ann", "bob"] { _ = turns.ask(team) }
 
   later = start + 1h
   is_running = each(true, false)
-  if is_running {
-    turns.advance(later, spent: turns.turn_tickets().keys())
-  } else {
-    turns.restart(start + 30s, turns.capacity, later)
-  }
+  if is_running { turns.jump_to(later) } else { turns.restart(start + 30s, turns.capacity, later) }
 
   expect turns.standing("ann").time_left(later) == 30s
   expect turns.standing("bob").time_left(later) == if is_running { 35s } else { 30s }
@@ -86,8 +94,8 @@ test "a request that was replaced can't end the newer one" {
 
 test "the clock stands still while the machine's is set back" {
   var turns = turns_with(slots: 1)
-  turns.advance(start + 9s)
-  turns.advance(start + 2s)
+  turns.jump_to(start + 9s)
+  turns.jump_to(start + 2s)
   expect turns.now() == start + 9s
 }
 

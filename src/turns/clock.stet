@@ -12,15 +12,14 @@ pub fn Turns.now(self) -> Moment { @event_state().now }
 pub fn Turns.shown_time(self, time: Moment) -> Moment { max(time, @now()) }
 
 // If the machine's clock is set back, this one stands still, so what has ended stays ended.
-fn Turns.set_clock(edit self, time: Moment) -> Moment {
-  now = max(time, @now())
-  @set_event_state(EventState { ..@event_state(), now })
-  now
+fn Turns.set_clock(edit self, time: Moment) {
+  @set_event_state(EventState { ..@event_state(), now: max(time, @now()) })
 }
 
 // Moves the clock on, and ends the turns and the graces that have run out. `is_down` says that the
-// server hasn't been working, however briefly. Only a turn whose ticket is in `spent` can run out.
-pub fn Turns.advance(edit self, time: Moment, is_down: Bool = false, spent: [Ticket] = []) {
+// server hasn't been working, however briefly. `spent` has the tickets of the turns that have had
+// their whole time since they reached the disk.
+pub fn Turns.advance(edit self, time: Moment, is_down: Bool, spent: [Ticket]) {
   // However long a team waits, it leaves the queue only for its turn.
   claim every team: TeamName {
     if (old self).first_ticket(team) is not none { @ticket_of(team) == (old self).ticket_of(team) }
@@ -40,8 +39,8 @@ pub fn Turns.advance(edit self, time: Moment, is_down: Bool = false, spent: [Tic
   if is_outage { @repay_turns(time) }
   if is_outage or @is_storage_down() { @repay_everyone(gap) }
 
-  now = @set_clock(time)
-  @dismiss(@overdue_senders(now).filter(team => @holds_any(team, spent)))
+  @set_clock(time)
+  @dismiss(@senders_out_of_time(spent))
   @end_graces()
   @grant_turns()
 }
@@ -75,13 +74,13 @@ pub fn Turns.restart(edit self, deadline: Moment, capacity: Capacity, time: Mome
   @repay_everyone(lost)
 
   // A wait goes on only for the part of the stop that's after the deadline.
-  _ = @set_clock(@now() + lost)
+  @set_clock(@now() + lost)
   @dismiss(@standings.all_by(it => it.queued).keys())
   prove every team: TeamName { @first_ticket(team) is none }
   @dismiss(@standings.all_by(it => it.sending).keys())
   prove every team: TeamName { @ticket_of(team) is none }
 
-  _ = @set_clock(time)
+  @set_clock(time)
   @capacity = capacity
   @lowering_to = none
 }
@@ -103,10 +102,17 @@ pub fn Turns.is_due(self, now: Moment) -> Bool {
   @sending_count() > 0 or @standings.all_by(it => it.away).count() > 0
 }
 
-fn Turns.overdue_senders(self, now: Moment) -> List<TeamName> {
-  @standings.all_by(it => it.sending).through(now - @capacity.turn).keys()
+// A turn has to have run out by two clocks, since either can be ahead of the other.
+// - The event's clock counts from when it was granted. That alone would end a turn that a stalled
+//   disk had kept from its team, or whose piece was being saved.
+// - `spent` counts from when it reached the disk, by the machine's clock. That alone would end one
+//   while the event's clock is held back, and so before the stall that holds it has been repaid.
+fn Turns.senders_out_of_time(self, spent: [Ticket]) -> List<TeamName> {
+  overdue = @overdue_senders(@now())
+  overdue.filter(team => @standing(team).ticket() is some(ticket) and spent.has(ticket))
 }
 
-fn Turns.holds_any(self, team: TeamName, tickets: [Ticket]) -> Bool {
-  @standing(team).ticket() is some(ticket) and tickets.has(ticket)
+// Returns the teams that were granted their turn at least a turn's length before `now`.
+fn Turns.overdue_senders(self, now: Moment) -> List<TeamName> {
+  @standings.all_by(it => it.sending).through(now - @capacity.turn).keys()
 }
