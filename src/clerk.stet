@@ -3,6 +3,7 @@
 import error
 import tasks
 import ./accounts { TeamName }
+import ./hold { Hold }
 import ./rejection { Rejection }
 import ./standing { Request }
 import ./state
@@ -49,7 +50,7 @@ pub fn is_answered() -> Bool { Clerk.answer() is not none }
 
 fn discard(team: TeamName, answer: Answer) {
   match answer {
-    :admitted(admission) => unsettled.withdraw(admission.request)
+    :admitted(admission) => Hold(admission.request).withdraw()
     :refused(_) => {}
     :failed(failure) => Log.line("can't queue {team}: {failure}")
   }

@@ -4,6 +4,7 @@ import server/listener
 import server/saved_state
 import ./accounts { TeamName }
 import ./clerk { Admission }
+import ./hold { Hold }
 import ./list_line
 import ./manifest { Piece }
 import ./piece_files { PieceFiles, Saved }
@@ -20,32 +21,6 @@ const reminder_interval = 5s  // How often a queued client is told its position.
 const max_silence = 30s       // A sender that's silent for this long loses its turn.
 const retry_interval = 100ms
 
-// However the command ends, even in a panic, this gives up the team's place or its turn.
-unique type Hold { request: Request } cleanup release(request)
-
-fn release(request: Request) {
-  state.change(state => state.turns.release(request)) catch e {
-    Log.line("can't end {request.team}'s turn yet: {e}")
-    unsettled.withdraw(request)
-  }
-}
-
-// A piece that has arrived. If the server loses it, even in a panic, this repays the team's turn.
-unique type Unsaved { team: TeamName } cleanup repay_failed_save(team)
-
-// The store may be failing too. If it fails for longer than this tries, that's repaid as an outage.
-fn repay_failed_save(team: TeamName) {
-  give_up = Clock.monotonic() + turns.max_gap
-  loop {
-    state.change(state => state.turns.mark_storage_down(team)) catch e {
-      if Clock.monotonic() <= give_up and tasks.sleep(retry_interval) is :woke { continue }
-      Log.line("can't repay {team}'s turn: {e}")
-    }
-
-    return
-  }
-}
-
 // Returns once the piece is stored.
 pub fn put(edit connection: listener.Connection, files: PieceFiles, team: TeamName, piece: Piece) {
   // A piece is confirmed only if it was already stored, or once its bytes and then its row are
@@ -60,34 +35,24 @@ pub fn put(edit connection: listener.Connection, files: PieceFiles, team: TeamNa
 
   if not database.state().submissions.needs(team, piece) { return }
   Admission { request, was_queued } = ask_for_turn(edit connection, team)
-  hold = Hold { request }
-  if not wait_for_turn(edit connection, request, was_queued) {
-    // A list may be next, so this can't wait for the disk as the cleanup would.
-    unsettled.withdraw(request)
-    hold.cancel_cleanup()
-    fail Rejection.replaced
+  hold = Hold(request)  // From here, any failure gives up the team's place or its turn.
+  match wait_for_turn(edit connection, request, was_queued) {
+    :granted => {}
+    :missed => fail Rejection.turn_over
+    :replaced => {
+      hold.withdraw()  // A list may be next, so this can't wait for the disk.
+      fail Rejection.replaced
+    }
   }
 
   turn_timer.start(request.ticket)
   connection.send("GO\n")
   bytes = read_piece(edit connection, request, piece.size)
-
-  _saving = unsettled.begin(:piece(request.ticket))
-  unsaved = Unsaved { team }
-  record(files.save(team, piece, bytes), request.ticket) catch Rejection(reason) {
-    unsaved.cancel_cleanup()  // A refusal isn't a failure of the server's.
-    fail reason
-  }
-
-  unsaved.cancel_cleanup()
-  hold.cancel_cleanup()
+  store_piece(files, team, piece, bytes, request.ticket)
+  hold.finish()
 }
 
-fn record(saved: Saved, ticket: Ticket) {
-  claim if succeeds { saved_state.Database.change returned _ }
-
-  state.change(state => state.finish_turn(saved, ticket))
-}
+// ## Waiting for the turn and the bytes
 
 // Only the store can say whether a request is queued, and a list that waited to hear could be late.
 // So until the deadline, one that isn't sure of a slot is taken to be queued from the start.
@@ -112,9 +77,17 @@ fn ask_for_turn(edit connection: listener.Connection, team: TeamName) -> Admissi
   })
 }
 
-// Returns false if a newer PUT takes the request's place first, or if it was queued and anything
-// has arrived behind it. It fails if the client stops reading until its whole turn has gone by.
-fn wait_for_turn(edit connection: listener.Connection, request: Request, was_queued: Bool) -> Bool {
+type WaitOutcome =
+  | granted
+  | replaced  // A newer PUT took its place, or it was queued and something has arrived behind it.
+  | missed    // The client stopped reading until its whole turn had gone by.
+
+fn wait_for_turn(
+  edit connection: listener.Connection,
+  request: Request,
+  was_queued: Bool,
+) -> WaitOutcome {
+  team = request.team
   loop {
     news = watch_place(request)
     match place_of(request) {
@@ -122,17 +95,18 @@ fn wait_for_turn(edit connection: listener.Connection, request: Request, was_que
         connection.send("WAIT {database.state().turns.position(first)}\n")
         connection.flush()
       }
-      some(_) => return not (was_queued and has_input(edit connection, request.team, news.key))
+      some(_) => {
+        is_interrupted = was_queued and has_input(edit connection, team, news.key)
+        return if is_interrupted { :replaced } else { :granted }
+      }
       none => {
-        has_newer = database.state().turns.standing(request.team).ticket() is not none
-        if has_newer or has_input(edit connection, request.team, news.key) { return false }
-        fail Rejection.turn_over
+        has_newer = database.state().turns.standing(team).ticket() is not none
+        is_replaced = has_newer or has_input(edit connection, team, news.key)
+        return if is_replaced { :replaced } else { :missed }
       }
     }
 
-    if wait_for_input(edit connection, request.team, news, reminder_interval) is :input {
-      return false
-    }
+    if wait_for_input(edit connection, team, news, reminder_interval) is :input { return :replaced }
   }
 }
 
@@ -177,4 +151,39 @@ fn wait_for_input(
   timeout: Duration,
 ) -> listener.InputWaitResult {
   sessions.wait_for_input_or(edit connection, team, news.key, timeout, () => news.is_due())
+}
+
+// ## Storing the piece
+
+// Saves the bytes and then their row, which also ends the turn.
+fn store_piece(files: PieceFiles, team: TeamName, piece: Piece, bytes: [u8], ticket: Ticket) {
+  _saving = unsettled.begin(:piece(ticket))  // The turn can't run out meanwhile.
+  unsaved = Unsaved { team }
+  var refusal: Rejection? = none
+  record(files.save(team, piece, bytes), ticket) catch Rejection(reason) { refusal = reason }
+
+  unsaved.cancel_cleanup()  // Whether it was stored or refused, the server hasn't lost it.
+  if refusal is some(reason) { fail reason }
+}
+
+fn record(saved: Saved, ticket: Ticket) {
+  claim if succeeds { saved_state.Database.change returned _ }
+
+  state.change(state => state.finish_turn(saved, ticket))
+}
+
+// A piece that has arrived. If the server loses it, even in a panic, this repays the team's turn.
+unique type Unsaved { team: TeamName } cleanup repay_failed_save(team)
+
+// The store may be failing too. If it fails for longer than this tries, that's repaid as an outage.
+fn repay_failed_save(team: TeamName) {
+  give_up = Clock.monotonic() + turns.max_gap
+  loop {
+    state.change(state => state.turns.mark_storage_down(team)) catch e {
+      if Clock.monotonic() <= give_up and tasks.sleep(retry_interval) is :woke { continue }
+      Log.line("can't repay {team}'s turn: {e}")
+    }
+
+    return
+  }
 }
