@@ -167,3 +167,17 @@ test "just the connections that have been silent longest are dropped, whatever t
     }
   })
 }
+
+test "the longest line may end in CR LF, and can be dropped even while only its LF is missing" {
+  with_event(() => {
+    sign_in(["ann"])
+    expect send_bytes("ann", "{"TIME".pad_end(160 << 10)}\r") == ""
+    if each(true, false) {
+      expect send_bytes("ann", "\n").starts_with("OK ")
+    } else {
+      for connection in names("ann", 8) { sign_in([connection]) }
+
+      expect is_dropped("ann")
+    }
+  })
+}

@@ -36,39 +36,54 @@ pub fn Session.open(caller: Caller, connection: Connection) -> Session? {
 pub fn Session.read_line(self, edit connection: Connection, max_bytes: Int) -> List<u8> {
   team = @team else return connection.read_line(max_bytes)
   key = reordered.derive_from_text(team)
+
+  // `read_line_or` shows nothing of a line until its end, and each part has to count as a use.
   var searched = 0
   while connection.buffered_size() <= max_bytes
       and not connection.buffered()[searched..].has('\n') {
     searched = connection.buffered_size()
-    match connection.wait_for_more_input_or(key, connection.idle_timeout, () => @is_displaced()) {
+    timeout = connection.idle_timeout
+    match wait_for_input_or(edit connection, team, :new, key, timeout, () => @is_displaced()) {
       :input => {}
       :timed_out => fail listener.EndReason.idle
-      // It isn't silent if bytes have reached the machine, even if they haven't been read yet.
-      :condition_met => if connection.wait_for_more_input_or(key, 0s, () => false) is not :input {
+      :condition_met => if not has_input(edit connection, team, :new) {
         fail listener.EndReason.full
       }
     }
-
-    if connection.buffered_size() > searched { Sessions.mark_used(team, @id) }
   }
 
+  // The line is now whole or too long, so this only waits if the longest lacks just the LF of its
+  // CR LF. It also lets other connections run between the lines of a burst.
   connection.read_line_or(max_bytes, key, () => @is_displaced()) else fail listener.EndReason.full
 }
 
 fn Session.is_displaced(self) -> Bool { @team is some(team) and Sessions.is_displaced(team, @id) }
 
-// Waits as `Connection.wait_for_input_or` does, and counts any bytes that arrive as a use.
+// Which bytes a wait is for: any that haven't been consumed, or only those beyond what's buffered.
+pub type Input = unconsumed | new
+
+// Waits for input, until `test` is true or the time is up. Any bytes that arrive count as a use.
 pub fn wait_for_input_or(
   edit connection: Connection,
   team: TeamName,
+  input: Input,
   key: tasks.Notify,
   timeout: Duration,
   test: concurrent nonblocking fn() -> Bool,
 ) -> InputWaitResult {
   had = connection.buffered_size()
-  outcome = connection.wait_for_input_or(key, timeout, test)
+  outcome = match input {
+    :unconsumed => connection.wait_for_input_or(key, timeout, test)
+    :new => connection.wait_for_more_input_or(key, timeout, test)
+  }
+
   if connection.buffered_size() > had { Sessions.mark_used(team, connection.socket.key()) }
   outcome
+}
+
+// This doesn't wait, but it sees bytes that have reached the machine and haven't been read yet.
+pub fn has_input(edit connection: Connection, team: TeamName, input: Input) -> Bool {
+  wait_for_input_or(edit connection, team, input, reordered, 0s, () => false) is :input
 }
 
 fn Roll.open(edit self, team: TeamName, id: net.ConnKey) -> Bool {

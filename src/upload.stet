@@ -62,6 +62,7 @@ fn ask_for_turn(edit connection: listener.Connection, team: TeamName) -> Admissi
     _ = sessions.wait_for_input_or(
       edit connection,
       team,
+      :unconsumed,
       key,
       forever,
       clerk.is_answered,
@@ -96,23 +97,18 @@ fn wait_for_turn(
         connection.flush()
       }
       some(_) => {
-        is_interrupted = was_queued and has_input(edit connection, team, news.key)
+        is_interrupted = was_queued and sessions.has_input(edit connection, team, :unconsumed)
         return if is_interrupted { :replaced } else { :granted }
       }
       none => {
         has_newer = database.state().turns.standing(team).ticket() is not none
-        is_replaced = has_newer or has_input(edit connection, team, news.key)
+        is_replaced = has_newer or sessions.has_input(edit connection, team, :unconsumed)
         return if is_replaced { :replaced } else { :missed }
       }
     }
 
     if wait_for_input(edit connection, team, news, reminder_interval) is :input { return :replaced }
   }
-}
-
-// This includes what has reached the machine, but hasn't been read yet.
-fn has_input(edit connection: listener.Connection, team: TeamName, key: tasks.Notify) -> Bool {
-  sessions.wait_for_input_or(edit connection, team, key, 0s, () => false) is :input
 }
 
 fn read_piece(edit connection: listener.Connection, request: Request, size: Int) -> List<u8> {
@@ -150,7 +146,14 @@ fn wait_for_input(
   news: saved_state.Watch,
   timeout: Duration,
 ) -> listener.InputWaitResult {
-  sessions.wait_for_input_or(edit connection, team, news.key, timeout, () => news.is_due())
+  sessions.wait_for_input_or(
+    edit connection,
+    team,
+    :unconsumed,
+    news.key,
+    timeout,
+    () => news.is_due(),
+  )
 }
 
 // ## Storing the piece
