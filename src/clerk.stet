@@ -15,12 +15,12 @@ pub data Admission { request: Request, was_queued: Bool }
 pub type Answer = admitted(Admission) | refused(Rejection) | failed(error.Error)
 
 // Each connection provides its own.
-pub shared port Clerk = Tray { key, ask, answer, walk_away, take_order, deliver }
+pub shared port Clerk = Tray { key, ask, answer, walk_away, take_asker, deliver }
 
 pub type Tray {
   changed: tasks.Notify,
-  order: TeamName? = none,   // A request that the clerk has yet to take to the store.
-  is_awaited: Bool = false,  // Whether a PUT still wants the one that it took last.
+  asker: TeamName? = none,   // The team, until the clerk takes its request to the store.
+  is_awaited: Bool = false,  // Whether a PUT still wants the answer to the one that it took last.
   delivered: Answer? = none,
 }
 
@@ -58,7 +58,7 @@ fn discard(team: TeamName, answer: Answer) {
 
 // Run this beside the connection, until that ends.
 pub fn run() {
-  while Clerk.key().wait_for_item(() => Clerk.take_order()) is :ok(team) {
+  while Clerk.key().wait_for_item(() => Clerk.take_asker()) is :ok(team) {
     // A request that was cut short could be saved with nobody to withdraw it.
     answer = tasks.uncanceled(forever, () => ask_store(team))
     if not Clerk.deliver(answer) { discard(team, answer) }
@@ -83,7 +83,7 @@ fn ask_store(team: TeamName) -> Answer {
 fn Tray.key(self) -> tasks.Notify { @changed }
 
 fn Tray.ask(edit self, team: TeamName) {
-  @order = team
+  @asker = team
   @delivered = none
   @changed.wake_all()
 }
@@ -92,14 +92,14 @@ fn Tray.answer(self) -> Answer? { @delivered }
 
 // Returns the answer, if it has already come.
 fn Tray.walk_away(edit self) -> Answer? {
-  @order = none
+  @asker = none
   @is_awaited = false
   @delivered.take()
 }
 
-fn Tray.take_order(edit self) -> TeamName? {
-  @is_awaited = @order is not none
-  @order.take()
+fn Tray.take_asker(edit self) -> TeamName? {
+  @is_awaited = @asker is not none
+  @asker.take()
 }
 
 // Returns false if nobody wants the answer any more.

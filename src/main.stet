@@ -8,7 +8,7 @@ import server/config
 import server/listener
 import server/saved_state
 import ./accounts { Accounts }
-import ./list_line
+import ./deadline_gate
 import ./piece_files { PieceFiles }
 import ./privacy
 import ./schedule { Capacity, Grace, Quota, Schedule, Slots, TurnLength, max_quota }
@@ -36,7 +36,7 @@ fn main() {
   accounts = Accounts.from_env()
   data: Path = options.data?.path() else "data"
   with saved_state.Store = database.open_in(data, saved_state.Options {}),
-      list_line.Pace = semaphore.Semaphore.new(1) {
+      deadline_gate.Pace = semaphore.Semaphore.new(1) {
     database.upkeep().run(() => {
       schedule = current_schedule(Schedule { deadline: options.deadline, grace: options.grace })
       files = PieceFiles.open(data, accounts.roster)

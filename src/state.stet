@@ -8,7 +8,7 @@ import server/saved_state
 import server/store
 import ./accounts { TeamName }
 import ./history { EntryNumber }
-import ./list_line
+import ./deadline_gate
 import ./manifest { Manifest, Piece }
 import ./orders { Instruction, Order, OrderNumber, Orders }
 import ./piece_files { Saved }
@@ -74,7 +74,7 @@ fn State.keeps_schedule(self, before: State) -> Bool {
 // Brings a draft of the State up to the present, runs `apply` on it, and waits until the edits are
 // on disk. If it fails, they're discarded.
 pub fn change<T: Copy + Owned, E: Copy + Owned>(
-  errand: list_line.Errand = :other,
+  errand: deadline_gate.Errand = :other,
   apply: pure fn(edit State) -> T fails E uses nothing,
 ) -> T {
   // A change happens at the time that it was asked for, however long it waits for the store.
@@ -89,7 +89,7 @@ pub fn change<T: Copy + Owned, E: Copy + Owned>(
   is_down = listener.is_draining() or store_health.has_failed_since(saved_time)
   spent = turn_timer.spent_turns(time - database.state().turns.capacity.turn)
   withdrawals = unsettled.withdrawals()
-  _place = list_line.enter(errand, () => time < database.state().deadline())
+  _pass = deadline_gate.enter(errand, () => time < database.state().deadline())
 
   outcome = database.change(rules.no_caller(), (state, tx) => {
     // Otherwise a tick, which adds no data, could use up grace while every request is refused.

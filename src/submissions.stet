@@ -8,7 +8,7 @@ import ./history { EntryNumber, History }
 import ./manifest { File, FileName, Manifest, Piece, max_piece_size }
 import ./piece_files { Saved }
 import ./rejection { Rejection }
-import ./schedule { Quota, max_quota }
+import ./schedule { Quota }
 
 // Each team's fixed quotas.
 const max_entries = 100
@@ -117,7 +117,7 @@ pub fn Submissions.register(
   team: TeamName,
   manifest: Manifest,
   now: Moment,
-  quota: Quota = max_quota,
+  quota: Quota,
 ) -> EntryNumber? {
   claim if succeeds and result is some(number) {
     number == @entry_count(team) and @is_latest(team, manifest)

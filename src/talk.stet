@@ -8,7 +8,7 @@ import tasks
 import server/listener
 import ./accounts { Accounts, Caller, TeamName }
 import ./clerk
-import ./list_line { Errand }
+import ./deadline_gate { Errand }
 import ./manifest { File }
 import ./orders { Instruction, OrderNumber, Orders }
 import ./piece_files { PieceFiles }

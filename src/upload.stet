@@ -5,7 +5,7 @@ import server/saved_state
 import ./accounts { TeamName }
 import ./clerk { Admission }
 import ./hold { Hold }
-import ./list_line
+import ./deadline_gate
 import ./manifest { Piece }
 import ./piece_files { PieceFiles, Saved }
 import ./rejection { Rejection }
@@ -70,7 +70,7 @@ fn ask_for_turn(edit connection: listener.Connection, team: TeamName) -> Admissi
       return
     }
 
-    may_be_timely = Clock.now() < database.state().deadline() or list_line.has_postponement()
+    may_be_timely = Clock.now() < database.state().deadline() or deadline_gate.has_postponement()
     if clerk.is_answered() or not may_be_timely { return }
     if not database.state().turns.has_slot_for(team, unsettled.askers(), unsettled.resizes()) {
       fail Rejection.replaced
