@@ -13,7 +13,7 @@ import ./piece_files { PieceFiles }
 import ./privacy
 import ./schedule { Capacity, Grace, Quota, Schedule, Slots, TurnLength, max_quota }
 import ./state { database }
-import ./talk
+import ./talk { Service }
 import ./timekeeper
 
 // Takes a hackathon's submissions. TEAMS and ORGANIZERS each hold name:token pairs, with commas
@@ -41,7 +41,7 @@ fn main() {
       schedule = current_schedule(Schedule { deadline: options.deadline, grace: options.grace })
       files = PieceFiles.open(data, accounts.roster)
       state.start(schedule, Capacity { slots: options.slots, turn: options.turn }, accounts.roster)
-      run_listener(options.listen, accounts, files, options.quota)
+      run_listener(options.listen, Service { accounts, files, quota: options.quota })
     })
   }
 }
@@ -61,15 +61,15 @@ fn current_schedule(named: Schedule) -> Schedule {
   saved
 }
 
-fn run_listener(address: net.Address, accounts: Accounts, files: PieceFiles, quota: Quota) {
+fn run_listener(address: net.Address, service: Service) {
   has_listened = listener.serve(
     address.host,
     address.port,
     talk.options,
     port => Console.line("listening on {address.line_with_port(port)}"),
-    connection => talk.handle_connection(edit connection, accounts, files, quota),
+    connection => service.handle_connection(edit connection),
     talk.send_goodbye,
-    background: () => timekeeper.run(files),
+    background: () => timekeeper.run(service.files),
   )
   if not has_listened { tasks.quit(1) }
 }

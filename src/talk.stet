@@ -33,29 +33,27 @@ pub const options: listener.Options = listener.Options {
   limits: tasks.Limits { cpu: :per_slice(10s), memory: 32 << 20 },
 }
 
-pub fn handle_connection(
-  edit connection: listener.Connection,
-  accounts: Accounts,
-  files: PieceFiles,
-  quota: Quota,
-) {
+// What every connection is served with. It doesn't change while the server runs.
+pub data Service { accounts: Accounts, files: PieceFiles, quota: Quota }
+
+pub fn Service.handle_connection(self, edit connection: listener.Connection) {
   // A connection is only ever served as whoever signed in on it.
-  claim before serve_organizer(_, _, _, _) { Accounts.sign_in returned some(:organizer(_)) }
-  claim before serve_team(_, _, _, team, _) {
+  claim before Service.serve_organizer(_, _, _, _) { Accounts.sign_in returned some(:organizer(_)) }
+  claim before Service.serve_team(_, _, team, _) {
     any Accounts.sign_in(_, _, _) returned caller { caller is some(:team(name)) and name == team }
   }
 
   // Only an organizer gets the report, the pending teams, the log, or anyone's files.
-  claim never uses report.summaries except [serve_organizer]
-  claim never uses report.pending except [serve_organizer]
-  claim never uses Orders.lines except [serve_organizer]
-  claim never uses PieceFiles.load except [serve_organizer]
+  claim never uses report.summaries except [Service.serve_organizer]
+  claim never uses report.pending except [Service.serve_organizer]
+  claim never uses Orders.lines except [Service.serve_organizer]
+  claim never uses PieceFiles.load except [Service.serve_organizer]
 
   // Only an organizer changes the slots.
-  claim never uses slot_changes.set except [serve_organizer]
+  claim never uses slot_changes.set except [Service.serve_organizer]
 
   connection.mark_idle()
-  caller = accounts.sign_in(connection.socket, connection.read_line(max_sign_in_line))
+  caller = @accounts.sign_in(connection.socket, connection.read_line(max_sign_in_line))
     else return connection.send("ERR denied\n")
   session = Session.open(caller, connection) else fail listener.EndReason.full
   match caller {
@@ -64,24 +62,20 @@ pub fn handle_connection(
   }
 
   with clerk.Clerk = clerk.Tray() {
-    tasks.cancel_when(
-      () => serve_requests(edit connection, files, quota, caller, session),
-      clerk.run,
-    )
+    tasks.cancel_when(() => @serve_requests(edit connection, caller, session), clerk.run)
   }
 }
 
-fn serve_requests(
+fn Service.serve_requests(
+  self,
   edit connection: listener.Connection,
-  files: PieceFiles,
-  quota: Quota,
   caller: Caller,
   session: Session,
 ) {
   loop {
     connection.mark_idle()  // A shutdown doesn't wait for a connection that is between requests.
     line = session.read_line(edit connection, protocol.max_line_size)
-    respond(edit connection, files, quota, caller, line) catch e {
+    @respond(edit connection, caller, line) catch e {
       match e {
         Rejection(reason) => {
           connection.send("ERR {reason.name}\n")
@@ -98,25 +92,17 @@ fn serve_requests(
   }
 }
 
-fn respond(
-  edit connection: listener.Connection,
-  files: PieceFiles,
-  quota: Quota,
-  caller: Caller,
-  line: [u8],
-) {
+fn Service.respond(self, edit connection: listener.Connection, caller: Caller, line: [u8]) {
   match caller {
-    :team(team) =>
-      serve_team(edit connection, files, quota, team, protocol.parse_team_request(line))
+    :team(team) => @serve_team(edit connection, team, protocol.parse_team_request(line))
     :organizer(name) =>
-      serve_organizer(edit connection, files, name, protocol.parse_organizer_request(line))
+      @serve_organizer(edit connection, name, protocol.parse_organizer_request(line))
   }
 }
 
-fn serve_team(
+fn Service.serve_team(
+  self,
   edit connection: listener.Connection,
-  files: PieceFiles,
-  quota: Quota,
   team: TeamName,
   request: TeamRequest,
 ) {
@@ -132,7 +118,7 @@ fn serve_team(
   match request {
     :time => send_time(edit connection)
     :register(manifest) => {
-      number = state.change(errand: :list, state => state.register(team, manifest, quota))
+      number = state.change(errand: :list, state => state.register(team, manifest, @quota))
         else fail Rejection.late
       connection.send("OK {number}\n")
     }
@@ -141,16 +127,16 @@ fn serve_team(
       send_listing(edit connection, pieces.map(piece => piece.text()))
     }
     :put(piece) => {
-      upload.put(edit connection, files, team, piece)
+      upload.put(edit connection, @files, team, piece)
       connection.send("OK\n")
     }
     :status => send_explanation(edit connection, team)
   }
 }
 
-fn serve_organizer(
+fn Service.serve_organizer(
+  self,
   edit connection: listener.Connection,
-  files: PieceFiles,
   organizer: Str,
   request: OrganizerRequest,
 ) {
@@ -161,7 +147,7 @@ fn serve_organizer(
     :explain(team) => send_explanation(edit connection, team)
     :fetch(team, number, name) => {
       file = database.state().submissions.complete_file(team, number, name)
-      send_file(edit connection, files, team, file)
+      @send_file(edit connection, team, file)
     }
     :order(instruction) => {
       number = give_order(organizer, instruction)
@@ -192,11 +178,11 @@ fn give_order(organizer: Str, instruction: Instruction) -> OrderNumber {
   state.change(errand, state => state.give_order(organizer, instruction))
 }
 
-fn send_file(edit connection: listener.Connection, files: PieceFiles, team: TeamName, file: File) {
+fn Service.send_file(self, edit connection: listener.Connection, team: TeamName, file: File) {
   connection.send("OK {file.size()}\n")
   for piece in file.pieces {
     // An ERR line would pass for part of the file, so the connection is reset instead.
-    bytes = files.load(team, piece) catch e {
+    bytes = @files.load(team, piece) catch e {
       Log.line("can't send {team}'s {file.name}: {e}")
       fail listener.EndReason.aborted
     }
