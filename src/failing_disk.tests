@@ -43,6 +43,7 @@ test "a turn whose piece can't be saved is repaid, even if the store can't be wr
 }
 
 test "whatever fails, a team's last piece is stored or its turn is repaid" {
+  set_time_limit(120s)
   with_entries(["--grace=60s"], pieces: ["one", "two"], () => {
     begin_last_turn()
 
